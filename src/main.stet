@@ -1,0 +1,46 @@
+// A server that turns a game's scores into stories for each player's circle of friends.
+// NOTES.md lists the rules that must always hold, and README.md says how each is checked.
+
+import cores
+import settings
+import system
+import server/config
+import server/http
+import server/saved_state
+import ./access
+import ./accounts
+import ./scores
+import ./state { database }
+
+fn add_routes(edit router: http.Router<Text>) {
+  accounts.add_routes(edit router)
+  scores.add_routes(edit router)
+  router.health("/healthz", () => true)
+}
+
+fn main() {
+  system.private_file_modes()  // so that this machine's other users can't read what it saves
+  host = settings.host("HOST") else "127.0.0.1"
+  port = settings.port("PORT") else 8080
+  tokens = access.tokens_from_env()
+  http_config = http.Config { max_body: 65_536, logged_params: ["id"] }
+
+  // The game server is one caller that sends every score, each with an idempotency key.
+  store_options = saved_state.Options { max_idempotency_keys_per_caller: system.no_limit }
+
+  // Check the settings first, since opening the data may upgrade it, and that can't be undone.
+  http_config.validate(host)
+  with saved_state.Store = database.open(store_options) {
+    cores.each(config.core_count(port), _ => {
+      http.serve(
+        host,
+        port,
+        http_config,
+        request => access.sign_in(request, tokens),
+        http.coded_errors,
+        add_routes,
+        store: database.upkeep(),
+      )
+    })
+  }
+}
