@@ -5,7 +5,7 @@ import server/http { Anyone, NoLimit, Request, Response }
 import server/members { Members }
 import server/verbs { Verbs }
 import ./access { Player }
-import ./state { database }
+import ./state { database, State }
 
 pub fn add_routes(edit router: http.Router<Text>) {
   router.write("POST /logout", log_out)
@@ -44,4 +44,15 @@ pub fn id_of(players: Members, name: Str) -> Text {
 
 pub fn name_of(players: Members, id: Str) -> Text {
   players.get(id)?.name else panic("accounts are never removed")
+}
+
+// Reads the State along with the accounts, which are taken after it so that they have every player
+// whom it mentions.
+pub fn read_with_names<T: Copy + Owned>(
+  request: Request,
+  f: pure fn(State, Members) -> T fails error.Error,
+) -> T {
+  state = database.state()
+  names = database.members()
+  request.compute(() => f(state, names))
 }

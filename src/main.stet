@@ -9,11 +9,13 @@ import server/http
 import server/saved_state
 import ./access
 import ./accounts
+import ./friends
 import ./scores
 import ./state { database }
 
 fn add_routes(edit router: http.Router<Text>) {
   accounts.add_routes(edit router)
+  friends.add_routes(edit router)
   scores.add_routes(edit router)
   router.health("/healthz", () => true)
 }

@@ -22,9 +22,27 @@ pub type ScoreKey = (Text, Text, Int)
 
 pub data Score { id: Text, points: Points, at: Moment }
 
+pub const max_friends = 500
+pub const max_sent_requests = 500
+
+// `first_number` is the number of the first score that can make a story for the two friends.
+pub data Friendship { since: Moment, first_number: Int }
+
+pub data RequestIndexes { received: store.Index<(Text, Moment)> }
+
+pub RequestIndexes is store.Indexes<(Text, Text), Moment> {
+  fn add_keys(edit self, key: (Text, Text), sent_at: Moment) { @received.add((key.1, sent_at)) }
+}
+
 pub type State {
   pub scores: store.Table<ScoreKey, Score> = store.Table(),
   pub next_number: Int = 0,
+
+  // By who asked, and whom.
+  pub requests: store.Table<(Text, Text), Moment, store.InMemory, RequestIndexes> = store.Table(),
+
+  // By player and friend, so each friendship has two rows.
+  pub friendships: store.Table<(Text, Text), Friendship> = store.Table(),
 }
 
 pub State is store.Tables
@@ -36,12 +54,34 @@ pub State is saved_state.Stored {
 
   fn rules(before: State, after: State, edit tx: Tx) {
     // A new table won't compile until it's listed here.
-    State { scores, next_number: _ } = after
+    State { scores, next_number: _, requests, friendships } = after
 
     only_game_adds = scores.all_changes(before.scores, (_, old_score, _) => {
       old_score is none and tx.role == game_role
     })
 
     tx.guard_rule("only the game server adds a score, and nobody edits one", only_game_adds)
+
+    own_requests = requests.all_changes(before.requests, ((asker, asked), _, sent_at) => {
+      asker == tx.user_id or (asked == tx.user_id and sent_at is none)
+    })
+
+    tx.guard_rule("players send their own requests, and end those they sent or got", own_requests)
+
+    both_agree = friendships.all_changes(before.friendships, ((one, other), _, friendship) => {
+      (one == tx.user_id and (friendship is none or before.requests.has((other, one))))
+        or (other == tx.user_id and (friendship is none or before.requests.has((one, other))))
+    })
+
+    tx.guard_rule(
+      "a friendship begins when its request is accepted, and only its players end it",
+      both_agree,
+    )
+
+    is_mutual = friendships.all_changes(before.friendships, ((one, other), _, friendship) => {
+      friendships.get((other, one)) == friendship and (one != other or friendship is none)
+    })
+
+    tx.guard_rule("a friendship is between two players, and is the same for both", is_mutual)
   }
 }

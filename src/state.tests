@@ -5,10 +5,19 @@ const first_score: ScoreKey = ("ann", "1", 0)
 
 fn score_of(points: Points) -> Score { Score { id: "{points}", points, at: Moment.epoch() } }
 
-// Returns whether the rules let this caller make the edit to a State in which Ann has one score.
+fn add_friendship(edit state: State, one: Str, other: Str) {
+  for key in [(one, other), (other, one)] {
+    state.friendships.put(key, Friendship { since: Moment.epoch(), first_number: 0 })
+  }
+}
+
+// Returns whether the rules let this caller make the edit to a State in which Ann has one score,
+// has asked Bo to be friends, and is friends with Cy.
 fn is_allowed(user_id: Str, role: Int, make_edit: fn(edit State)) -> Bool {
   var before = State { next_number: 1 }
   before.scores.insert(first_score, score_of(10))
+  before.requests.insert(("ann", "bo"), Moment.epoch())
+  add_friendship(edit before, "ann", "cy")
   var after = copy before, tx = saved_state.fake_tx(user_id, Moment.epoch(), role)
   make_edit(edit after)
   saved_state.run_rules(before, after, edit tx)
@@ -25,4 +34,25 @@ test "nobody edits or removes a score" {
   role = each(player_role, game_role)
   expect not is_allowed("ann", role, state => state.scores.put(first_score, score_of(11)))
   expect not is_allowed("ann", role, state => state.scores.remove(first_score))
+}
+
+test "players send their own requests, and end those they sent or got" {
+  who = each("ann", "bo", "cy")
+  expect is_allowed(who, player_role, state => state.requests.insert(("bo", "cy"), Moment.epoch()))
+    == (who == "bo")
+  expect is_allowed(who, player_role, state => state.requests.remove(("ann", "bo")))
+    == (who != "cy")
+}
+
+test "only the player who was asked begins a friendship" {
+  who = each("ann", "bo", "cy")
+  expect is_allowed(who, player_role, state => add_friendship(edit state, "ann", "bo"))
+    == (who == "bo")
+  expect not is_allowed(who, player_role, state => add_friendship(edit state, "bo", "cy"))
+}
+
+test "only its players end a friendship, and it ends for both" {
+  who = each("ann", "bo", "cy")
+  expect is_allowed(who, player_role, state => state.friendships.clear()) == (who != "bo")
+  expect not is_allowed(who, player_role, state => state.friendships.remove(("ann", "cy")))
 }

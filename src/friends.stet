@@ -1,0 +1,108 @@
+// Friendships, which take the consent of both players.
+
+import error
+import json { Json }
+import server/http { Reply, Request, Response }
+import server/verbs { Verbs }
+import ./access { Player }
+import ./accounts
+import ./paging { Paging }
+import ./state { database, Friendship, max_friends, max_sent_requests, State }
+
+pub fn add_routes(edit router: http.Router<Text>) {
+  router.read("GET /friends", list_friends)
+  router.read("GET /friend-requests", list_requests)
+  router.write("PUT /friends/:name", add_friend)
+  router.write("DELETE /friends/:name", remove_friend)
+}
+
+pub type Status = asked | friends
+
+// Asks `other` to be friends, or accepts if they have already asked.
+pub fn befriend(edit state: State, player: Str, other: Str, now: Moment) -> Status {
+  if player == other {
+    fail error.bad_request("You can't be your own friend.", code: "yourself")
+  }
+
+  if state.friendships.has((player, other)) { return :friends }
+  if state.requests.has((player, other)) { return :asked }
+
+  if not state.requests.has((other, player)) {
+    if state.requests.count_under(player) >= max_sent_requests {
+      fail error.conflict("You have too many unanswered requests.", code: "too_many_requests")
+    }
+
+    state.requests.insert((player, other), now)
+    return :asked
+  }
+
+  if state.friendships.count_under(player) >= max_friends
+      or state.friendships.count_under(other) >= max_friends {
+    fail error.conflict("One of you has too many friends.", code: "too_many_friends")
+  }
+
+  friendship = Friendship { since: now, first_number: state.next_number }
+  state.requests.remove((other, player))
+  state.friendships.put((player, other), friendship)
+  state.friendships.put((other, player), friendship)
+  :friends
+}
+
+// Ends a friendship, or withdraws or declines a request.
+pub fn unfriend(edit state: State, player: Str, other: Str) {
+  state.requests.remove((player, other))
+  state.requests.remove((other, player))
+  state.friendships.remove((player, other))
+  state.friendships.remove((other, player))
+}
+
+data StatusReply is Json { status: Status }
+
+fn add_friend(player: Player, request: Request, name: Str) -> Response {
+  database.write(request, player.caller, (state, tx) => {
+    status = befriend(edit state, tx.user_id, accounts.id_of(tx.members, name), tx.now)
+    http.json_of(200, StatusReply { status })
+  })
+}
+
+fn remove_friend(player: Player, request: Request, name: Str) -> Response {
+  database.write(request, player.caller, (state, tx) => {
+    unfriend(edit state, tx.user_id, accounts.id_of(tx.members, name))
+    http.empty(204)
+  })
+}
+
+data Contact is Json { name: Text, since: Moment }
+data FriendsReply is Json { friends: List<Contact>, asked: List<Contact> }
+
+fn list_friends(player: Player, request: Request) -> FriendsReply {
+  accounts.read_with_names(request, (state, names) => {
+    friends = state.friendships.all().under(player.caller.id).map(row => {
+      Contact { name: accounts.name_of(names, row.key().1), since: row.value().since }
+    })
+
+    asked = state.requests.all().under(player.caller.id).map(row => {
+      Contact { name: accounts.name_of(names, row.key().1), since: row.value() }
+    })
+
+    FriendsReply {
+      friends: friends.sorted_by(it => it.name),
+      asked: asked.sorted_by(it => it.name),
+    }
+  })
+}
+
+data RequestsReply { requests: List<Contact>, next: Text? }
+RequestsReply is Json { writes_null = true }
+
+// Any number of players may ask the same one, so this list comes in pages.
+fn list_requests(player: Player, request: Request, paging: Paging) -> RequestsReply {
+  accounts.read_with_names(request, (state, names) => {
+    received = state.requests.all_by(it => it.received).under(player.caller.id).reversed()
+    page = received.page(paging.from, paging.limit, ((asker, _), since) => {
+      Contact { name: accounts.name_of(names, asker), since }
+    })
+
+    RequestsReply { requests: page.items, next: page.next }
+  })
+}
