@@ -10,12 +10,14 @@ import server/saved_state
 import ./access
 import ./accounts
 import ./friends
+import ./ranking
 import ./scores
 import ./state { database }
 
 fn add_routes(edit router: http.Router<Text>) {
   accounts.add_routes(edit router)
   friends.add_routes(edit router)
+  ranking.add_routes(edit router)
   scores.add_routes(edit router)
   router.health("/healthz", () => true)
 }

@@ -26,3 +26,23 @@ pub fn game() -> TestClient {
 pub fn score_body(player: Str, level: Str, points: Int) -> Text {
   json.object().put("player", player).put("level", level).put("points", points).finish()
 }
+
+// Returns the score's id.
+pub fn submit(player: Str, level: Str, points: Int) -> Text {
+  game().post("/scores", score_body(player, level, points)).text_at("id")
+}
+
+pub fn befriend(one: Str, other: Str) {
+  _ = log_in(one).put("/friends/{other}", "")
+  expect log_in(other).put("/friends/{one}", "").text_at("status") == "friends"
+}
+
+// Describes each item of a list in the reply. `describe` is given the item's path.
+pub fn items_of(reply: Reply, list: Str, describe: fn(Str) -> Text) -> List<Text> {
+  List.filled_by(reply.int_at("{list}.size"), i => describe("{list}.{i}"))
+}
+
+pub fn ranking_seen_by(player: TestClient, level: Str) -> List<Text> {
+  reply = player.get("/levels/{level}/ranking")
+  items_of(reply, "ranking", it => "{reply.text_at("{it}.player")} {reply.int_at("{it}.points")}")
+}

@@ -5,6 +5,7 @@ import server/http { Created, Reply, Request, Response }
 import server/verbs { Verbs }
 import ./access { GameServer }
 import ./accounts
+import ./bests
 import ./state { database, Level, Points, Score }
 
 pub fn add_routes(edit router: http.Router<Text>) { router.write("POST /scores", submit) }
@@ -16,8 +17,7 @@ fn submit(game: GameServer, request: Request, new: NewScore) -> Response {
   database.write(request, game.caller, (state, tx) => {
     player = accounts.id_of(tx.members, new.player)
     score = Score { id: tx.new_id(), points: new.points, at: tx.now }
-    state.scores.insert((player, new.level, state.next_number), score)
-    state.next_number += 1
+    bests.add_score(edit state, player, new.level, score)
 
     name = accounts.name_of(tx.members, player)
     Created(ScoreReply {

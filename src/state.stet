@@ -22,6 +22,9 @@ pub type ScoreKey = (Text, Text, Int)
 
 pub data Score { id: Text, points: Points, at: Moment }
 
+// A personal best: a score that's higher than all of its player's earlier ones on that level.
+pub data Best { number: Int, points: Points, at: Moment }
+
 pub const max_friends = 500
 pub const max_sent_requests = 500
 
@@ -36,6 +39,7 @@ pub RequestIndexes is store.Indexes<(Text, Text), Moment> {
 
 pub type State {
   pub scores: store.Table<ScoreKey, Score> = store.Table(),
+  pub bests: store.Table<ScoreKey, Best> = store.Table(),
   pub next_number: Int = 0,
 
   // By who asked, and whom.
@@ -54,7 +58,7 @@ pub State is saved_state.Stored {
 
   fn rules(before: State, after: State, edit tx: Tx) {
     // A new table won't compile until it's listed here.
-    State { scores, next_number: _, requests, friendships } = after
+    State { scores, bests: _, next_number: _, requests, friendships } = after
 
     only_game_adds = scores.all_changes(before.scores, (_, old_score, _) => {
       old_score is none and tx.role == game_role

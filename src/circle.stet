@@ -1,0 +1,30 @@
+// A player's circle, which is all that their feed and their rankings may look at.
+
+import ./state { Best, State }
+
+// `first_number` is the number of the first score that arrived with this player in the circle.
+data Member { player: Text, first_number: Int }
+
+pub type Circle { pub readonly owner: Text, members: List<Member> }
+
+pub fn Circle.new(state: State, owner: Str) -> Circle {
+  var members: List<Member> = [Member { player: owner, first_number: 0 }]
+  for ((_, friend), friendship) in state.friendships.all().under(owner).to_list() {
+    members.push(Member { player: friend, first_number: friendship.first_number })
+  }
+
+  Circle { owner, members }
+}
+
+// A member who has a score on some level, with their personal bests there from first to last.
+pub data Contender { player: Text, first_number: Int, bests: List<Best> } where bests.size > 0
+
+pub fn Contender.best(self) -> Best { @bests[@bests.size - 1] }
+
+pub fn Circle.contenders(self, state: State, level: Str) -> List<Contender> {
+  @members.filter_map(member => {
+    bests = state.bests.all().under((member.player, level)).values()
+    if bests.is_empty() { return none }
+    Contender { player: member.player, first_number: member.first_number, bests }
+  })
+}
