@@ -6,17 +6,26 @@ import server/config
 import server/http { SignedIn }
 import server/members
 import server/verbs { NoDatabase }
-import ./state { database, game_role, player_role }
+import ./state { database, game_role, moderator_role, player_role }
 
 // The tokens of the callers who have no account.
-pub type Tokens { game: config.Tokens }
+pub type Tokens { game: config.Tokens, moderators: config.Tokens }
 
-pub fn tokens_from_env() -> Tokens { Tokens { game: config.tokens_from_env("GAME_TOKENS") } }
+pub fn tokens_from_env() -> Tokens {
+  Tokens {
+    game: config.tokens_from_env("GAME_TOKENS"),
+    moderators: config.tokens_from_env("MODERATOR_TOKENS"),
+  }
+}
 
 // A token's name gets a prefix, so that it can't be taken for another kind of caller's id.
 pub fn sign_in(request: http.SignInRequest, tokens: Tokens) -> auth.SignIn<Text> {
   if auth.verify_token(request.bearer(), tokens.game) is some(proof) {
     return auth.by_proof_lookup(proof, known => :found("game:{known.subject}", game_role))
+  }
+
+  if auth.verify_token(request.bearer(), tokens.moderators) is some(proof) {
+    return auth.by_proof_lookup(proof, known => :found("moderator:{known.subject}", moderator_role))
   }
 
   members.identify_caller(request, database.members())
@@ -45,5 +54,15 @@ pub GameServer is verbs.Caller<Text> {
   fn admit(take by: SignedIn<Text>, _given: (), edit _tx: NoDatabase) -> GameServer {
     require_role(by, game_role)
     GameServer { caller: by }
+  }
+}
+
+pub check Moderator { pub readonly caller: SignedIn<Text> }
+
+pub Moderator is verbs.Caller<Text> {
+  checks = ["moderator"]
+  fn admit(take by: SignedIn<Text>, _given: (), edit _tx: NoDatabase) -> Moderator {
+    require_role(by, moderator_role)
+    Moderator { caller: by }
   }
 }

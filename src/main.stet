@@ -10,6 +10,7 @@ import server/saved_state
 import ./access
 import ./accounts
 import ./friends
+import ./moderation
 import ./ranking
 import ./scores
 import ./state { database }
@@ -17,6 +18,7 @@ import ./state { database }
 fn add_routes(edit router: http.Router<Text>) {
   accounts.add_routes(edit router)
   friends.add_routes(edit router)
+  moderation.add_routes(edit router)
   ranking.add_routes(edit router)
   scores.add_routes(edit router)
   router.health("/healthz", () => true)

@@ -5,9 +5,14 @@ import server/scenarios { Reply, TestClient, anonymous, as_user }
 import ./main
 
 const game_token = "game-token-for-the-tests"
+const moderator_token = "moderator-token-for-the-tests"
 
 pub fn with_server(scene: fn()) {
-  scenarios.run(main.main, settings: ["GAME_TOKENS=main:{game_token}"], scene)
+  scenarios.run(
+    main.main,
+    settings: ["GAME_TOKENS=main:{game_token}", "MODERATOR_TOKENS=mo:{moderator_token}"],
+    scene,
+  )
 }
 
 pub fn sign_up(name: Str) -> TestClient {
@@ -23,6 +28,10 @@ pub fn game() -> TestClient {
   as_user("game").with_header("authorization", "Bearer {game_token}")
 }
 
+pub fn moderator() -> TestClient {
+  as_user("mo").with_header("authorization", "Bearer {moderator_token}")
+}
+
 pub fn score_body(player: Str, level: Str, points: Int) -> Text {
   json.object().put("player", player).put("level", level).put("points", points).finish()
 }
@@ -30,6 +39,10 @@ pub fn score_body(player: Str, level: Str, points: Int) -> Text {
 // Returns the score's id.
 pub fn submit(player: Str, level: Str, points: Int) -> Text {
   game().post("/scores", score_body(player, level, points)).text_at("id")
+}
+
+pub fn strike(id: Str) {
+  expect moderator().put("/scores/{id}/strike", `{"reason":"false"}`).status() == 200
 }
 
 pub fn befriend(one: Str, other: Str) {

@@ -1,11 +1,13 @@
 // The stored data, and the rules that every change to it has to follow.
 
+import json { Json }
 import server/saved_state { Tx }
 import server/store
 
 // These aren't ranks: no role may do what another may.
 pub const player_role = 0
 pub const game_role = 1
+pub const moderator_role = 2
 
 // Every JSON reader can hold a number of this size exactly.
 pub type Points = Int where 0 <= it <= 999_999_999_999_999
@@ -16,14 +18,33 @@ pub type Level = Text
     "must be 1 to 64 ASCII letters, digits, hyphens or underscores"
 
 // A score's player, its level and its number. Scores are numbered as they arrive, so a lower number
-// is an earlier score, whatever the clock said. Numbers are never shown, since their gaps would
-// tell of other scores.
+// is an earlier score, whatever the clock said. Numbers are never shown to players, since their
+// gaps would tell of other scores.
 pub type ScoreKey = (Text, Text, Int)
 
-pub data Score { id: Text, points: Points, at: Moment }
+pub type Reason = Text
+  where not it.is_blank() and it.char_count() <= 500, "must be 1 to 500 characters"
+
+pub data Strike is Json { by: Text, reason: Reason, at: Moment }
+pub data Score { id: Text, points: Points, at: Moment, strike: Strike? = none }
+
+pub data ScoreIndexes { id: store.Index<Text> }
+
+pub ScoreIndexes is store.Indexes<ScoreKey, Score> {
+  fn add_keys(edit self, _key: ScoreKey, score: Score) { @id.add_unique(score.id) }
+}
 
 // A personal best: a score that's higher than all of its player's earlier ones on that level.
+// Struck scores don't count.
 pub data Best { number: Int, points: Points, at: Moment }
+
+pub data BestIndexes { rank: store.Index<(Text, Int, Int)> }
+
+pub BestIndexes is store.Indexes<ScoreKey, Best> {
+  fn add_keys(edit self, key: ScoreKey, best: Best) {
+    @rank.add((key.1, -best.points, best.number))
+  }
+}
 
 pub const max_friends = 500
 pub const max_sent_requests = 500
@@ -38,8 +59,8 @@ pub RequestIndexes is store.Indexes<(Text, Text), Moment> {
 }
 
 pub type State {
-  pub scores: store.Table<ScoreKey, Score> = store.Table(),
-  pub bests: store.Table<ScoreKey, Best> = store.Table(),
+  pub scores: store.Table<ScoreKey, Score, store.InMemory, ScoreIndexes> = store.Table(),
+  pub bests: store.Table<ScoreKey, Best, store.InMemory, BestIndexes> = store.Table(),
   pub next_number: Int = 0,
 
   // By who asked, and whom.
@@ -60,11 +81,18 @@ pub State is saved_state.Stored {
     // A new table won't compile until it's listed here.
     State { scores, bests: _, next_number: _, requests, friendships } = after
 
-    only_game_adds = scores.all_changes(before.scores, (_, old_score, _) => {
-      old_score is none and tx.role == game_role
+    only_game_adds = scores.all_changes(before.scores, (_, old_score, score) => {
+      old_score is not none or (tx.role == game_role and score?.strike is none)
     })
 
-    tx.guard_rule("only the game server adds a score, and nobody edits one", only_game_adds)
+    tx.guard_rule("only the game server adds a score", only_game_adds)
+
+    only_struck = scores.all_changes(before.scores, (_, old_score, score) => {
+      was = old_score else return true
+      tx.role == moderator_role and score is some(now) and Score { ..now, strike: none } == was
+    })
+
+    tx.guard_rule("a score changes only by a moderator's strike, which is final", only_struck)
 
     own_requests = requests.all_changes(before.requests, ((asker, asked), _, sent_at) => {
       asker == tx.user_id or (asked == tx.user_id and sent_at is none)

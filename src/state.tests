@@ -25,15 +25,36 @@ fn is_allowed(user_id: Str, role: Int, make_edit: fn(edit State)) -> Bool {
 }
 
 test "only the game server adds a score" {
-  role = each(player_role, game_role)
+  role = each(player_role, game_role, moderator_role)
   expect is_allowed("ann", role, state => state.scores.insert(("ann", "1", 1), score_of(5)))
     == (role == game_role)
 }
 
 test "nobody edits or removes a score" {
-  role = each(player_role, game_role)
+  role = each(player_role, game_role, moderator_role)
   expect not is_allowed("ann", role, state => state.scores.put(first_score, score_of(11)))
   expect not is_allowed("ann", role, state => state.scores.remove(first_score))
+}
+
+test "only a moderator strikes a score" {
+  role = each(player_role, game_role, moderator_role)
+  struck = Score {
+    ..score_of(10),
+    strike: Strike { by: "mo", reason: "false", at: Moment.epoch() },
+  }
+
+  expect is_allowed("mo", role, state => state.scores.put(first_score, struck))
+    == (role == moderator_role)
+}
+
+test "a strike can't be undone" {
+  var before = State {}, tx = saved_state.fake_tx("mo", Moment.epoch(), moderator_role)
+  strike = Strike { by: "mo", reason: "false", at: Moment.epoch() }
+  before.scores.insert(first_score, Score { ..score_of(10), strike })
+  var after = copy before
+  after.scores.put(first_score, score_of(10))
+  saved_state.run_rules(before, after, edit tx)
+  expect tx.broken_rule is not none
 }
 
 test "players send their own requests, and end those they sent or got" {

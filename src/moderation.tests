@@ -1,0 +1,91 @@
+import tasks
+import server/scenarios { Reply, kill, start }
+import ./scenes { game, items_of, moderator, ranking_seen_by, sign_up, strike, submit, with_server }
+
+with scenarios
+
+fn points_in(reply: Reply) -> List<Text> {
+  items_of(reply, "scores", it => reply.json_at("{it}.points"))
+}
+
+test "striking a false score brings back the honest ones that it hid" {
+  with_server(() => {
+    ann = sign_up("ann")
+    ids = [10, 9_999, 30, 20].map(points => submit("ann", "1", points))
+    expect ranking_seen_by(ann, "1") == ["ann 9999"]
+
+    for (index, left) in [(1, "ann 30"), (2, "ann 20"), (0, "ann 20")] {
+      strike(ids[index])
+      expect ranking_seen_by(ann, "1") == [left]
+    }
+
+    strike(ids[3])
+    kill()
+    start([])
+    expect ranking_seen_by(ann, "1").is_empty()
+  })
+}
+
+test "a strike records who made it and why, and a second one changes nothing" {
+  with_server(() => {
+    _ = sign_up("ann")
+    id = submit("ann", "1", 10)
+    for reason in ["too fast", "again"] {
+      reply = moderator().put("/scores/{id}/strike", "\{\"reason\":\"{reason}\"}")
+      expect reply.text_at("strike.by") == "moderator:mo"
+      expect reply.text_at("strike.reason") == "too fast"
+    }
+
+    expect moderator().put("/scores/unknown/strike", `{"reason":"x"}`).status() == 404
+    expect moderator().put("/scores/{id}/strike", `{"reason":" "}`).status() == 400
+  })
+}
+
+test "only a moderator lists or strikes scores, and a moderator can't submit one" {
+  with_server(() => {
+    ann = sign_up("ann")
+    id = submit("ann", "1", 10)
+    for caller in [ann, game()] {
+      expect caller.put("/scores/{id}/strike", `{"reason":"x"}`).status() == 403
+      expect caller.get("/players/ann/scores").status() == 403
+      expect caller.get("/levels/1/scores").status() == 403
+    }
+
+    expect moderator().post("/scores", `{"player":"ann","level":"1","points":5}`).status() == 403
+  })
+}
+
+test "a moderator lists a level's top scores, and all of a player's" {
+  with_server(() => {
+    _ = (sign_up("ann"), sign_up("bo"))
+    for (player, level, points) in [
+      ("ann", "1", 10),
+      ("bo", "1", 15),
+      ("ann", "1", 5),
+      ("ann", "10", 7),
+    ] {
+      _ = submit(player, level, points)
+    }
+
+    strike(submit("ann", "1", 99))
+    expect points_in(moderator().get("/levels/1/scores")) == ["15", "10"]
+    expect points_in(moderator().get("/players/ann/scores")) == ["7", "99", "5", "10"]
+
+    first = moderator().get("/players/ann/scores?level=1&limit=2")
+    expect points_in(first) == ["99", "5"] and first.text_at("scores.0.strike.reason") == "false"
+    expect points_in(moderator().get("/players/ann/scores?level=1&from={first.text_at("next")}"))
+      == ["10"]
+  })
+}
+
+test "a score that arrives during a strike isn't hidden by the struck one" {
+  with_server(() => {
+    ann = sign_up("ann")
+    id = submit("ann", "1", 9_999)
+    simulate(only: [], () => {
+      _ = tasks.all(() => strike(id), () => submit("ann", "1", 10))
+    })
+
+    expect ranking_seen_by(ann, "1") == ["ann 10"]
+  })
+}
