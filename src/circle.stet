@@ -16,6 +16,21 @@ pub fn Circle.new(state: State, owner: Str) -> Circle {
   Circle { owner, members }
 }
 
+// Returns the levels on which a member has set a personal best since that time.
+pub fn Circle.levels_improved(self, state: State, since: Moment) -> List<Text> {
+  var levels = Set<Text>()
+  for member in @members {
+    for row in state.bests
+        .all_by(it => it.recent)
+        .under(member.player)
+        .from((member.player, since)) {
+      levels.add(row.key().1)
+    }
+  }
+
+  levels.keys()
+}
+
 // A member who has a score on some level, with their personal bests there from first to last.
 pub data Contender { player: Text, first_number: Int, bests: List<Best> } where bests.size > 0
 

@@ -9,6 +9,7 @@ import server/http
 import server/saved_state
 import ./access
 import ./accounts
+import ./feed
 import ./friends
 import ./moderation
 import ./ranking
@@ -17,6 +18,7 @@ import ./state { database }
 
 fn add_routes(edit router: http.Router<Text>) {
   accounts.add_routes(edit router)
+  feed.add_routes(edit router)
   friends.add_routes(edit router)
   moderation.add_routes(edit router)
   ranking.add_routes(edit router)

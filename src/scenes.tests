@@ -59,3 +59,8 @@ pub fn ranking_seen_by(player: TestClient, level: Str) -> List<Text> {
   reply = player.get("/levels/{level}/ranking")
   items_of(reply, "ranking", it => "{reply.text_at("{it}.player")} {reply.int_at("{it}.points")}")
 }
+
+pub fn feed_of(player: TestClient) -> List<Text> {
+  reply = player.get("/feed")
+  items_of(reply, "stories", it => reply.text_at("{it}.text"))
+}

@@ -38,11 +38,12 @@ pub ScoreIndexes is store.Indexes<ScoreKey, Score> {
 // Struck scores don't count.
 pub data Best { number: Int, points: Points, at: Moment }
 
-pub data BestIndexes { rank: store.Index<(Text, Int, Int)> }
+pub data BestIndexes { rank: store.Index<(Text, Int, Int)>, recent: store.Index<(Text, Moment)> }
 
 pub BestIndexes is store.Indexes<ScoreKey, Best> {
   fn add_keys(edit self, key: ScoreKey, best: Best) {
     @rank.add((key.1, -best.points, best.number))
+    @recent.add((key.0, best.at))
   }
 }
 

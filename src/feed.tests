@@ -1,0 +1,111 @@
+import server/scenarios { TestClient, day, move_clock }
+import ./scenes { befriend, feed_of, sign_up, strike, submit, with_server }
+
+with scenarios
+
+// Runs a scene in which Ann and Bo are friends.
+fn with_two_friends(scene: fn(TestClient, TestClient)) {
+  with_server(() => {
+    (ann, bo) = (sign_up("ann"), sign_up("bo"))
+    befriend("ann", "bo")
+    scene(ann, bo)
+  })
+}
+
+fn play(level: Str, scores: [(Str, Int)]) {
+  for (player, points) in scores { _ = submit(player, level, points) }
+}
+
+test "both friends hear of an overtaking" {
+  with_two_friends((ann, bo) => {
+    play("1", [("ann", 1_000)])
+    expect feed_of(ann).is_empty() and feed_of(bo).is_empty()
+
+    play("1", [("bo", 1_200)])
+    expect feed_of(ann) == ["bo passed you on level 1 with 1,200."]
+    expect feed_of(bo) == ["You passed ann on level 1 with 1,200."]
+
+    reply = ann.get("/feed")
+    expect reply.text_at("stories.0.kind") == "overtaking"
+    expect reply.text_at("stories.0.player") == "bo" and reply.int_at("stories.0.points") == 1_200
+    expect reply.json_at("stories.0.passed") == `[{"player":"ann","points":1000}]`
+  })
+}
+
+test "drawing level isn't an overtaking, nor is pulling further ahead" {
+  with_two_friends((ann, _) => {
+    play("1", [("ann", 10), ("bo", 5), ("ann", 20), ("bo", 20)])
+    expect feed_of(ann).is_empty()
+
+    play("1", [("bo", 21), ("bo", 30)])
+    expect feed_of(ann) == ["bo passed you on level 1 with 21."]
+  })
+}
+
+test "breaking a tie is an overtaking, even for the player who ranked first" {
+  with_two_friends((ann, _) => {
+    play("1", [("bo", 0), ("ann", 0), ("bo", 1)])
+    expect feed_of(ann) == ["bo passed you on level 1 with 1."]
+  })
+}
+
+test "only scores that are sent during a friendship make stories" {
+  with_server(() => {
+    (ann, _) = (sign_up("ann"), sign_up("bo"))
+    play("1", [("ann", 10), ("bo", 20)])
+    befriend("ann", "bo")
+    play("1", [("bo", 30)])
+    expect feed_of(ann).is_empty()
+
+    play("1", [("ann", 40)])
+    expect feed_of(ann) == ["You passed bo on level 1 with 40."]
+
+    _ = ann.delete("/friends/bo")
+    expect feed_of(ann).is_empty()
+    befriend("ann", "bo")
+    expect feed_of(ann).is_empty()
+  })
+}
+
+test "a strike removes the false story, and tells the one that it hid" {
+  with_two_friends((ann, _) => {
+    play("1", [("ann", 10)])
+    false_score = submit("bo", "1", 999)
+    play("1", [("bo", 15)])
+    expect feed_of(ann) == ["bo passed you on level 1 with 999."]
+
+    strike(false_score)
+    expect feed_of(ann) == ["bo passed you on level 1 with 15."]
+  })
+}
+
+test "one score that passes several friends is one story" {
+  with_server(() => {
+    ann = sign_up("ann")
+    for points, name in ["bo", "cy", "di", "ed"] {
+      _ = sign_up(name)
+      play("1", [(name, points)])
+      befriend("ann", name)
+    }
+
+    play("1", [("ann", 9)])
+    expect feed_of(ann) == ["You passed ed, di and 2 others on level 1 with 9."]
+    expect ann.get("/feed").int_at("stories.0.passed.size") == 4
+  })
+}
+
+test "a story names up to three players" {
+  expect listed(["bo"]) == "bo" and listed(["bo", "cy"]) == "bo and cy"
+  expect listed(["bo", "cy", "di"]) == "bo, cy and di"
+}
+
+test "a feed has ten stories at most, and each lasts two weeks" {
+  with_two_friends((ann, _) => {
+    for level in 0..11 { play("{level}", [("ann", 1), ("bo", 2)]) }
+    move_clock(day * 14 - 1m)
+    expect feed_of(ann) == List.filled_by(10, i => "bo passed you on level {10 - i} with 2.")
+
+    move_clock(2m)
+    expect feed_of(ann).is_empty()
+  })
+}
