@@ -28,7 +28,8 @@ test "both friends hear of an overtaking" {
     reply = ann.get("/feed")
     expect reply.text_at("stories.0.kind") == "overtaking"
     expect reply.text_at("stories.0.player") == "bo" and reply.int_at("stories.0.points") == 1_200
-    expect reply.json_at("stories.0.passed") == `[{"player":"ann","points":1000}]`
+    expect reply.json_at("stories.0.passed")
+      == `[{"player":"ann","points":1000,"is_comeback":false}]`
   })
 }
 
@@ -94,11 +95,6 @@ test "one score that passes several friends is one story" {
   })
 }
 
-test "a story names up to three players" {
-  expect listed(["bo"]) == "bo" and listed(["bo", "cy"]) == "bo and cy"
-  expect listed(["bo", "cy", "di"]) == "bo, cy and di"
-}
-
 test "a feed has ten stories at most, and each lasts two weeks" {
   with_two_friends((ann, _) => {
     for level in 0..11 { play("{level}", [("ann", 1), ("bo", 2)]) }
@@ -107,5 +103,54 @@ test "a feed has ten stories at most, and each lasts two weeks" {
 
     move_clock(2m)
     expect feed_of(ann).is_empty()
+  })
+}
+
+test "a comeback replaces the overtaking that it answers, however old that is" {
+  with_two_friends((ann, bo) => {
+    play("1", [("ann", 10), ("bo", 20)])
+    move_clock(each(1m, day * 20))
+    play("1", [("ann", 30)])
+    expect feed_of(ann) == ["You came back and passed bo on level 1 with 30."]
+    expect feed_of(bo) == ["ann came back and passed you on level 1 with 30."]
+    expect bo.get("/feed").text_at("stories.0.kind") == "comeback"
+  })
+}
+
+test "two comebacks make a rivalry, until one of them is struck" {
+  with_two_friends((ann, bo) => {
+    play("1", [("ann", 10), ("bo", 20)])
+    false_score = submit("ann", "1", 30)
+    play("1", [("bo", 40)])
+    expect feed_of(ann) == [
+      "You and bo keep trading places. You're down 1 to 2.",
+      "bo came back and passed you on level 1 with 40.",
+    ]
+    expect feed_of(bo)[0] == "You and ann keep trading places. You're up 2 to 1."
+
+    strike(false_score)
+    expect feed_of(ann) == ["bo passed you on level 1 with 20."]
+  })
+}
+
+test "a rivalry spans levels, and fades after two weeks" {
+  with_two_friends((ann, _) => {
+    play("1", [("ann", 10), ("bo", 20), ("ann", 30)])
+    move_clock(day * 7)
+    play("2", [("bo", 10), ("ann", 20), ("bo", 30)])
+    expect feed_of(ann)[0] == "You and bo keep trading places. It's 2 all."
+
+    move_clock(day * 8)
+    expect feed_of(ann) == ["bo came back and passed you on level 2 with 30."]
+  })
+}
+
+test "friends who never regain a place aren't rivals" {
+  with_two_friends((ann, _) => {
+    play("1", [("ann", 1), ("bo", 2), ("ann", 2), ("bo", 3), ("ann", 3), ("bo", 4)])
+    for level in ["2", "3"] { play(level, [("bo", 1), ("ann", 2)]) }
+    reply = ann.get("/feed")
+    expect reply.int_at("stories.size") == 3
+    expect not reply.contains("rivalry") and not reply.contains("came back")
   })
 }

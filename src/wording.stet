@@ -1,0 +1,82 @@
+// Puts stories into the JSON and the words that their reader gets.
+
+import json { Json }
+import server/members { Members }
+import ./accounts { name_of }
+import ./state { Best }
+import ./stories { Duel, Move, Story }
+
+pub data PassedReply { player: Text, points: Int, is_comeback: Bool }
+
+pub data MoveReply {
+  text: Text,
+  at: Moment,
+  player: Text,
+  level: Text,
+  points: Int,
+  passed: List<PassedReply>,
+}
+
+pub data RivalryReply { text: Text, at: Moment, rival: Text, you_passed: Int, they_passed: Int }
+
+pub type StoryReply = overtaking(MoveReply) | comeback(MoveReply) | rivalry(RivalryReply)
+pub StoryReply is Json { tag = :member("kind") }
+
+pub fn tell(story: Story, reader: Str, names: Members) -> StoryReply {
+  match story {
+    :move(move) => tell_move(move, reader, names)
+    :rivalry(duel) => tell_rivalry(duel, names)
+  }
+}
+
+fn tell_move(move: Move, reader: Str, names: Members) -> StoryReply {
+  Best { points, at, .. } = move.best
+  player = name_of(names, move.player)
+  passed = move.passed
+    .map(it => PassedReply {
+      player: name_of(names, it.player),
+      points: it.points,
+      is_comeback: it.is_comeback,
+    })
+    .sorted_by(it => (not it.is_comeback, -it.points, it.player))
+
+  (who, whom) = if move.player == reader {
+    ("You", listed(passed.map(it => it.player)))
+  } else {
+    (player, "you")
+  }
+
+  did = if move.is_comeback() { "came back and passed" } else { "passed" }
+  text = "{who} {did} {whom} on level {move.level} with {points.with_commas()}."
+  reply = MoveReply { text, at, player, level: move.level, points, passed }
+  if move.is_comeback() { :comeback(reply) } else { :overtaking(reply) }
+}
+
+// Names three players at most.
+fn listed(names: [Text]) -> Text {
+  match names {
+    [first, second, third] => "{first}, {second} and {third}"
+    [first, second, _, ..] => "{first}, {second} and {names.size - 2} others"
+    else => names.join(" and ")
+  }
+}
+
+fn tell_rivalry(duel: Duel, names: Members) -> StoryReply {
+  rival = name_of(names, duel.friend)
+  tally = if duel.won > duel.lost {
+    "You're up {duel.won} to {duel.lost}."
+  } else if duel.won < duel.lost {
+    "You're down {duel.won} to {duel.lost}."
+  } else {
+    "It's {duel.won} all."
+  }
+
+  text = "You and {rival} keep trading places. {tally}"
+  :rivalry(RivalryReply {
+    text,
+    at: duel.latest.at,
+    rival,
+    you_passed: duel.won,
+    they_passed: duel.lost,
+  })
+}
