@@ -1,5 +1,5 @@
 import server/scenarios { TestClient, day, move_clock }
-import ./scenes { befriend, feed_of, sign_up, strike, submit, with_server }
+import ./scenes { befriend, feed_of, play, sign_up, strike, submit, with_server }
 
 with scenarios
 
@@ -12,18 +12,14 @@ fn with_two_friends(scene: fn(TestClient, TestClient)) {
   })
 }
 
-fn play(level: Str, scores: [(Str, Int)]) {
-  for (player, points) in scores { _ = submit(player, level, points) }
-}
-
 test "both friends hear of an overtaking" {
   with_two_friends((ann, bo) => {
     play("1", [("ann", 1_000)])
     expect feed_of(ann).is_empty() and feed_of(bo).is_empty()
 
     play("1", [("bo", 1_200)])
-    expect feed_of(ann) == ["bo passed you on level 1 with 1,200."]
-    expect feed_of(bo) == ["You passed ann on level 1 with 1,200."]
+    expect feed_of(ann) == ["bo passed you on level 1 with 1,200, taking the lead."]
+    expect feed_of(bo) == ["You passed ann on level 1 with 1,200, taking the lead."]
 
     reply = ann.get("/feed")
     expect reply.text_at("stories.0.kind") == "overtaking"
@@ -39,7 +35,7 @@ test "drawing level isn't an overtaking, nor is pulling further ahead" {
     expect feed_of(ann).is_empty()
 
     play("1", [("bo", 21), ("bo", 30)])
-    expect feed_of(ann) == ["bo passed you on level 1 with 21."]
+    expect feed_of(ann) == ["bo passed you on level 1 with 21, taking the lead."]
   })
 }
 
@@ -59,7 +55,7 @@ test "only scores that are sent during a friendship make stories" {
     expect feed_of(ann).is_empty()
 
     play("1", [("ann", 40)])
-    expect feed_of(ann) == ["You passed bo on level 1 with 40."]
+    expect feed_of(ann) == ["You passed bo on level 1 with 40, taking the lead."]
 
     _ = ann.delete("/friends/bo")
     expect feed_of(ann).is_empty()
@@ -73,10 +69,10 @@ test "a strike removes the false story, and tells the one that it hid" {
     play("1", [("ann", 10)])
     false_score = submit("bo", "1", 999)
     play("1", [("bo", 15)])
-    expect feed_of(ann) == ["bo passed you on level 1 with 999."]
+    expect feed_of(ann) == ["bo passed you on level 1 with 999, taking the lead."]
 
     strike(false_score)
-    expect feed_of(ann) == ["bo passed you on level 1 with 15."]
+    expect feed_of(ann) == ["bo passed you on level 1 with 15, taking the lead."]
   })
 }
 
@@ -90,7 +86,7 @@ test "one score that passes several friends is one story" {
     }
 
     play("1", [("ann", 9)])
-    expect feed_of(ann) == ["You passed ed, di and 2 others on level 1 with 9."]
+    expect feed_of(ann) == ["You passed ed, di and 2 others on level 1 with 9, taking the lead."]
     expect ann.get("/feed").int_at("stories.0.passed.size") == 4
   })
 }
@@ -99,7 +95,8 @@ test "a feed has ten stories at most, and each lasts two weeks" {
   with_two_friends((ann, _) => {
     for level in 0..11 { play("{level}", [("ann", 1), ("bo", 2)]) }
     move_clock(day * 14 - 1m)
-    expect feed_of(ann) == List.filled_by(10, i => "bo passed you on level {10 - i} with 2.")
+    expect feed_of(ann)
+      == List.filled_by(10, i => "bo passed you on level {10 - i} with 2, taking the lead.")
 
     move_clock(2m)
     expect feed_of(ann).is_empty()
@@ -111,8 +108,8 @@ test "a comeback replaces the overtaking that it answers, however old that is" {
     play("1", [("ann", 10), ("bo", 20)])
     move_clock(each(1m, day * 20))
     play("1", [("ann", 30)])
-    expect feed_of(ann) == ["You came back and passed bo on level 1 with 30."]
-    expect feed_of(bo) == ["ann came back and passed you on level 1 with 30."]
+    expect feed_of(ann) == ["You came back and passed bo on level 1 with 30, taking the lead."]
+    expect feed_of(bo) == ["ann came back and passed you on level 1 with 30, taking the lead."]
     expect bo.get("/feed").text_at("stories.0.kind") == "comeback"
   })
 }
@@ -124,12 +121,12 @@ test "two comebacks make a rivalry, until one of them is struck" {
     play("1", [("bo", 40)])
     expect feed_of(ann) == [
       "You and bo keep trading places. You're down 1 to 2.",
-      "bo came back and passed you on level 1 with 40.",
+      "bo came back and passed you on level 1 with 40, taking the lead.",
     ]
     expect feed_of(bo)[0] == "You and ann keep trading places. You're up 2 to 1."
 
     strike(false_score)
-    expect feed_of(ann) == ["bo passed you on level 1 with 20."]
+    expect feed_of(ann) == ["bo passed you on level 1 with 20, taking the lead."]
   })
 }
 
@@ -141,7 +138,7 @@ test "a rivalry spans levels, and fades after two weeks" {
     expect feed_of(ann)[0] == "You and bo keep trading places. It's 2 all."
 
     move_clock(day * 8)
-    expect feed_of(ann) == ["bo came back and passed you on level 2 with 30."]
+    expect feed_of(ann) == ["bo came back and passed you on level 2 with 30, taking the lead."]
   })
 }
 

@@ -14,22 +14,25 @@ pub fn add_routes(edit router: http.Router<Text>) {
 
 pub data Standing { player: Text, best: Best }
 
-// Puts the most points first, and gives a tie to the earlier score.
-pub fn ranked(standings: [Standing]) -> List<Standing> {
-  standings.sorted_by(it => (-it.best.points, it.best.number))
+pub fn standings(contenders: [Contender]) -> List<Standing> {
+  contenders.map(it => Standing { player: it.player, best: it.best() })
 }
 
-pub fn ranking(contenders: [Contender]) -> List<Standing> {
-  ranked(contenders.map(it => Standing { player: it.player, best: it.best() }))
-}
+// The most points come first, and a tie goes to the earlier score.
+fn Standing.sort_key(self) -> (Int, Int) { (-@best.points, @best.number) }
+
+fn ranked(field: [Standing]) -> List<Standing> { field.sorted_by(it => it.sort_key()) }
+
+pub fn first_place(field: [Standing]) -> Standing? { field.min_by(it => it.sort_key()) }
 
 data Place is Json { rank: Int, player: Text, points: Int, at: Moment }
 data RankingReply is Json { ranking: List<Place> }
 
 fn show_ranking(player: Player, request: Request, level: Level) -> RankingReply {
   accounts.read_with_names(request, (state, names) => {
+    contenders = Circle(state, player.caller.id).contenders(state, level)
     var places = List<Place>()
-    for index, standing in ranking(Circle(state, player.caller.id).contenders(state, level)) {
+    for index, standing in ranked(standings(contenders)) {
       Best { points, at, .. } = standing.best
       places.push(Place {
         rank: index + 1,

@@ -41,6 +41,10 @@ pub fn submit(player: Str, level: Str, points: Int) -> Text {
   game().post("/scores", score_body(player, level, points)).text_at("id")
 }
 
+pub fn play(level: Str, scores: [(Str, Int)]) {
+  for (player, points) in scores { _ = submit(player, level, points) }
+}
+
 pub fn strike(id: Str) {
   expect moderator().put("/scores/{id}/strike", `{"reason":"false"}`).status() == 200
 }

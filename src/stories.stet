@@ -4,7 +4,9 @@
 // a struck score leaves no trace.
 
 import ./circle { Circle, Contender }
+import ./lead { Takeover }
 import ./overtaking { Overtaking }
+import ./ranking { Standing }
 import ./state { Best, State }
 
 // How long a story stays in a feed, and how far back a rivalry looks.
@@ -13,8 +15,14 @@ const lifetime = 24h * 14
 // Someone who was overtaken, and their best at the time.
 pub data Passed { player: Text, points: Int, is_comeback: Bool }
 
-// All that one score did in the circle.
-pub data Move { player: Text, level: Text, best: Best, passed: List<Passed> = [] }
+// All that one score did in the circle. `passed` has only overtakings of or by the circle's owner.
+pub data Move {
+  player: Text,
+  level: Text,
+  best: Best,
+  passed: List<Passed> = [],
+  took_lead_from: Standing? = none,
+}
 
 pub fn Move.is_comeback(self) -> Bool { @passed.any(it => it.is_comeback) }
 
@@ -53,12 +61,25 @@ type Finder {
 }
 
 fn Finder.add_level(edit self, level: Str, contenders: [Contender]) {
-  own = contenders.first_where(it => it.player == @owner) else return
-  for friend in contenders {
-    if friend.player != @owner {
-      @add_pair(level, friend.player, overtaking.between(own, friend))
+  if contenders.first_where(it => it.player == @owner) is some(own) {
+    for friend in contenders {
+      if friend.player != @owner {
+        @add_pair(level, friend.player, overtaking.between(own, friend))
+      }
     }
   }
+
+  if lead.latest_takeover(contenders) is some(takeover) { @add_takeover(level, takeover) }
+}
+
+fn Finder.add_takeover(edit self, level: Str, takeover: Takeover) {
+  if takeover.best.at < @since { return }
+
+  // A lead that the owner won or lost was an overtaking too, and is old news once that is.
+  involves_owner = takeover.player == @owner or takeover.former.player == @owner
+  if involves_owner and not @moves.has(takeover.best.number) { return }
+
+  @move_of(takeover.player, level, takeover.best).took_lead_from = takeover.former
 }
 
 fn Finder.add_pair(edit self, level: Str, friend: Str, overtakings: [Overtaking]) {

@@ -8,6 +8,8 @@ import ./stories { Duel, Move, Story }
 
 pub data PassedReply { player: Text, points: Int, is_comeback: Bool }
 
+pub data LeaderReply { player: Text, points: Int }
+
 pub data MoveReply {
   text: Text,
   at: Moment,
@@ -15,11 +17,17 @@ pub data MoveReply {
   level: Text,
   points: Int,
   passed: List<PassedReply>,
+  took_lead_from: LeaderReply?,
 }
 
 pub data RivalryReply { text: Text, at: Moment, rival: Text, you_passed: Int, they_passed: Int }
 
-pub type StoryReply = overtaking(MoveReply) | comeback(MoveReply) | rivalry(RivalryReply)
+pub type StoryReply =
+  | overtaking(MoveReply)
+  | comeback(MoveReply)
+  | new_lead(MoveReply)
+  | rivalry(RivalryReply)
+
 pub StoryReply is Json { tag = :member("kind") }
 
 pub fn tell(story: Story, reader: Str, names: Members) -> StoryReply {
@@ -40,16 +48,28 @@ fn tell_move(move: Move, reader: Str, names: Members) -> StoryReply {
     })
     .sorted_by(it => (not it.is_comeback, -it.points, it.player))
 
-  (who, whom) = if move.player == reader {
-    ("You", listed(passed.map(it => it.player)))
-  } else {
-    (player, "you")
+  took_lead_from = move.took_lead_from.map(it => {
+    LeaderReply { player: name_of(names, it.player), points: it.best.points }
+  })
+
+  text = sentence(move, passed.map(it => it.player), reader, names)
+  reply = MoveReply { text, at, player, level: move.level, points, passed, took_lead_from }
+  if passed.is_empty() { return :new_lead(reply) }
+  if move.is_comeback() { :comeback(reply) } else { :overtaking(reply) }
+}
+
+fn sentence(move: Move, passed_names: [Text], reader: Str, names: Members) -> Text {
+  is_own = move.player == reader
+  who = if is_own { "You" } else { name_of(names, move.player) }
+  score = "on level {move.level} with {move.best.points.with_commas()}"
+  if move.passed.is_empty() and move.took_lead_from is some(former) {
+    return "{who} took the lead from {name_of(names, former.player)} {score}."
   }
 
   did = if move.is_comeback() { "came back and passed" } else { "passed" }
-  text = "{who} {did} {whom} on level {move.level} with {points.with_commas()}."
-  reply = MoveReply { text, at, player, level: move.level, points, passed }
-  if move.is_comeback() { :comeback(reply) } else { :overtaking(reply) }
+  whom = if is_own { listed(passed_names) } else { "you" }
+  ending = if move.took_lead_from is none { "." } else { ", taking the lead." }
+  "{who} {did} {whom} {score}{ending}"
 }
 
 // Names three players at most.
