@@ -21,7 +21,7 @@ pub fn standings(contenders: [Contender]) -> List<Standing> {
 // The most points come first, and a tie goes to the earlier score.
 fn Standing.sort_key(self) -> (Int, Int) { (-@best.points, @best.number) }
 
-fn ranked(field: [Standing]) -> List<Standing> { field.sorted_by(it => it.sort_key()) }
+pub fn ranked(field: [Standing]) -> List<Standing> { field.sorted_by(it => it.sort_key()) }
 
 pub fn first_place(field: [Standing]) -> Standing? { field.min_by(it => it.sort_key()) }
 
