@@ -48,12 +48,16 @@ pub fn befriend(edit state: State, player: Str, other: Str, now: Moment) -> Stat
   :friends
 }
 
-// Ends a friendship, or withdraws or declines a request.
-pub fn unfriend(edit state: State, player: Str, other: Str) {
+// Ends a friendship, or withdraws or declines a request. Returns false if there was neither.
+pub fn unfriend(edit state: State, player: Str, other: Str) -> Bool {
+  had_any = state.friendships.has((player, other))
+    or state.requests.has((player, other))
+    or state.requests.has((other, player))
   state.requests.remove((player, other))
   state.requests.remove((other, player))
   state.friendships.remove((player, other))
   state.friendships.remove((other, player))
+  had_any
 }
 
 data StatusReply is Json { status: Status }
@@ -67,7 +71,14 @@ fn add_friend(player: Player, request: Request, name: Str) -> Response {
 
 fn remove_friend(player: Player, request: Request, name: Str) -> Response {
   database.write(request, player.caller, (state, tx) => {
-    unfriend(edit state, tx.user_id, accounts.id_of(tx.members, name))
+    if not unfriend(edit state, tx.user_id, accounts.id_of(tx.members, name)) {
+      fail error.new(
+        404,
+        "You have no friendship or request with that player.",
+        code: "not_a_friend",
+      )
+    }
+
     http.empty(204)
   })
 }

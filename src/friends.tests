@@ -35,7 +35,7 @@ test "either player ends a request or a friendship, and the other can't renew it
     if bo_accepts { _ = bo.put("/friends/ann", "") }
 
     ended = if ann_ends_it { ann.delete("/friends/bo") } else { bo.delete("/friends/ann") }
-    expect ended.status() == 204
+    expect ended.status() == 204 and ann.delete("/friends/bo").status() == 404
     expect friend_count(ann) == 0 and friend_count(bo) == 0
     expect bo.put("/friends/ann", "").text_at("status") == "asked"
   })

@@ -51,7 +51,7 @@ fn World.apply(edit self, turn: Int, step: Step) {
       _ = friends.befriend(edit @state, one, other, now)
       _ = friends.befriend(edit @state, other, one, now)
     }
-    :unfriend(one, other) => friends.unfriend(edit @state, one, other)
+    :unfriend(one, other) => _ = friends.unfriend(edit @state, one, other)
     :pass_days(days) => @day += days
   }
 }

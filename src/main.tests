@@ -1,0 +1,124 @@
+// Tests of the whole server: crashes, retries, and what one player can do to another.
+
+import tasks
+import server/access_test { Customer }
+import server/request_search
+import server/scenarios { Reply, anonymous, power_loss, start }
+import server/two_worlds
+import ./scenes {
+  befriend, feed_of, game, log_in, moderator, play, ranking_seen_by, score_body, sign_up, submit,
+  with_server,
+}
+
+with scenarios
+
+fn submit_with_key(points: Int) -> Reply {
+  game()
+    .with_header("idempotency-key", "key-{points}")
+    .post("/scores", score_body("ann", "1", points))
+}
+
+test "whatever fails, an acknowledged score is kept and a retry doesn't save it twice" {
+  with_server(() => {
+    ann = sign_up("ann")
+    replies = simulate(() => tasks.map_index(3, points => submit_with_key(points)))
+
+    saved = moderator().get("/players/ann/scores")
+    for reply in replies {
+      if reply.end is :status(201) { expect saved.contains(reply.text_at("id")) }
+    }
+
+    retries = tasks.map_index(3, points => submit_with_key(points))
+    expect retries.all(reply => reply.status() == 201)
+    expect moderator().get("/players/ann/scores").int_at("scores.size") == 3
+    expect ranking_seen_by(ann, "1") == ["ann 2"]
+  })
+}
+
+test "whatever fails, a strike is saved whole or not at all" {
+  with_server(() => {
+    ann = sign_up("ann")
+    ids = [999, 10].map(points => submit("ann", "1", points))
+    reply = simulate(() => moderator().put("/scores/{ids[0]}/strike", `{"reason":"made up"}`))
+
+    is_struck = moderator().get("/players/ann/scores").contains("made up")
+    if reply.end is :status(200) { expect is_struck }
+    expect ranking_seen_by(ann, "1") == [if is_struck { "ann 10" } else { "ann 999" }]
+  })
+}
+
+test "friendships and feeds outlast a power loss" {
+  with_server(() => {
+    (ann, _) = (sign_up("ann"), sign_up("bo"))
+    befriend("ann", "bo")
+    play("1", [("ann", 1), ("bo", 2), ("ann", 3), ("bo", 4)])
+    before = ann.get("/feed")
+
+    power_loss()
+    start([])
+    expect before.int_at("stories.size") == 2 and ann.get("/feed").body == before.body
+  })
+}
+
+test "when two friends' scores arrive at once, the feeds agree on who passed whom" {
+  with_server(() => {
+    (ann, bo) = (sign_up("ann"), sign_up("bo"))
+    befriend("ann", "bo")
+    play("1", [("ann", 1), ("bo", 1)])
+    simulate(only: [], () => {
+      _ = tasks.map_index(2, i => submit(["ann", "bo"][i], "1", 5))
+    })
+
+    // The scores tie, so only the one that arrived first overtook.
+    ann_was_first = ranking_seen_by(ann, "1") == ["ann 5", "bo 5"]
+    (winner, loser) = if ann_was_first { (ann, bo) } else { (bo, ann) }
+    expect feed_of(winner).map(text => text.starts_with("You passed")) == [true]
+    expect feed_of(loser).map(text => text.contains("passed you")) == [true]
+  })
+}
+
+// A "customer" is a player, with a friend, a request from a stranger and some stories.
+fn set_up_customer(name: Str) -> Customer {
+  (player, spare) = (sign_up(name), log_in(name))
+  friend = "{name}-friend"
+  _ = sign_up(friend)
+  _ = sign_up("{name}-fan").put("/friends/{name}", "")
+  befriend(name, friend)
+  play("1", [(name, 1), (friend, 2), (name, 3)])
+  scenes.strike(submit(friend, "1", 999))
+  Customer {
+    people: [player],
+    leavers: [(spare, spare.new_request("POST", "/logout", ""))],
+    staff: [game(), moderator()],
+    staff_only: ["/scores/*", "/players/*", "/levels/:level/scores"],
+  }
+}
+
+test "each route keeps circles apart" {
+  set_time_limit(5m)
+
+  // Anyone may ask anyone to be friends.
+  access_test.run(with_server, set_up_customer, [:shared_input("PUT /friends/:name", "name")])
+}
+
+test "no sequence of requests breaks a rule" (seed: request_search.Seed) {
+  set_time_limit(5m)
+  request_search.run(with_server, seed, set_up_customer)
+}
+
+test "only Ann's friends can tell that she has scored" {
+  set_time_limit(5m)
+  two_worlds.run(with_server, worlds => {
+    (ann, _, cy) = (sign_up("ann"), sign_up("bo"), sign_up("cy"))
+    befriend("ann", "bo")
+    befriend("bo", "cy")
+    _ = cy.put("/friends/ann", "")
+    play("1", [("bo", 5), ("cy", 1)])
+    _ = worlds.secretly(owner: ann, outsiders: [cy, anonymous()], () => {
+      game().post("/scores", score_body("ann", "1", 10))
+    })
+
+    play("1", [("cy", 7)])
+    worlds.also_get(["/levels/1/ranking"])
+  })
+}
