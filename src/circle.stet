@@ -32,9 +32,26 @@ pub fn Circle.levels_improved(self, state: State, since: Moment) -> List<Text> {
 }
 
 // A member who has a score on some level, with their personal bests there from first to last.
-pub data Contender { player: Text, first_number: Int, bests: List<Best> } where bests.size > 0
+pub data Contender { player: Text, first_number: Int, bests: List<Best> }
+  where bests.size > 0 and every i in 1..bests.size {
+    bests[i - 1].number < bests[i].number and bests[i - 1].points < bests[i].points
+  }
 
-pub fn Contender.best(self) -> Best { @bests[@bests.size - 1] }
+pub fn Contender.best(self) -> Best {
+  claim @bests.has(result) and every best in @bests { best.points <= result.points }
+
+  @bests[@bests.size - 1]
+}
+
+// Returns the best that they had just before the score with this number arrived.
+pub fn Contender.best_before(self, number: Int) -> Best? {
+  claim if result is some(found) { @bests.has(found) and found.number < number }
+  claim every best in @bests {
+    if best.number < number { result is some(found) and best.points <= found.points }
+  }
+
+  @bests[..@bests.partition_point(best => best.number < number)].last()
+}
 
 pub fn Circle.contenders(self, state: State, level: Str) -> List<Contender> {
   @members.filter_map(member => {

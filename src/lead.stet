@@ -1,7 +1,6 @@
 // Who took first place in a circle, and from whom.
 
 import ./circle { Contender }
-import ./overtaking
 import ./ranking { Standing }
 import ./state { Best }
 
@@ -27,6 +26,6 @@ pub fn latest_takeover(contenders: [Contender]) -> Takeover? {
 fn leader_before(contenders: [Contender], number: Int) -> Standing? {
   ranking.first_place(contenders.filter_map(it => {
     if it.first_number > number { return none }
-    Standing { player: it.player, best: try overtaking.best_before(it.bests, number) }
+    Standing { player: it.player, best: try it.best_before(number) }
   }))
 }

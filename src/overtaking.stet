@@ -3,35 +3,82 @@
 import ./circle { Contender }
 import ./state { Best, Points }
 
-// Returns the best that a player had just before the score with this number arrived.
-pub fn best_before(bests: [Best], number: Int) -> Best? {
-  bests[..bests.partition_point(best => best.number < number)].last()
-}
-
-// Returns the other player's points, if `own[index]` went from level or behind to strictly ahead of
-// them. A player with no score yet is behind, and there's no overtaking one.
-fn points_overtaken(own: [Best], index: Size, other: [Best]) -> Points? {
-  mark = (try best_before(other, own[index].number)).points
-  was_ahead = index > 0 and own[index - 1].points > mark
-  if not was_ahead and own[index].points > mark { mark } else { none }
-}
-
 // `player`, with the score `best`, overtook `passed`, who then had `passed_points`.
 pub data Overtaking { player: Text, best: Best, passed: Text, passed_points: Points }
 
+// Returns each time that either overtook the other since they became friends, from first to last.
+pub fn between(one: Contender, other: Contender) -> List<Overtaking> {
+  claim every event in result { is_true(event, one, other) or is_true(event, other, one) }
+  claim has_all(result, one, other) and has_all(result, other, one)
+  claim every i in 1..result.size { result[i - 1].best.number <= result[i].best.number }
+
+  (overtakings_by(one, other) + overtakings_by(other, one)).sorted_by(it => it.best.number)
+}
+
 fn overtakings_by(own: Contender, other: Contender) -> List<Overtaking> {
+  claim every event in result { is_true(event, own, other) }
+  claim has_all(result, own, other)
+
   var found = List<Overtaking>()
   for index, best in own.bests {
+    invariant every event in found { is_true(event, own, other) }
+    invariant every i in 0..index { is_covered(own.bests[i], found, own, other) }
+
     if best.number < max(own.first_number, other.first_number) { continue }
 
-    passed_points = points_overtaken(own.bests, index, other.bests) else continue
+    passed_points = points_overtaken(own, index, other) else continue
     found.push(Overtaking { player: own.player, best, passed: other.player, passed_points })
   }
 
   found
 }
 
-// Returns each time that either overtook the other since they became friends, from first to last.
-pub fn between(one: Contender, other: Contender) -> List<Overtaking> {
-  (overtakings_by(one, other) + overtakings_by(other, one)).sorted_by(it => it.best.number)
+// Returns the other player's points, if this one of `own`'s bests overtook them.
+fn points_overtaken(own: Contender, index: Size, other: Contender) -> Points? {
+  require index < own.bests.size
+  claim if result is some(points) { overtakes(own, own.bests[index], other, points) }
+  claim if result is none {
+    every mark in other.bests { not overtakes(own, own.bests[index], other, mark.points) }
+  }
+
+  mark = (try other.best_before(own.bests[index].number)).points
+  was_ahead = index > 0 and own.bests[index - 1].points > mark
+  if not was_ahead and own.bests[index].points > mark { mark } else { none }
+}
+
+// Whether `best` took its player from level or behind to strictly ahead of `other`, who then had
+// `points`. A player with no score yet is behind, and there's no overtaking one.
+spec fn overtakes(own: Contender, best: Best, other: Contender, points: Int) -> Bool {
+  (any theirs in other.bests { theirs.number < best.number and theirs.points == points })
+    and (every theirs in other.bests {
+      if theirs.number < best.number { theirs.points <= points }
+    })
+    and (every mine in own.bests {
+      if mine.number < best.number { mine.points <= points }
+    })
+    and best.points > points
+}
+
+spec fn are_friends_at(best: Best, own: Contender, other: Contender) -> Bool {
+  best.number >= own.first_number and best.number >= other.first_number
+}
+
+spec fn is_true(event: Overtaking, own: Contender, other: Contender) -> Bool {
+  event.player == own.player
+    and event.passed == other.player
+    and own.bests.has(event.best)
+    and are_friends_at(event.best, own, other)
+    and overtakes(own, event.best, other, event.passed_points)
+}
+
+// Whether `best` is among the events, if it overtook.
+spec fn is_covered(best: Best, events: [Overtaking], own: Contender, other: Contender) -> Bool {
+  if are_friends_at(best, own, other)
+      and (any mark in other.bests { overtakes(own, best, other, mark.points) }) {
+    any event in events { event.player == own.player and event.best == best }
+  }
+}
+
+spec fn has_all(events: [Overtaking], own: Contender, other: Contender) -> Bool {
+  every best in own.bests { is_covered(best, events, own, other) }
 }

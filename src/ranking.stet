@@ -21,9 +21,27 @@ pub fn standings(contenders: [Contender]) -> List<Standing> {
 // The most points come first, and a tie goes to the earlier score.
 fn Standing.sort_key(self) -> (Int, Int) { (-@best.points, @best.number) }
 
-pub fn ranked(field: [Standing]) -> List<Standing> { field.sorted_by(it => it.sort_key()) }
+spec fn outranks(one: Best, other: Best) -> Bool {
+  one.points > other.points or (one.points == other.points and one.number < other.number)
+}
 
-pub fn first_place(field: [Standing]) -> Standing? { field.min_by(it => it.sort_key()) }
+pub fn ranked(field: [Standing]) -> List<Standing> {
+  claim is_permutation(result, field)
+  claim every j in 0..result.size {
+    every i in 0..j { not outranks(result[j].best, result[i].best) }
+  }
+
+  field.sorted_by(it => it.sort_key())
+}
+
+pub fn first_place(field: [Standing]) -> Standing? {
+  claim (result is none) == field.is_empty()
+  claim if result is some(first) {
+    field.has(first) and every other in field { not outranks(other.best, first.best) }
+  }
+
+  field.min_by(it => it.sort_key())
+}
 
 data Place is Json { rank: Int, player: Text, points: Int, at: Moment }
 data RankingReply is Json { ranking: List<Place> }
