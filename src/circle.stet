@@ -8,6 +8,10 @@ data Member { player: Text, first_number: Int }
 pub type Circle { pub readonly owner: Text, members: List<Member> }
 
 pub fn Circle.new(state: State, owner: Str) -> Circle {
+  claim every member in result.members {
+    member.player == owner or state.friendships.row((owner, member.player)) is not none
+  }
+
   var members: List<Member> = [Member { player: owner, first_number: 0 }]
   for ((_, friend), friendship) in state.friendships.all().under(owner).to_list() {
     members.push(Member { player: friend, first_number: friendship.first_number })
@@ -54,6 +58,10 @@ pub fn Contender.best_before(self, number: Int) -> Best? {
 }
 
 pub fn Circle.contenders(self, state: State, level: Str) -> List<Contender> {
+  claim every found in result {
+    any member in @members { member.player == found.player }
+  }
+
   @members.filter_map(member => {
     bests = state.bests.all().under((member.player, level)).values()
     if bests.is_empty() { return none }

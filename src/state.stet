@@ -99,22 +99,27 @@ pub State is saved_state.Stored {
       asker == tx.user_id or (asked == tx.user_id and sent_at is none)
     })
 
-    tx.guard_rule("players send their own requests, and end those they sent or got", own_requests)
+    kept_own_requests =
+      tx.keeps_rule("players send their own requests, and end those they sent or got", own_requests)
+    proved require kept_own_requests
 
     both_agree = friendships.all_changes(before.friendships, ((one, other), _, friendship) => {
       (one == tx.user_id and (friendship is none or before.requests.has((other, one))))
         or (other == tx.user_id and (friendship is none or before.requests.has((one, other))))
     })
 
-    tx.guard_rule(
+    kept_both_agree = tx.keeps_rule(
       "a friendship begins when its request is accepted, and only its players end it",
       both_agree,
     )
+    proved require kept_both_agree
 
     is_mutual = friendships.all_changes(before.friendships, ((one, other), _, friendship) => {
       friendships.get((other, one)) == friendship and (one != other or friendship is none)
     })
 
-    tx.guard_rule("a friendship is between two players, and is the same for both", is_mutual)
+    kept_is_mutual =
+      tx.keeps_rule("a friendship is between two players, and is the same for both", is_mutual)
+    proved require kept_is_mutual
   }
 }
