@@ -1,12 +1,17 @@
 // Keeps each player's personal bests in step with their scores. Feeds and rankings read only the
 // bests, since no other score moves anyone, and most attempts at a level aren't one.
 
+part bests_spec
+
 import ./state { Best, Score, ScoreKey, State, Strike }
 
 pub fn add_score(edit state: State, player: Str, level: Str, score: Score) {
+  require score.strike is none
+  claim if are_right(old state) { are_right(state) }
+  claim standing(state, (player, level, old state.next_number)) == score
+
   key = (player, level, state.next_number)
-  latest = state.bests.all().under((player, level)).reversed().limit(1).values()
-  if latest.all(best => score.points > best.points) {
+  if score.points > best_points(state, player, level) {
     state.bests.insert(key, Best { number: state.next_number, points: score.points, at: score.at })
   }
 
@@ -14,8 +19,34 @@ pub fn add_score(edit state: State, player: Str, level: Str, score: Score) {
   state.next_number += 1
 }
 
+// Returns -1 if the player has no score on the level.
+fn best_points(state: State, player: Str, level: Str) -> Int {
+  claim result == -1
+    or any number: Int { state.bests.row((player, level, number))?.points == result }
+  claim if are_right(state) {
+    every number: Int {
+      if state.bests.row((player, level, number)) is some(best) { best.points <= result }
+    }
+  }
+
+  latest = state.bests.all().under((player, level)).reversed().limit(1).keys()
+  key = latest.first() else return -1
+  best = state.bests.get(key) else panic("the key is the table's own")
+  prove key == (player, level, key.2)
+  prove state.bests.row((player, level, key.2))?.points == best.points
+  prove every number: Int {
+    if state.bests.row((player, level, number)) is not none { number <= key.2 }
+  }
+
+  best.points
+}
+
 // A score that's already struck keeps its first strike.
 pub fn strike_score(edit state: State, key: ScoreKey, strike: Strike) {
+  claim if are_right(old state) { are_right(state) }
+  claim standing(state, key) is none
+  claim state.scores.differs_only_at(old state.scores, key)
+
   score = state.scores.get(key) else panic("only a stored score is struck")
   if score.strike is not none { return }
 
@@ -28,11 +59,46 @@ pub fn strike_score(edit state: State, key: ScoreKey, strike: Strike) {
 
 // Adds the scores that would have been bests but for one that has now been struck.
 fn restore_bests(edit state: State, player: Str, level: Str) {
+  claim identical(state, State { ..old state, bests: state.bests })
+  claim if are_all_earned(old state) { are_all_earned(state) }
+  claim every key: ScoreKey {
+    if (old state).bests.row(key) is some(best) { state.bests.row(key) == best }
+  }
+
+  claim if are_all_earned(old state) {
+    every number: Int { is_matched(state, (player, level, number)) }
+  }
+
   var to_beat = -1
-  for (key, score) in state.scores.all().under((player, level)).to_list() {
+  spec var top = 0
+  keys = state.scores.keys_in(:under((player, level)))
+  for done, key in keys {
+    invariant identical(state, State { ..old state, bests: state.bests })
+    invariant every kept: ScoreKey {
+      if (old state).bests.row(kept) is some(best) { state.bests.row(kept) == best }
+    }
+
+    invariant if are_all_earned(old state) { are_all_earned(state) }
+    invariant every i in 0..done {
+      if standing(state, keys[i]) is some(earlier) { earlier.points <= to_beat }
+    }
+
+    invariant if are_all_earned(old state) and to_beat != -1 {
+      done > 0
+        and top <= keys[done - 1].2
+        and state.bests.row((player, level, top))?.points == to_beat
+    }
+
+    invariant if are_all_earned(old state) {
+      every i in 0..done { is_matched(state, keys[i]) }
+    }
+
+    score = state.scores.get(key) else panic("the key is the table's own")
     if score.strike is not none or score.points <= to_beat { continue }
 
+    prove is_personal_best(state, key)
     to_beat = score.points
+    spec top = key.2
     if not state.bests.has(key) {
       state.bests.insert(key, Best { number: key.2, points: score.points, at: score.at })
     }

@@ -3,6 +3,7 @@
 import json { Json }
 import server/saved_state { Tx }
 import server/store
+import ./bests
 
 // These aren't ranks: no role may do what another may.
 pub const player_role = 0
@@ -121,5 +122,9 @@ pub State is saved_state.Stored {
     kept_is_mutual =
       tx.keeps_rule("a friendship is between two players, and is the same for both", is_mutual)
     proved require kept_is_mutual
+
+    if not tx.skips_proof {
+      proved require if bests.are_right(before) { bests.are_right(after) }
+    }
   }
 }

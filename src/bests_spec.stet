@@ -1,0 +1,61 @@
+// What it means for the stored bests to be right. `State.rules` has every change keep them so.
+
+part of bests
+
+// The score at this key, unless it has been struck.
+spec fn standing(state: State, key: ScoreKey) -> Score? {
+  score = try state.scores.row(key)
+  if score.strike is none { score } else { none }
+}
+
+// Whether the score at this key stands, and beats all of its player's earlier ones that do.
+spec fn is_personal_best(state: State, key: ScoreKey) -> Bool {
+  standing(state, key) is some(score) and every number: Int {
+    if number < key.2 and standing(state, (key.0, key.1, number)) is some(earlier) {
+      earlier.points < score.points
+    }
+  }
+}
+
+spec fn are_all_earned(state: State) -> Bool {
+  every key: ScoreKey {
+    if state.bests.row(key) is some(best) {
+      is_personal_best(state, key)
+        and standing(state, key) is some(score)
+        and best.number == key.2
+        and best.points == score.points
+        and best.at == score.at
+    }
+  }
+}
+
+// Whether a best, at this key or before it, is as high as any score that stands here.
+spec fn is_matched(state: State, key: ScoreKey) -> Bool {
+  if standing(state, key) is some(score) {
+    any number: Int {
+      number <= key.2
+        and state.bests.row((key.0, key.1, number)) is some(best)
+        and best.points >= score.points
+    }
+  }
+}
+
+pub spec fn are_right(state: State) -> Bool {
+  are_all_earned(state) and every key: ScoreKey {
+    is_matched(state, key) and (state.scores.row(key) is none or key.2 < state.next_number)
+  }
+}
+
+pub proof fn are_right_at_first() { claim are_right(State {}) }
+
+pub proof fn are_just_the_personal_bests(state: State, key: ScoreKey) {
+  require are_right(state)
+  claim (state.bests.row(key) is not none) == is_personal_best(state, key)
+}
+
+// The bests depend only on the scores that stand, so a struck one might as well never have come.
+pub proof fn struck_scores_leave_no_trace(one: State, other: State, key: ScoreKey) {
+  require are_right(one), are_right(other)
+  require every any_key: ScoreKey { standing(one, any_key) == standing(other, any_key) }
+  claim one.bests.row(key) == other.bests.row(key)
+}
