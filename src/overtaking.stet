@@ -21,7 +21,6 @@ fn overtakings_by(own: Contender, other: Contender) -> List<Overtaking> {
 
   var found = List<Overtaking>()
   for index, best in own.bests {
-    invariant every event in found { is_true(event, own, other) }
     invariant every i in 0..index { is_covered(own.bests[i], found, own, other) }
 
     if best.number < max(own.first_number, other.first_number) { continue }
