@@ -20,3 +20,23 @@ SPEC.md is a short brief. These are the readings that the program takes, for the
 5. Only the game server adds a score, and only a moderator strikes one.
 6. A score, a strike or a friendship that was acknowledged is never lost.
 7. My feed is short: ten stories at most.
+
+## Other rules
+- One score makes one story, however many friends it passes. It's a comeback if any of those is.
+- For each friend and level, only the latest overtaking between us is told. The earlier ones still
+  count toward a rivalry.
+- For each level, only the score with which the present leader took the lead is told. Being first to
+  play a level takes no lead. A lead that I won or lost is told as part of that overtaking.
+- A former friend is left out of my circle's past too, so a score that only they had kept from first
+  place may then be told as a new lead.
+- Stories go newest first, after each gets a head start: five days for a rivalry, four for a friend's
+  comeback, three for a friend passing me, two for my comeback, one for my passing a friend, and none
+  for a new lead.
+- After three stories about one player's scores, or three rivalries, any more go below the rest.
+- A player has at most 500 friends, and 500 unanswered requests of their own.
+- Points are whole numbers from 0 to 999,999,999,999,999.
+- A level's name is 1 to 64 ASCII letters, digits, hyphens or underscores, and its case matters.
+  Levels aren't declared.
+- A player's name has no @, and its case doesn't matter. Accounts can't be renamed or deleted.
+- A strike needs a reason of up to 500 characters. Moderators still see the score, with who struck
+  it, when and why. Striking it again changes nothing, and the player isn't told.
