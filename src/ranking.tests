@@ -1,5 +1,5 @@
 import server/scenarios { move_clock }
-import ./scenes { befriend, ranking_seen_by, sign_up, submit, with_server }
+import ./scenes { befriend, ranking_seen_by, sign_up, submit, submit_for_time, with_server }
 
 with scenarios
 
@@ -32,5 +32,16 @@ test "a tie goes to the earlier score, even if that's repeated or the clock is s
     _ = submit(second, "1", 10)
     _ = submit(first, "1", 10)
     expect ranking_seen_by(ann, "1") == ["{first} 10", "{second} 10"]
+  })
+}
+
+test "a place has the time of the score that earned it" {
+  with_server(() => {
+    ann = sign_up("ann")
+    at = submit_for_time("ann", "1", 10)
+    move_clock(1h)
+    _ = submit("ann", "1", 10)
+    expect ann.get("/levels/1/ranking").json_at("ranking")
+      == `[{"rank":1,"player":"ann","points":10,"at":"` + at + `"}]`
   })
 }

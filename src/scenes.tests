@@ -41,6 +41,11 @@ pub fn submit(player: Str, level: Str, points: Int) -> Text {
   game().post("/scores", score_body(player, level, points)).text_at("id")
 }
 
+// Returns the time at which the server took the score, as its replies spell it.
+pub fn submit_for_time(player: Str, level: Str, points: Int) -> Text {
+  game().post("/scores", score_body(player, level, points)).text_at("at")
+}
+
 pub fn play(level: Str, scores: [(Str, Int)]) {
   for (player, points) in scores { _ = submit(player, level, points) }
 }

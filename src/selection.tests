@@ -1,5 +1,7 @@
 import server/scenarios { day, move_clock }
-import ./scenes { befriend, feed_of, play, sign_up, with_server }
+import ./scenes { befriend, feed_of, items_of, play, sign_up, with_server }
+import ./state { Best }
+import ./stories { Duel, Move, Passed }
 
 with scenarios
 
@@ -35,4 +37,49 @@ test "one busy friend doesn't crowd out another" {
     for level in 0..12 { play("{level}", [("ann", 1), ("bo", 2)]) }
     expect feed_of(ann).map(text => text[..2]).join(" ") == "bo bo bo cy bo bo bo bo bo bo"
   })
+}
+
+test "rivalries after the third go below the rest" {
+  with_server(() => {
+    ann = sign_up("ann")
+    for name in ["bo", "cy", "di", "ed"] {
+      _ = sign_up(name)
+      befriend("ann", name)
+      play(name, [("ann", 1), (name, 2), ("ann", 3), (name, 4)])
+    }
+
+    reply = ann.get("/feed")
+    expect items_of(reply, "stories", it => reply.text_at("{it}.kind")).join(" ")
+      == "rivalry rivalry rivalry comeback comeback comeback comeback rivalry"
+    expect reply.text_at("stories.7.rival") == "bo"
+  })
+}
+
+// `passed` has each player whom the score passed, and whether that was a comeback.
+fn move_by(player: Str, best: Best, passed: [(Str, Bool)]) -> Story {
+  :move(Move {
+    player,
+    level: "1",
+    best,
+    passed: passed.map(((name, is_comeback)) => Passed { player: name, points: 0, is_comeback }),
+  })
+}
+
+test "each kind of story has its own head start on a new lead, and a tie goes to the later score" {
+  first = Best { number: 1, points: 1, at: Moment.epoch() }
+  (story, days) = each(
+    (Story.rivalry(Duel { friend: "bo", latest: first }), 5),
+    (move_by("bo", first, [("ann", true)]), 4),
+    (move_by("bo", first, [("ann", false)]), 3),
+    (move_by("ann", first, [("bo", true)]), 2),
+    (move_by("ann", first, [("bo", false), ("di", true)]), 2),
+    (move_by("ann", first, [("bo", false)]), 1),
+    (move_by("bo", first, []), 0),
+  )
+
+  for (delay, stays_on_top) in [(day * days - 1ms, true), (day * days, false)] {
+    lead = move_by("cy", Best { number: 2, points: 1, at: first.at + delay }, [])
+    expected: List<Story> = if stays_on_top { [story, lead] } else { [lead, story] }
+    expect choose([story, lead], "ann") == expected and choose([lead, story], "ann") == expected
+  }
 }
