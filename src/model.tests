@@ -1,14 +1,31 @@
 // A slow, plain model of the stories, which calls none of the server's code. It forgets a struck
 // score altogether, and replays all the others from first to last.
 
-pub data Sent { turn: Int, player: Text, level: Text, points: Int, day: Int }
+import ./seasons { Step }
+
+pub data Sent { turn: Int, player: Text, level: Text, points: Int, at: Moment }
 
 pub type Model {
-  pub sent: List<Sent> = [],
-  pub friends_since: Map<(Text, Text), Int> = Map(),  // the turn, for each order of the pair
+  sent: List<Sent> = [],
+  friends_since: Map<(Text, Text), Int> = Map(),  // the turn, for each order of the pair
 }
 
-data Event { score: Sent, beaten: Sent, is_comeback: Bool }
+pub fn Model.new() -> Model { Model {} }
+
+pub fn Model.apply(edit self, turn: Int, step: Step, now: Moment) {
+  match step {
+    :score(player, level, points) => @sent.push(Sent { turn, player, level, points, at: now })
+    :strike(target) => @sent.retain(it => it.turn != target)
+    :befriend(one, other) => for pair in [(one, other), (other, one)] {
+      _ = @friends_since.get_or_insert(pair, turn)
+    }
+    :unfriend(one, other) =>
+      @friends_since.retain((pair, _) => pair != (one, other) and pair != (other, one))
+    :pass_days(_) => {}
+  }
+}
+
+pub data Event { score: Sent, beaten: Sent, is_comeback: Bool }
 
 fn Model.is_in_circle(self, owner: Str, player: Str, turn: Int) -> Bool {
   player == owner or (@friends_since.get((owner, player)) is some(since) and since < turn)
@@ -61,55 +78,54 @@ fn Model.last_takeover(self, owner: Str, level: Str) -> (Sent, Sent)? {
   none
 }
 
-fn Sent.label(self) -> Text { "{@player} {@points} on {@level}, day {@day}" }
+pub data Rivalry { friend: Text, won: Int, lost: Int }
 
-// Returns each thing that the owner's stories should say, in alphabetical order.
-pub fn Model.facts(self, owner: Str, levels: [Str], today: Int) -> List<Text> {
-  var facts = List<Text>(), told = List<Sent>()
-  for (player, friend), _ in @friends_since {
-    if player != owner { continue }
+// One story. A rivalry's `score` is the last that added to it.
+pub data Told { score: Sent, passed: List<Event> = [], led: Sent? = none, rivalry: Rivalry? = none }
+
+fn Sent.is_recent(self, now: Moment) -> Bool { now - @at <= 24h * 14 }
+
+// Returns all of the owner's stories. The rivalries come first, in the order of `players`.
+pub fn Model.stories(self, owner: Str, players: [Str], now: Moment) -> List<Told> {
+  var stories = List<Told>(), news = List<Event>()
+  for friend in players {
+    if friend == owner { continue }
 
     events = @overtakings(owner, friend)
-    recent = events.filter(it => today - it.score.day <= 14)
-    for event in recent {
-      if events.any(
-        it => it.score.level == event.score.level and it.score.turn > event.score.turn
-      ) {
-        continue
-      }
-
-      Event { score, beaten, is_comeback } = event
-      facts.push("{score.label()}: passed {beaten.player} {beaten.points}, {is_comeback}")
-      told.push(score)
-    }
+    recent = events.filter(it => it.score.is_recent(now))
+    news += recent.filter(event => {
+      not events.any(it => it.score.level == event.score.level and it.score.turn > event.score.turn)
+    })
 
     won = recent.count(it => it.score.player == owner)
     if recent.count(it => it.is_comeback) >= 2 and 0 < won < recent.size {
-      facts.push(
-        "rival {friend} {won} to {recent.size - won}, day {recent[recent.size - 1].score.day}"
-      )
+      rivalry = Rivalry { friend, won, lost: recent.size - won }
+      stories.push(Told { score: recent[recent.size - 1].score, rivalry })
     }
   }
 
-  for level in levels {
-    (score, former) = @last_takeover(owner, level) else continue
-    still_leads = @leader(owner, level, Int.max_value())?.player == score.player
-    is_news = told.has(score) or not [score.player, former.player].has(owner)
-    if still_leads and is_news and today - score.day <= 14 {
-      facts.push("{score.label()}: leads {former.player} {former.points}")
+  for score in @sent {
+    var story = Told { score, passed: news.filter(it => it.score == score) }
+    if @last_takeover(owner, score.level) is some((taker, former)) and taker == score {
+      still_leads = @leader(owner, score.level, Int.max_value())?.player == score.player
+      is_news = not story.passed.is_empty() or not [score.player, former.player].has(owner)
+      if still_leads and is_news and score.is_recent(now) { story.led = former }
     }
+
+    if not story.passed.is_empty() or story.led is not none { stories.push(story) }
   }
 
-  facts.sorted()
+  stories
 }
 
-pub fn Model.ranking(self, owner: Str, level: Str) -> List<Text> {
-  var places = List<Text>(), placed = List<Text>()
+// Returns each player's best score, from first place to last.
+pub fn Model.ranking(self, owner: Str, level: Str) -> List<Sent> {
+  var places = List<Sent>()
   end = Int.max_value()
-  while @top(level, end, it => @is_in_circle(owner, it, end) and not placed.has(it))
-      is some(score) {
-    places.push("{score.player} {score.points}")
-    placed.push(score.player)
+  while @top(level, end, it => {
+    @is_in_circle(owner, it, end) and not places.any(place => place.player == it)
+  }) is some(score) {
+    places.push(score)
   }
 
   places

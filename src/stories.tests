@@ -1,37 +1,17 @@
-// Random seasons of play, in which few players, levels and points make many ties and reversals.
+// Plays random seasons on a plain State, with no server.
 
-import random
 import ./bests
 import ./friends
-import ./model { Model, Sent }
+import ./model { Model, Sent, Told }
 import ./ranking
+import ./seasons { Step }
 import ./selection
-import ./state { Points, Score, ScoreKey, Strike }
+import ./state { Score, ScoreKey, Strike }
 
 const players: [Str] = ["ann", "bo", "cy", "di"]
 const levels: [Str] = ["1", "10"]
 
-type Step =
-  | score(player: Text, level: Text, points: Points)
-  | strike(turn: Int)  // This does nothing unless that turn sent a score.
-  | befriend(Text, Text)
-  | unfriend(Text, Text)
-  | pass_days(Int)
-
-fn season(seed: u64) -> List<Step> {
-  var rng = random.new(seed)
-  List.filled_by(80, turn => {
-    index = rng.below(4)
-    (one, other) = (players[index], players[(index + 1 + rng.below(3)) % 4])
-    match if turn < 4 { 0 } else { rng.below(20) } {
-      0 | 1 => Step.befriend(one, other)
-      2 => :unfriend(one, other)
-      3 => :pass_days(rng.below(12) - 2)  // The clock may be set back.
-      4..=7 => :strike(turn - 1 - rng.below(min(turn, 12)))
-      else => :score(one, levels[rng.below(2)], turn / 5 + rng.below(5))
-    }
-  })
-}
+fn season(seed: u64) -> List<Step> { seasons.draw(seed, players, levels, 80) }
 
 type World { state: State = State {}, day: Int = 0, keys: Map<Int, ScoreKey> = Map() }
 
@@ -56,27 +36,12 @@ fn World.apply(edit self, turn: Int, step: Step) {
   }
 }
 
-fn apply_to_model(edit model: Model, turn: Int, step: Step, day: Int) {
-  match step {
-    :score(player, level, points) => model.sent.push(Sent { turn, player, level, points, day })
-    :strike(target) => model.sent.retain(it => it.turn != target)
-    :befriend(one, other) => for pair in [(one, other), (other, one)] {
-      _ = model.friends_since.get_or_insert(pair, turn)
-    }
-    :unfriend(one, other) =>
-      model.friends_since.retain((pair, _) => pair != (one, other) and pair != (other, one))
-    :pass_days(_) => {}
-  }
-}
-
-fn day_of(best: Best) -> Int { best.at.ms() / 86_400_000 }
-
-// Words a story as the model does.
+// Returns each thing that a story says.
 fn facts_in(story: Story) -> List<Text> {
   match story {
-    :rivalry(duel) => ["rival {duel.friend} {duel.won} to {duel.lost}, day {day_of(duel.latest)}"]
+    :rivalry(duel) => ["rival {duel.friend} {duel.won} to {duel.lost}, at {duel.latest.at}"]
     :move(move) => {
-      label = "{move.player} {move.best.points} on {move.level}, day {day_of(move.best)}"
+      label = "{move.player} {move.best.points} on {move.level}, at {move.best.at}"
       var facts = move.passed.map(it => "{label}: passed {it.player} {it.points}, {it.is_comeback}")
       if move.took_lead_from is some(it) {
         facts.push("{label}: leads {it.player} {it.best.points}")
@@ -88,22 +53,37 @@ fn facts_in(story: Story) -> List<Text> {
   }
 }
 
+fn facts_in_model(story: Told) -> List<Text> {
+  Sent { player, level, points, at, .. } = story.score
+  if story.rivalry is some(it) { return ["rival {it.friend} {it.won} to {it.lost}, at {at}"] }
+
+  label = "{player} {points} on {level}, at {at}"
+  var facts = story.passed.map(it => {
+    "{label}: passed {it.beaten.player} {it.beaten.points}, {it.is_comeback}"
+  })
+
+  if story.led is some(it) { facts.push("{label}: leads {it.player} {it.points}") }
+  facts
+}
+
 fn World.ranking(self, owner: Str, level: Str) -> List<Text> {
   field = ranking.standings(Circle(@state, owner).contenders(@state, level))
   ranking.ranked(field).map(it => "{it.player} {it.best.points}")
 }
 
 test "stories and rankings agree with a plain replay of the scores that stand" (seed: u64) {
-  var world = World {}, model = Model {}
+  var world = World {}, model = Model()
   for turn, step in season(seed) {
     world.apply(turn, step)
-    apply_to_model(edit model, turn, step, world.day)
+    model.apply(turn, step, world.now())
 
     owner = players[turn % 4]
     facts = find(world.state, owner, world.now()).flat_map(story => facts_in(story))
-    expect facts.sorted() == model.facts(owner, levels, world.day)
+    told = model.stories(owner, players, world.now())
+    expect facts.sorted() == told.flat_map(story => facts_in_model(story)).sorted()
     for level in levels {
-      expect world.ranking(owner, level) == model.ranking(owner, level)
+      expect world.ranking(owner, level)
+        == model.ranking(owner, level).map(it => "{it.player} {it.points}")
     }
   }
 }
@@ -119,7 +99,7 @@ test "every feed is the same, in the same order, as if the struck scores were ne
   var real = World {}, honest = World {}
   for turn, step in steps {
     real.apply(turn, step)
-    if not (step is :score(_, _, _) and steps.has(:strike(turn))) { honest.apply(turn, step) }
+    if not seasons.is_struck(steps, turn) { honest.apply(turn, step) }
   }
 
   for owner in players { expect real.feed(owner) == honest.feed(owner) }
