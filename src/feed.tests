@@ -1,5 +1,8 @@
-import server/scenarios { TestClient, day, move_clock }
-import ./scenes { befriend, feed_of, play, sign_up, strike, submit, with_server }
+import server/scenarios { TestClient, day, kill, move_clock, start }
+import ./model { Model }
+import ./model_replies
+import ./scenes { befriend, feed_of, log_in, play, sign_up, strike, submit, with_server }
+import ./seasons { Step }
 
 with scenarios
 
@@ -150,4 +153,85 @@ test "friends who never regain a place aren't rivals" {
     expect reply.int_at("stories.size") == 3
     expect not reply.contains("rivalry") and not reply.contains("came back")
   })
+}
+
+// They join in this order, which isn't that of their names.
+const players: [Str] = ["ed", "bo", "flo", "ann", "di", "cy"]
+const levels: [Str] = ["1", "10", "cave"]
+
+fn season(seed: u64) -> List<Step> { seasons.draw(seed, players, levels, 120) }
+
+// Plays a season through the server's routes. `ids` has the id of the score that each turn sent.
+type Stage { day: Int = 0, ids: Map<Int, Text> = Map() }
+
+fn Stage.new() -> Stage {
+  for name in players { _ = sign_up(name) }
+  Stage {}
+}
+
+// Sets the server's clock to this turn's own minute, and returns the start of that minute.
+fn Stage.begin(self, turn: Int) -> Moment {
+  now = Moment.from_seconds(1_900_000_020) + 24h * @day + 1m * turn
+  move_clock(now + 20s - Clock.now())
+  now
+}
+
+fn Stage.apply(edit self, turn: Int, step: Step) {
+  match step {
+    :score(player, level, points) => @ids[turn] = submit(player, level, points)
+    :strike(target) => if @ids.get(target) is some(id) { strike(id) }
+    :befriend(one, other) => befriend(one, other)
+    :unfriend(one, other) => _ = log_in(one).delete("/friends/{other}")
+    :pass_days(days) => @day += days
+  }
+}
+
+// A request takes a varying few milliseconds, so this rounds each time down to its turn's minute.
+fn to_the_minute(body: Str) -> Text {
+  parts = body.split_text(`"at":"`).list()
+  List
+    .filled_by(parts.size, i => {
+      if i == 0 { copy parts[i] } else { parts[i][..17] + "00.000" + parts[i][23..] }
+    })
+    .join(`"at":"`)
+}
+
+// Returns the bodies of the player's feed, and of each of their rankings.
+fn replies_to(name: Str) -> List<Text> {
+  player = log_in(name)
+  paths = ["/feed"] + levels.map(level => "/levels/{level}/ranking")
+  paths.map(path => to_the_minute(player.get(path).body))
+}
+
+test "players get just the replies that the plain model gives" (seed: u64) {
+  set_time_limit(5m)
+  with_server(() => {
+    var stage = Stage(), model = Model()
+    for turn, step in season(seed) {
+      model.apply(turn, step, stage.begin(turn))
+      stage.apply(turn, step)
+
+      (reader, now) = (players[turn % players.size], stage.begin(turn))
+      expect replies_to(reader)
+        == [model_replies.feed_body(model, reader, players, now)]
+          + levels.map(level => model_replies.ranking_body(model, reader, level))
+    }
+  })
+}
+
+test "the seasons that the server plays reach full feeds, and every kind of story" {
+  var bodies = List<Text>()
+  for seed in 0..4 {
+    var model = Model(), now = Moment.epoch()
+    for turn, step in season(u64(seed)) {
+      if step is :pass_days(days) { now += day * days }
+      model.apply(turn, step, now)
+      bodies.push(model_replies.feed_body(model, players[turn % players.size], players, now))
+    }
+  }
+
+  expect bodies.any(body => body.count(`"kind"`) == 10)
+  for words in ["overtaking", "came back", "new_lead", "rivalry", `true},{"player"`] {
+    expect bodies.any(body => body.contains(words))
+  }
 }

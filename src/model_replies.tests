@@ -1,0 +1,115 @@
+// The replies that a player should get, worked out from the plain model by the rules in NOTES.md.
+// Like the model, this calls none of the server's code.
+
+import json { Json }
+import ./model { Model, Rivalry, Sent, Told }
+
+fn is_comeback(story: Told) -> Bool { story.passed.any(it => it.is_comeback) }
+
+fn days_of_head_start(story: Told, reader: Str) -> Int {
+  if story.rivalry is not none { return 5 }
+  if story.passed.is_empty() { return 0 }
+  (if story.score.player == reader { 1 } else { 3 }) + (if is_comeback(story) { 1 } else { 0 })
+}
+
+fn share_a_subject(one: Told, other: Told) -> Bool {
+  if one.rivalry is not none { return other.rivalry is not none }
+  other.rivalry is none and one.score.player == other.score.player
+}
+
+fn chosen(stories: [Told], reader: Str) -> List<Told> {
+  ordered = stories.sorted_by(it => {
+    (-it.score.at.ms() - days_of_head_start(it, reader) * 86_400_000, -it.score.turn)
+  })
+
+  var top = List<Told>(), below = List<Told>()
+  for story in ordered {
+    if top.count(it => share_a_subject(it, story)) < 3 {
+      top.push(story)
+    } else {
+      below.push(story)
+    }
+  }
+
+  copy (top + below).first_items(10)
+}
+
+data Mark is Json { player: Text, points: Int, is_comeback: Bool? = none }
+
+data Story is Json {
+  kind: Text,
+  text: Text,
+  at: Moment,
+  player: Text? = none,
+  level: Text? = none,
+  points: Int? = none,
+  passed: List<Mark>? = none,
+  took_lead_from: Mark? = none,
+  rival: Text? = none,
+  you_passed: Int? = none,
+  they_passed: Int? = none,
+}
+
+fn rivalry_story(rivalry: Rivalry, at: Moment) -> Story {
+  Rivalry { friend, won, lost } = rivalry
+  tally = match (won - lost).sign() {
+    0 => "It's {won} all"
+    1 => "You're up {won} to {lost}"
+    else => "You're down {won} to {lost}"
+  }
+
+  text = "You and {friend} keep trading places. {tally}."
+  Story { kind: "rivalry", text, at, rival: friend, you_passed: won, they_passed: lost }
+}
+
+fn list_of(marks: [Mark]) -> Text {
+  var names = marks.map(it => it.player)
+  if names.size > 3 { names = [names[0], names[1], "{names.size - 2} others"] }
+  last = names.pop() else panic("somebody was passed")
+  if names.is_empty() { last } else { "{names.join(", ")} and {last}" }
+}
+
+fn score_story(story: Told, reader: Str) -> Story {
+  Sent { player, level, points, at, .. } = story.score
+  var passed = story.passed.map(it => {
+    Mark { player: it.beaten.player, points: it.beaten.points, is_comeback: it.is_comeback }
+  })
+
+  passed.sort_by(it => (if it.is_comeback == true { 0 } else { 1 }, -it.points, it.player))
+  score = "on level {level} with {points.with_commas()}"
+  (kind, text) = if passed.is_empty() {
+    ("new_lead", "{player} took the lead from {story.led?.player else "nobody"} {score}.")
+  } else {
+    (who, whom) = if player == reader { ("You", list_of(passed)) } else { (player, "you") }
+    rest = "passed {whom} {score}{if story.led is none { "" } else { ", taking the lead" }}."
+    if is_comeback(story) {
+      ("comeback", "{who} came back and {rest}")
+    } else {
+      ("overtaking", "{who} {rest}")
+    }
+  }
+
+  took_lead_from = story.led.map(it => Mark { player: it.player, points: it.points })
+  Story { kind, text, at, player, level, points, passed, took_lead_from }
+}
+
+// `players` are in the order in which they joined.
+pub fn feed_body(model: Model, reader: Str, players: [Str], now: Moment) -> Text {
+  stories = chosen(model.stories(reader, players, now), reader).map(story => match story.rivalry {
+    some(rivalry) => rivalry_story(rivalry, story.score.at)
+    none => score_story(story, reader)
+  })
+
+  json.object().put("stories", stories).finish()
+}
+
+data Place is Json { rank: Int, player: Text, points: Int, at: Moment }
+
+pub fn ranking_body(model: Model, reader: Str, level: Str) -> Text {
+  scores = model.ranking(reader, level)
+  places = List.filled_by(scores.size, i => {
+    Place { rank: i + 1, player: scores[i].player, points: scores[i].points, at: scores[i].at }
+  })
+
+  json.object().put("ranking", places).finish()
+}
