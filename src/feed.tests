@@ -235,3 +235,33 @@ test "the seasons that the server plays reach full feeds, and every kind of stor
     expect bodies.any(body => body.contains(words))
   }
 }
+
+// Returns every player's replies after each turn at which no false score stands.
+fn replies_through(steps: [Step], sends_false_scores: Bool) -> List<List<Text>> {
+  var seen = List<List<Text>>()
+  with_server(() => {
+    var stage = Stage()
+    for turn, step in steps {
+      _ = stage.begin(turn)
+      if sends_false_scores or not seasons.is_struck(steps, turn) { stage.apply(turn, step) }
+
+      done = steps[..turn + 1]
+      if every i in 0..turn + 1 { seasons.is_struck(done, i) == seasons.is_struck(steps, i) } {
+        _ = stage.begin(turn)
+        seen.push(players.flat_map(name => replies_to(name)))
+      }
+    }
+  })
+
+  seen
+}
+
+test "players get the same replies as from a server that was never sent the struck scores" (
+  seed: u64,
+) {
+  set_time_limit(5m)
+  steps = season(seed)
+  (real, honest) = (replies_through(steps, true), replies_through(steps, false))
+  expect real.size == honest.size and not real.is_empty()
+  for index, replies in real { expect replies == honest[index] }
+}
