@@ -3,7 +3,7 @@
 import tasks
 import server/access_test { Customer }
 import server/request_search
-import server/scenarios { Reply, anonymous, power_loss, start }
+import server/scenarios { Reply, TestClient, anonymous, power_loss, start }
 import server/two_worlds
 import ./scenes {
   befriend, feed_of, game, log_in, moderator, play, ranking_seen_by, score_body, sign_up, submit,
@@ -44,6 +44,74 @@ test "whatever fails, a strike is saved whole or not at all" {
     is_struck = moderator().get("/players/ann/scores").contains("made up")
     if reply.end is :status(200) { expect is_struck }
     expect ranking_seen_by(ann, "1") == [if is_struck { "ann 10" } else { "ann 999" }]
+  })
+}
+
+type Bond = strangers | ann_asked | friends
+
+// Returns how Ann and Bo stand, and expects all that either of them can see to agree on it. Each
+// has a score on level 1.
+fn bond_between(ann: TestClient, bo: TestClient) -> Bond {
+  (hers, his) = (ann.get("/friends"), bo.get("/friends"))
+  (friends, asked) = (hers.int_at("friends.size"), hers.int_at("asked.size"))
+  expect friends + asked <= 1
+  expect his.int_at("friends.size") == friends and his.int_at("asked.size") == 0
+  expect bo.get("/friend-requests").int_at("requests.size") == asked
+  expect ann.get("/friend-requests").int_at("requests.size") == 0
+  expect [ann, bo].all(player => ranking_seen_by(player, "1").size == 1 + friends)
+  if friends == 1 { :friends } else if asked == 1 { :ann_asked } else { :strangers }
+}
+
+test "whatever fails, a request or a friendship begins or ends for both players or for neither" {
+  set_time_limit(5m)
+  (before, caller, method, status, after) = each(
+    (Bond.strangers, "ann", "PUT", 200, Bond.ann_asked),
+    (Bond.ann_asked, "bo", "PUT", 200, Bond.friends),
+    (Bond.ann_asked, "bo", "DELETE", 204, Bond.strangers),
+    (Bond.friends, "ann", "DELETE", 204, Bond.strangers),
+  )
+
+  with_server(() => {
+    (ann, bo) = (sign_up("ann"), sign_up("bo"))
+    play("1", [("ann", 1), ("bo", 2)])
+    if before != :strangers { _ = ann.put("/friends/bo", "") }
+    if before == :friends { _ = bo.put("/friends/ann", "") }
+    call = if caller == "ann" {
+      ann.new_request(method, "/friends/bo", "")
+    } else {
+      bo.new_request(method, "/friends/ann", "")
+    }
+
+    reply = simulate(() => call.send())
+    bond = bond_between(ann, bo)
+    expect bond == after or (bond == before and reply.end != :status(status))
+
+    // A retry finishes the job. It's a 404 if there's nothing left to end.
+    expect call.send().status()
+      == if bond == :strangers and method == "DELETE" { 404 } else { status }
+
+    // The later write and the power loss would show up anything that had only seemed to be saved.
+    play("1", [("ann", 3)])
+    power_loss()
+    start([])
+    expect bond_between(ann, bo) == after
+    expect feed_of(bo).size == if after == :friends { 1 } else { 0 }
+  })
+}
+
+test "a request that's accepted just as it's withdrawn leaves no friendship" {
+  with_server(() => {
+    (ann, bo) = (sign_up("ann"), sign_up("bo"))
+    _ = ann.put("/friends/bo", "")
+    (withdrawn, accepted) = simulate(only: [], () => {
+      tasks.all(() => ann.delete("/friends/bo"), () => bo.put("/friends/ann", ""))
+    })
+
+    // If the withdrawal came first, Bo has made a request of his own.
+    expect withdrawn.status() == 204
+    expect [ann, bo].all(player => player.get("/friends").int_at("friends.size") == 0)
+    expect ann.get("/friend-requests").int_at("requests.size")
+      == if accepted.text_at("status") == "asked" { 1 } else { 0 }
   })
 }
 
