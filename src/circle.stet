@@ -1,38 +1,74 @@
 // A player's circle, which is all that their feed and their rankings may look at.
 
-import ./state { Best, State }
+part circle_spec
+
+import ./bests
+import ./state { Best, ScoreKey, State }
 
 // `first_number` is the number of the first score that arrived with this player in the circle.
-data Member { player: Text, first_number: Int }
+pub data Member { player: Text, first_number: Int }
 
-pub type Circle { pub readonly owner: Text, members: List<Member> }
+// The owner is the first member, and their friends follow in the order in which they signed up.
+pub type Circle { pub readonly owner: Text, pub readonly members: List<Member> }
 
 pub fn Circle.new(state: State, owner: Str) -> Circle {
-  claim every member in result.members {
-    member.player == owner or state.friendships.row((owner, member.player)) is not none
-  }
+  claim result.owner == owner and result.is_stored_in(state)
 
-  var members: List<Member> = [Member { player: owner, first_number: 0 }]
-  for ((_, friend), friendship) in state.friendships.all().under(owner).to_list() {
-    members.push(Member { player: friend, first_number: friendship.first_number })
-  }
+  friends = state.friendships.all().under(owner).to_list().map(((key, friendship)) => {
+    Member { player: key.1, first_number: friendship.first_number }
+  })
 
-  Circle { owner, members }
+  Circle { owner, members: [Member { player: owner, first_number: 0 }] + friends }
 }
 
 // Returns the levels on which a member has set a personal best since that time.
 pub fn Circle.levels_improved(self, state: State, since: Moment) -> List<Text> {
+  claim every level: Text {
+    result.has(level) == any member in @members { has_improved(state, member.player, level, since) }
+  }
+
+  claim result.strictly_sorted((one, other) => one < other)
+
   var levels = Set<Text>()
-  for member in @members {
-    for row in state.bests
-        .all_by(it => it.recent)
-        .under(member.player)
-        .from((member.player, since)) {
-      levels.add(row.key().1)
+  for done, member in @members {
+    invariant every level: Text {
+      levels.has(level)
+        == any i in 0..done { has_improved(state, @members[i].player, level, since) }
+    }
+
+    member.add_levels_improved(state, since, edit levels)
+  }
+
+  levels.keys().sorted()
+}
+
+fn Member.add_levels_improved(self, state: State, since: Moment, edit levels: Set<Text>) {
+  claim every level: Text {
+    levels.has(level) == ((old levels).has(level) or has_improved(state, @player, level, since))
+  }
+
+  keys = state.bests.all_by(it => it.recent).from((@player, since)).under(@player).keys()
+  prove every key in keys {
+    key.0 == @player and state.bests.row(key) is some(best) and best.at >= since
+  }
+
+  prove every key in keys { has_improved(state, @player, key.1, since) } by {
+    prove key == (@player, key.1, key.2)
+  }
+
+  prove every key: ScoreKey {
+    if key.0 == @player and state.bests.row(key) is some(best) and best.at >= since {
+      keys.has(key)
     }
   }
 
-  levels.keys()
+  for done, key in keys {
+    invariant every level: Text {
+      levels.has(level) == ((old levels).has(level) or any i in 0..done { keys[i].1 == level })
+    }
+
+    levels.add(key.1)
+  }
 }
 
 // A member who has a score on some level, with their personal bests there from first to last.
@@ -57,14 +93,53 @@ pub fn Contender.best_before(self, number: Int) -> Best? {
   @bests[..@bests.partition_point(best => best.number < number)].last()
 }
 
+// Returns none if the member has no score on the level.
+pub fn Member.on_level(self, state: State, level: Str) -> Contender? {
+  claim if result is some(found) {
+    found.player == @player and found.first_number == @first_number
+  }
+
+  claim if result is some(found) and bests.are_right(state) { found.has_stored_bests(state, level) }
+  claim (result is none) == every number: Int { state.bests.row((@player, level, number)) is none }
+
+  found = stored_bests(state, @player, level)
+  if found.is_empty() { return none }
+  Contender { player: @player, first_number: @first_number, bests: found }
+}
+
+fn stored_bests(state: State, player: Str, level: Str) -> List<Best> {
+  claim every best in result {
+    any number: Int { state.bests.row((player, level, number)) == best }
+  }
+
+  claim every number: Int {
+    if state.bests.row((player, level, number)) is some(best) { result.has(best) }
+  }
+
+  found = state.bests.all().under((player, level)).values()
+  prove every best in found {
+    any key: ScoreKey {
+      key.0 == player and key.1 == level and state.bests.row(key) == best
+    }
+  }
+
+  prove every key: ScoreKey {
+    if key.0 == player and key.1 == level {
+      state.bests.row(key) == state.bests.row((player, level, key.2))
+    }
+  }
+
+  found
+}
+
 pub fn Circle.contenders(self, state: State, level: Str) -> List<Contender> {
   claim every found in result {
     any member in @members { member.player == found.player }
   }
 
-  @members.filter_map(member => {
-    bests = state.bests.all().under((member.player, level)).values()
-    if bests.is_empty() { return none }
-    Contender { player: member.player, first_number: member.first_number, bests }
-  })
+  claim if @is_stored_in(state) and bests.are_right(state) {
+    are_stored(result, state, @owner, level)
+  }
+
+  @members.filter_map(member => member.on_level(state, level))
 }

@@ -1,0 +1,55 @@
+// What it means for a circle and its contenders to be just those that are stored.
+
+part of circle
+
+// Returns the number of the first score that arrived with this player in the owner's circle, or
+// none if they aren't in it.
+pub spec fn joined_at(state: State, owner: Text, player: Text) -> Int? {
+  if player == owner { 0 } else { state.friendships.row((owner, player))?.first_number }
+}
+
+pub spec fn Circle.is_stored_in(self, state: State) -> Bool {
+  @members.size > 0
+    and @members[0].player == @owner
+    and @members[0].first_number == 0
+    and (every i in 1..@members.size {
+      state.friendships.row((@owner, @members[i].player))?.first_number == @members[i].first_number
+    })
+    and (every friend: Text {
+      if state.friendships.row((@owner, friend)) is not none {
+        any i in 1..@members.size { @members[i].player == friend }
+      }
+    })
+    and every j in 1..@members.size {
+      every i in 1..j { @members[i].player < @members[j].player }
+    }
+}
+
+pub spec fn has_improved(state: State, player: Text, level: Text, since: Moment) -> Bool {
+  any number: Int {
+    state.bests.row((player, level, number)) is some(best) and best.at >= since
+  }
+}
+
+pub spec fn Contender.has_stored_bests(self, state: State, level: Text) -> Bool {
+  (every best in @bests { state.bests.row((@player, level, best.number)) == best })
+    and every number: Int {
+      if state.bests.row((@player, level, number)) is some(best) { @bests.has(best) }
+    }
+}
+
+// Whether these are all the players in the owner's circle who have a score on the level, and no
+// others.
+pub spec fn are_stored(contenders: [Contender], state: State, owner: Text, level: Text) -> Bool {
+  (every it in contenders {
+    it.has_stored_bests(state, level)
+      and (it.player == owner or joined_at(state, owner, it.player) == it.first_number)
+  })
+    and every key: ScoreKey {
+      if key.1 == level
+          and joined_at(state, owner, key.0) is not none
+          and state.bests.row(key) is not none {
+        any it in contenders { it.player == key.0 }
+      }
+    }
+}
