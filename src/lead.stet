@@ -12,14 +12,11 @@ pub fn latest_takeover(contenders: [Contender]) -> Takeover? {
   top = try ranking.first_place(ranking.standings(contenders))
   leader =
     contenders.first_where(it => it.player == top.player) else panic("the leader is a contender")
-  for best in reverse leader.bests {
-    if best.number < leader.first_number { break }
+  best =
+    try leader.bests.last_where(it => leader_before(contenders, it.number)?.player != leader.player)
+  if best.number < leader.first_number { return none }
 
-    former = try leader_before(contenders, best.number)
-    if former.player != leader.player { return Takeover { player: leader.player, best, former } }
-  }
-
-  none
+  Takeover { player: leader.player, best, former: try leader_before(contenders, best.number) }
 }
 
 // Returns who led the circle just before the score with this number arrived.

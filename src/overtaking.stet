@@ -19,30 +19,25 @@ fn overtakings_by(own: Contender, other: Contender) -> List<Overtaking> {
   claim every event in result { is_true(event, own, other) }
   claim has_all(result, own, other)
 
-  var found = List<Overtaking>()
-  for index, best in own.bests {
-    invariant every i in 0..index { is_covered(own.bests[i], found, own, other) }
-
-    if best.number < max(own.first_number, other.first_number) { continue }
-
-    passed_points = points_overtaken(own, index, other) else continue
-    found.push(Overtaking { player: own.player, best, passed: other.player, passed_points })
-  }
-
-  found
+  own.bests.filter_map(best => overtaking_with(own, best, other))
 }
 
-// Returns the other player's points, if this one of `own`'s bests overtook them.
-fn points_overtaken(own: Contender, index: Size, other: Contender) -> Points? {
-  require index < own.bests.size
-  claim if result is some(points) { overtakes(own, own.bests[index], other, points) }
-  claim if result is none {
-    every mark in other.bests { not overtakes(own, own.bests[index], other, mark.points) }
+fn overtaking_with(own: Contender, best: Best, other: Contender) -> Overtaking? {
+  claim if result is some(event) {
+    event.best == best and (is_true(event, own, other) or not own.bests.has(best))
   }
 
-  mark = (try other.best_before(own.bests[index].number)).points
-  was_ahead = index > 0 and own.bests[index - 1].points > mark
-  if not was_ahead and own.bests[index].points > mark { mark } else { none }
+  claim if result is none and are_friends_at(best, own, other) {
+    every mark in other.bests { not overtakes(own, best, other, mark.points) }
+  }
+
+  if best.number < max(own.first_number, other.first_number) { return none }
+
+  mark = (try other.best_before(best.number)).points
+  if best.points <= mark { return none }
+  if own.best_before(best.number) is some(previous) and previous.points > mark { return none }
+
+  Overtaking { player: own.player, best, passed: other.player, passed_points: mark }
 }
 
 // Whether `best` took its player from level or behind to strictly ahead of `other`, who then had

@@ -26,7 +26,7 @@ pub data Move {
 
 pub fn Move.is_comeback(self) -> Bool { @passed.any(it => it.is_comeback) }
 
-// The recent overtakings between the circle's owner and one friend, on all levels.
+// The recent overtakings between the circle's owner and one friend, on one level or on all.
 pub data Duel { friend: Text, latest: Best, won: Int = 0, lost: Int = 0, comebacks: Int = 0 }
 
 // It takes comebacks, since two players who each win on different levels aren't trading places.
@@ -43,63 +43,125 @@ pub fn Story.latest(self) -> Best {
 }
 
 pub fn find(state: State, owner: Str, now: Moment) -> List<Story> {
-  circle = Circle(state, owner)
-  var finder = Finder { owner, since: now - lifetime }
-  for level in circle.levels_improved(state, finder.since) {
-    finder.add_level(level, circle.contenders(state, level))
-  }
+  (circle, since) = (Circle(state, owner), now - lifetime)
+  news = circle.levels_improved(state, since).map(level => {
+    news_on(level, circle.contenders(state, level), owner, since)
+  })
 
-  rivalries = finder.duels.values().filter(duel => duel.is_rivalry()).sorted_by(duel => duel.friend)
-  rivalries.map(duel => Story.rivalry(duel)) + finder.moves.values().map(move => Story.move(move))
+  rivalries = rivalries_in(circle, news.flat_map(it => it.duels))
+  rivalries.map(duel => Story.rivalry(duel)) + news.flat_map(it => it.stories())
 }
 
-type Finder {
+// What has happened lately on one level.
+data News { moves: List<Move>, duels: List<Duel> }
+
+fn News.stories(self) -> List<Story> { @moves.map(move => Story.move(move)) }
+
+fn news_on(level: Str, contenders: [Contender], owner: Str, since: Moment) -> News {
+  contests = contests_of(owner, contenders, since)
+  board = Board {
+    owner,
+    level,
+    since,
+    passed_by: contests.group_by(it => it.last_number),
+    takeover: lead.latest_takeover(contenders),
+  }
+
+  News { moves: contenders.flat_map(it => board.moves_by(it)), duels: contests.map(it => it.duel) }
+}
+
+// How the owner and one friend have fared on one level. Only their last overtaking is still news.
+data Contest { duel: Duel, last_number: Int, last_passed: Passed }
+
+fn contests_of(owner: Str, contenders: [Contender], since: Moment) -> List<Contest> {
+  own = contenders.first_where(it => it.player == owner) else return []
+  contenders.filter_map(friend => contest_between(own, friend, since))
+}
+
+fn contest_between(own: Contender, friend: Contender, since: Moment) -> Contest? {
+  if friend.player == own.player { return none }
+
+  events = overtaking.between(own, friend)
+  duel = try duel_with(friend.player, events, since)
+  last = try events.last()
+  last_passed = Passed {
+    player: last.passed,
+    points: last.passed_points,
+    is_comeback: is_comeback(events, events.size - 1),
+  }
+
+  Contest { duel, last_number: last.best.number, last_passed }
+}
+
+fn is_comeback(events: [Overtaking], index: Size) -> Bool {
+  index > 0 and events[index - 1].player != events[index].player
+}
+
+// Returns none if no overtaking is recent.
+fn duel_with(friend: Str, events: [Overtaking], since: Moment) -> Duel? {
+  latest = try events.last_where(it => it.best.at >= since)
+  comebacks =
+    List.filled_by(events.size, i => events[i].best.at >= since and is_comeback(events, i))
+  Duel {
+    friend,
+    latest: latest.best,
+    won: events.count(it => it.best.at >= since and it.player != friend),
+    lost: events.count(it => it.best.at >= since and it.player == friend),
+    comebacks: comebacks.count(it => it),
+  }
+}
+
+// All that decides whether a score on one level is a story.
+data Board {
   owner: Text,
+  level: Text,
   since: Moment,
-  moves: Map<Int, Move> = Map(),   // by the score's number
-  duels: Map<Text, Duel> = Map(),  // by friend
+  passed_by: Map<Int, List<Contest>>,  // by `last_number`
+  takeover: Takeover?,
 }
 
-fn Finder.add_level(edit self, level: Str, contenders: [Contender]) {
-  if contenders.first_where(it => it.player == @owner) is some(own) {
-    for friend in contenders {
-      if friend.player != @owner {
-        @add_pair(level, friend.player, overtaking.between(own, friend))
-      }
-    }
+fn Board.moves_by(self, mover: Contender) -> List<Move> {
+  mover.bests.filter_map(best => @move_with(mover.player, best))
+}
+
+fn Board.move_with(self, player: Str, best: Best) -> Move? {
+  if best.at < @since { return none }
+
+  passed = match @passed_by.get(best.number) {
+    some(contests) => contests.map(it => it.last_passed)
+    none => List<Passed>()
   }
 
-  if lead.latest_takeover(contenders) is some(takeover) { @add_takeover(level, takeover) }
-}
-
-fn Finder.add_takeover(edit self, level: Str, takeover: Takeover) {
-  if takeover.best.at < @since { return }
-
-  // A lead that the owner won or lost was an overtaking too, and is old news once that is.
-  involves_owner = takeover.player == @owner or takeover.former.player == @owner
-  if involves_owner and not @moves.has(takeover.best.number) { return }
-
-  @move_of(takeover.player, level, takeover.best).took_lead_from = takeover.former
-}
-
-fn Finder.add_pair(edit self, level: Str, friend: Str, overtakings: [Overtaking]) {
-  for index, event in overtakings {
-    if event.best.at < @since { continue }
-
-    is_comeback = index > 0 and overtakings[index - 1].player != event.player
-    edit duel = @duels.get_or_insert(friend, Duel { friend, latest: event.best })
-    if event.player == friend { duel.lost += 1 } else { duel.won += 1 }
-    if is_comeback { duel.comebacks += 1 }
-    if event.best.number > duel.latest.number { duel.latest = event.best }
-
-    // Only the pair's latest overtaking on a level is still news.
-    if index == overtakings.size - 1 {
-      @move_of(event.player, level, event.best).passed
-        .push(Passed { player: event.passed, points: event.passed_points, is_comeback })
-    }
+  took_lead_from = if @takeover is some(it) and it.best.number == best.number {
+    it.former
+  } else {
+    none
   }
+
+  if passed.is_empty() {
+    // A lead that the owner won or lost was an overtaking too, and is old news once that is.
+    former = try took_lead_from
+    if player == @owner or former.player == @owner { return none }
+  }
+
+  Move { player, level: @level, best, passed, took_lead_from }
 }
 
-fn Finder.move_of(edit self, player: Str, level: Str, best: Best) -> edit Move {
-  @moves.get_or_insert(best.number, Move { player, level, best })
+// `duels` has one for each friend and level.
+fn rivalries_in(circle: Circle, duels: [Duel]) -> List<Duel> {
+  by_friend = duels.group_by(it => it.friend)
+  circle.members.filter_map(member => rivalry_over(try by_friend.get(member.player)))
+}
+
+// Adds up one friend's duels, and returns none unless that makes a rivalry.
+fn rivalry_over(duels: [Duel]) -> Duel? {
+  last = try duels.max_by(it => it.latest.number)
+  total = Duel {
+    ..last,
+    won: duels.sum(it => it.won),
+    lost: duels.sum(it => it.lost),
+    comebacks: duels.sum(it => it.comebacks),
+  }
+
+  if total.is_rivalry() { total } else { none }
 }
