@@ -3,7 +3,7 @@
 part of bests
 
 // The score at this key, unless it has been struck.
-spec fn standing(state: State, key: ScoreKey) -> Score? {
+pub spec fn standing(state: State, key: ScoreKey) -> Score? {
   score = try state.scores.row(key)
   if score.strike is none { score } else { none }
 }
@@ -40,10 +40,19 @@ spec fn is_matched(state: State, key: ScoreKey) -> Bool {
   }
 }
 
-pub spec fn are_right(state: State) -> Bool {
-  are_all_earned(state) and every key: ScoreKey {
-    is_matched(state, key) and (state.scores.row(key) is none or key.2 < state.next_number)
+// Whether each score has a number of its own, which is below those of all the scores to come.
+pub spec fn are_numbered(state: State) -> Bool {
+  state.next_number >= 0 and every key: ScoreKey {
+    if state.scores.row(key) is not none {
+      0 <= key.2 < state.next_number and every other: ScoreKey {
+        if state.scores.row(other) is not none and other.2 == key.2 { other == key }
+      }
+    }
   }
+}
+
+pub spec fn are_right(state: State) -> Bool {
+  are_numbered(state) and are_all_earned(state) and every key: ScoreKey { is_matched(state, key) }
 }
 
 pub proof fn are_right_at_first() { claim are_right(State {}) }

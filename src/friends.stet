@@ -18,8 +18,27 @@ pub fn add_routes(edit router: http.Router<Text>) {
 
 pub type Status = asked | friends
 
+// Whether every friendship is between two players, and every score still to come counts for it.
+// `State.rules` has every change keep this so.
+pub spec fn are_right(state: State) -> Bool {
+  every pair: (Text, Text) {
+    if state.friendships.row(pair) is some(friendship) {
+      pair.0 != pair.1 and friendship.first_number <= state.next_number
+    }
+  }
+}
+
+pub proof fn are_right_at_first() { claim are_right(State {}) }
+
 // Asks `other` to be friends, or accepts if they have already asked.
 pub fn befriend(edit state: State, player: Str, other: Str, now: Moment) -> Status {
+  // A request can always be accepted while both have room, and no earlier score counts for it.
+  claim if can_accept(old state, player, other) {
+    succeeds
+      and result == :friends
+      and state.friendships.row((player, other))?.first_number == state.next_number
+  }
+
   if player == other {
     fail error.bad_request("You can't be your own friend.", code: "yourself")
   }
@@ -48,8 +67,21 @@ pub fn befriend(edit state: State, player: Str, other: Str, now: Moment) -> Stat
   :friends
 }
 
+spec fn can_accept(state: State, player: Text, other: Text) -> Bool {
+  player != other
+    and state.requests.row((other, player)) is not none
+    and state.requests.row((player, other)) is none
+    and state.friendships.row((player, other)) is none
+    and state.friendships.count_in(:under(player)) < 500
+    and state.friendships.count_in(:under(other)) < 500
+}
+
 // Ends a friendship, or withdraws or declines a request. Returns false if there was neither.
 pub fn unfriend(edit state: State, player: Str, other: Str) -> Bool {
+  claim state.friendships.row((player, other)) is none
+    and state.friendships.row((other, player)) is none
+  claim state.requests.row((player, other)) is none and state.requests.row((other, player)) is none
+
   had_any = state.friendships.has((player, other))
     or state.requests.has((player, other))
     or state.requests.has((other, player))

@@ -4,6 +4,7 @@ import json { Json }
 import server/saved_state { Tx }
 import server/store
 import ./bests
+import ./friends
 
 // These aren't ranks: no role may do what another may.
 pub const player_role = 0
@@ -125,6 +126,7 @@ pub State is saved_state.Stored {
 
     if not tx.skips_proof {
       proved require if bests.are_right(before) { bests.are_right(after) }
+      proved require if friends.are_right(before) { friends.are_right(after) }
     }
   }
 }
