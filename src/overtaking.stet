@@ -42,7 +42,7 @@ fn overtaking_with(own: Contender, best: Best, other: Contender) -> Overtaking? 
 
 // Whether `best` took its player from level or behind to strictly ahead of `other`, who then had
 // `points`. A player with no score yet is behind, and there's no overtaking one.
-spec fn overtakes(own: Contender, best: Best, other: Contender, points: Int) -> Bool {
+pub spec fn overtakes(own: Contender, best: Best, other: Contender, points: Int) -> Bool {
   (any theirs in other.bests { theirs.number < best.number and theirs.points == points })
     and (every theirs in other.bests {
       if theirs.number < best.number { theirs.points <= points }
@@ -53,7 +53,7 @@ spec fn overtakes(own: Contender, best: Best, other: Contender, points: Int) -> 
     and best.points > points
 }
 
-spec fn are_friends_at(best: Best, own: Contender, other: Contender) -> Bool {
+pub spec fn are_friends_at(best: Best, own: Contender, other: Contender) -> Bool {
   best.number >= own.first_number and best.number >= other.first_number
 }
 

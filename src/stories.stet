@@ -3,11 +3,15 @@
 // No story is stored. Each is worked out from the personal bests when a feed is read, which is why
 // a struck score leaves no trace.
 
-import ./circle { Circle, Contender }
+part stories_spec, stories_proofs
+
+import ./bests { standing }
+import ./circle { Circle, Contender, are_stored, joined_at }
+import ./friends
 import ./lead { Takeover }
-import ./overtaking { Overtaking }
+import ./overtaking { Overtaking, are_friends_at, overtakes }
 import ./ranking { Standing }
-import ./state { Best, State }
+import ./state { Best, ScoreKey, State }
 
 // How long a story stays in a feed, and how far back a rivalry looks.
 const lifetime = 24h * 14
@@ -43,11 +47,14 @@ pub fn Story.latest(self) -> Best {
 }
 
 pub fn find(state: State, owner: Str, now: Moment) -> List<Story> {
-  (circle, since) = (Circle(state, owner), now - lifetime)
-  news = circle.levels_improved(state, since).map(level => {
-    news_on(level, circle.contenders(state, level), owner, since)
-  })
+  claim if bests.are_right(state) {
+    every story in result {
+      if story is :move(move) { move.is_true(state, owner) }
+    }
+  }
 
+  (circle, since) = (Circle(state, owner), now - lifetime)
+  news = circle.levels_improved(state, since).map(level => read_news(state, circle, level, since))
   rivalries = rivalries_in(circle, news.flat_map(it => it.duels))
   rivalries.map(duel => Story.rivalry(duel)) + news.flat_map(it => it.stories())
 }
@@ -57,28 +64,82 @@ data News { moves: List<Move>, duels: List<Duel> }
 
 fn News.stories(self) -> List<Story> { @moves.map(move => Story.move(move)) }
 
-fn news_on(level: Str, contenders: [Contender], owner: Str, since: Moment) -> News {
-  contests = contests_of(owner, contenders, since)
-  board = Board {
-    owner,
-    level,
-    since,
-    passed_by: contests.group_by(it => it.last_number),
-    takeover: lead.latest_takeover(contenders),
+fn read_news(state: State, circle: Circle, level: Str, since: Moment) -> News {
+  claim if bests.are_right(state) and circle.is_stored_in(state) {
+    every move in result.moves { move.is_true(state, circle.owner) }
   }
 
-  News { moves: contenders.flat_map(it => board.moves_by(it)), duels: contests.map(it => it.duel) }
+  contenders = circle.contenders(state, level)
+  news = news_on(level, contenders, circle.owner, since)
+  prove if bests.are_right(state) and circle.is_stored_in(state) {
+    every move in news.moves { move.is_true(state, circle.owner) }
+  } by {
+    news_are_true(state, circle.owner, level, contenders, since)
+  }
+
+  news
+}
+
+fn news_on(level: Str, contenders: [Contender], owner: Str, since: Moment) -> News {
+  claim every move in result.moves {
+    move.level == level
+      and move.best.at >= since
+      and (any mover in contenders { mover.player == move.player and mover.bests.has(move.best) })
+      and every passed in move.passed {
+        any contest in contests_of(owner, contenders, since) {
+          contest.last_number == move.best.number and contest.last_passed == passed
+        }
+      }
+  }
+
+  contests = contests_of(owner, contenders, since)
+  passed_by = contests.group_by(it => it.last_number)
+  prove every number: Int {
+    if passed_by.get(number) is some(group) {
+      every it in group { contests.has(it) and it.last_number == number }
+    }
+  }
+
+  board = Board { owner, level, since, passed_by, takeover: lead.latest_takeover(contenders) }
+
+  moves = contenders.flat_map(it => board.moves_by(it))
+  prove every move in moves { board.allows(move) }
+  prove every move in moves {
+    every passed in move.passed {
+      any contest in contests {
+        contest.last_number == move.best.number and contest.last_passed == passed
+      }
+    }
+  }
+
+  prove identical(contests, contests_of(owner, contenders, since))
+  News { moves, duels: contests.map(it => it.duel) }
 }
 
 // How the owner and one friend have fared on one level. Only their last overtaking is still news.
 data Contest { duel: Duel, last_number: Int, last_passed: Passed }
 
 fn contests_of(owner: Str, contenders: [Contender], since: Moment) -> List<Contest> {
+  claim every contest in result {
+    any own in contenders {
+      own.player == owner
+        and any friend in contenders { friend.player != owner and contest.is_between(own, friend) }
+    }
+  }
+
   own = contenders.first_where(it => it.player == owner) else return []
   contenders.filter_map(friend => contest_between(own, friend, since))
 }
 
 fn contest_between(own: Contender, friend: Contender, since: Moment) -> Contest? {
+  claim if result is some(contest) {
+    friend.player != own.player and contest.is_between(own, friend)
+  }
+
+  claim if result is none and friend.player != own.player {
+    none_since(own, friend, since) and none_since(friend, own, since)
+  }
+
   if friend.player == own.player { return none }
 
   events = overtaking.between(own, friend)
@@ -121,10 +182,18 @@ data Board {
 }
 
 fn Board.moves_by(self, mover: Contender) -> List<Move> {
+  claim every move in result {
+    move.player == mover.player and mover.bests.has(move.best) and @allows(move)
+  }
+
   mover.bests.filter_map(best => @move_with(mover.player, best))
 }
 
 fn Board.move_with(self, player: Str, best: Best) -> Move? {
+  claim if result is some(move) {
+    move.player == player and move.best == best and @allows(move)
+  }
+
   if best.at < @since { return none }
 
   passed = match @passed_by.get(best.number) {

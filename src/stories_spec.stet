@@ -1,0 +1,48 @@
+// What the stories have to say, in terms of the scores that were sent and haven't been struck.
+
+part of stories
+
+// Whether none of the player's scores on the level was above `points` before that number.
+spec fn had_at_most(state: State, player: Text, level: Text, number: Int, points: Int) -> Bool {
+  every earlier: Int {
+    if earlier < number and standing(state, (player, level, earlier)) is some(score) {
+      score.points <= points
+    }
+  }
+}
+
+// Whether the player's highest score on the level was `points` before that number.
+spec fn had_best(state: State, player: Text, level: Text, number: Int, points: Int) -> Bool {
+  had_at_most(state, player, level, number, points) and any earlier: Int {
+    earlier < number and standing(state, (player, level, earlier))?.points == points
+  }
+}
+
+// Whether this score took its player from level or behind to strictly ahead of `other`, who then
+// had `points`.
+pub spec fn overtook(state: State, key: ScoreKey, other: Text, points: Int) -> Bool {
+  had_best(state, other, key.1, key.2, points)
+    and had_at_most(state, key.0, key.1, key.2, points)
+    and standing(state, key) is some(score)
+    and score.points > points
+}
+
+// Whether the score is the owner's and `other` was then their friend, or the other way round.
+pub spec fn concerns(state: State, owner: Text, key: ScoreKey, other: Text) -> Bool {
+  friend = if key.0 == owner { other } else { key.0 }
+  (key.0 == owner) != (other == owner)
+    and state.friendships.row((owner, friend)) is some(friendship)
+    and friendship.first_number <= key.2
+}
+
+// Whether the move is a score that stands, which overtook everyone whom it's said to have.
+pub spec fn Move.is_true(self, state: State, owner: Text) -> Bool {
+  key = (@player, @level, @best.number)
+  joined_at(state, owner, @player) is not none
+    and standing(state, key) is some(score)
+    and score.points == @best.points
+    and score.at == @best.at
+    and every it in @passed {
+      concerns(state, owner, key, it.player) and overtook(state, key, it.player, it.points)
+    }
+}
