@@ -137,9 +137,8 @@ pub fn Circle.contenders(self, state: State, level: Str) -> List<Contender> {
     any member in @members { member.player == found.player }
   }
 
-  claim if @is_stored_in(state) and bests.are_right(state) {
-    are_stored(result, state, @owner, level)
-  }
+  claim if @is_stored_in(state) and state.is_valid() { are_stored(result, state, @owner, level) }
 
+  prove if @is_stored_in(state) and state.is_valid() { @members.all_distinct(it => it.player) }
   @members.filter_map(member => member.on_level(state, level))
 }

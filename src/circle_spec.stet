@@ -41,10 +41,10 @@ pub spec fn Contender.has_stored_bests(self, state: State, level: Text) -> Bool 
 // Whether these are all the players in the owner's circle who have a score on the level, and no
 // others.
 pub spec fn are_stored(contenders: [Contender], state: State, owner: Text, level: Text) -> Bool {
-  (every it in contenders {
-    it.has_stored_bests(state, level)
-      and (it.player == owner or joined_at(state, owner, it.player) == it.first_number)
-  })
+  contenders.all_distinct(it => it.player)
+    and (every it in contenders {
+      it.has_stored_bests(state, level) and joined_at(state, owner, it.player) == it.first_number
+    })
     and every key: ScoreKey {
       if key.1 == level
           and joined_at(state, owner, key.0) is not none

@@ -21,7 +21,7 @@ pub fn standings(contenders: [Contender]) -> List<Standing> {
 // The most points come first, and a tie goes to the earlier score.
 fn Standing.sort_key(self) -> (Int, Int) { (-@best.points, @best.number) }
 
-spec fn outranks(one: Best, other: Best) -> Bool {
+pub spec fn outranks(one: Best, other: Best) -> Bool {
   one.points > other.points or (one.points == other.points and one.number < other.number)
 }
 

@@ -75,6 +75,9 @@ pub type State {
 
 pub State is store.Tables
 
+// A new server starts out valid, and `rules` has every change keep it so.
+pub spec fn State.is_valid(self) -> Bool { bests.are_right(self) and friends.are_right(self) }
+
 pub const database = saved_state.Database<State>.new()
 
 pub State is saved_state.Stored {

@@ -47,7 +47,7 @@ pub fn Story.latest(self) -> Best {
 }
 
 pub fn find(state: State, owner: Str, now: Moment) -> List<Story> {
-  claim if bests.are_right(state) {
+  claim if state.is_valid() {
     every story in result {
       if story is :move(move) { move.is_true(state, owner) }
     }
@@ -65,13 +65,13 @@ data News { moves: List<Move>, duels: List<Duel> }
 fn News.stories(self) -> List<Story> { @moves.map(move => Story.move(move)) }
 
 fn read_news(state: State, circle: Circle, level: Str, since: Moment) -> News {
-  claim if bests.are_right(state) and circle.is_stored_in(state) {
+  claim if state.is_valid() and circle.is_stored_in(state) {
     every move in result.moves { move.is_true(state, circle.owner) }
   }
 
   contenders = circle.contenders(state, level)
   news = news_on(level, contenders, circle.owner, since)
-  prove if bests.are_right(state) and circle.is_stored_in(state) {
+  prove if state.is_valid() and circle.is_stored_in(state) {
     every move in news.moves { move.is_true(state, circle.owner) }
   } by {
     news_are_true(state, circle.owner, level, contenders, since)
@@ -84,6 +84,12 @@ fn news_on(level: Str, contenders: [Contender], owner: Str, since: Moment) -> Ne
   claim every move in result.moves {
     move.level == level
       and move.best.at >= since
+      and (move.passed.size > 0 or move.took_lead_from is not none)
+      and (if move.took_lead_from is some(former) {
+        lead.latest_takeover(contenders) is some(it)
+          and it.best.number == move.best.number
+          and it.former == former
+      })
       and (any mover in contenders { mover.player == move.player and mover.bests.has(move.best) })
       and every passed in move.passed {
         any contest in contests_of(owner, contenders, since) {

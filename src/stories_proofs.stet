@@ -109,6 +109,44 @@ spec fn Contest.is_true(self, state: State, owner: Text, level: Text) -> Bool {
   }
 }
 
+proof fn takeover_is_true(
+  state: State,
+  owner: Text,
+  level: Text,
+  contenders: [Contender],
+  takeover: Takeover,
+) {
+  require bests.are_right(state),
+    are_stored(contenders, state, owner, level),
+    takeover.is_true(contenders)
+  claim took_lead(
+    state,
+    owner,
+    (takeover.player, level, takeover.best.number),
+    takeover.former.player,
+    takeover.former.best.points,
+  )
+
+  (number, points) = (takeover.best.number, takeover.former.best.points)
+  prove every it in contenders {
+    if it.first_number <= number { had_at_most(state, it.player, level, number, points) }
+  } by {
+    bests_are_scores(state, level, it)
+  }
+
+  prove every player: Text {
+    if is_in_circle_at(state, owner, player, number) {
+      had_at_most(state, player, level, number, points)
+    }
+  } by {
+    prove every earlier: Int {
+      if standing(state, (player, level, earlier)) is not none {
+        any it in contenders { it.player == player }
+      }
+    }
+  }
+}
+
 proof fn news_are_true(
   state: State,
   owner: Text,
@@ -119,6 +157,10 @@ proof fn news_are_true(
   require bests.are_right(state), are_stored(contenders, state, owner, level)
   claim if news_on(level, contenders, owner, since) returns news {
     every move in news.moves { move.is_true(state, owner) and move.best.at >= since }
+  }
+
+  if lead.latest_takeover(contenders) returns some(takeover) {
+    takeover_is_true(state, owner, level, contenders, takeover)
   }
 
   if contests_of(owner, contenders, since) returns contests {
@@ -137,8 +179,14 @@ proof fn news_are_true(
 }
 
 spec fn Board.allows(self, move: Move) -> Bool {
-  move.level == @level and move.best.at >= @since and every passed in move.passed {
-    @passed_by.get(move.best.number) is some(group)
-      and any contest in group { contest.last_passed == passed }
-  }
+  (move.passed.size > 0 or move.took_lead_from is not none)
+    and (if move.took_lead_from is some(former) {
+      @takeover is some(it) and it.best.number == move.best.number and it.former == former
+    })
+    and move.level == @level
+    and move.best.at >= @since
+    and every passed in move.passed {
+      @passed_by.get(move.best.number) is some(group)
+        and any contest in group { contest.last_passed == passed }
+    }
 }

@@ -35,14 +35,36 @@ pub spec fn concerns(state: State, owner: Text, key: ScoreKey, other: Text) -> B
     and friendship.first_number <= key.2
 }
 
-// Whether the move is a score that stands, which overtook everyone whom it's said to have.
+spec fn is_in_circle_at(state: State, owner: Text, player: Text, number: Int) -> Bool {
+  joined_at(state, owner, player) is some(first_number) and first_number <= number
+}
+
+// Whether this score overtook `former`, whose `points` nobody who was then in the circle had
+// beaten.
+spec fn took_lead(state: State, owner: Text, key: ScoreKey, former: Text, points: Int) -> Bool {
+  is_in_circle_at(state, owner, key.0, key.2)
+    and is_in_circle_at(state, owner, former, key.2)
+    and former != key.0
+    and overtook(state, key, former, points)
+    and every player: Text {
+      if is_in_circle_at(state, owner, player, key.2) {
+        had_at_most(state, player, key.1, key.2, points)
+      }
+    }
+}
+
+// Whether the move is a score that stands, which overtook somebody and did all that it's said to
+// have.
 pub spec fn Move.is_true(self, state: State, owner: Text) -> Bool {
   key = (@player, @level, @best.number)
-  joined_at(state, owner, @player) is not none
-    and standing(state, key) is some(score)
+  standing(state, key) is some(score)
     and score.points == @best.points
     and score.at == @best.at
-    and every it in @passed {
+    and (@passed.size > 0 or @took_lead_from is not none)
+    and (every it in @passed {
       concerns(state, owner, key, it.player) and overtook(state, key, it.player, it.points)
+    })
+    and if @took_lead_from is some(former) {
+      took_lead(state, owner, key, former.player, former.best.points)
     }
 }
