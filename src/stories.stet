@@ -6,7 +6,7 @@
 part stories_spec, stories_proofs
 
 import ./bests { standing }
-import ./circle { Circle, Contender, are_stored, joined_at }
+import ./circle { Circle, Contender, are_stored, has_improved, joined_at }
 import ./friends
 import ./lead { Takeover }
 import ./overtaking { Overtaking, are_friends_at, overtakes }
@@ -47,90 +47,54 @@ pub fn Story.latest(self) -> Best {
 }
 
 pub fn find(state: State, owner: Str, now: Moment) -> List<Story> {
-  claim if state.is_valid() {
-    every story in result {
-      if story is :move(move) { move.is_true(state, owner) }
-    }
-  }
+  claim if state.is_valid() { are_true(result, state, owner, now - 24h * 14) }
+  claim if state.is_valid() { miss_no_news(result, state, owner, now - 24h * 14) }
 
   (circle, since) = (Circle(state, owner), now - lifetime)
-  news = circle.levels_improved(state, since).map(level => read_news(state, circle, level, since))
-  rivalries = rivalries_in(circle, news.flat_map(it => it.duels))
-  rivalries.map(duel => Story.rivalry(duel)) + news.flat_map(it => it.stories())
+  levels = circle.levels_improved(state, since)
+  news = levels.map(level => read_news(state, circle, level, since))
+  moves = news.flat_map(it => it.stories())
+  prove if state.is_valid() { miss_no_news(moves, state, owner, since) } by {
+    prove every it in news {
+      every move in it.moves { moves.has(:move(move)) }
+    }
+
+    levels_have_all_news(state, circle, since, levels, news, moves)
+  }
+
+  rivalries_in(circle, news.flat_map(it => it.duels())).map(duel => Story.rivalry(duel)) + moves
 }
 
 // What has happened lately on one level.
-data News { moves: List<Move>, duels: List<Duel> }
+data News { moves: List<Move>, contests: List<Contest> }
 
 fn News.stories(self) -> List<Story> { @moves.map(move => Story.move(move)) }
+fn News.duels(self) -> List<Duel> { @contests.map(it => it.duel) }
 
 fn read_news(state: State, circle: Circle, level: Str, since: Moment) -> News {
   claim if state.is_valid() and circle.is_stored_in(state) {
-    every move in result.moves { move.is_true(state, circle.owner) }
+    result.is_right(state, circle.owner, level, since)
   }
 
   contenders = circle.contenders(state, level)
-  news = news_on(level, contenders, circle.owner, since)
+  contests = contests_of(circle.owner, contenders, since)
+  board = Board(circle.owner, level, since, contests, lead.latest_takeover(contenders))
+  news = News { moves: board.moves(contenders), contests }
   prove if state.is_valid() and circle.is_stored_in(state) {
-    every move in news.moves { move.is_true(state, circle.owner) }
+    news.is_right(state, circle.owner, level, since)
   } by {
-    news_are_true(state, circle.owner, level, contenders, since)
+    news_is_right(state, contenders, board, news)
   }
 
   news
-}
-
-fn news_on(level: Str, contenders: [Contender], owner: Str, since: Moment) -> News {
-  claim every move in result.moves {
-    move.level == level
-      and move.best.at >= since
-      and (move.passed.size > 0 or move.took_lead_from is not none)
-      and (if move.took_lead_from is some(former) {
-        lead.latest_takeover(contenders) is some(it)
-          and it.best.number == move.best.number
-          and it.former == former
-      })
-      and (any mover in contenders { mover.player == move.player and mover.bests.has(move.best) })
-      and every passed in move.passed {
-        any contest in contests_of(owner, contenders, since) {
-          contest.last_number == move.best.number and contest.last_passed == passed
-        }
-      }
-  }
-
-  contests = contests_of(owner, contenders, since)
-  passed_by = contests.group_by(it => it.last_number)
-  prove every number: Int {
-    if passed_by.get(number) is some(group) {
-      every it in group { contests.has(it) and it.last_number == number }
-    }
-  }
-
-  board = Board { owner, level, since, passed_by, takeover: lead.latest_takeover(contenders) }
-
-  moves = contenders.flat_map(it => board.moves_by(it))
-  prove every move in moves { board.allows(move) }
-  prove every move in moves {
-    every passed in move.passed {
-      any contest in contests {
-        contest.last_number == move.best.number and contest.last_passed == passed
-      }
-    }
-  }
-
-  prove identical(contests, contests_of(owner, contenders, since))
-  News { moves, duels: contests.map(it => it.duel) }
 }
 
 // How the owner and one friend have fared on one level. Only their last overtaking is still news.
 data Contest { duel: Duel, last_number: Int, last_passed: Passed }
 
 fn contests_of(owner: Str, contenders: [Contender], since: Moment) -> List<Contest> {
-  claim every contest in result {
-    any own in contenders {
-      own.player == owner
-        and any friend in contenders { friend.player != owner and contest.is_between(own, friend) }
-    }
+  claim if contenders.all_distinct(it => it.player) {
+    are_contests(result, owner, contenders, since)
   }
 
   own = contenders.first_where(it => it.player == owner) else return []
@@ -187,19 +151,42 @@ data Board {
   takeover: Takeover?,
 }
 
-fn Board.moves_by(self, mover: Contender) -> List<Move> {
-  claim every move in result {
-    move.player == mover.player and mover.bests.has(move.best) and @allows(move)
+fn Board.new(
+  owner: Str,
+  level: Str,
+  since: Moment,
+  contests: [Contest],
+  takeover: Takeover?,
+) -> Board {
+  claim result.owner == owner and result.level == level and result.since == since
+  claim result.takeover == takeover and result.has_just(contests)
+
+  Board { owner, level, since, passed_by: contests.group_by(it => it.last_number), takeover }
+}
+
+fn Board.moves(self, contenders: [Contender]) -> List<Move> {
+  claim @gives(result, contenders)
+
+  moves = contenders.flat_map(it => @moves_by(it))
+  prove every mover in contenders {
+    every move in @moves_by(mover) { moves.has(move) }
   }
+
+  prove every mover in contenders { @has_moves_of(mover, moves) } by {
+    prove @has_moves_of(mover, @moves_by(mover))
+  }
+
+  moves
+}
+
+fn Board.moves_by(self, mover: Contender) -> List<Move> {
+  claim every move in result { @allows(move, mover) }
+  claim @has_moves_of(mover, result)
 
   mover.bests.filter_map(best => @move_with(mover.player, best))
 }
 
 fn Board.move_with(self, player: Str, best: Best) -> Move? {
-  claim if result is some(move) {
-    move.player == player and move.best == best and @allows(move)
-  }
-
   if best.at < @since { return none }
 
   passed = match @passed_by.get(best.number) {

@@ -33,6 +33,29 @@ spec fn Contest.is_between(self, own: Contender, friend: Contender) -> Bool {
     and none_after(friend, own, @last_number)
 }
 
+// Whether each contest is the owner's with a friend, and every recent overtaking of theirs has one.
+spec fn are_contests(
+  contests: [Contest],
+  owner: Text,
+  contenders: [Contender],
+  since: Moment,
+) -> Bool {
+  (every contest in contests {
+    any own in contenders {
+      own.player == owner
+        and any friend in contenders { friend.player != owner and contest.is_between(own, friend) }
+    }
+  })
+    and every own in contenders {
+      every friend in contenders {
+        if own.player == owner and friend.player != owner {
+          (none_since(own, friend, since) and none_since(friend, own, since))
+            or any contest in contests { contest.is_between(own, friend) }
+        }
+      }
+    }
+}
+
 proof fn bests_are_scores(state: State, level: Text, contender: Contender) {
   require bests.are_right(state), contender.has_stored_bests(state, level)
   claim every best in contender.bests {
@@ -147,46 +170,262 @@ proof fn takeover_is_true(
   }
 }
 
-proof fn news_are_true(
+proof fn contests_are_true(
   state: State,
   owner: Text,
   level: Text,
   contenders: [Contender],
   since: Moment,
+  contests: [Contest],
 ) {
-  require bests.are_right(state), are_stored(contenders, state, owner, level)
-  claim if news_on(level, contenders, owner, since) returns news {
-    every move in news.moves { move.is_true(state, owner) and move.best.at >= since }
-  }
+  require bests.are_right(state),
+    are_stored(contenders, state, owner, level),
+    are_contests(contests, owner, contenders, since)
+  claim every contest in contests { contest.is_true(state, owner, level) }
 
-  if lead.latest_takeover(contenders) returns some(takeover) {
-    takeover_is_true(state, owner, level, contenders, takeover)
-  }
-
-  if contests_of(owner, contenders, since) returns contests {
-    prove every contest in contests { contest.is_true(state, owner, level) } by {
-      prove every own in contenders {
-        every friend in contenders {
-          if own.player == owner and friend.player != owner and contest.is_between(own, friend) {
-            contest.is_true(state, owner, level)
-          }
+  prove every contest in contests {
+    every own in contenders {
+      every friend in contenders {
+        if own.player == owner and friend.player != owner and contest.is_between(own, friend) {
+          contest.is_true(state, owner, level)
         }
-      } by {
-        contest_is_true(state, owner, level, own, friend, contest)
+      }
+    }
+  } by {
+    contest_is_true(state, owner, level, own, friend, contest)
+  }
+}
+
+proof fn overtaking_is_a_best(state: State, key: ScoreKey, other: Text, points: Int) {
+  require bests.are_right(state), overtook(state, key, other, points)
+  claim state.bests.row(key) is some(best)
+    and best.number == key.2
+    and standing(state, key)?.at == best.at
+  claim any number: Int { state.bests.row((other, key.1, number)) is not none }
+
+  bests.are_just_the_personal_bests(state, key)
+}
+
+spec fn Contest.tells(self, key: ScoreKey, other: Text, points: Int) -> Bool {
+  @last_number == key.2 and @last_passed.player == other and @last_passed.points == points
+}
+
+proof fn contest_tells_news(
+  state: State,
+  owner: Text,
+  mover: Contender,
+  other: Contender,
+  best: Best,
+  level: Text,
+  points: Int,
+  since: Moment,
+  contest: Contest,
+) {
+  require bests.are_right(state),
+    mover.has_stored_bests(state, level),
+    other.has_stored_bests(state, level)
+  require mover.bests.has(best), is_overtaking(mover, best, other), mover.player != other.player
+  require is_news(state, owner, (mover.player, level, best.number), other.player, points, since)
+  require contest.is_between(mover, other) or contest.is_between(other, mover)
+  claim contest.tells((mover.player, level, best.number), other.player, points)
+
+  mark = contest.last_passed.points
+  prove contest.last_number >= best.number
+  prove every it in mover.bests {
+    if overtakes(mover, it, other, mark) {
+      overtook(state, (mover.player, level, it.number), other.player, mark)
+    }
+  } by {
+    bests_show_overtakings(state, level, mover, it, other, mark)
+  }
+
+  prove every it in other.bests {
+    if overtakes(other, it, mover, mark) {
+      overtook(state, (other.player, level, it.number), mover.player, mark)
+    }
+  } by {
+    bests_show_overtakings(state, level, other, it, mover, mark)
+  }
+
+  prove contest.last_number == best.number
+  prove not contest.ended_with(other, mover)
+}
+
+proof fn a_contest_tells_news(
+  state: State,
+  owner: Text,
+  contenders: [Contender],
+  since: Moment,
+  contests: [Contest],
+  key: ScoreKey,
+  other: Text,
+  points: Int,
+) {
+  require state.is_valid(),
+    are_stored(contenders, state, owner, key.1),
+    are_contests(contests, owner, contenders, since)
+  require is_news(state, owner, key, other, points, since)
+  claim any contest in contests { contest.tells(key, other, points) }
+  claim any mover in contenders {
+    mover.player == key.0 and any best in mover.bests { best.number == key.2 and best.at >= since }
+  }
+
+  overtaking_is_a_best(state, key, other, points)
+  prove key == (key.0, key.1, key.2)
+  prove any it in contenders { it.player == key.0 }
+  prove any it in contenders { it.player == other }
+  mover = contenders.first_where(it => it.player == key.0) else return
+  beaten = contenders.first_where(it => it.player == other) else return
+  best = state.bests.row(key) else return
+  prove mover.bests.has(best) and best.at >= since
+  bests_show_overtakings(state, key.1, mover, best, beaten, points)
+  prove is_overtaking(mover, best, beaten)
+  prove not none_since(mover, beaten, since)
+  prove any contest in contests {
+    contest.is_between(mover, beaten) or contest.is_between(beaten, mover)
+  }
+
+  prove every contest in contests {
+    if contest.is_between(mover, beaten) or contest.is_between(beaten, mover) {
+      contest.tells(key, other, points)
+    }
+  } by {
+    contest_tells_news(state, owner, mover, beaten, best, key.1, points, since, contest)
+  }
+}
+
+spec fn Board.has_just(self, contests: [Contest]) -> Bool {
+  (every it in contests {
+    @passed_by.get(it.last_number) is some(group) and group.has(it)
+  })
+    and every number: Int {
+      if @passed_by.get(number) is some(group) {
+        every it in group { contests.has(it) and it.last_number == number }
+      }
+    }
+}
+
+// Whether the move is one of this player's recent bests, and says only what the board does.
+spec fn Board.allows(self, move: Move, mover: Contender) -> Bool {
+  move.player == mover.player
+    and move.level == @level
+    and mover.bests.has(move.best)
+    and move.best.at >= @since
+    and (move.passed.size > 0 or move.took_lead_from is not none)
+    and (every passed in move.passed {
+      @passed_by.get(move.best.number) is some(group)
+        and any it in group { it.last_passed == passed }
+    })
+    and if move.took_lead_from is some(former) {
+      @takeover is some(it) and it.best.number == move.best.number and it.former == former
+    }
+}
+
+spec fn Board.has_moves_of(self, mover: Contender, moves: [Move]) -> Bool {
+  every best in mover.bests {
+    if best.at >= @since and @passed_by.get(best.number) is some(group) {
+      every it in group {
+        any move in moves {
+          move.player == mover.player
+            and move.level == @level
+            and move.best == best
+            and move.passed.has(it.last_passed)
+        }
       }
     }
   }
 }
 
-spec fn Board.allows(self, move: Move) -> Bool {
-  (move.passed.size > 0 or move.took_lead_from is not none)
-    and (if move.took_lead_from is some(former) {
-      @takeover is some(it) and it.best.number == move.best.number and it.former == former
-    })
-    and move.level == @level
-    and move.best.at >= @since
-    and every passed in move.passed {
-      @passed_by.get(move.best.number) is some(group)
-        and any contest in group { contest.last_passed == passed }
+spec fn Board.gives(self, moves: [Move], contenders: [Contender]) -> Bool {
+  (every move in moves {
+    any mover in contenders { @allows(move, mover) }
+  }) and every mover in contenders { @has_moves_of(mover, moves) }
+}
+
+spec fn News.is_right(self, state: State, owner: Text, level: Text, since: Moment) -> Bool {
+  (every move in @moves { move.is_true(state, owner) and move.best.at >= since })
+    and every key: ScoreKey {
+      every other: Text {
+        every points: Int {
+          if key.1 == level and is_news(state, owner, key, other, points, since) {
+            any move in @moves { move.tells(key, other, points) }
+          }
+        }
+      }
     }
+}
+
+proof fn news_is_right(state: State, contenders: [Contender], board: Board, news: News) {
+  require state.is_valid(), are_stored(contenders, state, board.owner, board.level)
+  require are_contests(news.contests, board.owner, contenders, board.since)
+  require if board.takeover is some(takeover) { takeover.is_true(contenders) }
+  require board.has_just(news.contests), board.gives(news.moves, contenders)
+  claim news.is_right(state, board.owner, board.level, board.since)
+
+  Board { owner, level, since, .. } = board
+  contests_are_true(state, owner, level, contenders, since, news.contests)
+  if board.takeover is some(takeover) {
+    takeover_is_true(state, owner, level, contenders, takeover)
+  }
+
+  prove every move in news.moves { move.is_true(state, owner) }
+  prove every key: ScoreKey {
+    every other: Text {
+      every points: Int {
+        if key.1 == level and is_news(state, owner, key, other, points, since) {
+          any move in news.moves { move.tells(key, other, points) }
+        }
+      }
+    }
+  } by {
+    a_contest_tells_news(state, owner, contenders, since, news.contests, key, other, points)
+    if news.contests.first_where(it => it.tells(key, other, points)) is some(contest) {
+      prove board.passed_by.get(key.2) is some(group) and group.has(contest)
+      prove any move in news.moves {
+        (move.player, move.level, move.best.number) == key and move.passed.has(contest.last_passed)
+      }
+    }
+  }
+}
+
+proof fn levels_have_all_news(
+  state: State,
+  circle: Circle,
+  since: Moment,
+  levels: [Text],
+  news: [News],
+  found: [Story],
+) {
+  require state.is_valid(), circle.is_stored_in(state)
+  require every level: Text {
+    levels.has(level)
+      == any member in circle.members { has_improved(state, member.player, level, since) }
+  }
+
+  require news.size == levels.size,
+    every i in 0..news.size { news[i].is_right(state, circle.owner, levels[i], since) }
+  require every it in news {
+    every move in it.moves { found.has(:move(move)) }
+  }
+
+  claim miss_no_news(found, state, circle.owner, since)
+
+  prove every key: ScoreKey {
+    every other: Text {
+      every points: Int {
+        if is_news(state, circle.owner, key, other, points, since) {
+          any story in found { story is :move(move) and move.tells(key, other, points) }
+        }
+      }
+    }
+  } by {
+    overtaking_is_a_best(state, key, other, points)
+    prove any member in circle.members { member.player == key.0 }
+    prove key == (key.0, key.1, key.2)
+    prove has_improved(state, key.0, key.1, since)
+    prove levels.has(key.1)
+    prove any it in news {
+      any move in it.moves { move.tells(key, other, points) }
+    }
+  }
 }

@@ -68,3 +68,49 @@ pub spec fn Move.is_true(self, state: State, owner: Text) -> Bool {
       took_lead(state, owner, key, former.player, former.best.points)
     }
 }
+
+pub spec fn are_true(found: [Story], state: State, owner: Text, since: Moment) -> Bool {
+  every story in found {
+    if story is :move(move) { move.is_true(state, owner) and move.best.at >= since }
+  }
+}
+
+// Whether this is the last overtaking between the owner and a friend on its level, and is recent.
+pub spec fn is_news(
+  state: State,
+  owner: Text,
+  key: ScoreKey,
+  other: Text,
+  points: Int,
+  since: Moment,
+) -> Bool {
+  concerns(state, owner, key, other)
+    and overtook(state, key, other, points)
+    and standing(state, key) is some(score)
+    and score.at >= since
+    and every later: Int {
+      every mark: Int {
+        if later > key.2 {
+          not overtook(state, (key.0, key.1, later), other, mark)
+            and not overtook(state, (other, key.1, later), key.0, mark)
+        }
+      }
+    }
+}
+
+pub spec fn Move.tells(self, key: ScoreKey, other: Text, points: Int) -> Bool {
+  (@player, @level, @best.number) == key
+    and any it in @passed { it.player == other and it.points == points }
+}
+
+pub spec fn miss_no_news(found: [Story], state: State, owner: Text, since: Moment) -> Bool {
+  every key: ScoreKey {
+    every other: Text {
+      every points: Int {
+        if is_news(state, owner, key, other, points, since) {
+          any story in found { story is :move(move) and move.tells(key, other, points) }
+        }
+      }
+    }
+  }
+}
