@@ -41,19 +41,71 @@ fn subject_of(story: Story) -> Subject {
 pub fn choose(found: [Story], reader: Str) -> List<Story> {
   claim result.size == min(found.size, 10)
 
-  by_weight = found.sorted_by(story => {
-    latest = story.latest()
-    (-(latest.at + kind_of(story, reader).head_start).ms(), -latest.number)
-  })
-
-  var chosen = List<Story>(), overflow = List<Story>(), counts = Map<Subject, Int>()
-  for story in by_weight {
-    edit count = counts.get_or_insert(subject_of(story), 0)
-    count += 1
-    if count <= fair_share { chosen.push(story) } else { overflow.push(story) }
+  // No story is made up or repeated, and none is left out while there's room.
+  claim every story in result {
+    found.has(story) and result.count_of(story) <= found.count_of(story)
   }
 
-  chosen.append(overflow)
+  claim if found.size <= 10 { is_permutation(result, found) }
+
+  var chosen = spread(by_weight(found, reader))
   chosen.truncate(max_stories)
   chosen
+}
+
+fn by_weight(found: [Story], reader: Str) -> List<Story> {
+  claim is_permutation(result, found)
+
+  found.sorted_by(story => sort_key(story, reader))
+}
+
+fn sort_key(story: Story, reader: Str) -> (Int, Int) {
+  latest = story.latest()
+  (-(latest.at + kind_of(story, reader).head_start).ms(), -latest.number)
+}
+
+// Moves the stories that are beyond their subject's fair share below the rest.
+fn spread(stories: [Story]) -> List<Story> {
+  claim is_permutation(result, stories)
+  claim result == share_of(stories, is_within: true) + share_of(stories, is_within: false)
+
+  var within = List<Story>(), beyond = List<Story>(), counts = Map<Subject, Int>()
+  for done, story in stories {
+    invariant within == share_of(stories[..done], true)
+      and beyond == share_of(stories[..done], false)
+    invariant is_permutation(within + beyond, stories[..done])
+    invariant every subject: Subject {
+      (counts.get(subject) else 0) == stories[..done].count(it => is_about(it, subject))
+    }
+
+    edit count = counts.get_or_insert(subject_of(story), 0)
+    count += 1
+    if count <= fair_share { within.push(story) } else { beyond.push(story) }
+  }
+
+  within.append(beyond)
+  within
+}
+
+spec fn is_about(story: Story, subject: Subject) -> Bool {
+  match story {
+    :move(move) => subject is :player(player) and player == move.player
+    :rivalry(_) => subject is :rivalries
+  }
+}
+
+spec fn share_a_subject(one: Story, other: Story) -> Bool {
+  match (one, other) {
+    (:move(a), :move(b)) => a.player == b.player
+    (:rivalry(_), :rivalry(_)) => true
+    else => false
+  }
+}
+
+// Returns the stories that are among the first three on their subject, or else those that aren't.
+spec fn share_of(stories: [Story], is_within: Bool) -> [Story] {
+  last = stories.last() else return []
+  earlier = stories[..stories.size - 1]
+  is_kept = (earlier.count(it => share_a_subject(it, last)) < 3) == is_within
+  share_of(earlier, is_within) + if is_kept { [last] } else { [] }
 }
