@@ -1,10 +1,12 @@
 // Puts stories into the JSON and the words that their reader gets.
 
+part wording_spec
+
 import json { Json }
 import server/members { Members }
 import ./accounts { name_of }
 import ./state { Best }
-import ./stories { Duel, Move, Story }
+import ./stories { Duel, Move, Passed, Story }
 
 pub data PassedReply { player: Text, points: Int, is_comeback: Bool }
 
@@ -31,6 +33,8 @@ pub type StoryReply =
 pub StoryReply is Json { tag = :member("kind") }
 
 pub fn tell(story: Story, reader: Str, names: Members) -> StoryReply {
+  claim result.says(story, names)
+
   match story {
     :move(move) => tell_move(move, reader, names)
     :rivalry(duel) => tell_rivalry(duel, names)
@@ -38,6 +42,8 @@ pub fn tell(story: Story, reader: Str, names: Members) -> StoryReply {
 }
 
 fn tell_move(move: Move, reader: Str, names: Members) -> StoryReply {
+  claim result.says(:move(move), names)
+
   Best { points, at, .. } = move.best
   player = name_of(names, move.player)
   passed = move.passed

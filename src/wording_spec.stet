@@ -1,0 +1,43 @@
+// What it means for a reply to say what its story does. This covers every field but `text`.
+
+part of wording
+
+spec fn is_named(names: Members, id: Text, name: Text) -> Bool { names.get(id)?.name == name }
+
+spec fn PassedReply.says(self, passed: Passed, names: Members) -> Bool {
+  is_named(names, passed.player, @player)
+    and @points == passed.points
+    and @is_comeback == passed.is_comeback
+}
+
+spec fn MoveReply.says(self, move: Move, names: Members) -> Bool {
+  is_named(names, move.player, @player)
+    and (@level, @points, @at) == (move.level, move.best.points, move.best.at)
+    and @passed.size == move.passed.size
+    and (every reply in @passed {
+      any passed in move.passed { reply.says(passed, names) }
+    })
+    and (every passed in move.passed {
+      any reply in @passed { reply.says(passed, names) }
+    })
+    and match (@took_lead_from, move.took_lead_from) {
+      (some(reply), some(former)) =>
+        is_named(names, former.player, reply.player) and reply.points == former.best.points
+      (none, none) => true
+      else => false
+    }
+}
+
+pub spec fn StoryReply.says(self, story: Story, names: Members) -> Bool {
+  match (self, story) {
+    (:new_lead(reply), :move(move)) => reply.says(move, names) and move.passed.size == 0
+    (:comeback(reply), :move(move)) => reply.says(move, names)
+      and any it in move.passed { it.is_comeback }
+    (:overtaking(reply), :move(move)) => reply.says(move, names)
+      and move.passed.size > 0
+      and every it in move.passed { not it.is_comeback }
+    (:rivalry(reply), :rivalry(duel)) => is_named(names, duel.friend, reply.rival)
+      and (reply.you_passed, reply.they_passed, reply.at) == (duel.won, duel.lost, duel.latest.at)
+    else => false
+  }
+}
