@@ -53,3 +53,18 @@ pub spec fn are_stored(contenders: [Contender], state: State, owner: Text, level
       }
     }
 }
+
+pub proof fn Contender.bests_are_scores(self, state: State, level: Text) {
+  require bests.are_right(state), @has_stored_bests(state, level)
+  claim every best in @bests {
+    bests.standing(state, (@player, level, best.number)) is some(score)
+      and score.points == best.points
+      and score.at == best.at
+  }
+
+  claim every number: Int {
+    if bests.standing(state, (@player, level, number)) is some(score) {
+      any best in @bests { best.number <= number and best.points >= score.points }
+    }
+  }
+}

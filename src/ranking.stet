@@ -2,11 +2,13 @@
 
 import json { Json }
 import server/http { Request }
+import server/members { Members }
 import server/verbs { Verbs }
 import ./access { Player }
 import ./accounts
-import ./circle { Circle, Contender }
-import ./state { Best, Level }
+import ./bests { standing }
+import ./circle { Circle, Contender, joined_at }
+import ./state { Best, Level, ScoreKey, State }
 
 pub fn add_routes(edit router: http.Router<Text>) {
   router.read("GET /levels/:level/ranking", show_ranking)
@@ -43,23 +45,83 @@ pub fn first_place(field: [Standing]) -> Standing? {
   field.min_by(it => it.sort_key())
 }
 
-data Place is Json { rank: Int, player: Text, points: Int, at: Moment }
-data RankingReply is Json { ranking: List<Place> }
+// Returns the owner's circle from first place to last.
+pub fn of_circle(state: State, owner: Str, level: Str) -> List<Standing> {
+  claim if state.is_valid() {
+    every it in result {
+      joined_at(state, owner, it.player) is not none and it.is_highest(state, level)
+    }
+  }
+
+  claim if state.is_valid() { result.all_distinct(it => it.player) }
+  claim every key: ScoreKey {
+    if state.is_valid()
+        and key.1 == level
+        and joined_at(state, owner, key.0) is not none
+        and standing(state, key) is not none {
+      any it in result { it.player == key.0 }
+    }
+  }
+
+  claim if state.is_valid() {
+    result.strictly_sorted((one, other) => outranks(one.best, other.best))
+  }
+
+  contenders = Circle(state, owner).contenders(state, level)
+  field = standings(contenders)
+  prove every it in contenders {
+    if state.is_valid() {
+      Standing { player: it.player, best: it.best() }.is_highest(state, level)
+    }
+  } by {
+    it.bests_are_scores(state, level)
+  }
+
+  prove if state.is_valid() {
+    every it in field { it.is_highest(state, level) }
+  }
+
+  prove if state.is_valid() { field.all_distinct(it => it.player) }
+  ranked(field)
+}
+
+// Whether this is the player's highest score that stands, and the first one with those points.
+spec fn Standing.is_highest(self, state: State, level: Text) -> Bool {
+  standing(state, (@player, level, @best.number)) is some(own)
+    and (own.points, own.at) == (@best.points, @best.at)
+    and every number: Int {
+      if standing(state, (@player, level, number)) is some(score) {
+        score.points < own.points or (score.points == own.points and number >= @best.number)
+      }
+    }
+}
+
+pub data Place is Json { rank: Int, player: Text, points: Int, at: Moment }
+pub data RankingReply is Json { ranking: List<Place> }
 
 fn show_ranking(player: Player, request: Request, level: Level) -> RankingReply {
-  accounts.read_with_names(request, (state, names) => {
-    contenders = Circle(state, player.caller.id).contenders(state, level)
-    var places = List<Place>()
-    for index, standing in ranked(standings(contenders)) {
-      Best { points, at, .. } = standing.best
-      places.push(Place {
-        rank: index + 1,
-        player: accounts.name_of(names, standing.player),
-        points,
-        at,
-      })
-    }
+  accounts.read_with_names(
+    request,
+    (state, names) => reply_to(player.caller.id, level, state, names),
+  )
+}
 
-    RankingReply { ranking: places }
-  })
+pub fn reply_to(reader: Str, level: Str, state: State, names: Members) -> RankingReply {
+  spec expected = of_circle(state, reader, level)
+  claim result.ranking.size == expected.size
+  claim every i, place in result.ranking {
+    place.rank == i + 1
+      and names.get(expected[i].player)?.name == place.player
+      and (place.points, place.at) == (expected[i].best.points, expected[i].best.at)
+  }
+
+  places = of_circle(state, reader, level)
+  RankingReply {
+    ranking: List.filled_by(places.size, i => Place {
+      rank: i + 1,
+      player: accounts.name_of(names, places[i].player),
+      points: places[i].best.points,
+      at: places[i].best.at,
+    }),
+  }
 }

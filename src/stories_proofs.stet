@@ -56,21 +56,6 @@ spec fn are_contests(
     }
 }
 
-proof fn bests_are_scores(state: State, level: Text, contender: Contender) {
-  require bests.are_right(state), contender.has_stored_bests(state, level)
-  claim every best in contender.bests {
-    standing(state, (contender.player, level, best.number)) is some(score)
-      and score.points == best.points
-      and score.at == best.at
-  }
-
-  claim every number: Int {
-    if standing(state, (contender.player, level, number)) is some(score) {
-      any best in contender.bests { best.number <= number and best.points >= score.points }
-    }
-  }
-}
-
 // The bests show just the overtakings that the scores do.
 proof fn bests_show_overtakings(
   state: State,
@@ -87,8 +72,8 @@ proof fn bests_show_overtakings(
   claim overtakes(mover, best, other, points)
     == overtook(state, (mover.player, level, best.number), other.player, points)
 
-  bests_are_scores(state, level, mover)
-  bests_are_scores(state, level, other)
+  mover.bests_are_scores(state, level)
+  other.bests_are_scores(state, level)
 }
 
 proof fn contest_is_true(
@@ -154,7 +139,7 @@ proof fn takeover_is_true(
   prove every it in contenders {
     if it.first_number <= number { had_at_most(state, it.player, level, number, points) }
   } by {
-    bests_are_scores(state, level, it)
+    it.bests_are_scores(state, level)
   }
 
   prove every player: Text {
