@@ -12,6 +12,7 @@ import ./accounts
 import ./feed
 import ./friends
 import ./moderation
+import ./never_sent  // Nothing calls it. It has the proofs about strikes and strangers.
 import ./ranking
 import ./scores
 import ./state { database }

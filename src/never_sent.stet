@@ -1,0 +1,246 @@
+// What it means for a score never to have been sent.
+//
+// `real` is a server that was sent the score with the number `gone`, and `honest` is one that got
+// all the same requests but that one. So every later score and friendship has a lower number there.
+
+import ./alike { both_or_neither }
+import ./bests { standing }
+import ./friends
+import ./state { Best, Friendship, Score, ScoreKey, State, Strike }
+
+pub spec fn shifted(number: Int, gone: Int) -> Int {
+  if number > gone { number - 1 } else { number }
+}
+
+spec fn shifted_key(key: ScoreKey, gone: Int) -> ScoreKey { (key.0, key.1, shifted(key.2, gone)) }
+
+// The ids are left out, since they're random.
+spec fn same_score(real: Score, honest: Score) -> Bool {
+  (real.points, real.at) == (honest.points, honest.at)
+    and (real.strike is none) == (honest.strike is none)
+}
+
+spec fn same_friendship(real: Friendship, honest: Friendship, gone: Int) -> Bool {
+  honest.since == real.since and honest.first_number == shifted(real.first_number, gone)
+}
+
+pub spec fn same_friendships(real: State, honest: State, gone: Int) -> Bool {
+  every pair: (Text, Text) {
+    both_or_neither(
+      real.friendships.row(pair),
+      honest.friendships.row(pair),
+      (x, y) => same_friendship(x, y, gone),
+    )
+  }
+}
+
+spec fn same_scores(real: State, honest: State, gone: Int) -> Bool {
+  every key: ScoreKey {
+    key.2 == gone
+      or both_or_neither(
+        real.scores.row(key),
+        honest.scores.row(shifted_key(key, gone)),
+        same_score,
+      )
+  }
+}
+
+spec fn same_requests_and_quotas(real: State, honest: State) -> Bool {
+  (every pair: (Text, Text) { real.requests.row(pair) == honest.requests.row(pair) })
+    and every player: Text {
+      real.requests.count_in(:under(player)) == honest.requests.count_in(:under(player))
+        and real.friendships.count_in(:under(player)) == honest.friendships.count_in(:under(player))
+    }
+}
+
+pub spec fn is_without(real: State, honest: State, gone: Int) -> Bool {
+  real.is_valid()
+    and honest.is_valid()
+    and 0 <= gone < real.next_number
+    and honest.next_number == real.next_number - 1
+    and same_scores(real, honest, gone)
+    and same_friendships(real, honest, gone)
+    and same_requests_and_quotas(real, honest)
+}
+
+pub spec fn same_best(real: Best, honest: Best, gone: Int) -> Bool {
+  real.number != gone
+    and honest.number == shifted(real.number, gone)
+    and (real.points, real.at) == (honest.points, honest.at)
+}
+
+// Whether each of the player's bests on this level has its like on the other server.
+pub spec fn same_bests(real: State, honest: State, gone: Int, player: Text, level: Text) -> Bool {
+  (every number: Int {
+    if real.bests.row((player, level, number)) is some(best) {
+      honest.bests.row((player, level, shifted(number, gone))) is some(other)
+        and same_best(best, other, gone)
+    }
+  })
+    and every number: Int {
+      if honest.bests.row((player, level, number)) is some(other) {
+        any was: Int {
+          real.bests.row((player, level, was)) is some(best) and same_best(best, other, gone)
+        }
+      }
+    }
+}
+
+proof fn same_personal_best(
+  real: State,
+  honest: State,
+  gone: Int,
+  player: Text,
+  level: Text,
+  number: Int,
+) {
+  require is_without(real, honest, gone), standing(real, (player, level, gone)) is none
+  require number != gone, 0 <= number < real.next_number
+  claim both_or_neither(
+    real.bests.row((player, level, number)),
+    honest.bests.row((player, level, shifted(number, gone))),
+    (x, y) => same_best(x, y, gone),
+  )
+
+  key = (player, level, number)
+  bests.are_just_the_personal_bests(real, key)
+  bests.are_just_the_personal_bests(honest, shifted_key(key, gone))
+  prove every earlier: Int {
+    if 0 <= earlier < shifted(number, gone)
+        and standing(honest, (player, level, earlier)) is some(score) {
+      was = if earlier >= gone { earlier + 1 } else { earlier }
+      was < number and standing(real, (player, level, was))?.points == score.points
+    }
+  }
+
+  prove every earlier: Int {
+    if earlier < number and standing(real, (player, level, earlier)) is some(score) {
+      shifted(earlier, gone) < shifted(number, gone)
+        and standing(honest, (player, level, shifted(earlier, gone)))?.points == score.points
+    }
+  }
+}
+
+// A score that doesn't stand makes no difference to the bests, but for their numbers.
+pub proof fn bests_are_renumbered(
+  real: State,
+  honest: State,
+  gone: Int,
+  player: Text,
+  level: Text,
+) {
+  require is_without(real, honest, gone), standing(real, (player, level, gone)) is none
+  claim same_bests(real, honest, gone, player, level)
+
+  prove every number: Int {
+    if real.bests.row((player, level, number)) is some(best) {
+      honest.bests.row((player, level, shifted(number, gone))) is some(other)
+        and same_best(best, other, gone)
+    }
+  } by {
+    same_personal_best(real, honest, gone, player, level, number)
+  }
+
+  prove every number: Int {
+    if honest.bests.row((player, level, number)) is some(other) {
+      any was: Int {
+        real.bests.row((player, level, was)) is some(best) and same_best(best, other, gone)
+      }
+    }
+  } by {
+    same_personal_best(
+      real,
+      honest,
+      gone,
+      player,
+      level,
+      if number >= gone { number + 1 } else { number },
+    )
+  }
+}
+
+// Each function below plays one request on both servers, and returns whether they're still alike.
+
+// The servers part when just one of them is sent a score.
+pub fn when_sent(edit real: State, player: Str, level: Str, score: Score) -> ProofOnly<Bool>
+    fails nothing {
+  require score.strike is none
+  proved require real.is_valid()
+  claim result
+
+  spec honest = real
+  bests.add_score(edit real, player, level, score)
+  proof_only(is_without(real, honest, honest.next_number))
+}
+
+pub fn after_a_score(
+  edit real: State,
+  edit honest: State,
+  gone: Int,
+  player: Str,
+  level: Str,
+  score: Score,
+  other_id: Str,
+) -> ProofOnly<Bool> fails nothing {
+  require score.strike is none
+  proved require is_without(real, honest, gone)
+  claim result
+
+  bests.add_score(edit real, player, level, score)
+  bests.add_score(edit honest, player, level, Score { ..score, id: other_id })
+  proof_only(is_without(real, honest, gone))
+}
+
+// Only the real server can be asked to strike the score that's gone.
+pub fn after_a_strike(
+  edit real: State,
+  edit honest: State,
+  gone: Int,
+  key: ScoreKey,
+  strike: Strike,
+) -> ProofOnly<Bool> fails nothing {
+  proved require is_without(real, honest, gone)
+  claim result
+
+  bests.strike_score(edit real, key, strike)
+  if key.2 != gone {
+    bests.strike_score(
+      edit honest,
+      (key.0, key.1, if key.2 > gone { key.2 - 1 } else { key.2 }),
+      strike,
+    )
+  }
+
+  proof_only(is_without(real, honest, gone))
+}
+
+pub fn after_befriending(
+  edit real: State,
+  edit honest: State,
+  gone: Int,
+  player: Str,
+  other: Str,
+  now: Moment,
+) -> ProofOnly<Bool> fails nothing {
+  proved require is_without(real, honest, gone)
+  claim result
+
+  real_status = some(friends.befriend(edit real, player, other, now)) catch _ { none }
+  honest_status = some(friends.befriend(edit honest, player, other, now)) catch _ { none }
+  proof_only(real_status == honest_status and is_without(real, honest, gone))
+}
+
+pub fn after_unfriending(
+  edit real: State,
+  edit honest: State,
+  gone: Int,
+  player: Str,
+  other: Str,
+) -> ProofOnly<Bool> fails nothing {
+  proved require is_without(real, honest, gone)
+  claim result
+
+  had_any = friends.unfriend(edit real, player, other)
+  honest_had_any = friends.unfriend(edit honest, player, other)
+  proof_only(had_any == honest_had_any and is_without(real, honest, gone))
+}
