@@ -1,6 +1,6 @@
 // A player's circle, which is all that their feed and their rankings may look at.
 
-part circle_spec
+part circle_spec, never_sent/circle
 
 import ./bests
 import ./state { Best, ScoreKey, State }
@@ -137,6 +137,7 @@ pub fn Circle.contenders(self, state: State, level: Str) -> List<Contender> {
     any member in @members { member.player == found.player }
   }
 
+  claim every member in @members { member.on_level(state, level) returns _ }
   claim if @is_stored_in(state) and state.is_valid() { are_stored(result, state, @owner, level) }
 
   prove if @is_stored_in(state) and state.is_valid() { @members.all_distinct(it => it.player) }

@@ -29,7 +29,7 @@ pub spec fn same_friendships(real: State, honest: State, gone: Int) -> Bool {
     both_or_neither(
       real.friendships.row(pair),
       honest.friendships.row(pair),
-      (x, y) => same_friendship(x, y, gone),
+      (a, b) => same_friendship(a, b, gone),
     )
   }
 }
@@ -99,7 +99,7 @@ proof fn same_personal_best(
   claim both_or_neither(
     real.bests.row((player, level, number)),
     honest.bests.row((player, level, shifted(number, gone))),
-    (x, y) => same_best(x, y, gone),
+    (a, b) => same_best(a, b, gone),
   )
 
   key = (player, level, number)

@@ -1,5 +1,7 @@
 // A circle's ranking on one level.
 
+part never_sent/ranking
+
 import json { Json }
 import server/http { Request }
 import server/members { Members }
@@ -32,6 +34,8 @@ pub fn ranked(field: [Standing]) -> List<Standing> {
   claim every j in 0..result.size {
     every i in 0..j { not outranks(result[j].best, result[i].best) }
   }
+
+  claim keeps_ties(result, field, (one, other) => outranks(one.best, other.best))
 
   field.sorted_by(it => it.sort_key())
 }
