@@ -1,5 +1,7 @@
 // Who took first place in a circle, and from whom.
 
+part never_sent/lead
+
 import ./circle { Contender }
 import ./ranking { Standing, outranks }
 import ./state { Best }
@@ -16,10 +18,7 @@ pub fn latest_takeover(contenders: [Contender]) -> Takeover? {
   top = try ranking.first_place(ranking.standings(contenders))
   leader =
     contenders.first_where(it => it.player == top.player) else panic("the leader is a contender")
-  index = try leader.bests.find_last_where(it => {
-    leader_before(contenders, it.number)?.player != leader.player
-  })
-
+  index = try last_from_behind(leader, contenders)
   best = leader.bests[index]
   if best.number < leader.first_number { return none }
 
@@ -54,6 +53,11 @@ pub fn latest_takeover(contenders: [Contender]) -> Takeover? {
   Takeover { player: leader.player, best, former }
 }
 
+// Returns the index of the last of this player's bests that they set while they weren't leading.
+fn last_from_behind(own: Contender, contenders: [Contender]) -> Int? {
+  own.bests.find_last_where(it => leader_before(contenders, it.number)?.player != own.player)
+}
+
 // Returns who led the circle just before the score with this number arrived.
 fn leader_before(contenders: [Contender], number: Int) -> Standing? {
   claim if result is some(first) { led_before(first, contenders, number) }
@@ -65,10 +69,12 @@ fn leader_before(contenders: [Contender], number: Int) -> Standing? {
     }
   }
 
-  ranking.first_place(contenders.filter_map(it => {
-    if it.first_number > number { return none }
-    Standing { player: it.player, best: try it.best_before(number) }
-  }))
+  ranking.first_place(contenders.filter_map(it => standing_before(it, number)))
+}
+
+fn standing_before(contender: Contender, number: Int) -> Standing? {
+  if contender.first_number > number { return none }
+  Standing { player: contender.player, best: try contender.best_before(number) }
 }
 
 spec fn led_before(first: Standing, contenders: [Contender], number: Int) -> Bool {

@@ -1,5 +1,7 @@
 // When one friend overtakes another on a level.
 
+part never_sent/overtaking
+
 import ./circle { Contender }
 import ./state { Best, Points }
 
@@ -11,6 +13,7 @@ pub fn between(one: Contender, other: Contender) -> List<Overtaking> {
   claim every event in result { is_true(event, one, other) or is_true(event, other, one) }
   claim has_all(result, one, other) and has_all(result, other, one)
   claim every i in 1..result.size { result[i - 1].best.number <= result[i].best.number }
+  claim is_sort_of(result, overtakings_by(one, other) + overtakings_by(other, one), is_earlier)
 
   (overtakings_by(one, other) + overtakings_by(other, one)).sorted_by(it => it.best.number)
 }

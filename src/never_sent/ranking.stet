@@ -15,6 +15,11 @@ pub proof fn standings_agree(real: [Contender], honest: [Contender], gone: Int) 
   claim are_alike(standings(real), standings(honest), (a, b) => same_standing(a, b, gone))
 }
 
+pub proof fn first_places_agree(real: [Standing], honest: [Standing], gone: Int) {
+  require are_alike(real, honest, (a, b) => same_standing(a, b, gone))
+  claim both_or_neither(first_place(real), first_place(honest), (a, b) => same_standing(a, b, gone))
+}
+
 proof fn ranked_agrees(real: [Standing], honest: [Standing], gone: Int) {
   require are_alike(real, honest, (a, b) => same_standing(a, b, gone))
   claim are_alike(ranked(real), ranked(honest), (a, b) => same_standing(a, b, gone))

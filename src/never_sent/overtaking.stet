@@ -1,0 +1,75 @@
+// Renumbering two friends' bests only renumbers their overtakings.
+
+part of overtaking
+
+import ../alike { are_alike, both_or_neither, is_sort_of }
+import ../circle { same_contender }
+import ../never_sent { same_best }
+
+pub spec fn same_overtakings(real: [Overtaking], honest: [Overtaking], gone: Int) -> Bool {
+  are_alike(real, honest, (a, b) => same_overtaking(a, b, gone))
+}
+
+spec fn same_overtaking(real: Overtaking, honest: Overtaking, gone: Int) -> Bool {
+  (real.player, real.passed, real.passed_points)
+      == (honest.player, honest.passed, honest.passed_points)
+    and same_best(real.best, honest.best, gone)
+}
+
+spec fn is_earlier(one: Overtaking, other: Overtaking) -> Bool {
+  one.best.number < other.best.number
+}
+
+// In these lemmas, `own` and `other` are on the real server, and `own2` and `other2` on the honest
+// one.
+proof fn overtakings_by_agree(
+  own: Contender,
+  own2: Contender,
+  other: Contender,
+  other2: Contender,
+  gone: Int,
+) {
+  require same_contender(own, own2, gone), same_contender(other, other2, gone)
+  claim same_overtakings(overtakings_by(own, other), overtakings_by(own2, other2), gone)
+
+  prove every i in 0..own.bests.size {
+    both_or_neither(
+      overtaking_with(own, own.bests[i], other),
+      overtaking_with(own2, own2.bests[i], other2),
+      (a, b) => same_overtaking(a, b, gone),
+    )
+  } by {
+    circle.bests_before_agree(own, own2, own.bests[i].number, own2.bests[i].number, gone)
+    circle.bests_before_agree(other, other2, own.bests[i].number, own2.bests[i].number, gone)
+  }
+
+  alike.after_filter_map(
+    own.bests,
+    best => overtaking_with(own, best, other),
+    own2.bests,
+    best => overtaking_with(own2, best, other2),
+    (a, b) => same_overtaking(a, b, gone),
+  )
+}
+
+pub proof fn overtakings_agree(
+  own: Contender,
+  own2: Contender,
+  other: Contender,
+  other2: Contender,
+  gone: Int,
+) {
+  require same_contender(own, own2, gone), same_contender(other, other2, gone)
+  claim same_overtakings(between(own, other), between(own2, other2), gone)
+
+  overtakings_by_agree(own, own2, other, other2, gone)
+  overtakings_by_agree(other, other2, own, own2, gone)
+  alike.after_sorting(
+    overtakings_by(own, other) + overtakings_by(other, own),
+    between(own, other),
+    overtakings_by(own2, other2) + overtakings_by(other2, own2),
+    between(own2, other2),
+    is_earlier,
+    (a, b) => same_overtaking(a, b, gone),
+  )
+}
