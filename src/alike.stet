@@ -33,6 +33,22 @@ pub proof fn after_filter_map<T: Exact, U: Exact>(
   }
 }
 
+pub proof fn after_filter<T: Exact>(
+  xs: [T],
+  f: fn(T) -> Bool,
+  ys: [T],
+  g: fn(T) -> Bool,
+  alike: fn(T, T) -> Bool,
+) {
+  require are_alike(xs, ys, alike), every i in 0..xs.size { f(xs[i]) == g(ys[i]) }
+  claim are_alike(xs.filter(f), ys.filter(g), alike)
+  decreases xs.size
+
+  if xs.size > 0 {
+    after_filter(xs[..xs.size - 1], f, ys[..ys.size - 1], g, alike)
+  }
+}
+
 pub proof fn after_flat_map<T: Exact, U: Exact>(
   xs: [T],
   f: fn(T) -> List<U>,

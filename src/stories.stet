@@ -3,7 +3,7 @@
 // No story is stored. Each is worked out from the personal bests when a feed is read, which is why
 // a struck score leaves no trace.
 
-part stories_spec, stories_proofs
+part stories_spec, stories_proofs, never_sent/stories
 
 import ./bests { standing }
 import ./circle { Circle, Contender, are_stored, has_improved, joined_at }
@@ -51,18 +51,50 @@ pub fn find(state: State, owner: Str, now: Moment) -> List<Story> {
   claim if state.is_valid() { miss_no_news(result, state, owner, now - 24h * 14) }
 
   (circle, since) = (Circle(state, owner), now - lifetime)
-  levels = circle.levels_improved(state, since)
-  news = levels.map(level => read_news(state, circle, level, since))
-  moves = news.flat_map(it => it.stories())
-  prove if state.is_valid() { miss_no_news(moves, state, owner, since) } by {
-    prove every it in news {
-      every move in it.moves { moves.has(:move(move)) }
-    }
-
-    levels_have_all_news(state, circle, since, levels, news, moves)
+  news = read_all_news(state, circle, since)
+  found = stories_in(circle, news)
+  prove if state.is_valid() { miss_no_news(found, state, owner, since) } by {
+    levels_have_all_news(state, circle, since, circle.levels_improved(state, since), news, found)
   }
 
-  rivalries_in(circle, news.flat_map(it => it.duels())).map(duel => Story.rivalry(duel)) + moves
+  found
+}
+
+fn read_all_news(state: State, circle: Circle, since: Moment) -> List<News> {
+  spec levels = circle.levels_improved(state, since)
+  claim result.size == levels.size
+  claim every i in 0..levels.size {
+    read_news(state, circle, levels[i], since) returns _
+      and result[i] == read_news(state, circle, levels[i], since)
+  }
+
+  circle.levels_improved(state, since).map(level => read_news(state, circle, level, since))
+}
+
+fn stories_in(circle: Circle, news: [News]) -> List<Story> {
+  claim every it in news {
+    every move in it.moves { result.has(:move(move)) }
+  }
+
+  claim every story in result {
+    if story is :move(move) {
+      any it in news { it.moves.has(move) }
+    }
+  }
+
+  claim duels_in(news) returns _ and rivalries_in(circle, duels_in(news)) returns _
+  claim result
+    == rivalries_in(circle, duels_in(news)).map(duel => Story.rivalry(duel))
+      + news.flat_map(it => it.stories())
+
+  rivalries = rivalries_in(circle, duels_in(news))
+  rivalries.map(duel => Story.rivalry(duel)) + news.flat_map(it => it.stories())
+}
+
+fn duels_in(news: [News]) -> List<Duel> {
+  claim result == news.flat_map(it => it.duels())
+
+  news.flat_map(it => it.duels())
 }
 
 // What has happened lately on one level.
@@ -95,6 +127,10 @@ data Contest { duel: Duel, last_number: Int, last_passed: Passed }
 fn contests_of(owner: Str, contenders: [Contender], since: Moment) -> List<Contest> {
   claim if contenders.all_distinct(it => it.player) {
     are_contests(result, owner, contenders, since)
+  }
+
+  claim if contenders.first_where(it => it.player == owner) is some(own) {
+    every friend in contenders { contest_between(own, friend, since) returns _ }
   }
 
   own = contenders.first_where(it => it.player == owner) else return []
@@ -159,7 +195,7 @@ fn Board.new(
   takeover: Takeover?,
 ) -> Board {
   claim result.owner == owner and result.level == level and result.since == since
-  claim result.takeover == takeover and result.has_just(contests)
+  claim result.takeover == takeover and result.has_just(contests) and result.groups(contests)
 
   Board { owner, level, since, passed_by: contests.group_by(it => it.last_number), takeover }
 }
@@ -211,8 +247,27 @@ fn Board.move_with(self, player: Str, best: Best) -> Move? {
 
 // `duels` has one for each friend and level.
 fn rivalries_in(circle: Circle, duels: [Duel]) -> List<Duel> {
+  claim every member in circle.members { rivalry_over(duels_of(member.player, duels)) returns _ }
+  claim result == circle.members.filter_map(it => rivalry_over(duels_of(it.player, duels)))
+
   by_friend = duels.group_by(it => it.friend)
-  circle.members.filter_map(member => rivalry_over(try by_friend.get(member.player)))
+  found = circle.members.filter_map(member => rivalry_with(member.player, by_friend))
+  prove every it in circle.members {
+    rivalry_with(it.player, by_friend) == rivalry_over(duels_of(it.player, duels))
+  }
+
+  proof alike.after_filter_map(
+    circle.members,
+    it => rivalry_with(it.player, by_friend),
+    circle.members,
+    it => rivalry_over(duels_of(it.player, duels)),
+    (a, b) => a == b,
+  )
+  found
+}
+
+fn rivalry_with(friend: Str, by_friend: Map<Text, List<Duel>>) -> Duel? {
+  rivalry_over(try by_friend.get(friend))
 }
 
 // Adds up one friend's duels, and returns none unless that makes a rivalry.

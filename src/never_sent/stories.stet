@@ -1,0 +1,361 @@
+// A circle's stories are the same without a score that it can't see, but for the numbers.
+
+part of stories
+
+import ../alike { are_alike, both_or_neither }
+import ../circle { are_blind, is_hidden_from, same_circle, same_contender, same_contenders }
+import ../never_sent { same_best, shifted }
+import ../ranking { same_standing }
+
+spec fn same_duel(real: Duel, honest: Duel, gone: Int) -> Bool {
+  same_best(real.latest, honest.latest, gone) and honest == Duel { ..real, latest: honest.latest }
+}
+
+spec fn same_duels(real: [Duel], honest: [Duel], gone: Int) -> Bool {
+  are_alike(real, honest, (a, b) => same_duel(a, b, gone))
+}
+
+spec fn same_move(real: Move, honest: Move, gone: Int) -> Bool {
+  (real.player, real.level) == (honest.player, honest.level)
+    and real.passed == honest.passed
+    and same_best(real.best, honest.best, gone)
+    and both_or_neither(
+      real.took_lead_from,
+      honest.took_lead_from,
+      (a, b) => same_standing(a, b, gone),
+    )
+}
+
+spec fn same_moves(real: [Move], honest: [Move], gone: Int) -> Bool {
+  are_alike(real, honest, (a, b) => same_move(a, b, gone))
+}
+
+pub spec fn same_story(real: Story, honest: Story, gone: Int) -> Bool {
+  match (real, honest) {
+    (:move(one), :move(other)) => same_move(one, other, gone)
+    (:rivalry(one), :rivalry(other)) => same_duel(one, other, gone)
+    else => false
+  }
+}
+
+pub spec fn same_stories(real: [Story], honest: [Story], gone: Int) -> Bool {
+  are_alike(real, honest, (a, b) => same_story(a, b, gone))
+}
+
+spec fn same_contest(real: Contest, honest: Contest, gone: Int) -> Bool {
+  same_duel(real.duel, honest.duel, gone)
+    and real.last_number != gone
+    and honest.last_number == shifted(real.last_number, gone)
+    and real.last_passed == honest.last_passed
+}
+
+spec fn same_contests(real: [Contest], honest: [Contest], gone: Int) -> Bool {
+  are_alike(real, honest, (a, b) => same_contest(a, b, gone))
+}
+
+proof fn duels_agree(
+  friend: Text,
+  real: [Overtaking],
+  honest: [Overtaking],
+  since: Moment,
+  gone: Int,
+) {
+  require overtaking.same_overtakings(real, honest, gone)
+  claim both_or_neither(
+    duel_with(friend, real, since),
+    duel_with(friend, honest, since),
+    (a, b) => same_duel(a, b, gone),
+  )
+}
+
+proof fn contests_agree(
+  owner: Text,
+  real: [Contender],
+  honest: [Contender],
+  since: Moment,
+  gone: Int,
+) {
+  require same_contenders(real, honest, gone)
+  require contests_of(owner, real, since) returns _, contests_of(owner, honest, since) returns _
+  claim same_contests(contests_of(owner, real, since), contests_of(owner, honest, since), gone)
+
+  prove real.find_where(it => it.player == owner) == honest.find_where(it => it.player == owner)
+
+  at = real.find_where(it => it.player == owner) else return
+  (own, own2) = (real[at], honest[at])
+  (xs, ys) = (contests_of(owner, real, since), contests_of(owner, honest, since))
+  prove xs.size <= real.size and ys.size <= honest.size
+  prove every it in real { contest_between(own, it, since) returns _ }
+  prove every it in honest { contest_between(own2, it, since) returns _ }
+  prove every i in 0..real.size {
+    both_or_neither(
+      contest_between(own, real[i], since),
+      contest_between(own2, honest[i], since),
+      (a, b) => same_contest(a, b, gone),
+    )
+  } by {
+    overtaking.overtakings_agree(own, own2, real[i], honest[i], gone)
+    duels_agree(
+      real[i].player,
+      overtaking.between(own, real[i]),
+      overtaking.between(own2, honest[i]),
+      since,
+      gone,
+    )
+  }
+
+  alike.after_filter_map(
+    real,
+    it => contest_between(own, it, since),
+    honest,
+    it => contest_between(own2, it, since),
+    (a, b) => same_contest(a, b, gone),
+  )
+}
+
+spec fn same_board(real: Board, honest: Board, gone: Int) -> Bool {
+  (real.owner, real.level, real.since) == (honest.owner, honest.level, honest.since)
+    and lead.same_takeover(real.takeover, honest.takeover, gone)
+    and every number: Int {
+      number == gone
+        or both_or_neither(
+          real.passed_by.get(number),
+          honest.passed_by.get(shifted(number, gone)),
+          (a, b) => same_contests(a, b, gone),
+        )
+    }
+}
+
+proof fn moves_agree(
+  board: Board,
+  board2: Board,
+  real: [Contender],
+  honest: [Contender],
+  gone: Int,
+) {
+  require same_board(board, board2, gone), same_contenders(real, honest, gone)
+  claim same_moves(board.moves(real), board2.moves(honest), gone)
+
+  prove every i in 0..real.size {
+    same_moves(board.moves_by(real[i]), board2.moves_by(honest[i]), gone)
+  } by {
+    (mover, mover2) = (real[i], honest[i])
+    prove every j in 0..mover.bests.size {
+      both_or_neither(
+        board.move_with(mover.player, mover.bests[j]),
+        board2.move_with(mover2.player, mover2.bests[j]),
+        (a, b) => same_move(a, b, gone),
+      )
+    } by {
+      one_move_agrees(board, board2, mover.player, mover.bests[j], mover2.bests[j], gone)
+    }
+
+    alike.after_filter_map(
+      mover.bests,
+      best => board.move_with(mover.player, best),
+      mover2.bests,
+      best => board2.move_with(mover2.player, best),
+      (a, b) => same_move(a, b, gone),
+    )
+  }
+
+  alike.after_flat_map(
+    real,
+    it => board.moves_by(it),
+    honest,
+    it => board2.moves_by(it),
+    (a, b) => same_move(a, b, gone),
+  )
+}
+
+proof fn one_move_agrees(
+  board: Board,
+  board2: Board,
+  player: Text,
+  real: Best,
+  honest: Best,
+  gone: Int,
+) {
+  require same_board(board, board2, gone), same_best(real, honest, gone)
+  claim both_or_neither(
+    board.move_with(player, real),
+    board2.move_with(player, honest),
+    (a, b) => same_move(a, b, gone),
+  )
+}
+
+proof fn boards_agree(board: Board, board2: Board, real: [Contest], honest: [Contest], gone: Int) {
+  require (board.owner, board.level, board.since) == (board2.owner, board2.level, board2.since)
+  require lead.same_takeover(board.takeover, board2.takeover, gone),
+    same_contests(real, honest, gone)
+  require board.groups(real), board2.groups(honest)
+  claim same_board(board, board2, gone)
+
+  prove every number: Int {
+    number == gone
+      or both_or_neither(
+        board.passed_by.get(number),
+        board2.passed_by.get(shifted(number, gone)),
+        (a, b) => same_contests(a, b, gone),
+      )
+  } by {
+    if number != gone {
+      alike.after_filter(
+        real,
+        it => it.last_number == number,
+        honest,
+        it => it.last_number == shifted(number, gone),
+        (a, b) => same_contest(a, b, gone),
+      )
+    }
+  }
+}
+
+spec fn Board.groups(self, contests: [Contest]) -> Bool {
+  every number: Int {
+    group = contests.filter(it => it.last_number == number)
+    match @passed_by.get(number) {
+      some(found) => found == group and group.size > 0
+      none => group.size == 0
+    }
+  }
+}
+
+spec fn same_news(real: News, honest: News, gone: Int) -> Bool {
+  same_moves(real.moves, honest.moves, gone) and same_contests(real.contests, honest.contests, gone)
+}
+
+proof fn news_agree(
+  one: Circle,
+  other: Circle,
+  real: State,
+  honest: State,
+  gone: Int,
+  level: Text,
+  since: Moment,
+) {
+  require are_blind(one, other, real, honest, gone)
+  require read_news(real, one, level, since) returns _,
+    read_news(honest, other, level, since) returns _
+  claim same_news(read_news(real, one, level, since), read_news(honest, other, level, since), gone)
+
+  (news, news2) = (read_news(real, one, level, since), read_news(honest, other, level, since))
+  (xs, ys) = (one.contenders(real, level), other.contenders(honest, level))
+  circle.contenders_agree(one, other, real, honest, gone, level)
+  contests_agree(one.owner, xs, ys, since, gone)
+  lead.takeovers_agree(xs, ys, gone)
+  board = Board(one.owner, level, since, news.contests, lead.latest_takeover(xs))
+  board2 = Board(other.owner, level, since, news2.contests, lead.latest_takeover(ys))
+  boards_agree(board, board2, news.contests, news2.contests, gone)
+  moves_agree(board, board2, xs, ys, gone)
+}
+
+proof fn one_rivalry_agrees(real: [Duel], honest: [Duel], gone: Int) {
+  require same_duels(real, honest, gone)
+  require rivalry_over(real) returns _, rivalry_over(honest) returns _
+  claim both_or_neither(rivalry_over(real), rivalry_over(honest), (a, b) => same_duel(a, b, gone))
+}
+
+proof fn rivalries_agree(one: Circle, other: Circle, real: [Duel], honest: [Duel], gone: Int) {
+  require same_circle(one, other, gone), same_duels(real, honest, gone)
+  require rivalries_in(one, real) returns _, rivalries_in(other, honest) returns _
+  claim same_duels(rivalries_in(one, real), rivalries_in(other, honest), gone)
+
+  (xs, ys) = (rivalries_in(one, real), rivalries_in(other, honest))
+  prove xs.size <= one.members.size and ys.size <= other.members.size
+  prove every i in 0..one.members.size {
+    both_or_neither(
+      rivalry_over(duels_of(one.members[i].player, real)),
+      rivalry_over(duels_of(other.members[i].player, honest)),
+      (a, b) => same_duel(a, b, gone),
+    )
+  } by {
+    friend = one.members[i].player
+    alike.after_filter(
+      real,
+      it => it.friend == friend,
+      honest,
+      it => it.friend == friend,
+      (a, b) => same_duel(a, b, gone),
+    )
+    one_rivalry_agrees(duels_of(friend, real), duels_of(friend, honest), gone)
+  }
+
+  alike.after_filter_map(
+    one.members,
+    it => rivalry_over(duels_of(it.player, real)),
+    other.members,
+    it => rivalry_over(duels_of(it.player, honest)),
+    (a, b) => same_duel(a, b, gone),
+  )
+}
+
+spec fn duels_of(friend: Text, duels: [Duel]) -> [Duel] { duels.filter(it => it.friend == friend) }
+
+pub proof fn stories_agree(owner: Text, real: State, honest: State, gone: Int, now: Moment) {
+  require is_hidden_from(owner, real, honest, gone)
+  require find(real, owner, now) returns _, find(honest, owner, now) returns _
+  claim same_stories(find(real, owner, now), find(honest, owner, now), gone)
+
+  (one, other, since) = (Circle(real, owner), Circle(honest, owner), now - lifetime)
+  circle.circles_agree(one, other, real, honest, gone)
+  (xs, ys) = (read_all_news(real, one, since), read_all_news(honest, other, since))
+  all_news_agree(one, other, real, honest, gone, since)
+  stories_in_agree(one, other, xs, ys, gone)
+}
+
+proof fn all_news_agree(
+  one: Circle,
+  other: Circle,
+  real: State,
+  honest: State,
+  gone: Int,
+  since: Moment,
+) {
+  require are_blind(one, other, real, honest, gone)
+  require read_all_news(real, one, since) returns _, read_all_news(honest, other, since) returns _
+  claim are_alike(
+    read_all_news(real, one, since),
+    read_all_news(honest, other, since),
+    (a, b) => same_news(a, b, gone),
+  )
+
+  (xs, ys) = (read_all_news(real, one, since), read_all_news(honest, other, since))
+  circle.levels_agree(one, other, real, honest, gone, since)
+  levels = one.levels_improved(real, since)
+  prove xs.size == levels.size and ys.size == levels.size
+  prove every i in 0..levels.size { same_news(xs[i], ys[i], gone) } by {
+    news_agree(one, other, real, honest, gone, levels[i], since)
+  }
+}
+
+proof fn stories_in_agree(one: Circle, other: Circle, real: [News], honest: [News], gone: Int) {
+  require same_circle(one, other, gone), are_alike(real, honest, (a, b) => same_news(a, b, gone))
+  require stories_in(one, real) returns _, stories_in(other, honest) returns _
+  claim same_stories(stories_in(one, real), stories_in(other, honest), gone)
+
+  alike.after_flat_map(
+    real,
+    it => it.duels(),
+    honest,
+    it => it.duels(),
+    (a, b) => same_duel(a, b, gone),
+  )
+  alike.after_flat_map(
+    real,
+    it => it.stories(),
+    honest,
+    it => it.stories(),
+    (a, b) => same_story(a, b, gone),
+  )
+  (xs, ys) = (stories_in(one, real), stories_in(other, honest))
+  prove xs.size >= real.flat_map(it => it.stories()).size
+    and ys.size >= honest.flat_map(it => it.stories()).size
+  prove duels_in(real) returns _ and duels_in(honest) returns _
+  prove are_alike(
+    real.flat_map(it => it.duels()),
+    honest.flat_map(it => it.duels()),
+    (a, b) => same_duel(a, b, gone),
+  )
+  rivalries_agree(one, other, duels_in(real), duels_in(honest), gone)
+}
