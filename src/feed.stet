@@ -1,5 +1,7 @@
 // A player's feed, as it's sent to them.
 
+part never_sent/feed
+
 import json { Json }
 import server/http { Request }
 import server/members { Members }
@@ -8,7 +10,7 @@ import ./access { Player }
 import ./accounts
 import ./selection
 import ./state { State }
-import ./stories
+import ./stories { Story }
 import ./wording { StoryReply }
 
 pub fn add_routes(edit router: http.Router<Text>) { router.read("GET /feed", show_feed) }
@@ -42,5 +44,14 @@ pub fn reply_to(reader: Str, state: State, names: Members, now: Moment) -> FeedR
   }
 
   chosen = selection.choose(stories.find(state, reader, now), reader)
-  FeedReply { stories: chosen.map(story => wording.tell(story, reader, names)) }
+  FeedReply { stories: tell_all(chosen, reader, names) }
+}
+
+fn tell_all(chosen: [Story], reader: Str, names: Members) -> List<StoryReply> {
+  claim result.size == chosen.size
+  claim every i, story in chosen {
+    wording.tell(story, reader, names) returns _ and result[i] == wording.tell(story, reader, names)
+  }
+
+  chosen.map(story => wording.tell(story, reader, names))
 }

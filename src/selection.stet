@@ -1,5 +1,7 @@
 // Chooses the stories that matter most to their reader.
 
+part never_sent/selection
+
 import ./stories { Story }
 
 const max_stories = 10
@@ -55,13 +57,17 @@ pub fn choose(found: [Story], reader: Str) -> List<Story> {
 
 fn by_weight(found: [Story], reader: Str) -> List<Story> {
   claim is_permutation(result, found)
+  claim is_sort_of(result, found, (one, other) => outweighs(one, other, reader))
 
-  found.sorted_by(story => sort_key(story, reader))
+  found.sorted_by(story => (-weight(story, reader), -story.latest().number))
 }
 
-fn sort_key(story: Story, reader: Str) -> (Int, Int) {
-  latest = story.latest()
-  (-(latest.at + kind_of(story, reader).head_start).ms(), -latest.number)
+fn weight(story: Story, reader: Str) -> Int {
+  (story.latest().at + kind_of(story, reader).head_start).ms()
+}
+
+spec fn outweighs(one: Story, other: Story, reader: Text) -> Bool {
+  (weight(one, reader), one.latest().number) > (weight(other, reader), other.latest().number)
 }
 
 // Moves the stories that are beyond their subject's fair share below the rest.

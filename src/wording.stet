@@ -1,6 +1,6 @@
 // Puts stories into the JSON and the words that their reader gets.
 
-part wording_spec
+part wording_spec, never_sent/wording
 
 import json { Json }
 import server/members { Members }

@@ -1,0 +1,30 @@
+// A feed is the same without a score that its circle can't see.
+
+part of feed
+
+import ../circle { is_hidden_from }
+
+// The reader gets the very same feed as if the score had never been sent.
+pub proof fn replies_agree(
+  reader: Text,
+  real: State,
+  honest: State,
+  gone: Int,
+  names: Members,
+  now: Moment,
+) {
+  require is_hidden_from(reader, real, honest, gone)
+  require reply_to(reader, real, names, now) returns _,
+    reply_to(reader, honest, names, now) returns _
+  claim reply_to(reader, real, names, now) == reply_to(reader, honest, names, now)
+
+  stories.stories_agree(reader, real, honest, gone, now)
+  (found, found2) = (stories.find(real, reader, now), stories.find(honest, reader, now))
+  selection.choices_agree(found, found2, reader, gone)
+  (xs, ys) = (selection.choose(found, reader), selection.choose(found2, reader))
+  (one, other) = (tell_all(xs, reader, names), tell_all(ys, reader, names))
+  prove one.size == xs.size and other.size == ys.size
+  prove every i in 0..xs.size { one[i] == other[i] } by {
+    wording.replies_agree(xs[i], ys[i], reader, names, gone)
+  }
+}

@@ -1,0 +1,56 @@
+// Renumbering the stories doesn't change which are chosen, or their order.
+
+part of selection
+
+import ../alike { is_sort_of }
+import ../never_sent { same_best }
+import ../stories { same_stories, same_story }
+
+proof fn shares_agree(real: [Story], honest: [Story], is_within: Bool, gone: Int) {
+  require same_stories(real, honest, gone)
+  claim same_stories(share_of(real, is_within), share_of(honest, is_within), gone)
+  decreases real.size
+
+  if real.size > 0 {
+    n = real.size - 1
+    shares_agree(real[..n], honest[..n], is_within, gone)
+    prove every i in 0..n {
+      share_a_subject(real[i], real[n]) == share_a_subject(honest[i], honest[n])
+    }
+
+    prove real[..n].count(it => share_a_subject(it, real[n]))
+      == honest[..n].count(it => share_a_subject(it, honest[n]))
+  }
+}
+
+proof fn weights_agree(real: Story, honest: Story, reader: Text, gone: Int) {
+  require same_story(real, honest, gone)
+  claim weight(real, reader) == weight(honest, reader)
+  claim same_best(real.latest(), honest.latest(), gone)
+}
+
+pub proof fn choices_agree(real: [Story], honest: [Story], reader: Text, gone: Int) {
+  require same_stories(real, honest, gone)
+  require choose(real, reader) returns _, choose(honest, reader) returns _
+  claim same_stories(choose(real, reader), choose(honest, reader), gone)
+
+  (xs, ys) = (by_weight(real, reader), by_weight(honest, reader))
+  prove every i in 0..real.size {
+    weight(real[i], reader) == weight(honest[i], reader)
+      and same_best(real[i].latest(), honest[i].latest(), gone)
+  } by {
+    weights_agree(real[i], honest[i], reader, gone)
+  }
+
+  alike.after_sorting(
+    real,
+    xs,
+    honest,
+    ys,
+    (a, b) => outweighs(a, b, reader),
+    (a, b) => same_story(a, b, gone),
+  )
+  shares_agree(xs, ys, true, gone)
+  shares_agree(xs, ys, false, gone)
+  prove same_stories(spread(xs), spread(ys), gone)
+}
