@@ -2,7 +2,7 @@
 
 part never_sent/selection
 
-import ./stories { Story }
+import ./stories { Story, topic_of }
 
 const max_stories = 10
 
@@ -48,6 +48,7 @@ pub fn choose(found: [Story], reader: Str) -> List<Story> {
     found.has(story) and result.count_of(story) <= found.count_of(story)
   }
 
+  claim if found.all_distinct(it => topic_of(it)) { result.all_distinct(it => topic_of(it)) }
   claim if found.size <= 10 { is_permutation(result, found) }
 
   var chosen = spread(by_weight(found, reader))

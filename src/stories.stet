@@ -49,9 +49,14 @@ pub fn Story.latest(self) -> Best {
 pub fn find(state: State, owner: Str, now: Moment) -> List<Story> {
   claim if state.is_valid() { are_true(result, state, owner, now - 24h * 14) }
   claim if state.is_valid() { miss_no_news(result, state, owner, now - 24h * 14) }
+  claim if state.is_valid() { result.all_distinct(story => topic_of(story)) }
 
   (circle, since) = (Circle(state, owner), now - lifetime)
   news = read_all_news(state, circle, since)
+  prove if state.is_valid() {
+    circle.members.all_distinct(it => it.player) and repeats_nothing(news)
+  }
+
   found = stories_in(circle, news)
   prove if state.is_valid() { miss_no_news(found, state, owner, since) } by {
     levels_have_all_news(state, circle, since, circle.levels_improved(state, since), news, found)
@@ -82,6 +87,12 @@ fn stories_in(circle: Circle, news: [News]) -> List<Story> {
     }
   }
 
+  claim if circle.members.all_distinct(it => it.player) and repeats_nothing(news) {
+    result.all_distinct(it => topic_of(it))
+  } by {
+    distinct_pieces(news, it => it.stories(), it => topic_of(it))
+  }
+
   claim duels_in(news) returns _ and rivalries_in(circle, duels_in(news)) returns _
   claim result
     == rivalries_in(circle, duels_in(news)).map(duel => Story.rivalry(duel))
@@ -105,7 +116,7 @@ fn News.duels(self) -> List<Duel> { @contests.map(it => it.duel) }
 
 fn read_news(state: State, circle: Circle, level: Str, since: Moment) -> News {
   claim if state.is_valid() and circle.is_stored_in(state) {
-    result.is_right(state, circle.owner, level, since)
+    result.is_right(state, circle.owner, level, since) and are_on_level(result.moves, level)
   }
 
   contenders = circle.contenders(state, level)
@@ -202,6 +213,9 @@ fn Board.new(
 
 fn Board.moves(self, contenders: [Contender]) -> List<Move> {
   claim @gives(result, contenders)
+  claim if contenders.all_distinct(it => it.player) { are_on_level(result, @level) } by {
+    distinct_pieces(contenders, it => @moves_by(it), it => (it.player, it.best.number))
+  }
 
   moves = contenders.flat_map(it => @moves_by(it))
   prove every mover in contenders {
@@ -217,7 +231,11 @@ fn Board.moves(self, contenders: [Contender]) -> List<Move> {
 
 fn Board.moves_by(self, mover: Contender) -> List<Move> {
   claim every move in result { @allows(move, mover) }
-  claim @has_moves_of(mover, result)
+  claim @has_moves_of(mover, result) and result.all_distinct(it => it.best.number)
+
+  prove every j in 0..mover.bests.size {
+    every i in 0..j { mover.bests[i].number < mover.bests[j].number }
+  }
 
   mover.bests.filter_map(best => @move_with(mover.player, best))
 }
@@ -247,6 +265,7 @@ fn Board.move_with(self, player: Str, best: Best) -> Move? {
 
 // `duels` has one for each friend and level.
 fn rivalries_in(circle: Circle, duels: [Duel]) -> List<Duel> {
+  claim if circle.members.all_distinct(it => it.player) { result.all_distinct(it => it.friend) }
   claim every member in circle.members { rivalry_over(duels_of(member.player, duels)) returns _ }
   claim result == circle.members.filter_map(it => rivalry_over(duels_of(it.player, duels)))
 
@@ -263,6 +282,10 @@ fn rivalries_in(circle: Circle, duels: [Duel]) -> List<Duel> {
     it => rivalry_over(duels_of(it.player, duels)),
     (a, b) => a == b,
   )
+  prove every it in circle.members {
+    if rivalry_with(it.player, by_friend) is some(duel) { duel.friend == it.player }
+  }
+
   found
 }
 

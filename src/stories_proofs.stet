@@ -414,3 +414,54 @@ proof fn levels_have_all_news(
     }
   }
 }
+
+proof fn distinct_pieces<T: Exact, U: Exact, K: Exact>(
+  xs: [T],
+  f: fn(T) -> List<U>,
+  key: fn(U) -> K,
+) {
+  require every x in xs { f(x).all_distinct(key) }
+  require every j in 0..xs.size {
+    every i in 0..j {
+      every a in f(xs[i]) {
+        every b in f(xs[j]) { key(a) != key(b) }
+      }
+    }
+  }
+
+  claim xs.flat_map(f).all_distinct(key)
+  decreases xs.size
+
+  if xs.size > 0 {
+    n = xs.size - 1
+    distinct_pieces(xs[..n], f, key)
+    prove every a in xs[..n].flat_map(f) {
+      any i in 0..n {
+        any b in f(xs[i]) { identical(a, b) }
+      }
+    }
+
+    prove every a in xs[..n].flat_map(f) {
+      every b in f(xs[n]) { key(a) != key(b) }
+    }
+  }
+}
+
+spec fn are_on_level(moves: [Move], level: Text) -> Bool {
+  moves.all_distinct(it => (it.player, it.best.number))
+    and every move in moves { move.level == level }
+}
+
+// Whether the news is of different levels, and has no score twice.
+spec fn repeats_nothing(news: [News]) -> Bool {
+  (every it in news {
+    it.moves.all_distinct(move => (move.player, move.best.number))
+  })
+    and every j in 0..news.size {
+      every i in 0..j {
+        every a in news[i].moves {
+          every b in news[j].moves { a.level != b.level }
+        }
+      }
+    }
+}

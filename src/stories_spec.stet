@@ -114,3 +114,13 @@ pub spec fn miss_no_news(found: [Story], state: State, owner: Text, since: Momen
     }
   }
 }
+
+// What a story is about: one score, or the rivalry with one friend.
+pub spec type Topic = score(Text, Text, Int) | rival(Text)
+
+pub spec fn topic_of(story: Story) -> Topic {
+  match story {
+    :move(move) => :score(move.player, move.level, move.best.number)
+    :rivalry(duel) => :rival(duel.friend)
+  }
+}
