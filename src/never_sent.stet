@@ -2,9 +2,14 @@
 //
 // `real` is a server that was sent the score with the number `gone`, and `honest` is one that got
 // all the same requests but that one. So every later score and friendship has a lower number there.
+//
+// This file shows that the two stay alike through any requests. The files in never_sent/ follow
+// them through each step of making a reply, to `feed.replies_agree` and `ranking.replies_agree`.
+// For several struck scores, take them away one at a time.
 
 import ./alike { both_or_neither }
 import ./bests { standing }
+import ./circle
 import ./friends
 import ./state { Best, Friendship, Score, ScoreKey, State, Strike }
 
@@ -191,7 +196,7 @@ pub fn after_a_score(
   proof_only(is_without(real, honest, gone))
 }
 
-// Only the real server can be asked to strike the score that's gone.
+// Only the real server can be asked to strike the score that's gone, which hides it from everyone.
 pub fn after_a_strike(
   edit real: State,
   edit honest: State,
@@ -211,7 +216,11 @@ pub fn after_a_strike(
     )
   }
 
-  proof_only(is_without(real, honest, gone))
+  proof_only(
+    is_without(real, honest, gone) and every reader: Text {
+      if key.2 == gone { circle.is_hidden_from(reader, real, honest, gone) }
+    }
+  )
 }
 
 pub fn after_befriending(

@@ -2,12 +2,14 @@
 //
 // No story is stored. Each is worked out from the personal bests when a feed is read, which is why
 // a struck score leaves no trace.
+//
+// `find`'s claims are the ones that matter, and stories_spec.stet has their terms. A claim that a
+// call `returns _` lets the lemmas in never_sent/ rely on that call.
 
 part stories_spec, stories_proofs, never_sent/stories
 
 import ./bests { standing }
 import ./circle { Circle, Contender, are_stored, has_improved, joined_at }
-import ./friends
 import ./lead { Takeover }
 import ./overtaking { Overtaking, are_friends_at, overtakes }
 import ./ranking { Standing }
