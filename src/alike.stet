@@ -63,7 +63,6 @@ pub proof fn after_flat_map<T: Exact, U: Exact>(
   if xs.size > 0 {
     n = xs.size - 1
     after_flat_map(xs[..n], f, ys[..n], g, alike)
-    after_joining(xs[..n].flat_map(f), ys[..n].flat_map(g), f(xs[n]), g(ys[n]), alike)
   }
 }
 
@@ -98,14 +97,6 @@ pub proof fn when_sorted<T: Exact>(
 
   if xs.size > 0 and ys.size > 0 {
     (n, m) = (xs.size - 1, ys.size - 1)
-    prove alike(xs[n], ys[m])
-    prove every i in 0..n {
-      any j in 0..m { alike(xs[i], ys[j]) }
-    }
-
-    prove every j in 0..m {
-      any i in 0..n { alike(xs[i], ys[j]) }
-    }
 
     when_sorted(xs[..n], ys[..m], before, alike)
   }
@@ -143,12 +134,9 @@ proof fn order_is_stable<T: Exact>(xs: [T], count: Int, before: fn(T, T) -> Bool
     order_is_stable(xs, count - 1, before)
     earlier = stable_order(xs, count - 1, before)
     at = earlier.find_where(i => before(xs[count - 1], xs[i])) else earlier.size
-    prove every i in 0..at { not before(xs[count - 1], xs[earlier[i]]) }
     prove every i in at..earlier.size {
       before(xs[count - 1], xs[earlier[i]]) and not before(xs[earlier[i]], xs[count - 1])
     }
-
-    prove stable_order(xs, count, before) == earlier[..at] + [count - 1] + earlier[at..]
   }
 }
 

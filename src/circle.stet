@@ -123,12 +123,6 @@ fn stored_bests(state: State, player: Str, level: Str) -> List<Best> {
     }
   }
 
-  prove every key: ScoreKey {
-    if key.0 == player and key.1 == level {
-      state.bests.row(key) == state.bests.row((player, level, key.2))
-    }
-  }
-
   found
 }
 

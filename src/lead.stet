@@ -37,17 +37,8 @@ pub fn latest_takeover(contenders: [Contender]) -> Takeover? {
     prove next is some(first)
       and first.player == leader.player
       and led_before(first, contenders, leader.bests[index + 1].number)
-    prove if contenders.all_distinct(it => it.player) {
-      next is some(first) and leader.bests.has(first.best)
-    }
-
-    prove if contenders.all_distinct(it => it.player) { next?.best == best }
-    prove next is some(first) and not outranks(former.best, first.best)
   } else {
-    prove if contenders.all_distinct(it => it.player) { top.best == best }
     prove every it in contenders { not outranks(it.best(), top.best) }
-    prove former.best.points <= top.best.points
-    prove not outranks(former.best, top.best)
   }
 
   Takeover { player: leader.player, best, former }

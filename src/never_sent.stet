@@ -117,13 +117,6 @@ proof fn same_personal_best(
       was < number and standing(real, (player, level, was))?.points == score.points
     }
   }
-
-  prove every earlier: Int {
-    if earlier < number and standing(real, (player, level, earlier)) is some(score) {
-      shifted(earlier, gone) < shifted(number, gone)
-        and standing(honest, (player, level, shifted(earlier, gone)))?.points == score.points
-    }
-  }
 }
 
 // A score that doesn't stand makes no difference to the bests, but for their numbers.

@@ -85,7 +85,6 @@ pub fn of_circle(state: State, owner: Str, level: Str) -> List<Standing> {
     every it in field { it.is_highest(state, level) }
   }
 
-  prove if state.is_valid() { field.all_distinct(it => it.player) }
   ranked(field)
 }
 

@@ -220,13 +220,6 @@ fn Board.moves(self, contenders: [Contender]) -> List<Move> {
   }
 
   moves = contenders.flat_map(it => @moves_by(it))
-  prove every mover in contenders {
-    every move in @moves_by(mover) { moves.has(move) }
-  }
-
-  prove every mover in contenders { @has_moves_of(mover, moves) } by {
-    prove @has_moves_of(mover, @moves_by(mover))
-  }
 
   moves
 }

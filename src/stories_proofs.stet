@@ -138,20 +138,6 @@ proof fn takeover_is_true(
   (number, points) = (takeover.best.number, takeover.former.best.points)
   prove every it in contenders {
     if it.first_number <= number { had_at_most(state, it.player, level, number, points) }
-  } by {
-    it.bests_are_scores(state, level)
-  }
-
-  prove every player: Text {
-    if is_in_circle_at(state, owner, player, number) {
-      had_at_most(state, player, level, number, points)
-    }
-  } by {
-    prove every earlier: Int {
-      if standing(state, (player, level, earlier)) is not none {
-        any it in contenders { it.player == player }
-      }
-    }
   }
 }
 
@@ -187,8 +173,6 @@ proof fn overtaking_is_a_best(state: State, key: ScoreKey, other: Text, points: 
     and best.number == key.2
     and standing(state, key)?.at == best.at
   claim any number: Int { state.bests.row((other, key.1, number)) is not none }
-
-  bests.are_just_the_personal_bests(state, key)
 }
 
 spec fn Contest.tells(self, key: ScoreKey, other: Text, points: Int) -> Bool {
@@ -215,7 +199,6 @@ proof fn contest_tells_news(
   claim contest.tells((mover.player, level, best.number), other.player, points)
 
   mark = contest.last_passed.points
-  prove contest.last_number >= best.number
   prove every it in mover.bests {
     if overtakes(mover, it, other, mark) {
       overtook(state, (mover.player, level, it.number), other.player, mark)
@@ -256,13 +239,9 @@ proof fn a_contest_tells_news(
   }
 
   overtaking_is_a_best(state, key, other, points)
-  prove key == (key.0, key.1, key.2)
-  prove any it in contenders { it.player == key.0 }
-  prove any it in contenders { it.player == other }
   mover = contenders.first_where(it => it.player == key.0) else return
   beaten = contenders.first_where(it => it.player == other) else return
   best = state.bests.row(key) else return
-  prove mover.bests.has(best) and best.at >= since
   bests_show_overtakings(state, key.1, mover, best, beaten, points)
   prove is_overtaking(mover, best, beaten)
   prove not none_since(mover, beaten, since)
@@ -353,7 +332,6 @@ proof fn news_is_right(state: State, contenders: [Contender], board: Board, news
     takeover_is_true(state, owner, level, contenders, takeover)
   }
 
-  prove every move in news.moves { move.is_true(state, owner) }
   prove every key: ScoreKey {
     every other: Text {
       every points: Int {
@@ -404,10 +382,7 @@ proof fn levels_have_all_news(
       }
     }
   } by {
-    overtaking_is_a_best(state, key, other, points)
     prove any member in circle.members { member.player == key.0 }
-    prove key == (key.0, key.1, key.2)
-    prove has_improved(state, key.0, key.1, since)
     prove levels.has(key.1)
     prove any it in news {
       any move in it.moves { move.tells(key, other, points) }
@@ -439,10 +414,6 @@ proof fn distinct_pieces<T: Exact, U: Exact, K: Exact>(
       any i in 0..n {
         any b in f(xs[i]) { identical(a, b) }
       }
-    }
-
-    prove every a in xs[..n].flat_map(f) {
-      every b in f(xs[n]) { key(a) != key(b) }
     }
   }
 }

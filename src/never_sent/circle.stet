@@ -46,17 +46,6 @@ pub proof fn circles_agree(one: Circle, other: Circle, real: State, honest: Stat
   claim same_circle(one, other, gone)
 
   (xs, ys) = (one.members[1..], other.members[1..])
-  prove every x in xs {
-    any y in ys { same_member(x, y, gone) }
-  } by {
-    prove honest.friendships.row((one.owner, x.player)) is not none
-  }
-
-  prove every y in ys {
-    any x in xs { same_member(x, y, gone) }
-  } by {
-    prove real.friendships.row((one.owner, y.player)) is not none
-  }
 
   alike.when_sorted(xs, ys, (a, b) => a.player < b.player, (a, b) => same_member(a, b, gone))
 }
@@ -147,8 +136,6 @@ pub proof fn contenders_agree(
   circles_agree(one, other, real, honest, gone)
   (xs, ys) = (one.contenders(real, level), other.contenders(honest, level))
   prove are_stored(xs, real, one.owner, level) and are_stored(ys, honest, one.owner, level)
-  prove every member in one.members { member.on_level(real, level) returns _ }
-  prove every member in other.members { member.on_level(honest, level) returns _ }
   prove every i in 0..one.members.size {
     both_or_neither(
       one.members[i].on_level(real, level),

@@ -23,7 +23,6 @@ pub proof fn replies_agree(
   selection.choices_agree(found, found2, reader, gone)
   (xs, ys) = (selection.choose(found, reader), selection.choose(found2, reader))
   (one, other) = (tell_all(xs, reader, names), tell_all(ys, reader, names))
-  prove one.size == xs.size and other.size == ys.size
   prove every i in 0..xs.size { one[i] == other[i] } by {
     wording.replies_agree(xs[i], ys[i], reader, names, gone)
   }

@@ -78,7 +78,6 @@ pub proof fn takeovers_agree(real: [Contender], honest: [Contender], gone: Int) 
   require latest_takeover(real) returns _, latest_takeover(honest) returns _
   claim same_takeover(latest_takeover(real), latest_takeover(honest), gone)
 
-  ranking.standings_agree(real, honest, gone)
   ranking.first_places_agree(ranking.standings(real), ranking.standings(honest), gone)
   top = ranking.first_place(ranking.standings(real)) else return
   at = real.find_where(it => it.player == top.player) else return

@@ -40,7 +40,6 @@ proof fn overtakings_by_agree(
     )
   } by {
     circle.bests_before_agree(own, own2, own.bests[i].number, own2.bests[i].number, gone)
-    circle.bests_before_agree(other, other2, own.bests[i].number, own2.bests[i].number, gone)
   }
 
   alike.after_filter_map(

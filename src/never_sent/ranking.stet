@@ -51,7 +51,6 @@ pub proof fn replies_agree(
   (one, other) = (Circle(real, reader), Circle(honest, reader))
   (xs, ys) = (one.contenders(real, level), other.contenders(honest, level))
   circle.contenders_agree(one, other, real, honest, gone, level)
-  standings_agree(xs, ys, gone)
   ranked_agrees(standings(xs), standings(ys), gone)
   prove are_alike(
     of_circle(real, reader, level),

@@ -17,16 +17,7 @@ proof fn shares_agree(real: [Story], honest: [Story], is_within: Bool, gone: Int
     prove every i in 0..n {
       share_a_subject(real[i], real[n]) == share_a_subject(honest[i], honest[n])
     }
-
-    prove real[..n].count(it => share_a_subject(it, real[n]))
-      == honest[..n].count(it => share_a_subject(it, honest[n]))
   }
-}
-
-proof fn weights_agree(real: Story, honest: Story, reader: Text, gone: Int) {
-  require same_story(real, honest, gone)
-  claim weight(real, reader) == weight(honest, reader)
-  claim same_best(real.latest(), honest.latest(), gone)
 }
 
 pub proof fn choices_agree(real: [Story], honest: [Story], reader: Text, gone: Int) {
@@ -38,8 +29,6 @@ pub proof fn choices_agree(real: [Story], honest: [Story], reader: Text, gone: I
   prove every i in 0..real.size {
     weight(real[i], reader) == weight(honest[i], reader)
       and same_best(real[i].latest(), honest[i].latest(), gone)
-  } by {
-    weights_agree(real[i], honest[i], reader, gone)
   }
 
   alike.after_sorting(

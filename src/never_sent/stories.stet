@@ -323,7 +323,6 @@ proof fn all_news_agree(
   (xs, ys) = (read_all_news(real, one, since), read_all_news(honest, other, since))
   circle.levels_agree(one, other, real, honest, gone, since)
   levels = one.levels_improved(real, since)
-  prove xs.size == levels.size and ys.size == levels.size
   prove every i in 0..levels.size { same_news(xs[i], ys[i], gone) } by {
     news_agree(one, other, real, honest, gone, levels[i], since)
   }
@@ -351,11 +350,5 @@ proof fn stories_in_agree(one: Circle, other: Circle, real: [News], honest: [New
   (xs, ys) = (stories_in(one, real), stories_in(other, honest))
   prove xs.size >= real.flat_map(it => it.stories()).size
     and ys.size >= honest.flat_map(it => it.stories()).size
-  prove duels_in(real) returns _ and duels_in(honest) returns _
-  prove are_alike(
-    real.flat_map(it => it.duels()),
-    honest.flat_map(it => it.duels()),
-    (a, b) => same_duel(a, b, gone),
-  )
   rivalries_agree(one, other, duels_in(real), duels_in(honest), gone)
 }
