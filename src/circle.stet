@@ -47,6 +47,7 @@ fn Member.add_levels_improved(self, state: State, since: Moment, edit levels: Se
     levels.has(level) == ((old levels).has(level) or has_improved(state, @player, level, since))
   }
 
+  // With `under` before `from`, the prover can't tell that the walk misses no row.
   keys = state.bests.all_by(it => it.recent).from((@player, since)).under(@player).keys()
   prove every key in keys {
     key.0 == @player and state.bests.row(key) is some(best) and best.at >= since

@@ -38,6 +38,11 @@ pub fn reply_to(reader: Str, state: State, names: Members, now: Moment) -> FeedR
     }
   }
 
+  // The replies are those of the chosen stories, in order, and none of those is there twice.
+  spec told = selection.choose(found, reader)
+  claim (every i, reply in result.stories { reply.says(told[i], names) })
+    and if state.is_valid() { told.all_distinct(story => stories.topic_of(story)) }
+
   // A story is only left out of a full feed.
   claim result.stories.size == 10 or every story in found {
     any reply in result.stories { reply.says(story, names) }

@@ -5,7 +5,8 @@
 //
 // This file shows that the two stay alike through any requests. The files in never_sent/ follow
 // them through each step of making a reply, to `feed.replies_agree` and `ranking.replies_agree`.
-// For several struck scores, take them away one at a time.
+// For several struck scores, take them away one at a time. In those files, a
+// name that ends in 2 is the honest server's.
 
 import ./alike { both_or_neither }
 import ./bests { standing }

@@ -20,8 +20,6 @@ spec fn is_earlier(one: Overtaking, other: Overtaking) -> Bool {
   one.best.number < other.best.number
 }
 
-// In these lemmas, `own` and `other` are on the real server, and `own2` and `other2` on the honest
-// one.
 proof fn overtakings_by_agree(
   own: Contender,
   own2: Contender,

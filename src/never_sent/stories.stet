@@ -1,4 +1,7 @@
 // A circle's stories are the same without a score that it can't see, but for the numbers.
+//
+// Some steps only say something plain about `xs` and `ys`. Mentioning those calls brings in their
+// claims, which say that the calls inside them return.
 
 part of stories
 
