@@ -29,9 +29,13 @@ SPEC.md is a short brief. These are the readings that the program takes, for the
   play a level takes no lead. A lead that I won or lost is told as part of that overtaking.
 - A former friend is left out of my circle's past too, so a score that only they had kept from first
   place may then be told as a new lead.
-- Stories go newest first, after each gets a head start: five days for a rivalry, four for a friend's
-  comeback, three for a friend passing me, two for my comeback, one for my passing a friend, and none
-  for a new lead.
+- Stories go newest first, after each gets a head start: five days for a rivalry, four for a
+  friend's comeback, three for a friend passing me, two for my comeback, one for my passing a
+  friend, and none for a new lead. A tie goes to the later score, and between two rivalries, to the
+  rival who signed up first.
+- A story lists the friends whom I passed with the comebacks first, then by their points from the
+  highest down, then by name. Its text names up to three of them, or else two and a count of the
+  rest.
 - After three stories about one player's scores, or three rivalries, any more go below the rest.
 - A player has at most 500 friends, and 500 unanswered requests of their own.
 - Points are whole numbers from 0 to 999,999,999,999,999.

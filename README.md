@@ -12,8 +12,8 @@ their friendships, and moderators strike out false scores.
     tmp/main
 
 Each variable is a list of `name:token` pairs, with commas between them. The server listens on
-`HOST` and `PORT` (127.0.0.1:8080), and keeps its data in the folder `DATA` (data). In another shell,
-with `jq` to read the replies:
+`HOST` and `PORT` (127.0.0.1:8080), and keeps its data in the folder `DATA` (data). In another
+shell, with `jq` to read the replies:
 
     api() { curl -s -X "$2" "127.0.0.1:8080$3" -H "Authorization: Bearer $1" ${4:+--json "$4"}; }
     join() { curl -s 127.0.0.1:8080/join --json '{"name":"'$1'","password":"a long password"}'; }
@@ -69,32 +69,56 @@ A feed has up to ten stories from the last 14 days. NOTES.md says how they're ch
 
 ## What's proved, and what's tested
 
-Proved, trusting the store's library:
-- Given two friends' personal bests on a level, the overtakings that are found are exactly the times
-  during their friendship when one went from level or behind to strictly ahead.
-- Ranking a list of bests loses none, puts more points first, and gives a tie to the earlier score.
-- After every change, the stored personal bests are exactly the unstruck scores that beat all of
-  their player's earlier unstruck ones on that level. So a struck score leaves no trace in them.
+The proofs cover the functions that make a reply from the stored data, for the calls that return.
+They trust the store's library. A score "stands" until it's struck.
+
+Proved of feeds and rankings:
+- Every overtaking and every new lead in a feed happened in the last 14 days. A score that stands
+  took its player from level or behind to strictly ahead, of you, of a friend whom you passed, or of
+  whoever then led your circle. The story has the right players, level, points and time.
+- The last overtaking between you and each friend on each level is told for 14 days, if you were
+  friends by then, unless your feed is full.
+- A feed has ten stories, or all that were found if there are fewer, and has no score or rivalry
+  twice.
+- A ranking has just you and those of your friends who have a score that stands, each with their
+  highest. More points come first, and a tie goes to the earlier score.
+- Once a score is struck, every feed and ranking is the same, to the last word, as on a server that
+  was never sent it, whatever scores, strikes and friendships came in between or after. That allows
+  for the later scores having other numbers. It supposes the same accounts, and the same times for
+  the other requests.
+- In the same way, a score from outside your circle makes no difference to your feed or your
+  rankings. That says nothing of how long they take.
+
+Proved of every change to the stored data:
+- The stored personal bests are exactly the scores that stand and beat all of their player's earlier
+  ones that do, on that level. No two scores share a place in the order of arrival.
 - No route can make a friendship unless one player asked and the other accepted. It's always mutual,
   and only those two can end it.
-- A circle has nobody but its owner and their friends.
-- Ten stories are chosen, or all of them if there are fewer.
+
+It's also proved that accepting a request succeeds while both players have room for a friend, and
+that ending a friendship leaves neither it nor a request.
 
 Checked on every change: only the game server adds a score, only a moderator strikes one, and
 nothing else edits or removes one.
 
 Only tested:
-- Reading a circle's bests, and turning them into stories: comebacks, leads, rivalries and which are
-  still news. Random seasons are compared with a plain model, and whole feeds with those of a world
-  where the struck scores were never sent.
-- The stories' order and wording, sign-in, and that no route shows a stranger's scores.
-- That acknowledged scores and strikes outlast crashes and disk faults, that friendships outlast a
-  power loss, and that requests which race agree.
+- Which overtakings are comebacks, which pairs are rivals and their tallies, that an overtaking or a
+  lead is dropped once a later one replaces it, and that no new lead is missed.
+- The stories' order, which ten are chosen, and their `text`.
+- That each route passes on the right caller, time and input, and writes its reply as JSON.
+- Sign-in, the limits on friends and requests, and that the other routes show no stranger's scores.
+- That acknowledged scores and strikes, and asking, accepting, declining and ending a friendship,
+  outlast crashes and disk faults and are saved whole or not at all, and that requests which race
+  agree.
+
+The first three of those are tested by playing random seasons through the server. Each reply to a
+feed or a ranking is compared with a plain model's, and with that of a second server which was never
+sent the struck scores.
 
 ## Size
 
 All scores are kept in memory as well as on disk, at about 400 bytes each. A feed is worked out when
 it's read, from its circle's personal bests on the levels that had a new one in the last 14 days. On
-four cores, the server took 7,000 scores a second, and a feed took 8 ms for 5,000 bests and 1.5 s
-for a million. A strike has to finish in about a second, and one that brought back over 100,000
-personal bests took 0.7 s.
+four cores, the server took 7,000 scores a second, and finding a feed's stories took 3 ms for 5,000
+bests and 0.9 s for a million. A strike has to finish in about a second, and one that brought back
+over 100,000 personal bests took 0.7 s.
