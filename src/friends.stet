@@ -18,13 +18,19 @@ pub fn add_routes(edit router: http.Router<Text>) {
 
 pub type Status = asked | friends
 
-// Whether every friendship is between two players, and every score still to come counts for it.
-// `State.rules` has every change keep this so.
+// Whether every friendship is between two players and mutual, every score still to come counts for
+// it, and a request is only ever one way, between two who aren't friends. `State.rules` has every
+// change keep this so.
 pub spec fn are_right(state: State) -> Bool {
   every pair: (Text, Text) {
-    if state.friendships.row(pair) is some(friendship) {
-      pair.0 != pair.1 and friendship.first_number <= state.next_number
-    }
+    (if state.friendships.row(pair) is some(friendship) {
+      pair.0 != pair.1
+        and friendship.first_number <= state.next_number
+        and state.friendships.row((pair.1, pair.0)) is not none
+    })
+      and if state.requests.row(pair) is not none {
+        state.requests.row((pair.1, pair.0)) is none and state.friendships.row(pair) is none
+      }
   }
 }
 
@@ -32,6 +38,8 @@ pub proof fn are_right_at_first() { claim are_right(State {}) }
 
 // Asks `other` to be friends, or accepts if they have already asked.
 pub fn befriend(edit state: State, player: Str, other: Str, now: Moment) -> Status {
+  claim if are_right(old state) { are_right(state) }
+
   // A request can always be accepted while both have room, and no earlier score counts for it.
   claim if can_accept(old state, player, other) {
     succeeds
@@ -68,10 +76,8 @@ pub fn befriend(edit state: State, player: Str, other: Str, now: Moment) -> Stat
 }
 
 spec fn can_accept(state: State, player: Text, other: Text) -> Bool {
-  player != other
+  are_right(state)
     and state.requests.row((other, player)) is not none
-    and state.requests.row((player, other)) is none
-    and state.friendships.row((player, other)) is none
     and state.friendships.count_in(:under(player)) < 500
     and state.friendships.count_in(:under(other)) < 500
 }

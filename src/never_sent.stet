@@ -5,8 +5,8 @@
 //
 // This file shows that the two stay alike through any requests. The files in never_sent/ follow
 // them through each step of making a reply, to `feed.replies_agree` and `ranking.replies_agree`.
-// For several struck scores, take them away one at a time. In those files, a
-// name that ends in 2 is the honest server's.
+// For several struck scores, take them away one at a time. In those files, a name that ends in 2
+// is the honest server's.
 
 import ./alike { both_or_neither }
 import ./bests { standing }
@@ -230,6 +230,11 @@ pub fn after_befriending(
 
   real_status = some(friends.befriend(edit real, player, other, now)) catch _ { none }
   honest_status = some(friends.befriend(edit honest, player, other, now)) catch _ { none }
+
+  // Taking these one at a time keeps the search short.
+  prove real.is_valid() and honest.is_valid()
+  prove same_friendships(real, honest, gone)
+  prove same_requests_and_quotas(real, honest)
   proof_only(real_status == honest_status and is_without(real, honest, gone))
 }
 
