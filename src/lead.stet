@@ -38,6 +38,7 @@ pub fn latest_takeover(contenders: [Contender]) -> Takeover? {
       and first.player == leader.player
       and led_before(first, contenders, leader.bests[index + 1].number)
   } else {
+    // This is the leader's last best, which nobody outranks.
     prove every it in contenders { not outranks(it.best(), top.best) }
   }
 
