@@ -9,6 +9,7 @@ import web
 
 const friend_count = 500
 const level_count = 40
+const own_level_count = 100
 const hidden_count = 20_000
 
 const game_token: Literal = "game-token-for-the-script"
@@ -73,6 +74,11 @@ fn main() {
       for i in 0..friend_count { _ = submit(game, "p{i}", "{level}", base + i) }
       _ = submit(game, "ann", "{level}", base + friend_count)
     }
+  })
+
+  // Each friend also plays some levels that nobody else does.
+  _ = tasks.map_index(friend_count, 64, i => {
+    for level in 0..own_level_count { _ = submit(game, "p{i}", "p{i}-{level}", 1) }
   })
 
   honest_feed = timed("the feed", () => ann.get("/feed"))
