@@ -94,6 +94,18 @@ pub fn Contender.best_before(self, number: Int) -> Best? {
   @bests[..@bests.partition_point(best => best.number < number)].last()
 }
 
+// Returns the first of their bests that has more than these points.
+pub fn Contender.first_above(self, points: Int) -> Best? {
+  claim if result is some(found) { @bests.has(found) and found.points > points }
+  claim every best in @bests {
+    if best.points > points {
+      result is some(found) and (found == best or found.number < best.number)
+    }
+  }
+
+  @bests.get(@bests.partition_point(best => best.points <= points))
+}
+
 // Returns none if the member has no score on the level.
 pub fn Member.on_level(self, state: State, level: Str) -> Contender? {
   claim if result is some(found) {
@@ -128,13 +140,83 @@ fn stored_bests(state: State, player: Str, level: Str) -> List<Best> {
 }
 
 pub fn Circle.contenders(self, state: State, level: Str) -> List<Contender> {
-  claim every found in result {
-    any member in @members { member.player == found.player }
+  claim if @is_stored_in(state) and state.is_valid() {
+    are_stored(result, state, @owner, level) and are_in_order(result, @owner)
   }
 
-  claim every member in @members { member.on_level(state, level) returns _ }
-  claim if @is_stored_in(state) and state.is_valid() { are_stored(result, state, @owner, level) }
+  @contenders_among(List.filled_by(@members.size, seat => seat), state, level)
+}
 
-  prove if @is_stored_in(state) and state.is_valid() { @members.all_distinct(it => it.player) }
-  @members.filter_map(member => member.on_level(state, level))
+// Like `contenders`, but looks at just the members in these seats. A seat is an index in `members`.
+pub fn Circle.contenders_among(self, seats: [Int], state: State, level: Str) -> List<Contender> {
+  claim if @is_stored_in(state) and state.is_valid() and are_seats(seats, @members, state, level) {
+    are_stored(result, state, @owner, level) and are_in_order(result, @owner)
+  }
+
+  found = seats.filter_map(seat => @members[seat].on_level(state, level))
+  prove if @is_stored_in(state) and state.is_valid() and are_seats(seats, @members, state, level) {
+    are_in_order(found, @owner) and found.all_distinct(it => it.player)
+  } by {
+    prove every j in 0..seats.size {
+      every i in 0..j {
+        comes_before(@members[seats[i]].player, @members[seats[j]].player, @owner)
+      }
+    }
+
+    prove are_in_order(found, @owner)
+  }
+
+  found
+}
+
+// Returns, for each of the levels, the seats of the members who may have played it. Friends may all
+// play different levels, and then asking each about every level would take far too long.
+pub fn Circle.seats_by_level(self, state: State, levels: [Text]) -> Map<Text, List<Int>> {
+  claim every level in levels {
+    result.get(level) is some(seats) and are_seats(seats, @members, state, level)
+  }
+
+  var by_level = Map.of(levels, level => (level, List<Int>()))
+  for seat, member in @members {
+    invariant every level in levels {
+      by_level.get(level) is some(seats) and are_seats(seats, @members[..seat], state, level)
+    }
+
+    add_seat(edit by_level, seat, member.levels_to_search(state, levels))
+  }
+
+  by_level
+}
+
+// Adds the seat once to each of these levels that's in the map.
+fn add_seat(edit by_level: Map<Text, List<Int>>, seat: Int, levels: [Text]) {
+  claim every level: Text {
+    if (old by_level).get(level) is some(seats) {
+      by_level.get(level)
+        == if levels.has(level) and seats.last() != seat { seats + [seat] } else { seats }
+    }
+  }
+
+  for done, level in levels {
+    invariant every any_level: Text {
+      if (old by_level).get(any_level) is some(was) {
+        by_level.get(any_level)
+          == if levels[..done].has(any_level) and was.last() != seat { was + [seat] } else { was }
+      }
+    }
+
+    if edit by_level.get(level) is some(seats) and seats.last() != seat { seats.push(seat) }
+  }
+}
+
+// Returns the levels of all of the member's bests, or `levels` if that's the shorter list.
+fn Member.levels_to_search(self, state: State, levels: [Text]) -> List<Text> {
+  claim every key: ScoreKey {
+    if key.0 == @player and levels.has(key.1) and state.bests.row(key) is not none {
+      result.has(key.1)
+    }
+  }
+
+  if state.bests.count_under(@player) >= levels.size { return levels }
+  state.bests.all().under(@player).keys().map(key => key.1)
 }

@@ -54,6 +54,28 @@ pub spec fn are_stored(contenders: [Contender], state: State, owner: Text, level
     }
 }
 
+// Whether the owner comes first, and then their friends in the order in which they signed up.
+pub spec fn are_in_order(contenders: [Contender], owner: Text) -> Bool {
+  contenders.strictly_sorted((one, other) => comes_before(one.player, other.player, owner))
+}
+
+spec fn comes_before(one: Text, other: Text, owner: Text) -> Bool {
+  other != owner and (one == owner or one < other)
+}
+
+// Whether these are indexes of members, in order, and include all who have a score on the level.
+pub spec fn are_seats(seats: [Int], members: [Member], state: State, level: Text) -> Bool {
+  seats.strictly_sorted((one, other) => one < other)
+    and (every seat in seats { 0 <= seat < members.size })
+    and every seat in 0..members.size {
+      if has_played(state, members[seat].player, level) { seats.has(seat) }
+    }
+}
+
+spec fn has_played(state: State, player: Text, level: Text) -> Bool {
+  any number: Int { state.bests.row((player, level, number)) is not none }
+}
+
 pub proof fn Contender.bests_are_scores(self, state: State, level: Text) {
   require bests.are_right(state), @has_stored_bests(state, level)
   claim every best in @bests {

@@ -9,13 +9,14 @@ import ./state { Best, Points }
 pub data Overtaking { player: Text, best: Best, passed: Text, passed_points: Points }
 
 // Returns each time that either overtook the other since they became friends, from first to last.
+// It only goes through `other`'s bests, since a circle's owner is compared with every friend.
 pub fn between(one: Contender, other: Contender) -> List<Overtaking> {
   claim every event in result { is_true(event, one, other) or is_true(event, other, one) }
   claim has_all(result, one, other) and has_all(result, other, one)
   claim every i in 1..result.size { result[i - 1].best.number <= result[i].best.number }
-  claim is_sort_of(result, overtakings_by(one, other) + overtakings_by(other, one), is_earlier)
+  claim is_sort_of(result, overtakings_of(other, one) + overtakings_by(other, one), is_earlier)
 
-  (overtakings_by(one, other) + overtakings_by(other, one)).sorted_by(it => it.best.number)
+  (overtakings_of(other, one) + overtakings_by(other, one)).sorted_by(it => it.best.number)
 }
 
 fn overtakings_by(own: Contender, other: Contender) -> List<Overtaking> {
@@ -23,6 +24,27 @@ fn overtakings_by(own: Contender, other: Contender) -> List<Overtaking> {
   claim has_all(result, own, other)
 
   own.bests.filter_map(best => overtaking_with(own, best, other))
+}
+
+// Returns the times that `rival` overtook `passed`, by looking for one at each of the latter's
+// bests.
+fn overtakings_of(passed: Contender, rival: Contender) -> List<Overtaking> {
+  claim every event in result { is_true(event, rival, passed) }
+  claim has_all(result, rival, passed)
+
+  passed.bests.filter_map(mark => overtaking_at(passed, mark, rival))
+}
+
+fn overtaking_at(passed: Contender, mark: Best, rival: Contender) -> Overtaking? {
+  claim if result is some(event) { is_true(event, rival, passed) }
+  claim every best in rival.bests {
+    if are_friends_at(best, rival, passed) and overtakes(rival, best, passed, mark.points) {
+      result is some(event) and event.best == best
+    }
+  }
+
+  event = try overtaking_with(rival, try rival.first_above(mark.points), passed)
+  if event.passed_points == mark.points { event } else { none }
 }
 
 fn overtaking_with(own: Contender, best: Best, other: Contender) -> Overtaking? {

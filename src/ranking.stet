@@ -23,10 +23,16 @@ pub fn standings(contenders: [Contender]) -> List<Standing> {
 }
 
 // The most points come first, and a tie goes to the earlier score.
-fn Standing.sort_key(self) -> (Int, Int) { (-@best.points, @best.number) }
+fn sort_key(best: Best) -> (Int, Int) { (-best.points, best.number) }
 
 pub spec fn outranks(one: Best, other: Best) -> Bool {
   one.points > other.points or (one.points == other.points and one.number < other.number)
+}
+
+pub fn is_above(one: Best, other: Best) -> Bool {
+  claim result == outranks(one, other)
+
+  sort_key(one) < sort_key(other)
 }
 
 pub fn ranked(field: [Standing]) -> List<Standing> {
@@ -37,7 +43,7 @@ pub fn ranked(field: [Standing]) -> List<Standing> {
 
   claim keeps_ties(result, field, (one, other) => outranks(one.best, other.best))
 
-  field.sorted_by(it => it.sort_key())
+  field.sorted_by(it => sort_key(it.best))
 }
 
 pub fn first_place(field: [Standing]) -> Standing? {
@@ -46,7 +52,7 @@ pub fn first_place(field: [Standing]) -> Standing? {
     field.has(first) and every other in field { not outranks(other.best, first.best) }
   }
 
-  field.min_by(it => it.sort_key())
+  field.min_by(it => sort_key(it.best))
 }
 
 // Returns the owner's circle from first place to last.

@@ -9,7 +9,7 @@
 part stories_spec, stories_proofs, never_sent/stories
 
 import ./bests { standing }
-import ./circle { Circle, Contender, are_stored, has_improved, joined_at }
+import ./circle { Circle, Contender, are_seats, are_stored, has_improved, joined_at }
 import ./lead { Takeover }
 import ./overtaking { Overtaking, are_friends_at, overtakes }
 import ./ranking { Standing }
@@ -68,14 +68,21 @@ pub fn find(state: State, owner: Str, now: Moment) -> List<Story> {
 }
 
 fn read_all_news(state: State, circle: Circle, since: Moment) -> List<News> {
-  spec levels = circle.levels_improved(state, since)
-  claim result.size == levels.size
-  claim every i in 0..levels.size {
-    read_news(state, circle, levels[i], since) returns _
-      and result[i] == read_news(state, circle, levels[i], since)
+  spec improved = circle.levels_improved(state, since)
+  spec seats_at = circle.seats_by_level(state, improved)
+  claim result.size == improved.size
+  claim every i, level in improved {
+    seats_at.get(level) is some(seats)
+      and read_news(state, circle, seats, level, since) returns _
+      and result[i] == read_news(state, circle, seats, level, since)
   }
 
-  circle.levels_improved(state, since).map(level => read_news(state, circle, level, since))
+  levels = circle.levels_improved(state, since)
+  by_level = circle.seats_by_level(state, levels)
+  levels.map(level => {
+    seats = by_level.get(level) else panic("every level has its seats")
+    read_news(state, circle, seats, level, since)
+  })
 }
 
 fn stories_in(circle: Circle, news: [News]) -> List<Story> {
@@ -116,18 +123,19 @@ data News { moves: List<Move>, contests: List<Contest> }
 fn News.stories(self) -> List<Story> { @moves.map(move => Story.move(move)) }
 fn News.duels(self) -> List<Duel> { @contests.map(it => it.duel) }
 
-fn read_news(state: State, circle: Circle, level: Str, since: Moment) -> News {
-  claim if state.is_valid() and circle.is_stored_in(state) {
+fn read_news(state: State, circle: Circle, seats: [Int], level: Str, since: Moment) -> News {
+  spec is_sound = state.is_valid()
+    and circle.is_stored_in(state)
+    and are_seats(seats, circle.members, state, level)
+  claim if is_sound {
     result.is_right(state, circle.owner, level, since) and are_on_level(result.moves, level)
   }
 
-  contenders = circle.contenders(state, level)
+  contenders = circle.contenders_among(seats, state, level)
   contests = contests_of(circle.owner, contenders, since)
   board = Board(circle.owner, level, since, contests, lead.latest_takeover(contenders))
   news = News { moves: board.moves(contenders), contests }
-  prove if state.is_valid() and circle.is_stored_in(state) {
-    news.is_right(state, circle.owner, level, since)
-  } by {
+  prove if is_sound { news.is_right(state, circle.owner, level, since) } by {
     news_is_right(state, contenders, board, news)
   }
 

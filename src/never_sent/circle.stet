@@ -93,66 +93,64 @@ pub proof fn levels_agree(
 }
 
 proof fn one_contender_agrees(
-  one: Member,
-  other: Member,
+  one: Contender,
+  other: Contender,
   real: State,
   honest: State,
   gone: Int,
   level: Text,
 ) {
-  require is_without(real, honest, gone),
-    same_member(one, other, gone),
-    bests.standing(real, (one.player, level, gone)) is none
-  require one.on_level(real, level) returns _, other.on_level(honest, level) returns _
-  claim both_or_neither(
-    one.on_level(real, level),
-    other.on_level(honest, level),
-    (a, b) => same_contender(a, b, gone),
-  )
+  require is_without(real, honest, gone), bests.standing(real, (one.player, level, gone)) is none
+  require one.player == other.player
+  require one.has_stored_bests(real, level), other.has_stored_bests(honest, level)
+  claim are_alike(one.bests, other.bests, (a, b) => same_best(a, b, gone))
 
   never_sent.bests_are_renumbered(real, honest, gone, one.player, level)
-  if one.on_level(real, level) returns some(x) and other.on_level(honest, level) returns some(y) {
-    alike.when_sorted(
-      x.bests,
-      y.bests,
-      (a, b) => a.number < b.number,
-      (a, b) => same_best(a, b, gone),
-    )
-  }
+  alike.when_sorted(
+    one.bests,
+    other.bests,
+    (a, b) => a.number < b.number,
+    (a, b) => same_best(a, b, gone),
+  )
 }
 
 pub proof fn contenders_agree(
-  one: Circle,
-  other: Circle,
+  xs: [Contender],
+  ys: [Contender],
+  owner: Text,
   real: State,
   honest: State,
   gone: Int,
   level: Text,
 ) {
-  require are_blind(one, other, real, honest, gone)
-  require one.contenders(real, level) returns _, other.contenders(honest, level) returns _
-  claim same_contenders(one.contenders(real, level), other.contenders(honest, level), gone)
+  require is_hidden_from(owner, real, honest, gone)
+  require are_stored(xs, real, owner, level), are_stored(ys, honest, owner, level)
+  require are_in_order(xs, owner), are_in_order(ys, owner)
+  claim same_contenders(xs, ys, gone)
 
-  circles_agree(one, other, real, honest, gone)
-  (xs, ys) = (one.contenders(real, level), other.contenders(honest, level))
-  prove are_stored(xs, real, one.owner, level) and are_stored(ys, honest, one.owner, level)
-  prove every i in 0..one.members.size {
-    both_or_neither(
-      one.members[i].on_level(real, level),
-      other.members[i].on_level(honest, level),
-      (a, b) => same_contender(a, b, gone),
-    )
+  prove every x in xs {
+    any y in ys { x.player == y.player }
   } by {
-    one_contender_agrees(one.members[i], other.members[i], real, honest, gone, level)
+    never_sent.bests_are_renumbered(real, honest, gone, x.player, level)
+    prove honest.bests.row((x.player, level, shifted(x.bests[0].number, gone))) is not none
   }
 
-  alike.after_filter_map(
-    one.members,
-    it => it.on_level(real, level),
-    other.members,
-    it => it.on_level(honest, level),
-    (a, b) => same_contender(a, b, gone),
+  prove every y in ys {
+    any x in xs { x.player == y.player }
+  } by {
+    never_sent.bests_are_renumbered(real, honest, gone, y.player, level)
+    prove honest.bests.row((y.player, level, y.bests[0].number)) is not none
+  }
+
+  alike.when_sorted(
+    xs,
+    ys,
+    (a, b) => comes_before(a.player, b.player, owner),
+    (a, b) => a.player == b.player,
   )
+  prove every i in 0..xs.size { same_contender(xs[i], ys[i], gone) } by {
+    one_contender_agrees(xs[i], ys[i], real, honest, gone, level)
+  }
 }
 
 pub proof fn bests_before_agree(
@@ -166,6 +164,15 @@ pub proof fn bests_before_agree(
   claim both_or_neither(
     real.best_before(number),
     honest.best_before(honest_number),
+    (a, b) => same_best(a, b, gone),
+  )
+}
+
+pub proof fn firsts_above_agree(real: Contender, honest: Contender, points: Int, gone: Int) {
+  require same_contender(real, honest, gone)
+  claim both_or_neither(
+    real.first_above(points),
+    honest.first_above(points),
     (a, b) => same_best(a, b, gone),
   )
 }

@@ -55,7 +55,46 @@ proof fn leaders_agree(
   )
 }
 
-proof fn last_gains_agree(
+proof fn one_climb_agrees(
+  own: Contender,
+  own2: Contender,
+  rival: Contender,
+  rival2: Contender,
+  mark: Best,
+  mark2: Best,
+  gone: Int,
+) {
+  require same_contender(own, own2, gone), same_contender(rival, rival2, gone)
+  require same_best(mark, mark2, gone)
+  claim climb_past(own, rival, mark) == climb_past(own2, rival2, mark2)
+}
+
+proof fn climbs_agree(
+  own: Contender,
+  own2: Contender,
+  rival: Contender,
+  rival2: Contender,
+  gone: Int,
+) {
+  require same_contender(own, own2, gone), same_contender(rival, rival2, gone)
+  claim last_climb_past(own, rival) == last_climb_past(own2, rival2)
+
+  prove every i in 0..rival.bests.size {
+    climb_past(own, rival, rival.bests[i]) == climb_past(own2, rival2, rival2.bests[i])
+  } by {
+    one_climb_agrees(own, own2, rival, rival2, rival.bests[i], rival2.bests[i], gone)
+  }
+
+  alike.after_filter_map(
+    rival.bests,
+    mark => climb_past(own, rival, mark),
+    rival2.bests,
+    mark => climb_past(own2, rival2, mark),
+    (a, b) => a == b,
+  )
+}
+
+proof fn last_climbs_agree(
   real: [Contender],
   honest: [Contender],
   leader: Contender,
@@ -63,14 +102,21 @@ proof fn last_gains_agree(
   gone: Int,
 ) {
   require same_contenders(real, honest, gone), same_contender(leader, leader2, gone)
-  claim last_from_behind(leader, real) == last_from_behind(leader2, honest)
+  claim last_climb(leader, real) == last_climb(leader2, honest)
 
-  prove every i in 0..leader.bests.size {
-    leader_before(real, leader.bests[i].number)?.player
-      == leader_before(honest, leader2.bests[i].number)?.player
+  prove every i in 0..real.size {
+    last_climb_past(leader, real[i]) == last_climb_past(leader2, honest[i])
   } by {
-    leaders_agree(real, honest, leader.bests[i].number, leader2.bests[i].number, gone)
+    climbs_agree(leader, leader2, real[i], honest[i], gone)
   }
+
+  alike.after_filter_map(
+    real,
+    rival => last_climb_past(leader, rival),
+    honest,
+    rival => last_climb_past(leader2, rival),
+    (a, b) => a == b,
+  )
 }
 
 pub proof fn takeovers_agree(real: [Contender], honest: [Contender], gone: Int) {
@@ -82,7 +128,14 @@ pub proof fn takeovers_agree(real: [Contender], honest: [Contender], gone: Int) 
   top = ranking.first_place(ranking.standings(real)) else return
   at = real.find_where(it => it.player == top.player) else return
   prove honest.find_where(it => it.player == top.player) == at
-  last_gains_agree(real, honest, real[at], honest[at], gone)
-  index = last_from_behind(real[at], real) else return
-  leaders_agree(real, honest, real[at].bests[index].number, honest[at].bests[index].number, gone)
+  last_climbs_agree(real, honest, real[at], honest[at], gone)
+  prove every i in 0..real[at].bests.size {
+    both_or_neither(
+      leader_before(real, real[at].bests[i].number),
+      leader_before(honest, honest[at].bests[i].number),
+      (a, b) => same_standing(a, b, gone),
+    )
+  } by {
+    leaders_agree(real, honest, real[at].bests[i].number, honest[at].bests[i].number, gone)
+  }
 }

@@ -49,6 +49,40 @@ proof fn overtakings_by_agree(
   )
 }
 
+proof fn overtakings_of_agree(
+  own: Contender,
+  own2: Contender,
+  rival: Contender,
+  rival2: Contender,
+  gone: Int,
+) {
+  require same_contender(own, own2, gone), same_contender(rival, rival2, gone)
+  claim same_overtakings(overtakings_of(own, rival), overtakings_of(own2, rival2), gone)
+
+  prove every i in 0..own.bests.size {
+    both_or_neither(
+      overtaking_at(own, own.bests[i], rival),
+      overtaking_at(own2, own2.bests[i], rival2),
+      (a, b) => same_overtaking(a, b, gone),
+    )
+  } by {
+    points = own.bests[i].points
+    circle.firsts_above_agree(rival, rival2, points, gone)
+    if rival.first_above(points) is some(best) and rival2.first_above(points) is some(best2) {
+      circle.bests_before_agree(own, own2, best.number, best2.number, gone)
+      circle.bests_before_agree(rival, rival2, best.number, best2.number, gone)
+    }
+  }
+
+  alike.after_filter_map(
+    own.bests,
+    mark => overtaking_at(own, mark, rival),
+    own2.bests,
+    mark => overtaking_at(own2, mark, rival2),
+    (a, b) => same_overtaking(a, b, gone),
+  )
+}
+
 pub proof fn overtakings_agree(
   own: Contender,
   own2: Contender,
@@ -59,12 +93,12 @@ pub proof fn overtakings_agree(
   require same_contender(own, own2, gone), same_contender(other, other2, gone)
   claim same_overtakings(between(own, other), between(own2, other2), gone)
 
-  overtakings_by_agree(own, own2, other, other2, gone)
+  overtakings_of_agree(other, other2, own, own2, gone)
   overtakings_by_agree(other, other2, own, own2, gone)
   alike.after_sorting(
-    overtakings_by(own, other) + overtakings_by(other, own),
+    overtakings_of(other, own) + overtakings_by(other, own),
     between(own, other),
-    overtakings_by(own2, other2) + overtakings_by(other2, own2),
+    overtakings_of(other2, own2) + overtakings_by(other2, own2),
     between(own2, other2),
     is_earlier,
     (a, b) => same_overtaking(a, b, gone),

@@ -50,7 +50,7 @@ pub proof fn replies_agree(
 
   (one, other) = (Circle(real, reader), Circle(honest, reader))
   (xs, ys) = (one.contenders(real, level), other.contenders(honest, level))
-  circle.contenders_agree(one, other, real, honest, gone, level)
+  circle.contenders_agree(xs, ys, reader, real, honest, gone, level)
   ranked_agrees(standings(xs), standings(ys), gone)
   prove are_alike(
     of_circle(real, reader, level),

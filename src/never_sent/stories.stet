@@ -234,17 +234,27 @@ proof fn news_agree(
   real: State,
   honest: State,
   gone: Int,
+  seats: [Int],
+  seats2: [Int],
   level: Text,
   since: Moment,
 ) {
   require are_blind(one, other, real, honest, gone)
-  require read_news(real, one, level, since) returns _,
-    read_news(honest, other, level, since) returns _
-  claim same_news(read_news(real, one, level, since), read_news(honest, other, level, since), gone)
+  require are_seats(seats, one.members, real, level),
+    are_seats(seats2, other.members, honest, level)
+  require read_news(real, one, seats, level, since) returns _,
+    read_news(honest, other, seats2, level, since) returns _
+  claim same_news(
+    read_news(real, one, seats, level, since),
+    read_news(honest, other, seats2, level, since),
+    gone,
+  )
 
-  (news, news2) = (read_news(real, one, level, since), read_news(honest, other, level, since))
-  (xs, ys) = (one.contenders(real, level), other.contenders(honest, level))
-  circle.contenders_agree(one, other, real, honest, gone, level)
+  news = read_news(real, one, seats, level, since)
+  news2 = read_news(honest, other, seats2, level, since)
+  xs = one.contenders_among(seats, real, level)
+  ys = other.contenders_among(seats2, honest, level)
+  circle.contenders_agree(xs, ys, one.owner, real, honest, gone, level)
   contests_agree(one.owner, xs, ys, since, gone)
   lead.takeovers_agree(xs, ys, gone)
   board = Board(one.owner, level, since, news.contests, lead.latest_takeover(xs))
@@ -326,8 +336,11 @@ proof fn all_news_agree(
   (xs, ys) = (read_all_news(real, one, since), read_all_news(honest, other, since))
   circle.levels_agree(one, other, real, honest, gone, since)
   levels = one.levels_improved(real, since)
+  (by_level, by_level2) = (one.seats_by_level(real, levels), other.seats_by_level(honest, levels))
   prove every i in 0..levels.size { same_news(xs[i], ys[i], gone) } by {
-    news_agree(one, other, real, honest, gone, levels[i], since)
+    if by_level.get(levels[i]) is some(seats) and by_level2.get(levels[i]) is some(seats2) {
+      news_agree(one, other, real, honest, gone, seats, seats2, levels[i], since)
+    }
   }
 }
 
