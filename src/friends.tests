@@ -1,5 +1,5 @@
 import tasks
-import server/scenarios { TestClient, wait }
+import server/scenarios { TestClient, stored_rows, wait }
 import ./scenes { game, sign_up, with_server }
 
 fn friend_count(player: TestClient) -> Int { player.get("/friends").int_at("friends.size") }
@@ -88,4 +88,17 @@ test "a player has at most 500 unanswered requests and 500 friends" {
   expect befriend(edit state, "bo", "ann", now) fails error.Error { status: 409, .. }
   expect befriend(edit state, "cy", "ann", now) == :asked
   expect befriend(edit state, "ann", "cy", now) fails error.Error { status: 409, .. }
+}
+
+test "repeating a request under new idempotency keys stores nothing more" with scenarios {
+  with_server(() => {
+    (ann, _) = (sign_up("ann"), sign_up("bo"))
+    _ = ann.put("/friends/bo", "")
+    before = stored_rows().size
+    for i in 0..20 {
+      expect ann.with_header("idempotency-key", "key-{i}").put("/friends/bo", "").status() == 200
+    }
+
+    expect stored_rows().size == before
+  })
 }
