@@ -3,7 +3,7 @@
 import tasks
 import server/access_test { Customer }
 import server/request_search
-import server/scenarios { Reply, TestClient, anonymous, power_loss, start }
+import server/scenarios { Reply, TestClient, anonymous, power_loss, start, stored_rows }
 import server/two_worlds
 import ./scenes {
   befriend, feed_of, game, log_in, moderator, play, ranking_seen_by, score_body, sign_up, submit,
@@ -143,6 +143,39 @@ test "when two friends' scores arrive at once, the feeds agree on who passed who
     expect feed_of(winner).map(text => text.starts_with("You passed")) == [true]
     expect feed_of(loser).map(text => text.contains("passed you")) == [true]
   })
+}
+
+type PlayerWrite = join | log_in | log_out | add_friend | remove_friend
+
+// Ann and Bo take turns at the writes. Returns the table of each row that's then stored.
+fn tables_after(writes: [PlayerWrite], sends_keys: Bool) -> List<Text> {
+  var tables = List<Text>()
+  with_server(() => {
+    _ = (sign_up("ann"), sign_up("bo"))
+    for turn, write in writes {
+      (name, other) = if turn % 2 == 0 { ("ann", "bo") } else { ("bo", "ann") }
+      var client = if write is :join | :log_in { anonymous() } else { log_in(name) }
+      if sends_keys { client = client.with_header("idempotency-key", "key-{turn}") }
+      reply = match write {
+        :join => client.post("/join", "name=p{turn}&password=a+long+password", :form)
+        :log_in => client.post("/login", "name={name}&password={name}+password", :form)
+        :log_out => client.post("/logout", "")
+        :add_friend => client.put("/friends/{other}", "")
+        :remove_friend => client.delete("/friends/{other}")
+      }
+
+      expect reply.status() < 300 or (write == :remove_friend and reply.status() == 404)
+    }
+
+    tables = stored_rows().map(row => row.table).sorted()
+  })
+
+  tables
+}
+
+// Anyone can become a player, so what they can store has to have a limit, and keys have none.
+test "no player's write stores more for having an idempotency key" (writes: [PlayerWrite; 8]) {
+  expect tables_after(writes, sends_keys: true) == tables_after(writes, sends_keys: false)
 }
 
 // A "customer" is a player, with a friend, a request from a stranger and some stories.
