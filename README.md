@@ -54,7 +54,7 @@ Ann's feed now has this story, until `api $MO PUT /scores/$ID/strike '{"reason":
 A paged list takes `?limit=` (50, up to 200), and `?from=` with the previous page's `next`. An error
 looks like `{"error": "unknown_player", "message": "No player has that name."}`. The game server
 should send an `Idempotency-Key` header with each score, so that a retry within a day isn't saved
-twice.
+twice. The header is ignored on a player's requests.
 
 ## Stories
 

@@ -5,6 +5,7 @@ import server/auth
 import server/config
 import server/http { SignedIn }
 import server/members
+import server/rules
 import server/verbs { NoDatabase }
 import ./state { database, game_role, moderator_role, player_role }
 
@@ -46,6 +47,10 @@ pub Player is verbs.Caller<Text> {
     Player { caller: by }
   }
 }
+
+// Pass this to `database.write`, and not `caller`. The store keeps any number of idempotency keys
+// for a caller, so a player could fill its memory with them.
+pub fn Player.author(self) -> rules.Actor<Text> { rules.caller(@caller).ignore_idempotency_key() }
 
 pub check GameServer { pub readonly caller: SignedIn<Text> }
 

@@ -101,14 +101,14 @@ pub fn unfriend(edit state: State, player: Str, other: Str) -> Bool {
 data StatusReply is Json { status: Status }
 
 fn add_friend(player: Player, request: Request, name: Str) -> Response {
-  database.write(request, player.caller, (state, tx) => {
+  database.write(request, player.author(), (state, tx) => {
     status = befriend(edit state, tx.user_id, accounts.id_of(tx.members, name), tx.now)
     http.json_of(200, StatusReply { status })
   })
 }
 
 fn remove_friend(player: Player, request: Request, name: Str) -> Response {
-  database.write(request, player.caller, (state, tx) => {
+  database.write(request, player.author(), (state, tx) => {
     if not unfriend(edit state, tx.user_id, accounts.id_of(tx.members, name)) {
       fail error.new(
         404,
