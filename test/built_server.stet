@@ -1,0 +1,77 @@
+// Helpers for the scripts that run the built server. A script starts in an empty folder, with the
+// program's path in PROGRAM and its address in URL.
+
+import exec
+import json
+import settings
+import tasks
+import web
+
+const game_token: Literal = "game-token-for-the-script"
+const moderator_token: Literal = "moderator-token-for-the-script"
+
+// Starts the server, and waits until it says that it's ready.
+pub fn start() -> exec.Child {
+  program = settings.program("PROGRAM") else panic("PROGRAM isn't set")
+  options = exec.Start {
+    output: :pipe,
+    overrides: exec.any_environment(),
+    settings: [
+      exec.EnvVar { name: "GAME_TOKENS", value: "main:{game_token}" },
+      exec.EnvVar { name: "MODERATOR_TOKENS", value: "mo:{moderator_token}" },
+    ],
+  }
+
+  :started(server) = exec.start(program, options) else panic("the server didn't start")
+  if Exec.stream(server, :output)?.next() is none { panic("the server didn't start") }
+  server
+}
+
+fn client(token: Text?) -> web.Client {
+  url = settings.url("URL") else panic("URL isn't set")
+  web.Client { site: web.site(url), auth: token.map(it => web.bearer_from_secret(copy it, url)) }
+}
+
+pub fn game() -> web.Client { client("{game_token}") }
+
+data Joined is json.Json { token: Text }
+data Submitted is json.Json { id: Text }
+
+pub fn join(name: Str) -> web.Client {
+  login = json.object().put("name", name).put("password", "a long password").finish()
+  client(client(none).post_json<Joined>("/join", login).token)
+}
+
+pub fn submit(by: web.Client, player: Str, level: Str, points: Int) -> Text {
+  score = json.object().put("player", player).put("level", level).put("points", points).finish()
+  by.post_json<Submitted>("/scores", score).id
+}
+
+// Signs up Ann and her friends, who are p0, p1 and so on. Returns Ann.
+pub fn join_with_friends(friend_count: Size) -> web.Client {
+  ann = join("ann")
+  _ = tasks.map_index(friend_count, 4, i => {
+    _ = join("p{i}").request("/friends/ann", web.Request { method: "PUT" })
+    _ = ann.request("/friends/p{i}", web.Request { method: "PUT" })
+  })
+
+  ann
+}
+
+pub fn strike(id: Str) -> web.Response {
+  request = web.Request { method: "PUT", body: :json(`{"reason":"false"}`) }
+  client("{moderator_token}").request("/scores/{id}/strike", request)
+}
+
+pub fn top_points(player: web.Client, level: Str) -> Int {
+  json.parse(player.get("/levels/{level}/ranking").body).at("ranking").item(0).at("points").int()
+}
+
+pub fn timed<E>(what: Str, limit: Duration, call: fn() -> web.Response fails E) -> Text {
+  started = Clock.monotonic()
+  body = call().body.utf8_lossy()
+  took = Clock.monotonic() - started
+  Console.print("{what}: {took}")
+  if took > limit { panic("a request was too slow") }
+  body
+}
