@@ -29,7 +29,8 @@ pub fn start() -> exec.Child {
 
 fn client(token: Text?) -> web.Client {
   url = settings.url("URL") else panic("URL isn't set")
-  web.Client { site: web.site(url), auth: token.map(it => web.bearer_from_secret(copy it, url)) }
+  auth = token.map(it => web.bearer_from_secret(copy it, url))
+  web.Client { site: web.site(url), auth, timeout: 60s }
 }
 
 pub fn game() -> web.Client { client("{game_token}") }
