@@ -2,6 +2,7 @@
 
 import error
 import json { Json }
+import system
 import server/http { Request, Response }
 import server/verbs { Verbs }
 import ./access { Moderator }
@@ -14,7 +15,12 @@ import ./state { database, Level, Reason, Strike }
 pub fn add_routes(edit router: http.Router<Text>) {
   router.read("GET /levels/:level/scores", list_top_scores)
   router.read("GET /players/:name/scores", list_player_scores)
-  router.write("PUT /scores/:id/strike", put_strike)
+
+  // A strike brings back all the scores that the false one hid, in one change. The cheater chooses
+  // how many those are, so the usual limits would let them keep it from ever being struck.
+  router.with(http.Options { cpu: 60s, time_limit: 60s, memory: system.no_limit }, group => {
+    group.write("PUT /scores/:id/strike", put_strike)
+  })
 }
 
 data ScoresReply { scores: List<ScoreReply>, next: Text? }
