@@ -13,7 +13,10 @@ import ./state { State }
 import ./stories { Story }
 import ./wording { StoryReply }
 
-pub fn add_routes(edit router: http.Router<Text>) { router.read("GET /feed", show_feed) }
+pub fn add_routes(edit router: http.Router<Text>) {
+  // All of a circle's stories are held until ten are chosen, at about a kilobyte each.
+  router.with(http.Options { memory: 2 << 30 }, group => group.read("GET /feed", show_feed))
+}
 
 pub data FeedReply is Json { stories: List<StoryReply> }
 
