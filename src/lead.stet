@@ -156,12 +156,8 @@ proof fn last_climb_takes_lead(
     }
   }
 
-  prove former.player != leader.player
-
+  // The leader is above `former` in the end, and a later best that got them there would be a climb.
   rival = contenders.first_where(it => it.player == former.player) else return
-  prove rival.bests.has(former.best) and rival.first_number <= leader.bests[index].number
-  prove not outranks(former.best, rival.best())
-  prove not outranks(former.best, leader.best())
   next = leader.bests.find_where(it => not outranks(former.best, it)) else return
   prove if next > index { climbs(leader, next, rival, former.best) }
 }

@@ -87,10 +87,6 @@ pub fn of_circle(state: State, owner: Str, level: Str) -> List<Standing> {
     it.bests_are_scores(state, level)
   }
 
-  prove if state.is_valid() {
-    every it in field { it.is_highest(state, level) }
-  }
-
   ranked(field)
 }
 

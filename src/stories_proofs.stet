@@ -382,7 +382,6 @@ proof fn levels_have_all_news(
       }
     }
   } by {
-    prove levels.has(key.1)
     prove any it in news {
       any move in it.moves { move.tells(key, other, points) }
     }

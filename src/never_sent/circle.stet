@@ -131,6 +131,7 @@ pub proof fn contenders_agree(
   prove every x in xs {
     any y in ys { x.player == y.player }
   } by {
+    // Their first best has its like on the other server, so they're a contender there too.
     never_sent.bests_are_renumbered(real, honest, gone, x.player, level)
     prove honest.bests.row((x.player, level, shifted(x.bests[0].number, gone))) is not none
   }

@@ -84,14 +84,6 @@ proof fn climbs_agree(
   } by {
     one_climb_agrees(own, own2, rival, rival2, rival.bests[i], rival2.bests[i], gone)
   }
-
-  alike.after_filter_map(
-    rival.bests,
-    mark => climb_past(own, rival, mark),
-    rival2.bests,
-    mark => climb_past(own2, rival2, mark),
-    (a, b) => a == b,
-  )
 }
 
 proof fn last_climbs_agree(
@@ -109,14 +101,6 @@ proof fn last_climbs_agree(
   } by {
     climbs_agree(leader, leader2, real[i], honest[i], gone)
   }
-
-  alike.after_filter_map(
-    real,
-    rival => last_climb_past(leader, rival),
-    honest,
-    rival => last_climb_past(leader2, rival),
-    (a, b) => a == b,
-  )
 }
 
 pub proof fn takeovers_agree(real: [Contender], honest: [Contender], gone: Int) {
