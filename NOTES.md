@@ -11,6 +11,16 @@ SPEC.md is a short brief. These are the readings that the program takes, for the
   mark to beat. Ending a friendship removes its stories, and renewing it doesn't bring them back.
 - **Is a higher score always better?** Yes, on every level.
 - **Can a strike be undone?** No. The game server can send the score again, as a new one.
+- **Who may take a name?** Whoever asks first. Nothing ties an account to a player in the game, so
+  someone who signs up under another's name gets the scores that are sent for it. The game server
+  could create the accounts, or vouch for them.
+- **May a name be mistaken for other words?** Yes. If a friend is called "You", a story's text reads
+  "You took the lead from cy", though its `player` is right. Names may also look alike, as with a
+  Cyrillic "а". Such names could be refused.
+- **Can a player block another?** No. Someone whose request was declined can ask again at once.
+- **Is there a limit on a player's scores, or on reading feeds?** No. Every score is kept for good,
+  and the game server is trusted not to pass on a flood. A moderator strikes them one at a time.
+  There could be a quota, and a way to strike all of a player's scores.
 
 ## Rules that must always hold
 1. I'm told of an overtaking only when someone went from level or behind to strictly ahead.
@@ -41,6 +51,8 @@ SPEC.md is a short brief. These are the readings that the program takes, for the
 - Points are whole numbers from 0 to 999,999,999,999,999.
 - A level's name is 1 to 64 ASCII letters, digits, hyphens or underscores, and its case matters.
   Levels aren't declared.
-- A player's name has no @, and its case doesn't matter. Accounts can't be renamed or deleted.
+- A player's name has up to 64 bytes, with no @, slash or invisible character, and its case doesn't
+  matter. Accounts can't be renamed or deleted, and a password can't be changed or reset.
+- One address may sign up 600 players an hour. A session lasts 30 days.
 - A strike needs a reason of up to 500 characters. Moderators still see the score, with who struck
   it, when and why. Striking it again changes nothing, and the player isn't told.

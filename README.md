@@ -69,8 +69,9 @@ A feed has up to ten stories from the last 14 days. NOTES.md says how they're ch
 
 ## What's proved, and what's tested
 
-The proofs cover the functions that make a reply from the stored data, for the calls that return.
-They trust the store's library. A score "stands" until it's struck.
+The proofs cover the functions that make a reply from the stored data, and trust the store's
+library. They don't show that a request finishes: one that goes over a limit under "Size" gets an
+error. A score "stands" until it's struck.
 
 Proved of feeds and rankings:
 - Every overtaking and every new lead in a feed happened in the last 14 days. A score that stands
@@ -107,6 +108,8 @@ Only tested:
 - The stories' order, which ten are chosen, and their `text`.
 - That each route passes on the right caller, time and input, and writes its reply as JSON.
 - Sign-in, the limits on friends and requests, and that the other routes show no stranger's scores.
+- That a feed's work is in proportion to its circle's personal bests, that the largest feeds and
+  strikes finish, and that no player's idempotency key is stored.
 - That acknowledged scores and strikes, and asking, accepting, declining and ending a friendship,
   outlast crashes and disk faults and are saved whole or not at all, and that requests which race
   agree.
@@ -117,8 +120,16 @@ sent the struck scores.
 
 ## Size
 
-All scores are kept in memory as well as on disk, at about 400 bytes each. A feed is worked out when
-it's read, from its circle's personal bests on the levels that had a new one in the last 14 days. On
-four cores, the server took 7,000 scores a second, and finding a feed's stories took 3 ms for 5,000
-bests and 0.9 s for a million. A strike has to finish in about a second, and one that brought back
-over 100,000 personal bests took 0.7 s.
+All scores are kept in memory as well as on disk, at about 400 bytes each, and each idempotency key
+takes as much again for a day. Once three quarters of `STET_MEMORY` (or the machine's memory) is in
+use, new scores get 507. On four cores, the server took 7,000 scores a second.
+
+A feed is worked out when it's read, from its circle's personal bests on the levels that had a new
+one in the last 14 days. With 500 friends, it took 0.1 s for 50,000 bests that were each on a
+different level, and 3.5 s and 1 GB for a million that were each a story. A feed may use 2 GB and
+30 s. One that takes over 250 ms may get an error while the server is busy with others like it.
+
+A strike brings back the personal bests that the false score hid, and other writes wait for it. It
+may take 60 s, and one that was followed by 1,500,000 rising scores took 5 s.
+
+`slow/run` tries the largest feed and the largest strike, which takes about four minutes.
