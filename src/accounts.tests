@@ -1,7 +1,47 @@
 import server/scenarios { anonymous }
-import ./scenes { game, sign_up, with_server }
+import ./scenes { feed_of, game, moderator, score_body, sign_up, with_server }
 
 with scenarios
+
+const anns_login = `{"name":"ann","password":"ann password"}`
+
+test "only the game server can sign a player up, and others can't tell if the name is taken" {
+  with_server(() => {
+    strangers = [
+      (anonymous(), 401),
+      (anonymous().with_header("authorization", "Bearer [REDACTED]"), 401),
+      (moderator(), 403),
+      (sign_up("bo"), 403),
+    ]
+
+    for (stranger, status) in strangers {
+      refusal = stranger.post("/scores", score_body("bo", "1", 1))
+      for body in [anns_login, `{"name":"bo","password":"a long password"}`, `{"name":"@"}`] {
+        reply = stranger.post("/join", body)
+        expect reply.status() == status and reply.body == refusal.body
+        if status == 403 { expect reply.text_at("error") == "not_allowed" }
+      }
+    }
+
+    score = game().post("/scores", score_body("ann", "1", 1))
+    expect score.status() == 404 and score.text_at("error") == "unknown_player"
+    expect anonymous().post("/login", anns_login).status() == 401
+  })
+}
+
+test "the game server signs a player up once, and gets a token that's hers" {
+  with_server(() => {
+    joined = game().post("/join", anns_login)
+    expect joined.status() == 201 and joined.text_at("name") == "ann"
+    expect feed_of(anonymous().with_login(joined)).is_empty()
+    expect feed_of(scenes.log_in("ann")).is_empty()
+
+    again = `{"name":"Ann","password":"another password"}`
+    reply = game().post("/join", again)
+    expect reply.status() == 409 and reply.text_at("error") == "taken"
+    expect anonymous().post("/join", again).status() == 401
+  })
+}
 
 test "a player's name can't be an email address" {
   with_server(() => {
