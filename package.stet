@@ -7,3 +7,7 @@ limits src/main.stet
   // `including` lets an operator link a subfolder to another disk, which they name in MORE_DATA.
   may edit ($DATA or data) including $MORE_DATA
   nobody may use saved_state.Tx.skip_proof
+  // src/main.stet claims who may call `sign_up_and_log_in`, so that's the one way to add an account.
+  nobody may use members.add_account, members.add_admin_from_env, members.add_admin_from_env_with
+  nobody may use members.sign_up, members.sign_up_by_name, members.sign_up_with_identity
+  nobody may use members.sign_up_as_guest, server/password_reset, server/social_login

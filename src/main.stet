@@ -6,6 +6,7 @@ import settings
 import system
 import server/config
 import server/http
+import server/members
 import server/saved_state
 import ./access
 import ./accounts
@@ -15,7 +16,12 @@ import ./moderation
 import ./never_sent  // Nothing calls it. It has the proofs about strikes and strangers.
 import ./ranking
 import ./scores
-import ./state { database }
+import ./state { database, game_role }
+
+// Only the game server can make an account. package.stet rules out the library's other ways to.
+claim before members.sign_up_and_log_in(_, _, _, _) inside http.run_route {
+  any access.require_role(by, _) returned _ { by.role == game_role }
+}
 
 fn add_routes(edit router: http.Router<Text>) {
   accounts.add_routes(edit router)
