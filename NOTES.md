@@ -11,9 +11,6 @@ SPEC.md is a short brief. These are the readings that the program takes, for the
   mark to beat. Ending a friendship removes its stories, and renewing it doesn't bring them back.
 - **Is a higher score always better?** Yes, on every level.
 - **Can a strike be undone?** No. The game server can send the score again, as a new one.
-- **Who may take a name?** Whoever asks first. Nothing ties an account to a player in the game, so
-  someone who signs up under another's name gets the scores that are sent for it. The game server
-  could create the accounts, or vouch for them.
 - **May a name be mistaken for other words?** Yes. If a friend is called "You", a story's text reads
   "You took the lead from cy", though its `player` is right. Names may also look alike, as with a
   Cyrillic "а". Such names could be refused.
@@ -30,6 +27,7 @@ SPEC.md is a short brief. These are the readings that the program takes, for the
 5. Only the game server adds a score, and only a moderator strikes one.
 6. A score, a strike or a friendship that was acknowledged is never lost.
 7. My feed is short: ten stories at most.
+8. Only the game server can make an account.
 
 ## Other rules
 - One score makes one story, however many friends it passes. It's a comeback if any of those is.

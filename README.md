@@ -1,8 +1,8 @@
 # Friends Passed Your Score
 
 An HTTP service that turns a casual game's scores into stories about overtaking, comebacks and
-rivalries within each player's own circle of friends. The game server submits scores, players manage
-their friendships, and moderators strike out false scores.
+rivalries within each player's own circle of friends. The game server signs players up and submits
+their scores, players manage their friendships, and moderators strike out false scores.
 
 ## Running it
 
@@ -16,7 +16,7 @@ Each variable is a list of `name:token` pairs, with commas between them. The ser
 shell, with `jq` to read the replies:
 
     api() { curl -s -X "$2" "127.0.0.1:8080$3" -H "Authorization: Bearer $1" ${4:+--json "$4"}; }
-    join() { curl -s 127.0.0.1:8080/join --json '{"name":"'$1'","password":"a long password"}'; }
+    join() { api $GAME POST /join '{"name":"'$1'","password":"a long password"}'; }
     GAME=a-long-random-game-token MO=a-long-random-moderator-token
     ANN=$(join ann | jq -r .token) BO=$(join bo | jq -r .token)
 
@@ -37,7 +37,7 @@ Ann's feed now has this story, until `api $MO PUT /scores/$ID/strike '{"reason":
 
 | Caller | Route | |
 |-|-|-|
-| Anyone | `POST /join`, `POST /login` | Take `name` and `password`, and return a `token` |
+| Anyone | `POST /login` | Takes `name` and `password`, and returns a `token` |
 | Anyone | `GET /healthz` | Whether the server is ready |
 | Player | `POST /logout` | Ends the session |
 | Player | `PUT /friends/:name` | Asks, or accepts. Returns the `status`, `asked` or `friends` |
@@ -46,6 +46,7 @@ Ann's feed now has this story, until `api $MO PUT /scores/$ID/strike '{"reason":
 | Player | `GET /friend-requests` | Those who have asked you, in pages |
 | Player | `GET /feed` | Your `stories` |
 | Player | `GET /levels/:level/ranking` | You and your friends, by best score |
+| Game server | `POST /join` | Takes a new player's `name` and `password`, and returns their `token` |
 | Game server | `POST /scores` | Takes `player`, `level` and `points`, and returns the score's `id` |
 | Moderator | `GET /levels/:level/scores` | Everyone's personal bests, highest first, in pages |
 | Moderator | `GET /players/:name/scores` | All of a player's scores, or one `?level=`'s, in pages |
@@ -98,6 +99,9 @@ Proved of every change to the stored data:
 
 It's also proved that accepting a request succeeds while both players have room for a friend, and
 that ending a friendship leaves neither it nor a request.
+
+Proved of every route: an account is only made in a request whose caller has the game server's role.
+That only the game server's tokens have that role is tested.
 
 Checked on every change: only the game server adds a score, only a moderator strikes one, and
 nothing else edits or removes one.

@@ -4,7 +4,7 @@ import error
 import server/http { Anyone, NoLimit, Request, Response }
 import server/members { Members }
 import server/verbs { Verbs }
-import ./access { Player }
+import ./access { GameServer, Player }
 import ./state { database, State }
 
 pub fn add_routes(edit router: http.Router<Text>) {
@@ -17,7 +17,7 @@ pub fn add_routes(edit router: http.Router<Text>) {
   })
 }
 
-fn join(_: Anyone<NoLimit>, request: Request) -> Response {
+fn join(_: GameServer, request: Request) -> Response {
   members.sign_up_and_log_in(request, members.login_in(request, "name"), database, (_, member) => {
     // The library takes such a name for an unconfirmed address, which `id_of` wouldn't find.
     if member.name.contains("@") {

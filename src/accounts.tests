@@ -45,7 +45,7 @@ test "the game server signs a player up once, and gets a token that's hers" {
 
 test "a player's name can't be an email address" {
   with_server(() => {
-    reply = anonymous().post("/join", `{"name":"ann@example.com","password":"a long password"}`)
+    reply = game().post("/join", `{"name":"ann@example.com","password":"a long password"}`)
     expect reply.status() == 400 and reply.text_at("error") == "bad_name"
   })
 }

@@ -154,7 +154,12 @@ fn tables_after(writes: [PlayerWrite], sends_keys: Bool) -> List<Text> {
     _ = (sign_up("ann"), sign_up("bo"))
     for turn, write in writes {
       (name, other) = if turn % 2 == 0 { ("ann", "bo") } else { ("bo", "ann") }
-      var client = if write is :join | :log_in { anonymous() } else { log_in(name) }
+      var client = match write {
+        :join => game()
+        :log_in => anonymous()
+        else => log_in(name)
+      }
+
       if sends_keys { client = client.with_header("idempotency-key", "key-{turn}") }
       reply = match write {
         :join => client.post("/join", "name=p{turn}&password=a+long+password", :form)
@@ -173,7 +178,7 @@ fn tables_after(writes: [PlayerWrite], sends_keys: Bool) -> List<Text> {
   tables
 }
 
-// Anyone can become a player, so what they can store has to have a limit, and keys have none.
+// Players aren't trusted, so what they can store has to have a limit, and keys have none.
 test "no player's write stores more for having an idempotency key" (writes: [PlayerWrite; 8]) {
   expect tables_after(writes, sends_keys: true) == tables_after(writes, sends_keys: false)
 }
@@ -191,7 +196,7 @@ fn set_up_customer(name: Str) -> Customer {
     people: [player],
     leavers: [(spare, spare.new_request("POST", "/logout", ""))],
     staff: [game(), moderator()],
-    staff_only: ["/scores/*", "/players/*", "/levels/:level/scores"],
+    staff_only: ["/join", "/scores/*", "/players/*", "/levels/:level/scores"],
   }
 }
 

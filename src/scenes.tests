@@ -16,7 +16,7 @@ pub fn with_server(scene: fn()) {
 }
 
 pub fn sign_up(name: Str) -> TestClient {
-  as_user(name).with_login(anonymous().post("/join", "name={name}&password={name}+password", :form))
+  as_user(name).with_login(game().post("/join", "name={name}&password={name}+password", :form))
 }
 
 pub fn log_in(name: Str) -> TestClient {

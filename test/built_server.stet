@@ -27,9 +27,9 @@ pub fn start() -> exec.Child {
   server
 }
 
-fn client(token: Text?) -> web.Client {
+fn client(take token: Text) -> web.Client {
   url = settings.url("URL") else panic("URL isn't set")
-  auth = token.map(it => web.bearer_from_secret(copy it, url))
+  auth = web.bearer_from_secret(token, url)
   web.Client { site: web.site(url), auth, timeout: 60s }
 }
 
@@ -40,7 +40,7 @@ data Submitted is json.Json { id: Text }
 
 pub fn join(name: Str) -> web.Client {
   login = json.object().put("name", name).put("password", "a long password").finish()
-  client(client(none).post_json<Joined>("/join", login).token)
+  client(game().post_json<Joined>("/join", login).token)
 }
 
 pub fn submit(by: web.Client, player: Str, level: Str, points: Int) -> Text {
