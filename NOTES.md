@@ -51,6 +51,8 @@ SPEC.md is a short brief. These are the readings that the program takes, for the
   Levels aren't declared.
 - A player's name has up to 64 bytes, with no @, slash or invisible character, and its case doesn't
   matter. Accounts can't be renamed or deleted, and a password can't be changed or reset.
-- One address may sign up 600 players an hour. A session lasts 30 days.
+- The game server may sign up any number of players. A taken name counts like a wrong password from
+  its address, so a long run of them slows its sign-ups down.
+- A session lasts 30 days.
 - A strike needs a reason of up to 500 characters. Moderators still see the score, with who struck
   it, when and why. Striking it again changes nothing, and the player isn't told.

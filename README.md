@@ -55,7 +55,7 @@ Ann's feed now has this story, until `api $MO PUT /scores/$ID/strike '{"reason":
 A paged list takes `?limit=` (50, up to 200), and `?from=` with the previous page's `next`. An error
 looks like `{"error": "unknown_player", "message": "No player has that name."}`. The game server
 should send an `Idempotency-Key` header with each score, so that a retry within a day isn't saved
-twice. The header is ignored on a player's requests.
+twice. The header is ignored on a player's requests and on `POST /join`, where a retry may get 409.
 
 ## Stories
 

@@ -10,7 +10,7 @@ import ./state { database, State }
 pub fn add_routes(edit router: http.Router<Text>) {
   router.write("POST /logout", log_out)
 
-  // These hash a password, so they get a longer time limit. server/members limits their rate.
+  // These hash a password, so they get a longer time limit. server/members slows down a guesser.
   router.with(members.slow, group => {
     group.write("POST /join", join)
     group.write("POST /login", log_in)

@@ -43,6 +43,15 @@ test "the game server signs a player up once, and gets a token that's hers" {
   })
 }
 
+test "the game server signs up any number of players in a row" {
+  set_time_limit(2m)
+  with_server(() => {
+    for i in 0..2_000 {
+      expect game().post("/join", "name=p{i}&password=a+long+password", :form).status() == 201
+    }
+  })
+}
+
 test "a player's name can't be an email address" {
   with_server(() => {
     reply = game().post("/join", `{"name":"ann@example.com","password":"a long password"}`)

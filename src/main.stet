@@ -41,6 +41,9 @@ fn main() {
   http_config = http.Config { max_body: 65_536, logged_params: ["id"] }
 
   store_options = saved_state.Options {
+    // Every sign-up comes from the game server's address.
+    members: members.Options { max_hourly_sign_ups_per_ip: system.no_limit },
+
     // The game server is one caller that sends every score, each with an idempotency key. This
     // lifts the limit for all callers, so players' keys are ignored (see `Player.author`).
     max_idempotency_keys_per_caller: system.no_limit,
