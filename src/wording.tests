@@ -1,5 +1,5 @@
 import server/scenarios { move_clock }
-import ./scenes { befriend, play, sign_up, submit_for_time, with_server }
+import ./scenes { befriend, feed_of, play, sign_up, submit_for_time, with_server }
 
 test "a story names up to three players" {
   expect listed(["bo"]) == "bo" and listed(["bo", "cy"]) == "bo and cy"
@@ -76,5 +76,34 @@ test "a score is a comeback if any friend it passes makes it one, and those are 
         + `{"player":"ed","points":5,"is_comeback":false},`
         + `{"player":"cy","points":3,"is_comeback":false},`
         + `{"player":"di","points":3,"is_comeback":false}]`
+  })
+}
+
+test "a friend called You is named in quotes, and only in the text" with scenarios {
+  with_server(() => {
+    (ann, _, _) = (sign_up("ann"), sign_up("You"), sign_up("cy"))
+    for friend in ["You", "cy"] { befriend("ann", friend) }
+    play("1", [("cy", 100), ("You", 200)])
+    expect feed_of(ann) == [`"You" took the lead from cy on level 1 with 200.`]
+    expect ann.get("/feed").text_at("stories.0.player") == "You"
+
+    play("1", [("cy", 300)])
+    expect feed_of(ann) == [`cy took the lead from "You" on level 1 with 300.`]
+    expect ann.get("/feed").text_at("stories.0.took_lead_from.player") == "You"
+  })
+}
+
+test "a name is quoted as it was spelled, and only if it's the whole word you" with scenarios {
+  (name, shown) = each(("yOu", `"yOu"`), ("Young", "Young"))
+  with_server(() => {
+    (ann, friend) = (sign_up("ann"), sign_up(name))
+    befriend("ann", name)
+    play("1", [("ann", 100), (name, 200), ("ann", 300)])
+    expect feed_of(ann)
+      == ["You came back and passed {shown} on level 1 with 300, taking the lead."]
+
+    play("1", [(name, 400)])
+    expect feed_of(ann)[0] == "You and {shown} keep trading places. You're down 1 to 2."
+    expect feed_of(friend)[0] == "You and ann keep trading places. You're up 2 to 1."
   })
 }
