@@ -155,8 +155,8 @@ test "friends who never regain a place aren't rivals" {
   })
 }
 
-// They join in this order, which isn't that of their names.
-const players: [Str] = ["ed", "bo", "flo", "ann", "di", "cy"]
+// They join in this order, which isn't that of their names. One name has to be quoted in a text.
+const players: [Str] = ["ed", "bo", "yOu", "ann", "Young", "cy"]
 const levels: [Str] = ["1", "10", "cave"]
 
 fn season(seed: u64) -> List<Step> { seasons.draw(seed, players, levels, 120) }
@@ -233,6 +233,11 @@ test "the seasons that the server plays reach full feeds, and every kind of stor
   expect bodies.any(body => body.count(`"kind"`) == 10)
   for words in ["overtaking", "came back", "new_lead", "rivalry", `true},{"player"`] {
     expect bodies.any(body => body.contains(words))
+  }
+
+  // The name that's quoted turns up in each place where a text can have a name.
+  for place in ["% took", "from %", "% passed", "% came back", "passed %", "You and % keep"] {
+    expect bodies.any(body => body.contains(place.replace("%", `\"yOu\"`)))
   }
 }
 

@@ -50,6 +50,13 @@ data Story is Json {
   they_passed: Int? = none,
 }
 
+// Every spelling of the word by which a story means its reader.
+pub const yous: [Str] = ["you", "yoU", "yOu", "yOU", "You", "YoU", "YOu", "YOU"]
+
+fn in_text(name: Str) -> Text {
+  if yous.has(name) { `"` + name + `"` } else { name }
+}
+
 fn rivalry_story(rivalry: Rivalry, at: Moment) -> Story {
   Rivalry { friend, won, lost } = rivalry
   tally = match (won - lost).sign() {
@@ -58,12 +65,12 @@ fn rivalry_story(rivalry: Rivalry, at: Moment) -> Story {
     else => "You're down {won} to {lost}"
   }
 
-  text = "You and {friend} keep trading places. {tally}."
+  text = "You and {in_text(friend)} keep trading places. {tally}."
   Story { kind: "rivalry", text, at, rival: friend, you_passed: won, they_passed: lost }
 }
 
 fn list_of(marks: [Mark]) -> Text {
-  var names = marks.map(it => it.player)
+  var names = marks.map(it => in_text(it.player))
   if names.size > 3 { names = [names[0], names[1], "{names.size - 2} others"] }
   last = names.pop() else panic("somebody was passed")
   if names.is_empty() { last } else { "{names.join(", ")} and {last}" }
@@ -78,9 +85,10 @@ fn score_story(story: Told, reader: Str) -> Story {
   passed.sort_by(it => (if it.is_comeback == true { 0 } else { 1 }, -it.points, it.player))
   score = "on level {level} with {points.with_commas()}"
   (kind, text) = if passed.is_empty() {
-    ("new_lead", "{player} took the lead from {story.led?.player else "nobody"} {score}.")
+    former = story.led?.player else "nobody"
+    ("new_lead", "{in_text(player)} took the lead from {in_text(former)} {score}.")
   } else {
-    (who, whom) = if player == reader { ("You", list_of(passed)) } else { (player, "you") }
+    (who, whom) = if player == reader { ("You", list_of(passed)) } else { (in_text(player), "you") }
     rest = "passed {whom} {score}{if story.led is none { "" } else { ", taking the lead" }}."
     if is_comeback(story) {
       ("comeback", "{who} came back and {rest}")

@@ -1,4 +1,5 @@
 import server/scenarios { move_clock }
+import ./model_replies
 import ./scenes { befriend, feed_of, play, sign_up, submit_for_time, with_server }
 
 test "a story names up to three players" {
@@ -105,5 +106,22 @@ test "a name is quoted as it was spelled, and only if it's the whole word you" w
     play("1", [(name, 400)])
     expect feed_of(ann)[0] == "You and {shown} keep trading places. You're down 1 to 2."
     expect feed_of(friend)[0] == "You and ann keep trading places. You're up 2 to 1."
+  })
+}
+
+test "every spelling of you is quoted in a list of names, and keeps its place there"
+    with scenarios {
+  name = each(model_replies.yous)
+  with_server(() => {
+    ann = sign_up("ann")
+    for friend in ["zed", name, "Al"] {
+      _ = sign_up(friend)
+      play("1", [(friend, 1)])
+      befriend("ann", friend)
+    }
+
+    play("1", [("ann", 2)])
+    expect feed_of(ann) == ["You passed Al, \"{name}\" and zed on level 1 with 2, taking the lead."]
+    expect ann.get("/feed").text_at("stories.0.passed.1.player") == name
   })
 }
