@@ -11,9 +11,6 @@ SPEC.md is a short brief. These are the readings that the program takes, for the
   mark to beat. Ending a friendship removes its stories, and renewing it doesn't bring them back.
 - **Is a higher score always better?** Yes, on every level.
 - **Can a strike be undone?** No. The game server can send the score again, as a new one.
-- **May a name be mistaken for other words?** Yes. If a friend is called "You", a story's text reads
-  "You took the lead from cy", though its `player` is right. Names may also look alike, as with a
-  Cyrillic "а". Such names could be refused.
 - **Can a player block another?** No. Someone whose request was declined can ask again at once.
 - **Is there a limit on a player's scores, or on reading feeds?** No. Every score is kept for good,
   and the game server is trusted not to pass on a flood. A moderator strikes them one at a time.

@@ -68,6 +68,11 @@ twice. The header is ignored on a player's requests and on `POST /join`, where a
 
 A feed has up to ten stories from the last 14 days. NOTES.md says how they're chosen.
 
+If a player's name is the ASCII letters "you", in any case, a story's `text` puts it in straight
+double quotes, spelled as they signed up: `"You" took the lead from cy on level 1 with 200.` Other
+names, and all other fields, are bare. The game chooses the names, so look-alikes are allowed, such
+as "yоu" with a Cyrillic "о", and get no quotes.
+
 ## What's proved, and what's tested
 
 The proofs cover the functions that make a reply from the stored data, and trust the store's

@@ -66,16 +66,21 @@ fn tell_move(move: Move, reader: Str, names: Members) -> StoryReply {
 
 fn sentence(move: Move, passed_names: [Text], reader: Str, names: Members) -> Text {
   is_own = move.player == reader
-  who = if is_own { "You" } else { name_of(names, move.player) }
+  who = if is_own { "You" } else { mention(name_of(names, move.player)) }
   score = "on level {move.level} with {move.best.points.with_commas()}"
   if move.passed.is_empty() and move.took_lead_from is some(former) {
-    return "{who} took the lead from {name_of(names, former.player)} {score}."
+    return "{who} took the lead from {mention(name_of(names, former.player))} {score}."
   }
 
   did = if move.is_comeback() { "came back and passed" } else { "passed" }
-  whom = if is_own { listed(passed_names) } else { "you" }
+  whom = if is_own { listed(passed_names.map(it => mention(it))) } else { "you" }
   ending = if move.took_lead_from is none { "." } else { ", taking the lead." }
   "{who} {did} {whom} {score}{ending}"
+}
+
+// How a text writes a player's name. There, a bare "you" always means the reader.
+fn mention(name: Str) -> Text {
+  if name.equals_no_case_ascii("you") { "\"{name}\"" } else { name }
 }
 
 // Names three players at most.
@@ -97,7 +102,7 @@ fn tell_rivalry(duel: Duel, names: Members) -> StoryReply {
     "It's {duel.won} all."
   }
 
-  text = "You and {rival} keep trading places. {tally}"
+  text = "You and {mention(rival)} keep trading places. {tally}"
   :rivalry(RivalryReply {
     text,
     at: duel.latest.at,

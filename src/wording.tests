@@ -8,6 +8,11 @@ test "a story names up to three players" {
   expect listed(["bo", "cy", "di", "ed", "flo"]) == "bo, cy and 3 others"
 }
 
+test "a name that only looks like you is left bare" {
+  name = each("y\u{43e}u", "\u{ff59}ou", "y0u", "you2", "bayou", `"You"`)
+  expect mention(name) == name
+}
+
 test "an overtaking and a new lead are sent with just these fields" with scenarios {
   with_server(() => {
     (ann, _, _) = (sign_up("ann"), sign_up("bo"), sign_up("cy"))
