@@ -1,7 +1,10 @@
 import server/scenarios { TestClient, day, kill, move_clock, start }
 import ./model { Model }
 import ./model_replies
-import ./scenes { befriend, feed_of, log_in, play, sign_up, strike, submit, with_server }
+import ./scenes {
+  befriend, feed_of, game, items_of, log_in, play, score_body, sign_up, strike, submit,
+  submit_for_time, with_server,
+}
 import ./seasons { Step }
 
 with scenarios
@@ -142,6 +145,67 @@ test "a rivalry spans levels, and fades after two weeks" {
 
     move_clock(day * 8)
     expect feed_of(ann) == ["bo came back and passed you on level 2 with 30, taking the lead."]
+  })
+}
+
+// Plays a rivalry on level 1, and then has Bo pass Ann once on each of five more levels. Returns
+// the time of the last score on level 1.
+fn fight_over_one_level_of_six() -> Text {
+  play("1", [("ann", 100), ("bo", 200), ("ann", 300)])
+  last_at = submit_for_time("bo", "1", 400)
+  move_clock(1h)
+  for level in 2..=6 { play("{level}", [("ann", 100), ("bo", 200)]) }
+  last_at
+}
+
+test "a rivalry leaves out the levels that have had no comeback, though their stories are told" {
+  with_two_friends((ann, _) => {
+    last_at = fight_over_one_level_of_six()
+    feed = feed_of(ann)
+    expect feed[0] == "You and bo keep trading places. You're down 1 to 2."
+    expect ann.get("/feed").text_at("stories.0.at") == last_at
+    expect feed.size == 7 and feed.count(text => text.contains("passed you")) == 6
+  })
+}
+
+test "a comeback brings its level's overtakings into a rivalry, until it's struck" {
+  with_two_friends((ann, _) => {
+    _ = fight_over_one_level_of_six()
+    before = ann.get("/feed")
+    comeback = game().post("/scores", score_body("ann", "2", 300))
+    expect feed_of(ann)[0] == "You and bo keep trading places. You're down 2 to 3."
+    expect ann.get("/feed").text_at("stories.0.at") == comeback.text_at("at")
+
+    strike(comeback.text_at("id"))
+    expect ann.get("/feed").body == before.body
+  })
+}
+
+test "a rivalry needs an overtaking by each on the levels that count" {
+  with_two_friends((ann, _) => {
+    for level in ["1", "2"] { play(level, [("ann", 100), ("bo", 200)]) }
+    move_clock(day * 15)
+    for level in ["1", "2"] { play(level, [("ann", 300)]) }
+    play("3", [("ann", 100), ("bo", 200)])
+    reply = ann.get("/feed")
+    expect items_of(reply, "stories", it => reply.text_at("{it}.kind"))
+      == ["overtaking", "comeback", "comeback"]
+  })
+}
+
+test "a level stops counting toward a rivalry once its last comeback is two weeks old" {
+  with_two_friends((ann, _) => {
+    play("1", [("ann", 1), ("bo", 2), ("ann", 3)])
+    move_clock(day * 7)
+
+    // Bo only draws level, so Ann's next overtaking isn't a comeback.
+    play("1", [("bo", 3), ("ann", 4)])
+    play("2", [("ann", 1), ("bo", 2), ("ann", 3), ("bo", 4)])
+    move_clock(day * 7 - 1m)
+    expect feed_of(ann)[0] == "You and bo keep trading places. It's 3 all."
+
+    move_clock(2m)
+    expect feed_of(ann)[0] == "You and bo keep trading places. You're down 1 to 2."
   })
 }
 
