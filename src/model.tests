@@ -97,10 +97,12 @@ pub fn Model.stories(self, owner: Str, players: [Str], now: Moment) -> List<Told
       not events.any(it => it.score.level == event.score.level and it.score.turn > event.score.turn)
     })
 
-    won = recent.count(it => it.score.player == owner)
-    if recent.count(it => it.is_comeback) >= 2 and 0 < won < recent.size {
-      rivalry = Rivalry { friend, won, lost: recent.size - won }
-      stories.push(Told { score: recent[recent.size - 1].score, rivalry })
+    comebacks = recent.filter(it => it.is_comeback)
+    counted = recent.filter(event => comebacks.any(it => it.score.level == event.score.level))
+    won = counted.count(it => it.score.player == owner)
+    if comebacks.size >= 2 and 0 < won < counted.size {
+      rivalry = Rivalry { friend, won, lost: counted.size - won }
+      stories.push(Told { score: counted[counted.size - 1].score, rivalry })
     }
   }
 

@@ -1,12 +1,13 @@
 // Plays random seasons on a plain State, with no server.
 
+import random
 import ./bests
 import ./friends
 import ./model { Model, Sent, Told }
 import ./ranking
 import ./seasons { Step }
 import ./selection
-import ./state { Score, ScoreKey, Strike }
+import ./state { Points, Score, ScoreKey, Strike }
 
 const players: [Str] = ["ann", "bo", "cy", "di"]
 const levels: [Str] = ["1", "10"]
@@ -102,6 +103,23 @@ test "every feed is the same, in the same order, as if the struck scores were ne
   }
 
   for owner in players { expect real.feed(owner) == honest.feed(owner) }
+}
+
+fn World.rivalries(self, owner: Str) -> List<Story> {
+  find(@state, owner, @now()).filter(story => story is :rivalry(_))
+}
+
+// Nobody can trade places on a level that each player has only tried once.
+test "reaching a level later than a friend never makes, alters or renews a rivalry" (seed: u64) {
+  var world = World {}, rng = random.new(seed)
+  for turn, step in season(seed) {
+    world.apply(turn, step)
+
+    var later = copy world, queue = copy players
+    rng.shuffle(edit queue)
+    for player in queue { later.apply(-1, :score(player, "new", rng.below(4))) }
+    for owner in players { expect later.rivalries(owner) == world.rivalries(owner) }
+  }
 }
 
 test "the random seasons reach every kind of story" {
