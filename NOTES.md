@@ -25,11 +25,12 @@ SPEC.md is a short brief. These are the readings that the program takes, for the
 6. A score, a strike or a friendship that was acknowledged is never lost.
 7. My feed is short: ten stories at most.
 8. Only the game server can make an account.
+9. A rivalry counts only the levels on which we've lately traded places.
 
 ## Other rules
 - One score makes one story, however many friends it passes. It's a comeback if any of those is.
-- For each friend and level, only the latest overtaking between us is told. The earlier ones still
-  count toward a rivalry.
+- For each friend and level, only the latest overtaking between us is told. The earlier ones may
+  still count toward a rivalry.
 - For each level, only the score with which the present leader took the lead is told. Being first to
   play a level takes no lead. A lead that I won or lost is told as part of that overtaking.
 - A former friend is left out of my circle's past too, so a score that only they had kept from first

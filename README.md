@@ -64,7 +64,12 @@ twice. The header is ignored on a player's requests and on `POST /join`, where a
 | `overtaking` | A friend went from level with you or behind to strictly ahead, or you did that to them |
 | `comeback` | The same, by whichever of you was last overtaken by the other on that level |
 | `new_lead` | One friend took first place in your circle from another, even on a level you haven't played |
-| `rivalry` | In the last 14 days you've each overtaken the other, with two comebacks or more, on any levels. It has `rival`, `you_passed` and `they_passed` |
+| `rivalry` | In the last 14 days you've each overtaken the other, with two comebacks or more, on the levels that count. It has `rival`, `you_passed` and `they_passed` |
+
+A level counts toward a rivalry only if one of you has made a comeback against the other on it in
+the last 14 days. All of your overtakings of each other there in those days then count, even by a
+first score. Those on other levels are still told as stories, but have no effect on whether there's
+a rivalry, or on its tallies, its `at` or its age.
 
 A feed has up to ten stories from the last 14 days. NOTES.md says how they're chosen.
 
@@ -112,8 +117,9 @@ Checked on every change: only the game server adds a score, only a moderator str
 nothing else edits or removes one.
 
 Only tested:
-- Which overtakings are comebacks, which pairs are rivals and their tallies, that an overtaking or a
-  lead is dropped once a later one replaces it, and that no new lead is missed.
+- Which overtakings are comebacks, which levels count toward a rivalry, which pairs are rivals and
+  their tallies, that an overtaking or a lead is dropped once a later one replaces it, and that no
+  new lead is missed.
 - The stories' order, which ten are chosen, and their `text`.
 - That each route passes on the right caller, time and input, and writes its reply as JSON.
 - Sign-in, the limits on friends and requests, and that the other routes show no stranger's scores.

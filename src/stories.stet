@@ -32,10 +32,10 @@ pub data Move {
 
 pub fn Move.is_comeback(self) -> Bool { @passed.any(it => it.is_comeback) }
 
-// The recent overtakings between the circle's owner and one friend, on one level or on all.
+// The recent overtakings between the circle's owner and one friend, on one level or on all that
+// count toward their rivalry.
 pub data Duel { friend: Text, latest: Best, won: Int = 0, lost: Int = 0, comebacks: Int = 0 }
 
-// It takes comebacks, since two players who each win on different levels aren't trading places.
 fn Duel.is_rivalry(self) -> Bool { @comebacks >= 2 and @won > 0 and @lost > 0 }
 
 pub type Story = move(Move) | rivalry(Duel)
@@ -121,7 +121,10 @@ fn duels_in(news: [News]) -> List<Duel> {
 data News { moves: List<Move>, contests: List<Contest> }
 
 fn News.stories(self) -> List<Story> { @moves.map(move => Story.move(move)) }
-fn News.duels(self) -> List<Duel> { @contests.map(it => it.duel) }
+
+// Returns the duels that count toward a rivalry. Without a comeback the two haven't traded places
+// on this level, and an overtaking may only show who reached it later.
+fn News.duels(self) -> List<Duel> { @contests.map(it => it.duel).filter(it => it.comebacks > 0) }
 
 fn read_news(state: State, circle: Circle, seats: [Int], level: Str, since: Moment) -> News {
   spec is_sound = state.is_valid()
@@ -266,7 +269,7 @@ fn Board.move_with(self, player: Str, best: Best) -> Move? {
   Move { player, level: @level, best, passed, took_lead_from }
 }
 
-// `duels` has one for each friend and level.
+// `duels` has one for each friend and level that counts.
 fn rivalries_in(circle: Circle, duels: [Duel]) -> List<Duel> {
   claim if circle.members.all_distinct(it => it.player) { result.all_distinct(it => it.friend) }
   claim every member in circle.members { rivalry_over(duels_of(member.player, duels)) returns _ }

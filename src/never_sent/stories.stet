@@ -263,6 +263,19 @@ proof fn news_agree(
   moves_agree(board, board2, xs, ys, gone)
 }
 
+proof fn counted_duels_agree(real: News, honest: News, gone: Int) {
+  require same_news(real, honest, gone)
+  claim same_duels(real.duels(), honest.duels(), gone)
+
+  alike.after_filter(
+    real.contests.map(it => it.duel),
+    it => it.comebacks > 0,
+    honest.contests.map(it => it.duel),
+    it => it.comebacks > 0,
+    (a, b) => same_duel(a, b, gone),
+  )
+}
+
 proof fn one_rivalry_agrees(real: [Duel], honest: [Duel], gone: Int) {
   require same_duels(real, honest, gone)
   require rivalry_over(real) returns _, rivalry_over(honest) returns _
@@ -348,6 +361,10 @@ proof fn stories_in_agree(one: Circle, other: Circle, real: [News], honest: [New
   require same_circle(one, other, gone), are_alike(real, honest, (a, b) => same_news(a, b, gone))
   require stories_in(one, real) returns _, stories_in(other, honest) returns _
   claim same_stories(stories_in(one, real), stories_in(other, honest), gone)
+
+  prove every i in 0..real.size { same_duels(real[i].duels(), honest[i].duels(), gone) } by {
+    counted_duels_agree(real[i], honest[i], gone)
+  }
 
   alike.after_flat_map(
     real,
