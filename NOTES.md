@@ -1,21 +1,5 @@
 # Notes
 
-## Open questions about the spec
-SPEC.md is a short brief. These are the readings that the program takes, for the owner to confirm.
-
-- **Is a player with no score "behind"?** Yes: a first score that beats a friend's best overtakes
-  them. But nobody overtakes a friend who has no score on that level.
-- **What makes a score "earlier"?** The order in which scores reach this service. The game server
-  can't backdate one.
-- **Do scores from before a friendship make stories?** No. They count in the ranking, and set the
-  mark to beat. Ending a friendship removes its stories, and renewing it doesn't bring them back.
-- **Is a higher score always better?** Yes, on every level.
-- **Can a strike be undone?** No. The game server can send the score again, as a new one.
-- **Can a player block another?** No. Someone whose request was declined can ask again at once.
-- **Is there a limit on a player's scores, or on reading feeds?** No. Every score is kept for good,
-  and the game server is trusted not to pass on a flood. A moderator strikes them one at a time.
-  There could be a quota, and a way to strike all of a player's scores.
-
 ## Rules that must always hold
 1. I'm told of an overtaking only when someone went from level or behind to strictly ahead.
 2. If a friend and I have the same best score, whoever got it first ranks higher.
@@ -28,6 +12,12 @@ SPEC.md is a short brief. These are the readings that the program takes, for the
 9. A rivalry counts only the levels on which we've lately traded places.
 
 ## Other rules
+- A player with no score is behind, so a first score that beats a friend's best overtakes them. But
+  nobody overtakes a friend who has no score on that level.
+- A score is earlier if it reached this service first. The game server can't backdate one.
+- Scores from before a friendship make no stories. They count in the ranking, and set the mark to
+  beat. Ending a friendship removes its stories, and renewing it doesn't bring them back.
+- A higher score is better, on every level.
 - One score makes one story, however many friends it passes. It's a comeback if any of those is.
 - For each friend and level, only the latest overtaking between us is told. The earlier ones may
   still count toward a rivalry.
@@ -44,6 +34,9 @@ SPEC.md is a short brief. These are the readings that the program takes, for the
   rest.
 - After three stories about one player's scores, or three rivalries, any more go below the rest.
 - A player has at most 500 friends, and 500 unanswered requests of their own.
+- A player can't block another, so someone whose request was declined can ask again at once.
+- There's no limit on a player's scores, or on reading feeds. Every score is kept for good, and the
+  game server is trusted not to pass on a flood.
 - Points are whole numbers from 0 to 999,999,999,999,999.
 - A level's name is 1 to 64 ASCII letters, digits, hyphens or underscores, and its case matters.
   Levels aren't declared.
@@ -54,3 +47,5 @@ SPEC.md is a short brief. These are the readings that the program takes, for the
 - A session lasts 30 days.
 - A strike needs a reason of up to 500 characters. Moderators still see the score, with who struck
   it, when and why. Striking it again changes nothing, and the player isn't told.
+- A moderator strikes one score at a time, and a strike can't be undone. The game server can send
+  the score again, as a new one.
