@@ -44,6 +44,7 @@
   matter. Accounts can't be renamed or deleted, and a password can't be changed or reset.
 - The game server may sign up any number of players. A taken name counts like a wrong password from
   its address, so a long run of them slows its sign-ups down.
+- An account from the days when anyone could sign up still belongs to whoever made it.
 - A session lasts 30 days.
 - A strike needs a reason of up to 500 characters. Moderators still see the score, with who struck
   it, when and why. Striking it again changes nothing, and the player isn't told.
