@@ -3,13 +3,17 @@
 ## Rules that must always hold
 1. I'm told of an overtaking only when someone went from level or behind to strictly ahead.
 2. If a friend and I have the same best score, whoever got it first ranks higher.
-3. Once a score is struck, every feed and ranking is as it would be had it never been sent.
+3. Once a score is struck, every ranking, and every feed with its order and `is_new`, is as it would
+   be had the score never been sent.
 4. I see only the scores of my own friends, and nobody becomes my friend unless we both agree.
 5. Only the game server adds a score, and only a moderator strikes one.
-6. A score, a strike or a friendship that was acknowledged is never lost.
+6. A score, a strike, a friendship, a visit or an alert that was acknowledged is never lost.
 7. My feed is short: ten stories at most.
 8. Only the game server can make an account.
 9. A rivalry counts only the levels on which we've lately traded places.
+10. I'm alerted to an overtaking once at most, even when calls race, and only while it's still true
+    and I haven't seen it.
+11. Alerts have no effect on feeds.
 
 ## Other rules
 - A player with no score is behind, so a first score that beats a friend's best overtakes them. But
@@ -25,14 +29,24 @@
   play a level takes no lead. A lead that I won or lost is told as part of that overtaking.
 - A former friend is left out of my circle's past too, so a score that only they had kept from first
   place may then be told as a new lead.
-- Stories go newest first, after each gets a head start: five days for a rivalry, four for a
-  friend's comeback, three for a friend passing me, two for my comeback, one for my passing a
-  friend, and none for a new lead. A tie goes to the later score, and between two rivalries, to the
-  rival who signed up first.
+- New stories come before the rest. Each of those two groups goes newest first, after each story
+  gets a head start: five days for a rivalry, four for a friend's comeback, three for a friend
+  passing me, two for my comeback, one for my passing a friend, and none for a new lead. A tie goes
+  to the later score, and between two rivalries, to the rival who signed up first.
 - A story lists the friends whom I passed with the comebacks first, then by their points from the
   highest down, then by name. Its text names up to three of them, or else two and a count of the
   rest.
-- After three stories about one player's scores, or three rivalries, any more go below the rest.
+- After three stories about one player's scores, or three rivalries, any more go below the rest of
+  their group. The new stories and the others are counted apart.
+- A score that arrives while my feed is being opened, and that the reply missed, stays new. If two
+  of my visits overlap, I've seen all that either took into account.
+- A story stays seen, or covered by an alert, even if a strike only brings it to light afterward.
+- A friend's overtaking still waits for me after I draw level, since my feed still tells it.
+- Players who were alerted by the same call have gone equally long without an alert.
+- The quiet time goes by the server's clock, so setting that back makes it longer. With
+  `quiet_seconds` 0 there's none, whatever the clock says.
+- Scores that were stored before the server had alerts raise none, and don't count in `more`. They
+  are new in a feed until its reader's first visit.
 - A player has at most 500 friends, and 500 unanswered requests of their own.
 - A player can't block another, so someone whose request was declined can ask again at once.
 - There's no limit on a player's scores, or on reading feeds. Every score is kept for good, and the
