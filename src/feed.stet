@@ -3,19 +3,23 @@
 part never_sent/feed
 
 import json { Json }
-import server/http { Request }
+import server/http { Request, Response }
 import server/members { Members }
 import server/verbs { Verbs }
 import ./access { Player }
 import ./accounts
 import ./selection
-import ./state { State }
+import ./state { database, State }
 import ./stories { Story }
+import ./visits
 import ./wording { StoryReply }
 
 pub fn add_routes(edit router: http.Router<Text>) {
   // All of a circle's stories are held until ten are chosen, at about a kilobyte each.
-  router.with(http.Options { memory: 2 << 30 }, group => group.read("GET /feed", show_feed))
+  router.with(http.Options { memory: 2 << 30 }, group => {
+    group.read("GET /feed", show_feed)
+    group.write("POST /feed/open", open_feed)
+  })
 }
 
 pub data FeedReply is Json { stories: List<StoryReply> }
@@ -25,16 +29,30 @@ fn show_feed(player: Player, request: Request) -> FeedReply {
   accounts.read_with_names(request, (state, names) => reply_to(reader, state, names, now))
 }
 
+// The feed is made before the write, since the game's scores would wait for it there.
+fn open_feed(player: Player, request: Request) -> Response {
+  (reader, now) = (player.caller.id, Clock.now())
+  (reply, next_number) = accounts.read_with_names(request, (state, names) => {
+    (reply_to(reader, state, names, now), state.next_number)
+  })
+
+  database.write(request, player.author(), (state, tx) => {
+    visits.record(edit state, tx.user_id, next_number)
+    http.json_of(200, reply)
+  })
+}
+
 pub fn reply_to(reader: Str, state: State, names: Members, now: Moment) -> FeedReply {
   spec found = stories.find(state, reader, now)
   spec since = now - 24h * 14
+  spec unseen = state.visits.row(reader) else 0
   claim result.stories.size == min(found.size, 10)
 
   // All that a feed tells of a score happened, in the last two weeks and in the reader's own
   // circle.
   claim every reply in result.stories {
     any story in found {
-      reply.says(story, names)
+      reply.says(story, names, unseen)
         and if state.is_valid() and story is :move(move) {
           move.is_true(state, reader) and move.best.at >= since
         }
@@ -43,23 +61,25 @@ pub fn reply_to(reader: Str, state: State, names: Members, now: Moment) -> FeedR
 
   // The replies are those of the chosen stories, in order, and none of those is there twice.
   spec told = selection.choose(found, reader)
-  claim (every i, reply in result.stories { reply.says(told[i], names) })
+  claim (every i, reply in result.stories { reply.says(told[i], names, unseen) })
     and if state.is_valid() { told.all_distinct(story => stories.topic_of(story)) }
 
   // A story is only left out of a full feed.
   claim result.stories.size == 10 or every story in found {
-    any reply in result.stories { reply.says(story, names) }
+    any reply in result.stories { reply.says(story, names, unseen) }
   }
 
+  first_unseen = visits.first_unseen(state, reader)
   chosen = selection.choose(stories.find(state, reader, now), reader)
-  FeedReply { stories: tell_all(chosen, reader, names) }
+  FeedReply { stories: tell_all(chosen, reader, names, first_unseen) }
 }
 
-fn tell_all(chosen: [Story], reader: Str, names: Members) -> List<StoryReply> {
+fn tell_all(chosen: [Story], reader: Str, names: Members, first_unseen: Int) -> List<StoryReply> {
   claim result.size == chosen.size
   claim every i, story in chosen {
-    wording.tell(story, reader, names) returns _ and result[i] == wording.tell(story, reader, names)
+    wording.tell(story, reader, names, first_unseen) returns _
+      and result[i] == wording.tell(story, reader, names, first_unseen)
   }
 
-  chosen.map(story => wording.tell(story, reader, names))
+  chosen.map(story => wording.tell(story, reader, names, first_unseen))
 }

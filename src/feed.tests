@@ -223,7 +223,7 @@ test "friends who never regain a place aren't rivals" {
 const players: [Str] = ["ed", "bo", "yOu", "ann", "Young", "cy"]
 const levels: [Str] = ["1", "10", "cave"]
 
-fn season(seed: u64) -> List<Step> { seasons.draw(seed, players, levels, 120) }
+fn season(seed: u64) -> List<Step> { seasons.draw(seed, players, levels, 132) }
 
 // Plays a season through the server's routes. `ids` has the id of the score that each turn sent.
 type Stage { day: Int = 0, ids: Map<Int, Text> = Map() }
@@ -246,6 +246,10 @@ fn Stage.apply(edit self, turn: Int, step: Step) {
     :strike(target) => if @ids.get(target) is some(id) { strike(id) }
     :befriend(one, other) => befriend(one, other)
     :unfriend(one, other) => _ = log_in(one).delete("/friends/{other}")
+    :visit(player) => {
+      reader = log_in(player)
+      expect reader.get("/feed").body == reader.post("/feed/open", "").body
+    }
     :pass_days(days) => @day += days
   }
 }
@@ -295,7 +299,14 @@ test "the seasons that the server plays reach full feeds, and every kind of stor
   }
 
   expect bodies.any(body => body.count(`"kind"`) == 10)
-  for words in ["overtaking", "came back", "new_lead", "rivalry", `true},{"player"`] {
+  for words in [
+    "overtaking",
+    "came back",
+    "new_lead",
+    "rivalry",
+    `true},{"player"`,
+    `"is_new":false`,
+  ] {
     expect bodies.any(body => body.contains(words))
   }
 

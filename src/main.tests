@@ -145,7 +145,7 @@ test "when two friends' scores arrive at once, the feeds agree on who passed who
   })
 }
 
-type PlayerWrite = join | log_in | log_out | add_friend | remove_friend
+type PlayerWrite = join | log_in | log_out | add_friend | remove_friend | open_feed
 
 // Ann and Bo take turns at the writes. Returns the table of each row that's then stored.
 fn tables_after(writes: [PlayerWrite], sends_keys: Bool) -> List<Text> {
@@ -167,6 +167,7 @@ fn tables_after(writes: [PlayerWrite], sends_keys: Bool) -> List<Text> {
         :log_out => client.post("/logout", "")
         :add_friend => client.put("/friends/{other}", "")
         :remove_friend => client.delete("/friends/{other}")
+        :open_feed => client.post("/feed/open", "")
       }
 
       expect reply.status() < 300 or (write == :remove_friend and reply.status() == 404)

@@ -8,6 +8,7 @@ pub data Sent { turn: Int, player: Text, level: Text, points: Int, at: Moment }
 pub type Model {
   sent: List<Sent> = [],
   friends_since: Map<(Text, Text), Int> = Map(),  // the turn, for each order of the pair
+  last_visits: Map<Text, Int> = Map(),            // the turn
 }
 
 pub fn Model.new() -> Model { Model {} }
@@ -21,8 +22,14 @@ pub fn Model.apply(edit self, turn: Int, step: Step, now: Moment) {
     }
     :unfriend(one, other) =>
       @friends_since.retain((pair, _) => pair != (one, other) and pair != (other, one))
+    :visit(player) => @last_visits[player] = turn
     :pass_days(_) => {}
   }
+}
+
+pub fn Model.is_new(self, reader: Str, story: Told) -> Bool {
+  visit = @last_visits.get(reader) else return true
+  story.score.turn > visit
 }
 
 pub data Event { score: Sent, beaten: Sent, is_comeback: Bool }

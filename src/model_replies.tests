@@ -40,6 +40,7 @@ data Story is Json {
   kind: Text,
   text: Text,
   at: Moment,
+  is_new: Bool,
   player: Text? = none,
   level: Text? = none,
   points: Int? = none,
@@ -57,7 +58,7 @@ fn in_text(name: Str) -> Text {
   if yous.has(name) { `"` + name + `"` } else { name }
 }
 
-fn rivalry_story(rivalry: Rivalry, at: Moment) -> Story {
+fn rivalry_story(rivalry: Rivalry, at: Moment, is_new: Bool) -> Story {
   Rivalry { friend, won, lost } = rivalry
   tally = match (won - lost).sign() {
     0 => "It's {won} all"
@@ -66,7 +67,7 @@ fn rivalry_story(rivalry: Rivalry, at: Moment) -> Story {
   }
 
   text = "You and {in_text(friend)} keep trading places. {tally}."
-  Story { kind: "rivalry", text, at, rival: friend, you_passed: won, they_passed: lost }
+  Story { kind: "rivalry", text, at, is_new, rival: friend, you_passed: won, they_passed: lost }
 }
 
 fn list_of(marks: [Mark]) -> Text {
@@ -76,7 +77,7 @@ fn list_of(marks: [Mark]) -> Text {
   if names.is_empty() { last } else { "{names.join(", ")} and {last}" }
 }
 
-fn score_story(story: Told, reader: Str) -> Story {
+fn score_story(story: Told, reader: Str, is_new: Bool) -> Story {
   Sent { player, level, points, at, .. } = story.score
   var passed = story.passed.map(it => {
     Mark { player: it.beaten.player, points: it.beaten.points, is_comeback: it.is_comeback }
@@ -98,14 +99,14 @@ fn score_story(story: Told, reader: Str) -> Story {
   }
 
   took_lead_from = story.led.map(it => Mark { player: it.player, points: it.points })
-  Story { kind, text, at, player, level, points, passed, took_lead_from }
+  Story { kind, text, at, is_new, player, level, points, passed, took_lead_from }
 }
 
 // `players` are in the order in which they joined.
 pub fn feed_body(model: Model, reader: Str, players: [Str], now: Moment) -> Text {
   stories = chosen(model.stories(reader, players, now), reader).map(story => match story.rivalry {
-    some(rivalry) => rivalry_story(rivalry, story.score.at)
-    none => score_story(story, reader)
+    some(rivalry) => rivalry_story(rivalry, story.score.at, model.is_new(reader, story))
+    none => score_story(story, reader, model.is_new(reader, story))
   })
 
   json.object().put("stories", stories).finish()

@@ -1,7 +1,8 @@
 // What it means for a score never to have been sent.
 //
 // `real` is a server that was sent the score with the number `gone`, and `honest` is one that got
-// all the same requests but that one. So every later score and friendship has a lower number there.
+// all the same requests but that one. So every later score, friendship and visit has a lower number
+// there.
 //
 // This file shows that the two stay alike through any requests. The files in never_sent/ follow
 // them through each step of making a reply, to `feed.replies_agree` and `ranking.replies_agree`.
@@ -13,6 +14,7 @@ import ./bests { standing }
 import ./circle
 import ./friends
 import ./state { Best, Friendship, Score, ScoreKey, State, Strike }
+import ./visits
 
 pub spec fn shifted(number: Int, gone: Int) -> Int {
   if number > gone { number - 1 } else { number }
@@ -37,6 +39,12 @@ pub spec fn same_friendships(real: State, honest: State, gone: Int) -> Bool {
       honest.friendships.row(pair),
       (a, b) => same_friendship(a, b, gone),
     )
+  }
+}
+
+spec fn same_visits(real: State, honest: State, gone: Int) -> Bool {
+  every player: Text {
+    (honest.visits.row(player) else 0) == shifted(real.visits.row(player) else 0, gone)
   }
 }
 
@@ -67,6 +75,7 @@ pub spec fn is_without(real: State, honest: State, gone: Int) -> Bool {
     and same_scores(real, honest, gone)
     and same_friendships(real, honest, gone)
     and same_requests_and_quotas(real, honest)
+    and same_visits(real, honest, gone)
 }
 
 pub spec fn same_best(real: Best, honest: Best, gone: Int) -> Bool {
@@ -251,4 +260,21 @@ pub fn after_unfriending(
   had_any = friends.unfriend(edit real, player, other)
   honest_had_any = friends.unfriend(edit honest, player, other)
   proof_only(had_any == honest_had_any and is_without(real, honest, gone))
+}
+
+// The feed that was opened may be from any earlier time, when `next_number` was the real server's.
+pub fn after_a_visit(
+  edit real: State,
+  edit honest: State,
+  gone: Int,
+  player: Str,
+  next_number: Int,
+) -> ProofOnly<Bool> fails nothing {
+  require next_number <= real.next_number
+  proved require is_without(real, honest, gone)
+  claim result
+
+  visits.record(edit real, player, next_number)
+  visits.record(edit honest, player, if next_number > gone { next_number - 1 } else { next_number })
+  proof_only(is_without(real, honest, gone))
 }

@@ -73,3 +73,26 @@ pub fn feed_of(player: TestClient) -> List<Text> {
   reply = player.get("/feed")
   items_of(reply, "stories", it => reply.text_at("{it}.text"))
 }
+
+// Runs a scene in which Ann is friends with Bo and with Cy, who signed up after her in that order.
+pub fn with_three_players(scene: fn(TestClient, TestClient, TestClient)) {
+  with_server(() => {
+    (ann, bo, cy) = (sign_up("ann"), sign_up("bo"), sign_up("cy"))
+    for friend in ["bo", "cy"] { befriend("ann", friend) }
+    scene(ann, bo, cy)
+  })
+}
+
+pub fn open_feed(player: TestClient) -> Reply {
+  reply = player.post("/feed/open", "")
+  expect reply.status() == 200
+  reply
+}
+
+// Returns each story's text, marked as new or seen.
+pub fn marked(feed: Reply) -> List<Text> {
+  items_of(feed, "stories", it => {
+    mark = if feed.json_at("{it}.is_new") == "true" { "new" } else { "seen" }
+    "{mark}: {feed.text_at("{it}.text")}"
+  })
+}

@@ -8,6 +8,7 @@ pub type Step =
   | strike(turn: Int)  // This does nothing unless that turn sent a score.
   | befriend(Text, Text)
   | unfriend(Text, Text)
+  | visit(Text)
   | pass_days(Int)
 
 pub fn draw(seed: u64, players: [Str], levels: [Str], turns: Size) -> List<Step> {
@@ -16,11 +17,12 @@ pub fn draw(seed: u64, players: [Str], levels: [Str], turns: Size) -> List<Step>
     index = rng.below(players.size)
     one = players[index]
     other = players[(index + 1 + rng.below(players.size - 1)) % players.size]
-    match if turn < players.size * (players.size - 1) / 3 { 0 } else { rng.below(20) } {
+    match if turn < players.size * (players.size - 1) / 3 { 0 } else { rng.below(22) } {
       0 | 1 => Step.befriend(one, other)
       2 => :unfriend(one, other)
       3 => :pass_days(rng.below(12) - 2)  // The clock may be set back.
       4..=7 => :strike(turn - 1 - rng.below(min(turn, 12)))
+      8 | 9 => :visit(one)
       else => :score(one, levels[rng.below(levels.size)], turn / 5 + rng.below(5))
     }
   })

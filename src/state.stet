@@ -5,6 +5,7 @@ import server/saved_state { Tx }
 import server/store
 import ./bests
 import ./friends
+import ./visits
 
 // These aren't ranks: no role may do what another may.
 pub const player_role = 0
@@ -71,12 +72,17 @@ pub type State {
 
   // By player and friend, so each friendship has two rows.
   pub friendships: store.Table<(Text, Text), Friendship> = store.Table(),
+
+  // By player, the number of the first score that arrived after their last visit.
+  pub visits: store.Table<Text, Int> = store.Table(),
 }
 
 pub State is store.Tables
 
 // A new server starts out valid, and `rules` has every change keep it so.
-pub spec fn State.is_valid(self) -> Bool { bests.are_right(self) and friends.are_right(self) }
+pub spec fn State.is_valid(self) -> Bool {
+  bests.are_right(self) and friends.are_right(self) and visits.are_right(self)
+}
 
 pub const database = saved_state.Database<State>.new()
 
@@ -85,7 +91,7 @@ pub State is saved_state.Stored {
 
   fn rules(before: State, after: State, edit tx: Tx) {
     // A new table won't compile until it's listed here.
-    State { scores, bests: _, next_number: _, requests, friendships } = after
+    State { scores, bests: _, next_number: _, requests, friendships, visits: _ } = after
 
     only_game_adds = scores.all_changes(before.scores, (_, old_score, score) => {
       old_score is not none or (tx.role == game_role and score?.strike is none)
@@ -127,9 +133,18 @@ pub State is saved_state.Stored {
       tx.keeps_rule("a friendship is between two players, and is the same for both", is_mutual)
     proved require kept_is_mutual
 
+    own_visits = after.visits.all_changes(before.visits, (player, was, now) => {
+      player == tx.user_id and now is some(number) and number >= (was else 0)
+    })
+
+    kept_own_visits =
+      tx.keeps_rule("players make their own visits, and what's seen stays seen", own_visits)
+    proved require kept_own_visits
+
     if not tx.skips_proof {
       proved require if bests.are_right(before) { bests.are_right(after) }
       proved require if friends.are_right(before) { friends.are_right(after) }
+      proved require if visits.are_right(before) { visits.are_right(after) }
     }
   }
 }

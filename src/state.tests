@@ -12,12 +12,13 @@ fn add_friendship(edit state: State, one: Str, other: Str) {
 }
 
 // Returns whether the rules let this caller make the edit to a State in which Ann has one score,
-// has asked Bo to be friends, and is friends with Cy.
+// has asked Bo to be friends, is friends with Cy and has seen her score.
 fn is_allowed(user_id: Str, role: Int, make_edit: fn(edit State)) -> Bool {
   var before = State { next_number: 1 }
   before.scores.insert(first_score, score_of(10))
   before.requests.insert(("ann", "bo"), Moment.epoch())
   add_friendship(edit before, "ann", "cy")
+  before.visits.put("ann", 1)
   var after = copy before, tx = saved_state.fake_tx(user_id, Moment.epoch(), role)
   make_edit(edit after)
   saved_state.run_rules(before, after, edit tx)
@@ -76,4 +77,11 @@ test "only its players end a friendship, and it ends for both" {
   who = each("ann", "bo", "cy")
   expect is_allowed(who, player_role, state => state.friendships.clear()) == (who != "bo")
   expect not is_allowed(who, player_role, state => state.friendships.remove(("ann", "cy")))
+}
+
+test "players make their own visits, and what's seen stays seen" {
+  who = each("ann", "bo")
+  expect is_allowed(who, player_role, state => state.visits.put("bo", 1)) == (who == "bo")
+  expect not is_allowed(who, player_role, state => state.visits.put("ann", 0))
+  expect not is_allowed(who, player_role, state => state.visits.remove("ann"))
 }

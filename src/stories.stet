@@ -48,6 +48,8 @@ pub fn Story.latest(self) -> Best {
   }
 }
 
+pub fn Story.is_new(self, first_unseen: Int) -> Bool { @latest().number >= first_unseen }
+
 pub fn find(state: State, owner: Str, now: Moment) -> List<Story> {
   claim if state.is_valid() { are_true(result, state, owner, now - 24h * 14) }
   claim if state.is_valid() { miss_no_news(result, state, owner, now - 24h * 14) }

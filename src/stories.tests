@@ -8,11 +8,12 @@ import ./ranking
 import ./seasons { Step }
 import ./selection
 import ./state { Points, Score, ScoreKey, Strike }
+import ./visits
 
 const players: [Str] = ["ann", "bo", "cy", "di"]
 const levels: [Str] = ["1", "10"]
 
-fn season(seed: u64) -> List<Step> { seasons.draw(seed, players, levels, 80) }
+fn season(seed: u64) -> List<Step> { seasons.draw(seed, players, levels, 88) }
 
 type World { state: State = State {}, day: Int = 0, keys: Map<Int, ScoreKey> = Map() }
 
@@ -33,6 +34,7 @@ fn World.apply(edit self, turn: Int, step: Step) {
       _ = friends.befriend(edit @state, other, one, now)
     }
     :unfriend(one, other) => _ = friends.unfriend(edit @state, one, other)
+    :visit(player) => visits.record(edit @state, player, @state.next_number)
     :pass_days(days) => @day += days
   }
 }

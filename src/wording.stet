@@ -15,6 +15,7 @@ pub data LeaderReply { player: Text, points: Int }
 pub data MoveReply {
   text: Text,
   at: Moment,
+  is_new: Bool,
   player: Text,
   level: Text,
   points: Int,
@@ -22,7 +23,14 @@ pub data MoveReply {
   took_lead_from: LeaderReply?,
 }
 
-pub data RivalryReply { text: Text, at: Moment, rival: Text, you_passed: Int, they_passed: Int }
+pub data RivalryReply {
+  text: Text,
+  at: Moment,
+  is_new: Bool,
+  rival: Text,
+  you_passed: Int,
+  they_passed: Int,
+}
 
 pub type StoryReply =
   | overtaking(MoveReply)
@@ -32,17 +40,18 @@ pub type StoryReply =
 
 pub StoryReply is Json { tag = :member("kind") }
 
-pub fn tell(story: Story, reader: Str, names: Members) -> StoryReply {
-  claim result.says(story, names)
+pub fn tell(story: Story, reader: Str, names: Members, first_unseen: Int) -> StoryReply {
+  claim result.says(story, names, first_unseen)
 
+  is_new = story.is_new(first_unseen)
   match story {
-    :move(move) => tell_move(move, reader, names)
-    :rivalry(duel) => tell_rivalry(duel, names)
+    :move(move) => tell_move(move, reader, names, is_new)
+    :rivalry(duel) => tell_rivalry(duel, names, is_new)
   }
 }
 
-fn tell_move(move: Move, reader: Str, names: Members) -> StoryReply {
-  claim result.says(:move(move), names)
+fn tell_move(move: Move, reader: Str, names: Members, is_new: Bool) -> StoryReply {
+  claim result.has_facts_of(:move(move), names) and result.is_new() == is_new
 
   Best { points, at, .. } = move.best
   player = name_of(names, move.player)
@@ -59,7 +68,7 @@ fn tell_move(move: Move, reader: Str, names: Members) -> StoryReply {
   })
 
   text = sentence(move, passed.map(it => it.player), reader, names)
-  reply = MoveReply { text, at, player, level: move.level, points, passed, took_lead_from }
+  reply = MoveReply { text, at, is_new, player, level: move.level, points, passed, took_lead_from }
   if passed.is_empty() { return :new_lead(reply) }
   if move.is_comeback() { :comeback(reply) } else { :overtaking(reply) }
 }
@@ -92,7 +101,7 @@ fn listed(names: [Text]) -> Text {
   }
 }
 
-fn tell_rivalry(duel: Duel, names: Members) -> StoryReply {
+fn tell_rivalry(duel: Duel, names: Members, is_new: Bool) -> StoryReply {
   rival = name_of(names, duel.friend)
   tally = if duel.won > duel.lost {
     "You're up {duel.won} to {duel.lost}."
@@ -106,6 +115,7 @@ fn tell_rivalry(duel: Duel, names: Members) -> StoryReply {
   :rivalry(RivalryReply {
     text,
     at: duel.latest.at,
+    is_new,
     rival,
     you_passed: duel.won,
     they_passed: duel.lost,

@@ -30,12 +30,12 @@ test "an overtaking and a new lead are sent with just these fields" with scenari
     expect reply.json_at("stories.0")
       == `{"kind":"overtaking","text":"bo passed you on level cave with 20.","at":"`
         + passed_at
-        + `","player":"bo","level":"cave","points":20,`
+        + `","is_new":true,"player":"bo","level":"cave","points":20,`
         + `"passed":[{"player":"ann","points":10,"is_comeback":false}]}`
     expect reply.json_at("stories.1")
       == `{"kind":"new_lead","text":"cy took the lead from bo on level reef with 8.","at":"`
         + led_at
-        + `","player":"cy","level":"reef","points":8,"passed":[],`
+        + `","is_new":true,"player":"cy","level":"reef","points":8,"passed":[],`
         + `"took_lead_from":{"player":"bo","points":7}}`
   })
 }

@@ -28,7 +28,18 @@ spec fn MoveReply.says(self, move: Move, names: Members) -> Bool {
     }
 }
 
-pub spec fn StoryReply.says(self, story: Story, names: Members) -> Bool {
+pub spec fn StoryReply.says(self, story: Story, names: Members, first_unseen: Int) -> Bool {
+  @has_facts_of(story, names) and @is_new() == (story.latest().number >= first_unseen)
+}
+
+spec fn StoryReply.is_new(self) -> Bool {
+  match self {
+    :overtaking(reply) | :comeback(reply) | :new_lead(reply) => reply.is_new
+    :rivalry(reply) => reply.is_new
+  }
+}
+
+spec fn StoryReply.has_facts_of(self, story: Story, names: Members) -> Bool {
   match (self, story) {
     (:new_lead(reply), :move(move)) => reply.says(move, names) and move.passed.size == 0
     (:comeback(reply), :move(move)) => reply.says(move, names)

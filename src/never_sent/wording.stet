@@ -2,8 +2,19 @@
 
 part of wording
 
-pub proof fn replies_agree(real: Story, honest: Story, reader: Text, names: Members, gone: Int) {
-  require stories.same_story(real, honest, gone)
-  require tell(real, reader, names) returns _, tell(honest, reader, names) returns _
-  claim tell(real, reader, names) == tell(honest, reader, names)
+import ../never_sent { shifted }
+
+pub proof fn replies_agree(
+  real: Story,
+  honest: Story,
+  reader: Text,
+  names: Members,
+  unseen: Int,
+  unseen2: Int,
+  gone: Int,
+) {
+  require stories.same_story(real, honest, gone), unseen2 == shifted(unseen, gone)
+  require tell(real, reader, names, unseen) returns _,
+    tell(honest, reader, names, unseen2) returns _
+  claim tell(real, reader, names, unseen) == tell(honest, reader, names, unseen2)
 }
