@@ -60,7 +60,7 @@ pub fn reply_to(reader: Str, state: State, names: Members, now: Moment) -> FeedR
   }
 
   // The replies are those of the chosen stories, in order, and none of those is there twice.
-  spec told = selection.choose(found, reader)
+  spec told = selection.choose(found, reader, unseen)
   claim (every i, reply in result.stories { reply.says(told[i], names, unseen) })
     and if state.is_valid() { told.all_distinct(story => stories.topic_of(story)) }
 
@@ -70,7 +70,7 @@ pub fn reply_to(reader: Str, state: State, names: Members, now: Moment) -> FeedR
   }
 
   first_unseen = visits.first_unseen(state, reader)
-  chosen = selection.choose(stories.find(state, reader, now), reader)
+  chosen = selection.choose(stories.find(state, reader, now), reader, first_unseen)
   FeedReply { stories: tell_all(chosen, reader, names, first_unseen) }
 }
 

@@ -17,7 +17,7 @@ fn share_a_subject(one: Told, other: Told) -> Bool {
   other.rivalry is none and one.score.player == other.score.player
 }
 
-fn chosen(stories: [Told], reader: Str) -> List<Told> {
+fn in_order(stories: [Told], reader: Str) -> List<Told> {
   ordered = stories.sorted_by(it => {
     (-it.score.at.ms() - days_of_head_start(it, reader) * 86_400_000, -it.score.turn)
   })
@@ -31,7 +31,13 @@ fn chosen(stories: [Told], reader: Str) -> List<Told> {
     }
   }
 
-  copy (top + below).first_items(10)
+  top + below
+}
+
+fn chosen(model: Model, stories: [Told], reader: Str) -> List<Told> {
+  new = in_order(stories.filter(it => model.is_new(reader, it)), reader)
+  seen = in_order(stories.filter(it => not model.is_new(reader, it)), reader)
+  copy (new + seen).first_items(10)
 }
 
 data Mark is Json { player: Text, points: Int, is_comeback: Bool? = none }
@@ -104,10 +110,11 @@ fn score_story(story: Told, reader: Str, is_new: Bool) -> Story {
 
 // `players` are in the order in which they joined.
 pub fn feed_body(model: Model, reader: Str, players: [Str], now: Moment) -> Text {
-  stories = chosen(model.stories(reader, players, now), reader).map(story => match story.rivalry {
-    some(rivalry) => rivalry_story(rivalry, story.score.at, model.is_new(reader, story))
-    none => score_story(story, reader, model.is_new(reader, story))
-  })
+  stories = chosen(model, model.stories(reader, players, now), reader)
+    .map(story => match story.rivalry {
+      some(rivalry) => rivalry_story(rivalry, story.score.at, model.is_new(reader, story))
+      none => score_story(story, reader, model.is_new(reader, story))
+    })
 
   json.object().put("stories", stories).finish()
 }

@@ -40,7 +40,8 @@ fn subject_of(story: Story) -> Subject {
   }
 }
 
-pub fn choose(found: [Story], reader: Str) -> List<Story> {
+// The new stories come first. They and the others each have their own order and fair shares.
+pub fn choose(found: [Story], reader: Str, first_unseen: Int) -> List<Story> {
   claim result.size == min(found.size, 10)
 
   // No story is made up or repeated, and none is left out while there's room.
@@ -51,9 +52,24 @@ pub fn choose(found: [Story], reader: Str) -> List<Story> {
   claim if found.all_distinct(it => topic_of(it)) { result.all_distinct(it => topic_of(it)) }
   claim if found.size <= 10 { is_permutation(result, found) }
 
-  var chosen = spread(by_weight(found, reader))
+  // No story that has been seen goes before a new one, or takes its place.
+  claim result.sorted((one, other) => one.is_new(first_unseen) and not other.is_new(first_unseen))
+  claim every story in found {
+    if story.is_new(first_unseen) {
+      result.has(story) or every it in result { it.is_new(first_unseen) }
+    }
+  }
+
+  var chosen = in_order(found.filter(it => it.is_new(first_unseen)), reader)
+  chosen.append(in_order(found.filter(it => not it.is_new(first_unseen)), reader))
   chosen.truncate(max_stories)
   chosen
+}
+
+fn in_order(group: [Story], reader: Str) -> List<Story> {
+  claim is_permutation(result, group)
+
+  spread(by_weight(group, reader))
 }
 
 fn by_weight(found: [Story], reader: Str) -> List<Story> {

@@ -1,5 +1,7 @@
-import server/scenarios { day, move_clock }
-import ./scenes { befriend, feed_of, items_of, play, sign_up, with_server }
+import server/scenarios { day, kill, move_clock, start }
+import ./scenes {
+  befriend, feed_of, items_of, marked, open_feed, play, sign_up, with_server, with_three_players,
+}
 import ./state { Best }
 import ./stories { Duel, Move, Passed }
 
@@ -55,6 +57,37 @@ test "rivalries after the third go below the rest" {
   })
 }
 
+test "a new story goes before one that has been seen, however little it matters" {
+  with_three_players((ann, _, _) => {
+    play("1", [("ann", 100), ("bo", 200)])
+    _ = open_feed(ann)
+    play("2", [("bo", 100), ("cy", 200)])
+    for _ in 0..2 {
+      expect marked(ann.get("/feed")) == [
+        "new: cy took the lead from bo on level 2 with 200.",
+        "seen: bo passed you on level 1 with 200, taking the lead.",
+      ]
+      kill()
+      start([])
+    }
+  })
+}
+
+test "the new stories and the others each have their own fair shares" {
+  with_three_players((ann, _, _) => {
+    for group in ["seen", "new"] {
+      _ = open_feed(ann)
+      play("{group}-cy", [("ann", 1), ("cy", 2)])
+      for level in 0..5 { play("{group}-{level}", [("ann", 1), ("bo", 2)]) }
+    }
+
+    expect marked(ann.get("/feed")).map(text => text.words().list()[..2].join(" ")) == [
+      "new: bo", "new: bo", "new: bo", "new: cy", "new: bo", "new: bo",
+      "seen: bo", "seen: bo", "seen: bo", "seen: cy",
+    ]
+  })
+}
+
 // `passed` has each player whom the score passed, and whether that was a comeback.
 fn move_by(player: Str, best: Best, passed: [(Str, Bool)]) -> Story {
   :move(Move {
@@ -80,6 +113,7 @@ test "each kind of story has its own head start on a new lead, and a tie goes to
   for (delay, stays_on_top) in [(day * days - 1ms, true), (day * days, false)] {
     lead = move_by("cy", Best { number: 2, points: 1, at: first.at + delay }, [])
     expected: List<Story> = if stays_on_top { [story, lead] } else { [lead, story] }
-    expect choose([story, lead], "ann") == expected and choose([lead, story], "ann") == expected
+    expect choose([story, lead], "ann", 0) == expected
+      and choose([lead, story], "ann", 0) == expected
   }
 }

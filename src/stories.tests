@@ -91,7 +91,9 @@ test "stories and rankings agree with a plain replay of the scores that stand" (
 }
 
 fn World.feed(self, owner: Str) -> List<List<Text>> {
-  selection.choose(find(@state, owner, @now()), owner).map(story => facts_in(story))
+  first_unseen = visits.first_unseen(@state, owner)
+  selection.choose(find(@state, owner, @now()), owner, first_unseen)
+    .map(story => facts_in(story) + ["is new: {story.is_new(first_unseen)}"])
 }
 
 test "every feed is the same, in the same order, as if the struck scores were never sent" (
@@ -132,5 +134,7 @@ test "the random seasons reach every kind of story" {
     for owner in players { facts.add("{world.feed(owner)}") }
   }
 
-  for word in ["rival", "leads", "true", "false"] { expect facts.contains(word) }
+  for word in ["rival", "leads", ", true", ", false", "new: true", "new: false"] {
+    expect facts.contains(word)
+  }
 }

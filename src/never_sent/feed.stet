@@ -21,8 +21,8 @@ pub proof fn replies_agree(
   stories.stories_agree(reader, real, honest, gone, now)
   (found, found2) = (stories.find(real, reader, now), stories.find(honest, reader, now))
   (unseen, unseen2) = (visits.first_unseen(real, reader), visits.first_unseen(honest, reader))
-  selection.choices_agree(found, found2, reader, gone)
-  (xs, ys) = (selection.choose(found, reader), selection.choose(found2, reader))
+  selection.choices_agree(found, found2, reader, unseen, unseen2, gone)
+  (xs, ys) = (selection.choose(found, reader, unseen), selection.choose(found2, reader, unseen2))
   (one, other) = (tell_all(xs, reader, names, unseen), tell_all(ys, reader, names, unseen2))
   prove every i in 0..xs.size { one[i] == other[i] } by {
     wording.replies_agree(xs[i], ys[i], reader, names, unseen, unseen2, gone)

@@ -3,7 +3,7 @@
 part of selection
 
 import ../alike { is_sort_of }
-import ../never_sent { same_best }
+import ../never_sent { same_best, shifted }
 import ../stories { same_stories, same_story }
 
 proof fn shares_agree(real: [Story], honest: [Story], is_within: Bool, gone: Int) {
@@ -20,10 +20,10 @@ proof fn shares_agree(real: [Story], honest: [Story], is_within: Bool, gone: Int
   }
 }
 
-pub proof fn choices_agree(real: [Story], honest: [Story], reader: Text, gone: Int) {
+proof fn orders_agree(real: [Story], honest: [Story], reader: Text, gone: Int) {
   require same_stories(real, honest, gone)
-  require choose(real, reader) returns _, choose(honest, reader) returns _
-  claim same_stories(choose(real, reader), choose(honest, reader), gone)
+  require in_order(real, reader) returns _, in_order(honest, reader) returns _
+  claim same_stories(in_order(real, reader), in_order(honest, reader), gone)
 
   (xs, ys) = (by_weight(real, reader), by_weight(honest, reader))
   prove every i in 0..real.size {
@@ -42,4 +42,46 @@ pub proof fn choices_agree(real: [Story], honest: [Story], reader: Text, gone: I
   shares_agree(xs, ys, true, gone)
   shares_agree(xs, ys, false, gone)
   prove same_stories(spread(xs), spread(ys), gone)
+}
+
+pub proof fn choices_agree(
+  real: [Story],
+  honest: [Story],
+  reader: Text,
+  unseen: Int,
+  unseen2: Int,
+  gone: Int,
+) {
+  require same_stories(real, honest, gone), unseen2 == shifted(unseen, gone)
+  require choose(real, reader, unseen) returns _, choose(honest, reader, unseen2) returns _
+  claim same_stories(choose(real, reader, unseen), choose(honest, reader, unseen2), gone)
+
+  prove every i in 0..real.size { real[i].is_new(unseen) == honest[i].is_new(unseen2) }
+
+  alike.after_filter(
+    real,
+    it => it.is_new(unseen),
+    honest,
+    it => it.is_new(unseen2),
+    (a, b) => same_story(a, b, gone),
+  )
+  alike.after_filter(
+    real,
+    it => not it.is_new(unseen),
+    honest,
+    it => not it.is_new(unseen2),
+    (a, b) => same_story(a, b, gone),
+  )
+  orders_agree(
+    real.filter(it => it.is_new(unseen)),
+    honest.filter(it => it.is_new(unseen2)),
+    reader,
+    gone,
+  )
+  orders_agree(
+    real.filter(it => not it.is_new(unseen)),
+    honest.filter(it => not it.is_new(unseen2)),
+    reader,
+    gone,
+  )
 }
