@@ -72,6 +72,18 @@ fn Member.add_levels_improved(self, state: State, since: Moment, edit levels: Se
   }
 }
 
+// Returns the levels that the owner has played, and on which a friend has set a personal best with
+// this number or a later one.
+pub fn Circle.levels_challenged(self, state: State, first_number: Int) -> List<Text> {
+  var levels = Set<Text>()
+  for friend in @members[1..] {
+    bests_since = state.bests.all_by(it => it.arrival).from((friend.player, first_number))
+    for key in bests_since.under(friend.player).keys() { levels.add(key.1) }
+  }
+
+  levels.keys().filter(level => state.bests.count_under((@owner, level)) > 0)
+}
+
 // A member who has a score on some level, with their personal bests there from first to last.
 pub data Contender { player: Text, first_number: Int, bests: List<Best> }
   where bests.size > 0 and every i in 1..bests.size {

@@ -41,12 +41,17 @@ pub ScoreIndexes is store.Indexes<ScoreKey, Score> {
 // Struck scores don't count.
 pub data Best { number: Int, points: Points, at: Moment }
 
-pub data BestIndexes { rank: store.Index<(Text, Int, Int)>, recent: store.Index<(Text, Moment)> }
+pub data BestIndexes {
+  rank: store.Index<(Text, Int, Int)>,
+  recent: store.Index<(Text, Moment)>,
+  arrival: store.Index<(Text, Int)>,
+}
 
 pub BestIndexes is store.Indexes<ScoreKey, Best> {
   fn add_keys(edit self, key: ScoreKey, best: Best) {
     @rank.add((key.1, -best.points, best.number))
     @recent.add((key.0, best.at))
+    @arrival.add((key.0, key.2))
   }
 }
 

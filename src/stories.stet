@@ -32,6 +32,8 @@ pub data Move {
 
 pub fn Move.is_comeback(self) -> Bool { @passed.any(it => it.is_comeback) }
 
+fn Move.passes(self, player: Str) -> Bool { @passed.any(it => it.player == player) }
+
 // The recent overtakings between the circle's owner and one friend, on one level or on all that
 // count toward their rivalry.
 pub data Duel { friend: Text, latest: Best, won: Int = 0, lost: Int = 0, comebacks: Int = 0 }
@@ -56,30 +58,39 @@ pub fn find(state: State, owner: Str, now: Moment) -> List<Story> {
   claim if state.is_valid() { result.all_distinct(story => topic_of(story)) }
 
   (circle, since) = (Circle(state, owner), now - lifetime)
-  news = read_all_news(state, circle, since)
+  levels = circle.levels_improved(state, since)
+  news = read_all_news(state, circle, levels, since)
   prove if state.is_valid() {
     circle.members.all_distinct(it => it.player) and repeats_nothing(news)
   }
 
   found = stories_in(circle, news)
   prove if state.is_valid() { miss_no_news(found, state, owner, since) } by {
-    levels_have_all_news(state, circle, since, circle.levels_improved(state, since), news, found)
+    levels_have_all_news(state, circle, since, levels, news, found)
   }
 
   found
 }
 
-fn read_all_news(state: State, circle: Circle, since: Moment) -> List<News> {
-  spec improved = circle.levels_improved(state, since)
-  spec seats_at = circle.seats_by_level(state, improved)
-  claim result.size == improved.size
-  claim every i, level in improved {
+// Returns those of `find`'s stories in which a friend overtakes the owner, with a score of this
+// number or a later one. It reads only the levels that may have one.
+pub fn find_passes(state: State, owner: Str, first_number: Int, now: Moment) -> List<Move> {
+  circle = Circle(state, owner)
+  news = read_all_news(state, circle, circle.levels_challenged(state, first_number), now - lifetime)
+  news.flat_map(
+    it => it.moves.filter(move => move.passes(owner) and move.best.number >= first_number)
+  )
+}
+
+fn read_all_news(state: State, circle: Circle, levels: [Text], since: Moment) -> List<News> {
+  spec seats_at = circle.seats_by_level(state, levels)
+  claim result.size == levels.size
+  claim every i, level in levels {
     seats_at.get(level) is some(seats)
       and read_news(state, circle, seats, level, since) returns _
       and result[i] == read_news(state, circle, seats, level, since)
   }
 
-  levels = circle.levels_improved(state, since)
   by_level = circle.seats_by_level(state, levels)
   levels.map(level => {
     seats = by_level.get(level) else panic("every level has its seats")

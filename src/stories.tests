@@ -109,6 +109,23 @@ test "every feed is the same, in the same order, as if the struck scores were ne
   for owner in players { expect real.feed(owner) == honest.feed(owner) }
 }
 
+test "the passes since any score are just those that the feed could tell" (seed: u64) {
+  var world = World {}, rng = random.new(seed)
+  for turn, step in season(seed) {
+    world.apply(turn, step)
+
+    (owner, first_number) = (players[turn % 4], rng.below(world.state.next_number + 1))
+    expected = find(world.state, owner, world.now()).filter_map(story => {
+      :move(move) = story else return none
+      is_pass = move.player != owner and not move.passed.is_empty()
+      if is_pass and move.best.number >= first_number { move } else { none }
+    })
+
+    passes = find_passes(world.state, owner, first_number, world.now())
+    expect passes.sorted_by(it => it.best.number) == expected.sorted_by(it => it.best.number)
+  }
+}
+
 fn World.rivalries(self, owner: Str) -> List<Story> {
   find(@state, owner, @now()).filter(story => story is :rivalry(_))
 }

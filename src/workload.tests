@@ -61,3 +61,15 @@ test "no way of spreading a circle's bests makes its stories slow to find" {
 
   expect is_quick
 }
+
+test "no way of spreading a circle's bests makes the passes slow to find" {
+  set_time_limit(2m)
+  state = state_with(each(Players.all), each(Levels.all))
+  limits = tasks.Limits { cpu: :total(8us * state.bests.size()) }
+  is_quick = tasks.isolated(limits, () => {
+    _ = stories.find_passes(state, "ann", 0, Moment.epoch())
+    true
+  })
+
+  expect is_quick
+}
