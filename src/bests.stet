@@ -20,7 +20,7 @@ pub fn add_score(edit state: State, player: Str, level: Str, score: Score) {
 }
 
 // Returns -1 if the player has no score on the level.
-fn best_points(state: State, player: Str, level: Str) -> Int {
+pub fn best_points(state: State, player: Str, level: Str) -> Int {
   claim result == -1
     or any number: Int { state.bests.row((player, level, number))?.points == result }
   claim if are_right(state) {

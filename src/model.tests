@@ -127,6 +127,13 @@ pub fn Model.stories(self, owner: Str, players: [Str], now: Moment) -> List<Told
   stories
 }
 
+// Returns the stories that the player may be alerted to.
+pub fn Model.waiting(self, owner: Str, players: [Str], now: Moment) -> List<Told> {
+  @stories(owner, players, now).filter(story => {
+    story.passed.any(it => it.beaten.player == owner) and @is_new(owner, story)
+  })
+}
+
 // Returns each player's best score, from first place to last.
 pub fn Model.ranking(self, owner: Str, level: Str) -> List<Sent> {
   var places = List<Sent>()

@@ -8,6 +8,7 @@ import server/verbs { Verbs }
 import ./access { Moderator }
 import ./accounts
 import ./bests
+import ./inboxes
 import ./paging { PageSize, Paging }
 import ./scores { ScoreReply }
 import ./state { database, Level, Reason, Strike }
@@ -60,6 +61,7 @@ data NewStrike is Json { reason: Reason }
 fn put_strike(moderator: Moderator, request: Request, id: Str, new: NewStrike) -> Response {
   database.write(request, moderator.caller, (state, tx) => {
     (key, _) = error.found(state.scores.find(it => it.id, id))
+    inboxes.note_strike(edit state, key)
     bests.strike_score(edit state, key, Strike { by: tx.user_id, reason: new.reason, at: tx.now })
     http.json_of(200, scores.reply(tx.members, key, error.found(state.scores.get(key))))
   })

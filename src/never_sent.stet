@@ -13,6 +13,7 @@ import ./alike { both_or_neither }
 import ./bests { standing }
 import ./circle
 import ./friends
+import ./inboxes
 import ./state { Best, Friendship, Score, ScoreKey, State, Strike }
 import ./visits
 
@@ -177,6 +178,7 @@ pub fn when_sent(edit real: State, player: Str, level: Str, score: Score) -> Pro
   claim result
 
   spec honest = real
+  inboxes.note_score(edit real, player, level, score.points)
   bests.add_score(edit real, player, level, score)
   proof_only(is_without(real, honest, honest.next_number))
 }
@@ -194,7 +196,9 @@ pub fn after_a_score(
   proved require is_without(real, honest, gone)
   claim result
 
+  inboxes.note_score(edit real, player, level, score.points)
   bests.add_score(edit real, player, level, score)
+  inboxes.note_score(edit honest, player, level, score.points)
   bests.add_score(edit honest, player, level, Score { ..score, id: other_id })
   proof_only(is_without(real, honest, gone))
 }
@@ -210,13 +214,12 @@ pub fn after_a_strike(
   proved require is_without(real, honest, gone)
   claim result
 
+  inboxes.note_strike(edit real, key)
   bests.strike_score(edit real, key, strike)
   if key.2 != gone {
-    bests.strike_score(
-      edit honest,
-      (key.0, key.1, if key.2 > gone { key.2 - 1 } else { key.2 }),
-      strike,
-    )
+    honest_key = (key.0, key.1, if key.2 > gone { key.2 - 1 } else { key.2 })
+    inboxes.note_strike(edit honest, honest_key)
+    bests.strike_score(edit honest, honest_key, strike)
   }
 
   proof_only(

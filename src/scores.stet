@@ -7,6 +7,7 @@ import server/verbs { Verbs }
 import ./access { GameServer }
 import ./accounts
 import ./bests
+import ./inboxes
 import ./state { database, Level, Points, Score, ScoreKey, Strike }
 
 pub fn add_routes(edit router: http.Router<Text>) { router.write("POST /scores", submit) }
@@ -31,6 +32,7 @@ fn submit(game: GameServer, request: Request, new: NewScore) -> Response {
   database.write(request, game.caller, (state, tx) => {
     key = (accounts.id_of(tx.members, new.player), new.level, state.next_number)
     score = Score { id: tx.new_id(), points: new.points, at: tx.now }
+    inboxes.note_score(edit state, key.0, key.1, score.points)
     bests.add_score(edit state, key.0, key.1, score)
     Created(reply(tx.members, key, score)).respond()
   })

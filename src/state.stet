@@ -67,6 +67,20 @@ pub RequestIndexes is store.Indexes<(Text, Text), Moment> {
   fn add_keys(edit self, key: (Text, Text), sent_at: Moment) { @received.add((key.1, sent_at)) }
 }
 
+// `next_number` is the number of the first score that arrived after the alert.
+pub data Alert { at: Moment, next_number: Int }
+
+pub data Inbox {
+  last_alert: Alert? = none,
+
+  // No story of an earlier score is waiting. It's none if no story at all is.
+  search_from: Int? = none,
+
+  // When a search found nothing, if nobody has passed the player since. That holds from then on,
+  // but a clock that's set back may revive a story that was too old.
+  found_empty_at: Moment? = none,
+}
+
 pub type State {
   pub scores: store.Table<ScoreKey, Score, store.InMemory, ScoreIndexes> = store.Table(),
   pub bests: store.Table<ScoreKey, Best, store.InMemory, BestIndexes> = store.Table(),
@@ -80,6 +94,12 @@ pub type State {
 
   // By player, the number of the first score that arrived after their last visit.
   pub visits: store.Table<Text, Int> = store.Table(),
+
+  // By player.
+  pub inboxes: store.Table<Text, Inbox> = store.Table(),
+
+  // The number of the first score that arrived once the server had alerts.
+  pub alerts_from: Int? = none,
 }
 
 pub State is store.Tables
@@ -96,7 +116,16 @@ pub State is saved_state.Stored {
 
   fn rules(before: State, after: State, edit tx: Tx) {
     // A new table won't compile until it's listed here.
-    State { scores, bests: _, next_number: _, requests, friendships, visits: _ } = after
+    State {
+      scores,
+      bests: _,
+      next_number: _,
+      requests,
+      friendships,
+      visits: _,
+      inboxes: _,
+      alerts_from: _,
+    } = after
 
     only_game_adds = scores.all_changes(before.scores, (_, old_score, score) => {
       old_score is not none or (tx.role == game_role and score?.strike is none)

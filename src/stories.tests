@@ -1,43 +1,17 @@
 // Plays random seasons on a plain State, with no server.
 
 import random
-import ./bests
-import ./friends
 import ./model { Model, Sent, Told }
 import ./ranking
 import ./seasons { Step }
 import ./selection
-import ./state { Points, Score, ScoreKey, Strike }
 import ./visits
+import ./worlds { World }
 
 const players: [Str] = ["ann", "bo", "cy", "di"]
 const levels: [Str] = ["1", "10"]
 
 fn season(seed: u64) -> List<Step> { seasons.draw(seed, players, levels, 88) }
-
-type World { state: State = State {}, day: Int = 0, keys: Map<Int, ScoreKey> = Map() }
-
-fn World.now(self) -> Moment { Moment.epoch() + 24h * @day }
-
-fn World.apply(edit self, turn: Int, step: Step) {
-  now = @now()
-  match step {
-    :score(player, level, points) => {
-      @keys[turn] = (player, level, @state.next_number)
-      bests.add_score(edit @state, player, level, Score { id: "{turn}", points, at: now })
-    }
-    :strike(target) => if @keys.get(target) is some(key) {
-      bests.strike_score(edit @state, key, Strike { by: "mo", reason: "false", at: now })
-    }
-    :befriend(one, other) => {
-      _ = friends.befriend(edit @state, one, other, now)
-      _ = friends.befriend(edit @state, other, one, now)
-    }
-    :unfriend(one, other) => _ = friends.unfriend(edit @state, one, other)
-    :visit(player) => visits.record(edit @state, player, @state.next_number)
-    :pass_days(days) => @day += days
-  }
-}
 
 // Returns each thing that a story says.
 fn facts_in(story: Story) -> List<Text> {

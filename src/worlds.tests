@@ -1,0 +1,34 @@
+// Plays a season's steps on a plain State, with no server.
+
+import ./bests
+import ./friends
+import ./inboxes
+import ./seasons { Step }
+import ./state { Score, ScoreKey, State, Strike }
+import ./visits
+
+pub data World { state: State = State {}, day: Int = 0, keys: Map<Int, ScoreKey> = Map() }
+
+pub fn World.now(self) -> Moment { Moment.epoch() + 24h * @day }
+
+pub fn World.apply(edit self, turn: Int, step: Step) {
+  now = @now()
+  match step {
+    :score(player, level, points) => {
+      @keys[turn] = (player, level, @state.next_number)
+      inboxes.note_score(edit @state, player, level, points)
+      bests.add_score(edit @state, player, level, Score { id: "{turn}", points, at: now })
+    }
+    :strike(target) => if @keys.get(target) is some(key) {
+      inboxes.note_strike(edit @state, key)
+      bests.strike_score(edit @state, key, Strike { by: "mo", reason: "false", at: now })
+    }
+    :befriend(one, other) => {
+      _ = friends.befriend(edit @state, one, other, now)
+      _ = friends.befriend(edit @state, other, one, now)
+    }
+    :unfriend(one, other) => _ = friends.unfriend(edit @state, one, other)
+    :visit(player) => visits.record(edit @state, player, @state.next_number)
+    :pass_days(days) => @day += days
+  }
+}
