@@ -1,19 +1,63 @@
-// Keeps track of the players for whom a story may be waiting, so that a call for alerts needn't
-// look at the others. No story is stored: a mark only says that it's worth searching.
+// Decides who is due an alert.
+//
+// No story is stored. A score or a strike marks the inboxes in which it may leave one waiting, and
+// a call for alerts searches just those.
 
 import ./bests
-import ./state { Inbox, ScoreKey, State }
+import ./selection
+import ./state { Alert, Inbox, ScoreKey, State }
 import ./stories { Move }
 import ./visits
 
+// An alert to hand over. `more` counts the player's other stories that were waiting.
+pub data Notice { player: Text, move: Move, more: Int }
+
+// Returns the alerts to send now, and records each as its player's last.
+pub fn hand_over(edit state: State, limit: Size, quiet: Duration, now: Moment) -> List<Notice> {
+  var notices = List<Notice>()
+  for player in queue(state, quiet, now) {
+    if notices.size == limit { break }
+    if collect(edit state, player, now) is some(notice) { notices.push(notice) }
+  }
+
+  notices
+}
+
+// Returns the players who are due an alert if a story is waiting for them, in their turn. Their ids
+// are in the order in which they signed up.
+fn queue(state: State, quiet: Duration, now: Moment) -> List<Text> {
+  var unsearched = state.inboxes.all_by(it => it.unsearched)
+  if quiet > 0s { unsearched = unsearched.through(now - quiet) }
+
+  // There are only any of these if the clock has been set back.
+  revived = state.inboxes.all_by(it => it.empty).after(now)
+  (unsearched.to_list() + revived.to_list())
+    .filter(((_, inbox)) => quiet == 0s or inbox.alerted_at() <= now - quiet)
+    .map(((player, inbox)) => (inbox.alerted_at(), player))
+    .sorted()
+    .map(((_, player)) => player)
+}
+
+// Empties the player's inbox. Returns none if no story was waiting.
+fn collect(edit state: State, player: Str, now: Moment) -> Notice? {
+  waiting = waiting_for(state, player, now)
+  move = selection.weightiest(waiting, player) else {
+    _ = state.inboxes.update(player, inbox => { inbox.found_empty_at = now })
+    return none
+  }
+
+  state.inboxes.put(player, Inbox { last_alert: Alert { at: now, next_number: state.next_number } })
+  Notice { player, move, more: waiting.size - 1 }
+}
+
 // Returns the number of the first score that the player may be alerted to.
-pub fn first_alertable(state: State, player: Str) -> Int {
+fn first_alertable(state: State, player: Str) -> Int {
   after_alert = state.inboxes.get(player)?.last_alert?.next_number else 0
   after_upgrade = state.alerts_from else state.next_number
   max(visits.first_unseen(state, player), max(after_alert, after_upgrade))
 }
 
-pub fn waiting_for(state: State, player: Str, now: Moment) -> List<Move> {
+fn waiting_for(state: State, player: Str, now: Moment) -> List<Move> {
   from = state.inboxes.get(player)?.search_from else return []
   stories.find_passes(state, player, max(from, first_alertable(state, player)), now)
 }

@@ -10,6 +10,7 @@ import server/members
 import server/saved_state
 import ./access
 import ./accounts
+import ./alerts
 import ./feed
 import ./friends
 import ./moderation
@@ -25,6 +26,7 @@ claim before members.sign_up_and_log_in(_, _, _, _) inside http.run_route {
 
 fn add_routes(edit router: http.Router<Text>) {
   accounts.add_routes(edit router)
+  alerts.add_routes(edit router)
   feed.add_routes(edit router)
   friends.add_routes(edit router)
   moderation.add_routes(edit router)

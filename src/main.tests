@@ -197,7 +197,7 @@ fn set_up_customer(name: Str) -> Customer {
     people: [player],
     leavers: [(spare, spare.new_request("POST", "/logout", ""))],
     staff: [game(), moderator()],
-    staff_only: ["/join", "/scores/*", "/players/*", "/levels/:level/scores"],
+    staff_only: ["/join", "/alerts", "/scores/*", "/players/*", "/levels/:level/scores"],
   }
 }
 

@@ -96,3 +96,12 @@ pub fn marked(feed: Reply) -> List<Text> {
     "{mark}: {feed.text_at("{it}.text")}"
   })
 }
+
+pub fn call_for_alerts(body: Str = `{"quiet_seconds":0}`) -> Reply { game().post("/alerts", body) }
+
+pub fn alerts_in(reply: Reply) -> List<Text> {
+  items_of(reply, "alerts", it => {
+    (to_beat, more) = (reply.int_at("{it}.to_beat"), reply.int_at("{it}.more"))
+    "{reply.text_at("{it}.player")}: {reply.text_at("{it}.story.text")} Beat {to_beat}, {more} more."
+  })
+}

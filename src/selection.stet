@@ -2,7 +2,7 @@
 
 part never_sent/selection
 
-import ./stories { Story, topic_of }
+import ./stories { Move, Story, topic_of }
 
 const max_stories = 10
 
@@ -76,7 +76,21 @@ fn by_weight(found: [Story], reader: Str) -> List<Story> {
   claim is_permutation(result, found)
   claim is_sort_of(result, found, (one, other) => outweighs(one, other, reader))
 
-  found.sorted_by(story => (-weight(story, reader), -story.latest().number))
+  found.sorted_by(story => sort_key(story, reader))
+}
+
+// Returns the story that's first after the head starts.
+pub fn weightiest(moves: [Move], reader: Str) -> Move? {
+  claim (result is none) == moves.is_empty()
+  claim if result is some(first) {
+    moves.has(first) and every move in moves { not outweighs(:move(move), :move(first), reader) }
+  }
+
+  moves.min_by(move => sort_key(:move(move), reader))
+}
+
+fn sort_key(story: Story, reader: Str) -> (Int, Int) {
+  (-weight(story, reader), -story.latest().number)
 }
 
 fn weight(story: Story, reader: Str) -> Int {

@@ -1,6 +1,7 @@
 import server/scenarios { day, kill, move_clock, start }
 import ./scenes {
-  befriend, feed_of, items_of, marked, open_feed, play, sign_up, with_server, with_three_players,
+  befriend, call_for_alerts, feed_of, items_of, marked, open_feed, play, sign_up, with_server,
+  with_three_players,
 }
 import ./state { Best }
 import ./stories { Duel, Move, Passed }
@@ -67,6 +68,7 @@ test "a new story goes before one that has been seen, however little it matters"
         "new: cy took the lead from bo on level 2 with 200.",
         "seen: bo passed you on level 1 with 200, taking the lead.",
       ]
+      expect call_for_alerts().body == `{"alerts":[]}`
       kill()
       start([])
     }

@@ -81,6 +81,24 @@ pub data Inbox {
   found_empty_at: Moment? = none,
 }
 
+const before_any_clock = Moment.from_seconds(-500_000_000_000)
+
+// A player who has never had an alert has gone the longest without one.
+pub fn Inbox.alerted_at(self) -> Moment { @last_alert?.at else before_any_clock }
+
+// Those still to be searched are found by `alerted_at`, and the others by `found_empty_at`.
+pub data InboxIndexes { unsearched: store.Index<Moment>, empty: store.Index<Moment> }
+
+pub InboxIndexes is store.Indexes<Text, Inbox> {
+  fn add_keys(edit self, _player: Text, inbox: Inbox) {
+    if inbox.search_from is none { return }
+    match inbox.found_empty_at {
+      some(at) => @empty.add(at)
+      none => @unsearched.add(inbox.alerted_at())
+    }
+  }
+}
+
 pub type State {
   pub scores: store.Table<ScoreKey, Score, store.InMemory, ScoreIndexes> = store.Table(),
   pub bests: store.Table<ScoreKey, Best, store.InMemory, BestIndexes> = store.Table(),
@@ -96,7 +114,7 @@ pub type State {
   pub visits: store.Table<Text, Int> = store.Table(),
 
   // By player.
-  pub inboxes: store.Table<Text, Inbox> = store.Table(),
+  pub inboxes: store.Table<Text, Inbox, store.InMemory, InboxIndexes> = store.Table(),
 
   // The number of the first score that arrived once the server had alerts.
   pub alerts_from: Int? = none,
@@ -174,6 +192,14 @@ pub State is saved_state.Stored {
     kept_own_visits =
       tx.keeps_rule("players make their own visits, and what's seen stays seen", own_visits)
     proved require kept_own_visits
+
+    alerts_stay = after.inboxes.all_changes(before.inboxes, (_, was, now) => {
+      now?.last_alert == was?.last_alert
+        or (tx.role == game_role
+          and now?.last_alert == Alert { at: tx.now, next_number: after.next_number })
+    })
+
+    tx.guard_rule("an alert stays until the game server is handed the next", alerts_stay)
 
     if not tx.skips_proof {
       proved require if bests.are_right(before) { bests.are_right(after) }

@@ -12,13 +12,14 @@ fn add_friendship(edit state: State, one: Str, other: Str) {
 }
 
 // Returns whether the rules let this caller make the edit to a State in which Ann has one score,
-// has asked Bo to be friends, is friends with Cy and has seen her score.
+// has asked Bo to be friends, is friends with Cy and has seen her score. Cy has had an alert.
 fn is_allowed(user_id: Str, role: Int, make_edit: fn(edit State)) -> Bool {
   var before = State { next_number: 1 }
   before.scores.insert(first_score, score_of(10))
   before.requests.insert(("ann", "bo"), Moment.epoch())
   add_friendship(edit before, "ann", "cy")
   before.visits.put("ann", 1)
+  before.inboxes.put("cy", Inbox { last_alert: Alert { at: Moment.epoch(), next_number: 1 } })
   var after = copy before, tx = saved_state.fake_tx(user_id, Moment.epoch(), role)
   make_edit(edit after)
   saved_state.run_rules(before, after, edit tx)
@@ -84,4 +85,14 @@ test "players make their own visits, and what's seen stays seen" {
   expect is_allowed(who, player_role, state => state.visits.put("bo", 1)) == (who == "bo")
   expect not is_allowed(who, player_role, state => state.visits.put("ann", 0))
   expect not is_allowed(who, player_role, state => state.visits.remove("ann"))
+}
+
+test "an alert stays until the game server is handed the next" {
+  role = each(player_role, game_role, moderator_role)
+  alerted = Inbox { last_alert: Alert { at: Moment.epoch(), next_number: 1 } }
+  expect is_allowed("ann", role, state => state.inboxes.put("bo", alerted)) == (role == game_role)
+  expect not is_allowed("ann", role, state => state.inboxes.remove("cy"))
+  for last_alert in [none, some(Alert { at: Moment.epoch(), next_number: 0 })] {
+    expect not is_allowed("ann", role, state => state.inboxes.put("cy", Inbox { last_alert }))
+  }
 }

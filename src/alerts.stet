@@ -1,0 +1,48 @@
+// The route by which the game server collects the notifications that it should send.
+
+import json { Json }
+import system
+import server/http { Request, Response }
+import server/members { Members }
+import server/verbs { Verbs }
+import ./access { GameServer }
+import ./accounts
+import ./bests
+import ./inboxes { Notice }
+import ./state { database, State }
+import ./visits
+import ./wording { StoryReply }
+
+pub fn add_routes(edit router: http.Router<Text>) {
+  // A call that went over a limit would save nothing, and the next would fail on the same player.
+  router.with(http.Options { cpu: 60s, time_limit: 60s, memory: system.no_limit }, group => {
+    group.write("POST /alerts", hand_over)
+  })
+}
+
+type Limit = Int where 1 <= it <= 200
+type QuietSeconds = Int where 0 <= it <= 604_800
+
+data Wanted is Json { limit: Limit = 50, quiet_seconds: QuietSeconds = 14_400 }
+
+data AlertReply is Json { player: Text, story: StoryReply, to_beat: Int, more: Int }
+data AlertsReply is Json { alerts: List<AlertReply> }
+
+// The alerts are found in the change that records them, so nothing can come in between.
+fn hand_over(game: GameServer, request: Request, wanted: Wanted) -> Response {
+  quiet = Duration.from_seconds(wanted.quiet_seconds)
+  database.write(request, game.caller, (state, tx) => {
+    notices = inboxes.hand_over(edit state, wanted.limit, quiet, tx.now)
+    http.json_of(200, AlertsReply { alerts: notices.map(it => reply(it, state, tx.members)) })
+  })
+}
+
+fn reply(notice: Notice, state: State, names: Members) -> AlertReply {
+  Notice { player, move, more } = notice
+  AlertReply {
+    player: accounts.name_of(names, player),
+    story: wording.tell(:move(move), player, names, visits.first_unseen(state, player)),
+    to_beat: bests.best_points(state, move.player, move.level),
+    more,
+  }
+}

@@ -1,0 +1,136 @@
+import server/scenarios { anonymous, day, kill, move_clock, start }
+import ./scenes {
+  alerts_in, call_for_alerts, game, marked, moderator, open_feed, play, strike, submit,
+  with_three_players,
+}
+
+with scenarios
+
+const bo_passed = "bo passed you on level 1 with 200, taking the lead."
+const alert_about_bo = "ann: bo passed you on level 1 with 200, taking the lead. Beat 200, 0 more."
+
+fn alerts() -> List<Text> { alerts_in(call_for_alerts()) }
+
+test "one alert covers all of a player's waiting stories, and leaves her feed as it was" {
+  with_three_players((ann, _, _) => {
+    play("2", [("ann", 100), ("cy", 300)])
+    play("1", [("ann", 100), ("bo", 200), ("bo", 250)])
+    (feed, reply) = (ann.get("/feed"), call_for_alerts())
+    expect alerts_in(reply) == ["ann: {bo_passed} Beat 250, 1 more."]
+    expect reply.json_at("alerts.0.story") == feed.json_at("stories.0")
+    expect call_for_alerts().body == `{"alerts":[]}`
+
+    kill()
+    start([])
+    expect alerts().is_empty() and ann.get("/feed").body == feed.body
+    expect marked(feed)
+      == ["new: {bo_passed}", "new: cy passed you on level 2 with 300, taking the lead."]
+  })
+}
+
+test "a comeback takes a waiting story away, and striking the comeback brings it to light" {
+  with_three_players((_, _, _) => {
+    play("1", [("ann", 100), ("bo", 200)])
+    false_score = submit("ann", "1", 300)
+    expect alerts() == [
+      "bo: ann came back and passed you on level 1 with 300, taking the lead. Beat 300, 0 more.",
+    ]
+
+    strike(false_score)
+    expect alerts() == [alert_about_bo]
+  })
+}
+
+test "a player is left in peace for four hours after an alert, even if its score is struck" {
+  with_three_players((_, _, _) => {
+    play("1", [("ann", 100)])
+    false_score = submit("bo", "1", 200)
+    expect alerts_in(call_for_alerts("\{}")) == [alert_about_bo]
+
+    strike(false_score)
+    play("1", [("cy", 300)])
+    for delay in [0s, 4h - 10s] {
+      move_clock(delay)
+      expect alerts_in(call_for_alerts("\{}")).is_empty()
+    }
+
+    move_clock(10s)
+    expect alerts_in(call_for_alerts("\{}"))
+      == ["ann: cy passed you on level 1 with 300, taking the lead. Beat 300, 0 more."]
+  })
+}
+
+test "a strike, an ended friendship or old age takes a waiting story away" {
+  with_three_players((ann, _, _) => {
+    play("1", [("ann", 100)])
+    false_score = submit("bo", "1", 200)
+    play("1", [("cy", 300)])
+    strike(false_score)
+    _ = ann.delete("/friends/cy")
+    scenes.befriend("ann", "cy")
+    expect alerts().is_empty()
+
+    play("2", [("ann", 100), ("bo", 200)])
+    move_clock(day * 15)
+    expect alerts().is_empty()
+  })
+}
+
+test "a story that a strike brings to light waits only if its score came after the last visit" {
+  visits_first = each(true, false)
+  with_three_players((ann, _, _) => {
+    play("1", [("ann", 100)])
+    false_score = submit("ann", "1", 900)
+    if visits_first { _ = open_feed(ann) }
+    play("1", [("bo", 200)])
+    if not visits_first { _ = open_feed(ann) }
+    expect alerts().is_empty()
+
+    strike(false_score)
+    expect alerts() == if visits_first { [alert_about_bo] } else { List<Text>() }
+    expect marked(ann.get("/feed")) == ["{if visits_first { "new" } else { "seen" }}: {bo_passed}"]
+  })
+}
+
+test "a retry gets the same reply, and whoever was left out goes first next time" {
+  with_three_players((_, _, _) => {
+    play("1", [("bo", 100), ("cy", 100), ("ann", 200)])
+    call = game()
+      .with_header("idempotency-key", "one")
+      .new_request("POST", "/alerts", `{"limit":1,"quiet_seconds":0}`)
+    first = call.send()
+    expect alerts_in(first)
+      == ["bo: ann passed you on level 1 with 200, taking the lead. Beat 200, 0 more."]
+    expect call.send().body == first.body
+
+    play("2", [("bo", 100), ("ann", 200)])
+    expect alerts() == [
+      "cy: ann passed you on level 1 with 200, taking the lead. Beat 200, 0 more.",
+      "bo: ann passed you on level 2 with 200, taking the lead. Beat 200, 0 more.",
+    ]
+  })
+}
+
+test "a refused request hands nothing over, and is no visit" {
+  with_three_players((ann, _, _) => {
+    play("1", [("ann", 100), ("bo", 200)])
+    for path in ["/alerts", "/feed/open"] { expect anonymous().post(path, "\{}").status() == 401 }
+    for reply in [
+      ann.post("/alerts", "\{}"),
+      moderator().post("/alerts", "\{}"),
+      game().post("/feed/open", ""),
+    ] {
+      expect reply.status() == 403 and reply.text_at("error") == "not_allowed"
+    }
+
+    for value in ["0", "201", "1.5", `"1"`, "null"] {
+      expect call_for_alerts(`{"limit":` + value + "}").status() == 400
+    }
+
+    for value in ["-1", "604801", "0.5", `"0"`, "null"] {
+      expect call_for_alerts(`{"quiet_seconds":` + value + "}").status() == 400
+    }
+
+    expect alerts_in(call_for_alerts(`{"limit":200,"quiet_seconds":604800}`)) == [alert_about_bo]
+  })
+}
