@@ -1,9 +1,10 @@
+import json
 import server/scenarios { TestClient, day, kill, move_clock, start }
 import ./model { Model }
 import ./model_replies
 import ./scenes {
-  befriend, feed_of, game, items_of, log_in, play, score_body, sign_up, strike, submit,
-  submit_for_time, with_server,
+  befriend, call_for_alerts, feed_of, game, items_of, log_in, play, score_body, sign_up, strike,
+  submit, submit_for_time, with_server,
 }
 import ./seasons { Step }
 
@@ -223,10 +224,10 @@ test "friends who never regain a place aren't rivals" {
 const players: [Str] = ["ed", "bo", "yOu", "ann", "Young", "cy"]
 const levels: [Str] = ["1", "10", "cave"]
 
-fn season(seed: u64) -> List<Step> { seasons.draw(seed, players, levels, 132) }
+fn season(seed: u64) -> List<Step> { seasons.draw(seed, players, levels, 150) }
 
 // Plays a season through the server's routes. `ids` has the id of the score that each turn sent.
-type Stage { day: Int = 0, ids: Map<Int, Text> = Map() }
+type Stage { day: Int = 0, ids: Map<Int, Text> = Map(), last_alerts: Text = "" }
 
 fn Stage.new() -> Stage {
   for name in players { _ = sign_up(name) }
@@ -249,6 +250,10 @@ fn Stage.apply(edit self, turn: Int, step: Step) {
     :visit(player) => {
       reader = log_in(player)
       expect reader.get("/feed").body == reader.post("/feed/open", "").body
+    }
+    :call(limit, quiet) => {
+      wanted = json.object().put("limit", limit).put("quiet_seconds", quiet.seconds()).finish()
+      @last_alerts = call_for_alerts(wanted).body
     }
     :pass_days(days) => @day += days
   }
@@ -280,6 +285,11 @@ test "players get just the replies that the plain model gives" (seed: u64) {
       stage.apply(turn, step)
 
       (reader, now) = (players[turn % players.size], stage.begin(turn))
+      if step is :call(limit, quiet) {
+        alerted = model.hand_over(turn, limit, quiet, players, now)
+        expect to_the_minute(stage.last_alerts) == model_replies.alerts_body(model, alerted)
+      }
+
       expect replies_to(reader)
         == [model_replies.feed_body(model, reader, players, now)]
           + levels.map(level => model_replies.ranking_body(model, reader, level))

@@ -1,5 +1,5 @@
 import ./model { Model }
-import ./seasons
+import ./seasons { Step }
 import ./state { Score }
 import ./worlds { World }
 
@@ -11,17 +11,96 @@ fn World.waiting(self, player: Str) -> List<Text> {
     .sorted()
 }
 
-test "the marks lead to just the stories that are waiting in the plain model" (seed: u64) {
+fn season(seed: u64) -> List<Step> { seasons.draw(seed, players, ["1", "10"], 100) }
+
+test "just the players and stories of the plain model are waiting, and are handed over" (
+  seed: u64,
+) {
   var world = World {}, model = Model()
-  for turn, step in seasons.draw(seed, players, ["1", "10"], 88) {
+  for turn, step in season(seed) {
     world.apply(turn, step)
     model.apply(turn, step, world.now())
+    if step is :call(limit, quiet) {
+      alerted = model.hand_over(turn, limit, quiet, players, world.now())
+      expect world.last_notices.map(it => (it.player, it.more + 1))
+        == alerted.map(((player, waiting)) => (player, waiting.size))
+    }
 
     owner = players[turn % 4]
     scores = model.waiting(owner, players, world.now()).map(it => it.score)
     expect world.waiting(owner)
       == scores.map(it => "{it.player} {it.points} on {it.level}").sorted()
   }
+}
+
+test "a player is alerted to a score once at most, while that friend isn't behind and she hasn't seen it" (
+  seed: u64,
+) {
+  var world = World {}, known = Set<(Text, Int)>()
+  for turn, step in season(seed) {
+    world.apply(turn, step)
+    if step is :visit(player) {
+      for number in 0..world.state.next_number { known.add((player, number)) }
+    }
+
+    if step is not :call(_, _) { continue }
+    for notice in world.last_notices {
+      Notice { player, move, .. } = notice
+      expect not known.has((player, move.best.number))
+      known.add((player, move.best.number))
+
+      score = world.state.scores.get((move.player, move.level, move.best.number))
+      expect score is some(it)
+        and it.strike is none
+        and world.state.friendships.has((player, move.player))
+      own = world.state.scores.all().under((player, move.level)).values()
+      expect own.all(
+        it => it.strike is not none
+          or it.points <= bests.best_points(world.state, move.player, move.level)
+      )
+    }
+  }
+}
+
+test "the random seasons reach alerts that cover several stories, and comebacks" {
+  var notices = List<Notice>()
+  for seed in 0..10 {
+    var world = World {}
+    for turn, step in season(u64(seed)) {
+      world.apply(turn, step)
+      if step is :call(_, _) { notices += world.last_notices }
+    }
+  }
+
+  expect notices.any(it => it.more > 0) and notices.any(it => it.move.is_comeback())
+}
+
+// Returns a world in which Bo has just passed Ann.
+fn after_a_pass() -> World {
+  var world = World {}
+  for step in [Step.befriend("ann", "bo"), :score("ann", "1", 1), :score("bo", "1", 2)] {
+    world.apply(0, step)
+  }
+
+  world
+}
+
+test "a story that was too old for one call waits again if the clock is set back" {
+  var world = after_a_pass()
+  for (days, count) in [(15, 0), (-1, 1), (0, 0)] {
+    world.apply(0, :pass_days(days))
+    world.apply(0, :call(50, 0s))
+    expect world.last_notices.size == count
+  }
+}
+
+test "the quiet time ends on the dot, and one of 0 holds nobody back if the clock is set back" {
+  var world = after_a_pass()
+  world.apply(0, :call(50, 0s))
+  for step in [Step.score("ann", "2", 1), :score("bo", "2", 2)] { world.apply(0, step) }
+  (delay, quiet, count) =
+    each((4h - 1us, 4h, 0), (4h, 4h, 1), (0s, 0s, 1), (-1h, 0s, 1), (-1h, 1s, 0))
+  expect hand_over(edit world.state, 50, quiet, world.now() + delay).size == count
 }
 
 test "a score marks only the friends whom it overtakes" {

@@ -9,6 +9,7 @@ pub type Model {
   sent: List<Sent> = [],
   friends_since: Map<(Text, Text), Int> = Map(),  // the turn, for each order of the pair
   last_visits: Map<Text, Int> = Map(),            // the turn
+  last_alerts: Map<Text, (Int, Moment)> = Map(),  // the turn and the time
 }
 
 pub fn Model.new() -> Model { Model {} }
@@ -23,7 +24,7 @@ pub fn Model.apply(edit self, turn: Int, step: Step, now: Moment) {
     :unfriend(one, other) =>
       @friends_since.retain((pair, _) => pair != (one, other) and pair != (other, one))
     :visit(player) => @last_visits[player] = turn
-    :pass_days(_) => {}
+    :call(_, _) | :pass_days(_) => {}  // A call is played by `hand_over`.
   }
 }
 
@@ -130,8 +131,38 @@ pub fn Model.stories(self, owner: Str, players: [Str], now: Moment) -> List<Told
 // Returns the stories that the player may be alerted to.
 pub fn Model.waiting(self, owner: Str, players: [Str], now: Moment) -> List<Told> {
   @stories(owner, players, now).filter(story => {
-    story.passed.any(it => it.beaten.player == owner) and @is_new(owner, story)
+    story.passed.any(it => it.beaten.player == owner)
+      and @is_new(owner, story)
+      and story.score.turn > (@last_alerts.get(owner)?.0 else -1)
   })
+}
+
+// Returns each player who is alerted, with the stories that were waiting for them. `players` are in
+// the order in which they joined.
+pub fn Model.hand_over(
+  edit self,
+  turn: Int,
+  limit: Size,
+  quiet: Duration,
+  players: [Str],
+  now: Moment,
+) -> List<(Text, List<Told>)> {
+  var alerted = List<(Text, List<Told>)>()
+  for player in players.sorted_by(it => (@last_alerts.has(it), @last_alerts.get(it)?.1 else now)) {
+    if @last_alerts.get(player) is some((_, at)) and max(now - at, 0s) < quiet { continue }
+
+    waiting = @waiting(player, players, now)
+    if not waiting.is_empty() and alerted.size < limit {
+      alerted.push((player, waiting))
+      @last_alerts[player] = (turn, now)
+    }
+  }
+
+  alerted
+}
+
+pub fn Model.best_points(self, player: Str, level: Str) -> Int? {
+  @top(level, Int.max_value(), it => it == player)?.points
 }
 
 // Returns each player's best score, from first place to last.

@@ -119,6 +119,23 @@ pub fn feed_body(model: Model, reader: Str, players: [Str], now: Moment) -> Text
   json.object().put("stories", stories).finish()
 }
 
+data Alert is Json { player: Text, story: Story, to_beat: Int?, more: Int }
+
+// `alerted` is what `Model.hand_over` returned.
+pub fn alerts_body(model: Model, alerted: [(Text, List<Told>)]) -> Text {
+  alerts = alerted.map(((player, waiting)) => {
+    first = in_order(waiting, player)[0]
+    Alert {
+      player,
+      story: score_story(first, player, model.is_new(player, first)),
+      to_beat: model.best_points(first.score.player, first.score.level),
+      more: waiting.size - 1,
+    }
+  })
+
+  json.object().put("alerts", alerts).finish()
+}
+
 data Place is Json { rank: Int, player: Text, points: Int, at: Moment }
 
 pub fn ranking_body(model: Model, reader: Str, level: Str) -> Text {

@@ -11,7 +11,7 @@ import ./worlds { World }
 const players: [Str] = ["ann", "bo", "cy", "di"]
 const levels: [Str] = ["1", "10"]
 
-fn season(seed: u64) -> List<Step> { seasons.draw(seed, players, levels, 88) }
+fn season(seed: u64) -> List<Step> { seasons.draw(seed, players, levels, 100) }
 
 // Returns each thing that a story says.
 fn facts_in(story: Story) -> List<Text> {

@@ -2,12 +2,17 @@
 
 import ./bests
 import ./friends
-import ./inboxes
+import ./inboxes { Notice }
 import ./seasons { Step }
 import ./state { Score, ScoreKey, State, Strike }
 import ./visits
 
-pub data World { state: State = State {}, day: Int = 0, keys: Map<Int, ScoreKey> = Map() }
+pub data World {
+  state: State = State {},
+  day: Int = 0,
+  keys: Map<Int, ScoreKey> = Map(),
+  last_notices: List<Notice> = [],
+}
 
 pub fn World.now(self) -> Moment { Moment.epoch() + 24h * @day }
 
@@ -29,6 +34,7 @@ pub fn World.apply(edit self, turn: Int, step: Step) {
     }
     :unfriend(one, other) => _ = friends.unfriend(edit @state, one, other)
     :visit(player) => visits.record(edit @state, player, @state.next_number)
+    :call(limit, quiet) => @last_notices = inboxes.hand_over(edit @state, limit, quiet, now)
     :pass_days(days) => @day += days
   }
 }
