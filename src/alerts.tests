@@ -1,4 +1,5 @@
-import server/scenarios { anonymous, day, kill, move_clock, start }
+import tasks
+import server/scenarios { Reply, anonymous, day, kill, move_clock, power_loss, start }
 import ./scenes {
   alerts_in, call_for_alerts, game, marked, moderator, open_feed, play, strike, submit,
   with_three_players,
@@ -132,5 +133,89 @@ test "a refused request hands nothing over, and is no visit" {
     }
 
     expect alerts_in(call_for_alerts(`{"limit":200,"quiet_seconds":604800}`)) == [alert_about_bo]
+  })
+}
+
+fn call_with_key(key: Str) -> Reply {
+  game().with_header("idempotency-key", key).post("/alerts", `{"quiet_seconds":0}`)
+}
+
+test "a retry of a call that found nobody due hands nothing over" {
+  with_three_players((_, _, _) => {
+    expect alerts_in(call_with_key("one")).is_empty()
+    play("1", [("ann", 100), ("bo", 200)])
+    expect alerts_in(call_with_key("one")).is_empty()
+    expect alerts() == [alert_about_bo]
+  })
+}
+
+test "whatever fails, calls that race hand over an alert just once, and their retries find it" {
+  with_three_players((_, _, _) => {
+    play("1", [("ann", 100), ("bo", 200)])
+    replies = simulate(() => tasks.map_index(3, i => call_with_key("key-{i}")))
+
+    power_loss()
+    start([])
+    retries = tasks.map_index(3, i => call_with_key("key-{i}"))
+    for i, reply in replies {
+      if reply.end is :status(200) { expect retries[i].body == reply.body }
+    }
+
+    expect retries.flat_map(reply => alerts_in(reply)) == [alert_about_bo]
+    expect alerts().is_empty()
+  })
+}
+
+test "a score that races with a call and a visit is told by one of them, or by the next call" {
+  with_three_players((ann, _, _) => {
+    play("1", [("ann", 100)])
+    (feed, _, call) = simulate(only: [], () => {
+      tasks.all(() => open_feed(ann), () => submit("bo", "1", 200), () => alerts())
+    })
+
+    expect alerts()
+      == if call.is_empty() and not feed.contains(bo_passed) {
+        [alert_about_bo]
+      } else {
+        List<Text>()
+      }
+  })
+}
+
+test "a waiting story and a quiet time both outlast a power loss" {
+  with_three_players((_, _, _) => {
+    play("1", [("ann", 100), ("cy", 200)])
+    expect alerts().size == 1
+    play("2", [("ann", 100), ("cy", 200)])
+
+    power_loss()
+    start([])
+    expect alerts_in(call_for_alerts("\{}")).is_empty()
+    expect alerts()
+      == ["ann: cy passed you on level 2 with 200, taking the lead. Beat 200, 0 more."]
+  })
+}
+
+test "a reply has 50 alerts unless it's told otherwise, and a retry gets all of the longest" {
+  set_time_limit(2m)
+  scenes.with_server(() => {
+    (leader, level) = ("z".repeat(64), "1".repeat(64))
+    names = List.filled_by(251, i => "{999 - i}".pad_end(64, 'x'))
+    _ = scenes.sign_up(leader)
+    for name in names {
+      _ = scenes.sign_up(name)
+      scenes.befriend(name, leader)
+      play(level, [(name, 1)])
+    }
+
+    play(level, [(leader, 999_999_999_999_999)])
+    longest =
+      game().with_header("idempotency-key", "one").new_request("POST", "/alerts", `{"limit":200}`)
+    replies = [call_for_alerts("\{}"), longest.send(), call_for_alerts("\{}")]
+    expect longest.send().body == replies[1].body
+    expect replies.map(it => it.int_at("alerts.size")) == [50, 200, 1]
+    expect replies.flat_map(
+      reply => scenes.items_of(reply, "alerts", it => reply.text_at("{it}.player"))
+    ) == names
   })
 }
