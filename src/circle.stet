@@ -72,18 +72,6 @@ fn Member.add_levels_improved(self, state: State, since: Moment, edit levels: Se
   }
 }
 
-// Returns the levels that the owner has played, and on which a friend has set a personal best with
-// this number or a later one.
-pub fn Circle.levels_challenged(self, state: State, first_number: Int) -> List<Text> {
-  var levels = Set<Text>()
-  for friend in @members[1..] {
-    bests_since = state.bests.all_by(it => it.arrival).from((friend.player, first_number))
-    for key in bests_since.under(friend.player).keys() { levels.add(key.1) }
-  }
-
-  levels.keys().filter(level => state.bests.count_under((@owner, level)) > 0)
-}
-
 // A member who has a score on some level, with their personal bests there from first to last.
 pub data Contender { player: Text, first_number: Int, bests: List<Best> }
   where bests.size > 0 and every i in 1..bests.size {
@@ -130,6 +118,34 @@ pub fn Member.on_level(self, state: State, level: Str) -> Contender? {
   found = stored_bests(state, @player, level)
   if found.is_empty() { return none }
   Contender { player: @player, first_number: @first_number, bests: found }
+}
+
+// Returns the member on each level where they've set a best with this number or a later one.
+pub fn Member.on_levels_since(self, state: State, first_number: Int) -> List<(Text, Contender)> {
+  start = (@player, first_number)
+  count = state.bests.all_by(it => it.arrival).from(start).under(@player).count()
+  if count == 0 { return [] }
+
+  // Looking up one level takes about as long as walking through four bests.
+  if count * 4 < state.bests.count_under(@player) {
+    keys = state.bests.all_by(it => it.arrival).from(start).under(@player).keys()
+    levels = Set.of(keys.map(key => key.1))
+    return levels.keys().filter_map(level => (level, try @on_level(state, level)))
+  }
+
+  var found = List<(Text, Contender)>()
+  rows = state.bests.all().under(@player).to_list()
+  for run in rows.chunks_by(((key, _)) => key.1[..]) {
+    (key, last) = run[run.size - 1]
+    if last.number < first_number { continue }
+
+    own_bests = run.map(((_, best)) => best)
+    found.push(
+      (key.1, Contender { player: @player, first_number: @first_number, bests: own_bests })
+    )
+  }
+
+  found
 }
 
 fn stored_bests(state: State, player: Str, level: Str) -> List<Best> {

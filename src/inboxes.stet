@@ -41,11 +41,12 @@ fn queue(state: State, quiet: Duration, now: Moment) -> List<Text> {
 // Empties the player's inbox. Returns none if no story was waiting.
 fn collect(edit state: State, player: Str, now: Moment) -> Notice? {
   waiting = waiting_for(state, player, now)
-  move = selection.weightiest(waiting, player) else {
+  first = selection.weightiest(waiting, player) else {
     _ = state.inboxes.update(player, inbox => { inbox.found_empty_at = now })
     return none
   }
 
+  move = stories.in_full(first, state, player, now)
   state.inboxes.put(player, Inbox { last_alert: Alert { at: now, next_number: state.next_number } })
   Notice { player, move, more: waiting.size - 1 }
 }

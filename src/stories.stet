@@ -58,39 +58,73 @@ pub fn find(state: State, owner: Str, now: Moment) -> List<Story> {
   claim if state.is_valid() { result.all_distinct(story => topic_of(story)) }
 
   (circle, since) = (Circle(state, owner), now - lifetime)
-  levels = circle.levels_improved(state, since)
-  news = read_all_news(state, circle, levels, since)
+  news = read_all_news(state, circle, since)
   prove if state.is_valid() {
     circle.members.all_distinct(it => it.player) and repeats_nothing(news)
   }
 
   found = stories_in(circle, news)
   prove if state.is_valid() { miss_no_news(found, state, owner, since) } by {
-    levels_have_all_news(state, circle, since, levels, news, found)
+    levels_have_all_news(state, circle, since, circle.levels_improved(state, since), news, found)
   }
 
   found
 }
 
 // Returns those of `find`'s stories in which a friend overtakes the owner, with a score of this
-// number or a later one. It reads only the levels that may have one.
+// number or a later one. They're much quicker to find, since they don't say who took the lead.
 pub fn find_passes(state: State, owner: Str, first_number: Int, now: Moment) -> List<Move> {
   circle = Circle(state, owner)
-  news = read_all_news(state, circle, circle.levels_challenged(state, first_number), now - lifetime)
-  news.flat_map(
-    it => it.moves.filter(move => move.passes(owner) and move.best.number >= first_number)
-  )
+  var own_by_level = Map<Text, Contender?>(), passes = List<Move>()
+  for member in circle.members[1..] {
+    for (level, friend) in member.on_levels_since(state, first_number) {
+      own = own_by_level.get_or_insert_by(level, () => circle.members[0].on_level(state, level))
+        else continue
+      pass = last_pass(own, friend, level) else continue
+      if pass.best.number >= first_number and pass.best.at >= now - lifetime { passes.push(pass) }
+    }
+  }
+
+  passes
 }
 
-fn read_all_news(state: State, circle: Circle, levels: [Text], since: Moment) -> List<News> {
-  spec seats_at = circle.seats_by_level(state, levels)
-  claim result.size == levels.size
-  claim every i, level in levels {
+// Returns the last overtaking between the two, if it was the friend's.
+fn last_pass(own: Contender, friend: Contender, level: Str) -> Move? {
+  if friend.best().points < own.best().points { return none }
+
+  events = overtaking.between(own, friend)
+  last = try events.last()
+  if last.player != friend.player { return none }
+
+  passed = Passed {
+    player: own.player,
+    points: last.passed_points,
+    is_comeback: is_comeback(events, events.size - 1),
+  }
+
+  Move { player: friend.player, level, best: last.best, passed: [passed] }
+}
+
+// Returns the story that the owner's feed has for one of `find_passes`'s.
+pub fn in_full(pass: Move, state: State, owner: Str, now: Moment) -> Move {
+  circle = Circle(state, owner)
+  seats = List.filled_by(circle.members.size, seat => seat)
+  news = read_news(state, circle, seats, pass.level, now - lifetime)
+  news.moves.first_where(it => it.best.number == pass.best.number and it.passes(owner))
+    else panic("every pass is a story")
+}
+
+fn read_all_news(state: State, circle: Circle, since: Moment) -> List<News> {
+  spec improved = circle.levels_improved(state, since)
+  spec seats_at = circle.seats_by_level(state, improved)
+  claim result.size == improved.size
+  claim every i, level in improved {
     seats_at.get(level) is some(seats)
       and read_news(state, circle, seats, level, since) returns _
       and result[i] == read_news(state, circle, seats, level, since)
   }
 
+  levels = circle.levels_improved(state, since)
   by_level = circle.seats_by_level(state, levels)
   levels.map(level => {
     seats = by_level.get(level) else panic("every level has its seats")

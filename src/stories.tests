@@ -89,14 +89,18 @@ test "the passes since any score are just those that the feed could tell" (seed:
     world.apply(turn, step)
 
     (owner, first_number) = (players[turn % 4], rng.below(world.state.next_number + 1))
-    expected = find(world.state, owner, world.now()).filter_map(story => {
-      :move(move) = story else return none
-      is_pass = move.player != owner and not move.passed.is_empty()
-      if is_pass and move.best.number >= first_number { move } else { none }
-    })
+    expected = find(world.state, owner, world.now())
+      .filter_map(story => {
+        :move(move) = story else return none
+        is_pass = move.player != owner and not move.passed.is_empty()
+        if is_pass and move.best.number >= first_number { move } else { none }
+      })
+      .sorted_by(it => it.best.number)
 
-    passes = find_passes(world.state, owner, first_number, world.now())
-    expect passes.sorted_by(it => it.best.number) == expected.sorted_by(it => it.best.number)
+    passes =
+      find_passes(world.state, owner, first_number, world.now()).sorted_by(it => it.best.number)
+    expect passes == expected.map(it => Move { ..it, took_lead_from: none })
+    expect passes.map(it => in_full(it, world.state, owner, world.now())) == expected
   }
 }
 

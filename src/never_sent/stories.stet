@@ -325,10 +325,8 @@ pub proof fn stories_agree(owner: Text, real: State, honest: State, gone: Int, n
 
   (one, other, since) = (Circle(real, owner), Circle(honest, owner), now - lifetime)
   circle.circles_agree(one, other, real, honest, gone)
-  circle.levels_agree(one, other, real, honest, gone, since)
-  levels = one.levels_improved(real, since)
-  (xs, ys) = (read_all_news(real, one, levels, since), read_all_news(honest, other, levels, since))
-  all_news_agree(one, other, real, honest, gone, levels, since)
+  (xs, ys) = (read_all_news(real, one, since), read_all_news(honest, other, since))
+  all_news_agree(one, other, real, honest, gone, since)
   stories_in_agree(one, other, xs, ys, gone)
 }
 
@@ -338,19 +336,19 @@ proof fn all_news_agree(
   real: State,
   honest: State,
   gone: Int,
-  levels: [Text],
   since: Moment,
 ) {
   require are_blind(one, other, real, honest, gone)
-  require read_all_news(real, one, levels, since) returns _,
-    read_all_news(honest, other, levels, since) returns _
+  require read_all_news(real, one, since) returns _, read_all_news(honest, other, since) returns _
   claim are_alike(
-    read_all_news(real, one, levels, since),
-    read_all_news(honest, other, levels, since),
+    read_all_news(real, one, since),
+    read_all_news(honest, other, since),
     (a, b) => same_news(a, b, gone),
   )
 
-  (xs, ys) = (read_all_news(real, one, levels, since), read_all_news(honest, other, levels, since))
+  (xs, ys) = (read_all_news(real, one, since), read_all_news(honest, other, since))
+  circle.levels_agree(one, other, real, honest, gone, since)
+  levels = one.levels_improved(real, since)
   (by_level, by_level2) = (one.seats_by_level(real, levels), other.seats_by_level(honest, levels))
   prove every i in 0..levels.size { same_news(xs[i], ys[i], gone) } by {
     if by_level.get(levels[i]) is some(seats) and by_level2.get(levels[i]) is some(seats2) {
