@@ -64,6 +64,18 @@ pub fn strike(id: Str) -> web.Response {
   client("{moderator_token}").request("/scores/{id}/strike", request)
 }
 
+pub fn open_feed(player: web.Client) -> web.Response {
+  player.request("/feed/open", web.Request { method: "POST" })
+}
+
+// Asks for as many alerts as a reply may have.
+pub fn call_for_alerts(by: web.Client, quiet_seconds: Int) -> web.Response {
+  wanted = json.object().put("limit", 200).put("quiet_seconds", quiet_seconds).finish()
+  by.request("/alerts", web.Request { method: "POST", body: :json(wanted) })
+}
+
+pub fn alert_count(body: [u8]) -> Int { json.parse(body).at("alerts").items().count() }
+
 pub fn top_points(player: web.Client, level: Str) -> Int {
   json.parse(player.get("/levels/{level}/ranking").body).at("ranking").item(0).at("points").int()
 }

@@ -3,7 +3,10 @@
 import exec
 import json
 import tasks
-import ./built_server { join_with_friends, start, strike, submit, timed, top_points }
+import ./built_server {
+  alert_count, call_for_alerts, join_with_friends, open_feed, start, strike, submit, timed,
+  top_points,
+}
 
 const friend_count = 500
 const level_count = 40
@@ -28,6 +31,14 @@ fn main() {
     for level in 0..own_level_count { _ = submit(game, "p{i}", "p{i}-{level}", 1) }
   })
 
+  // Ann has answered every overtaking, so only her friends are due an alert.
+  for count in [200, 200, 100, 0] {
+    if alert_count(timed("the alerts", 5s, () => call_for_alerts(game, 0))) != count {
+      panic("the wrong players were alerted")
+    }
+  }
+
+  _ = timed("opening the feed", 5s, () => open_feed(ann))
   honest_feed = timed("the feed", 5s, () => ann.get("/feed"))
   if json.parse(honest_feed).at("stories").items().count() != 10 { panic("the feed isn't full") }
   ranking = timed("a ranking", 5s, () => ann.get("/levels/0/ranking"))
@@ -46,6 +57,7 @@ fn main() {
   _ = exec.stop(server, :kill, 0s)
   server = start()
   if ann.get("/feed").body.utf8_lossy() != honest_feed { panic("the strikes left a trace") }
+  if alert_count(call_for_alerts(game, 0).body) != 0 { panic("an alert came twice, or was false") }
   if top_points(ann, "endless") != hidden_count - 1 {
     panic("the hidden scores weren't brought back")
   }
