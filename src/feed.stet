@@ -8,6 +8,7 @@ import server/members { Members }
 import server/verbs { Verbs }
 import ./access { Player }
 import ./accounts
+import ./inboxes
 import ./selection
 import ./state { database, State }
 import ./stories { Story }
@@ -38,6 +39,7 @@ fn open_feed(player: Player, request: Request) -> Response {
 
   database.write(request, player.author(), (state, tx) => {
     visits.record(edit state, tx.user_id, next_number)
+    inboxes.note_visit(edit state, tx.user_id)
     http.json_of(200, reply)
   })
 }

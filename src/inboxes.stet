@@ -95,6 +95,16 @@ pub fn note_strike(edit state: State, key: ScoreKey) {
   }
 }
 
+// Saves a later call the search, if the player has seen every score. Call it after `visits.record`.
+pub fn note_visit(edit state: State, player: Str) {
+  claim identical(state, State { ..old state, inboxes: state.inboxes })
+
+  inbox = state.inboxes.get(player) else return
+  if inbox.search_from is not none and visits.first_unseen(state, player) == state.next_number {
+    state.inboxes.put(player, Inbox { last_alert: inbox.last_alert })
+  }
+}
+
 // Notes that a score with this number, or a later one, may have a story waiting for the player.
 fn mark(edit state: State, player: Str, number: Int) {
   claim identical(state, State { ..old state, inboxes: state.inboxes })

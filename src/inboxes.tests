@@ -94,6 +94,14 @@ test "a story that was too old for one call waits again if the clock is set back
   }
 }
 
+test "a visit takes its player out of the queue, unless a score came while the feed was made" {
+  var world = after_a_pass()
+  missed = each(0, 1)
+  visits.record(edit world.state, "ann", world.state.next_number - missed)
+  note_visit(edit world.state, "ann")
+  expect queue(world.state, 0s, world.now()).size == missed and world.waiting("ann").size == missed
+}
+
 test "the quiet time ends on the dot, and one of 0 holds nobody back if the clock is set back" {
   var world = after_a_pass()
   world.apply(0, :call(50, 0s))

@@ -279,5 +279,7 @@ pub fn after_a_visit(
 
   visits.record(edit real, player, next_number)
   visits.record(edit honest, player, if next_number > gone { next_number - 1 } else { next_number })
+  inboxes.note_visit(edit real, player)
+  inboxes.note_visit(edit honest, player)
   proof_only(is_without(real, honest, gone))
 }

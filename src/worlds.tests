@@ -33,7 +33,10 @@ pub fn World.apply(edit self, turn: Int, step: Step) {
       _ = friends.befriend(edit @state, other, one, now)
     }
     :unfriend(one, other) => _ = friends.unfriend(edit @state, one, other)
-    :visit(player) => visits.record(edit @state, player, @state.next_number)
+    :visit(player) => {
+      visits.record(edit @state, player, @state.next_number)
+      inboxes.note_visit(edit @state, player)
+    }
     :call(limit, quiet) => @last_notices = inboxes.hand_over(edit @state, limit, quiet, now)
     :pass_days(days) => @day += days
   }
