@@ -13,9 +13,12 @@ import ./state { database, State }
 import ./visits
 import ./wording { StoryReply }
 
+// A call that went over a limit would save nothing, and the next would fail on the same players. So
+// the limits are high, and a call stops halfway to this one with the alerts that it has.
+const time_limit = 60s
+
 pub fn add_routes(edit router: http.Router<Text>) {
-  // A call that went over a limit would save nothing, and the next would fail on the same player.
-  router.with(http.Options { cpu: 60s, time_limit: 60s, memory: system.no_limit }, group => {
+  router.with(http.Options { cpu: time_limit, time_limit, memory: system.no_limit }, group => {
     group.write("POST /alerts", hand_over)
   })
 }
@@ -32,7 +35,9 @@ data AlertsReply is Json { alerts: List<AlertReply> }
 fn hand_over(game: GameServer, request: Request, wanted: Wanted) -> Response {
   quiet = Duration.from_seconds(wanted.quiet_seconds)
   database.write(request, game.caller, (state, tx) => {
-    notices = inboxes.hand_over(edit state, wanted.limit, quiet, tx.now)
+    deadline = Clock.monotonic() + time_limit / 2
+    notices =
+      inboxes.hand_over(edit state, wanted.limit, quiet, tx.now, () => Clock.monotonic() > deadline)
     http.json_of(200, AlertsReply { alerts: notices.map(it => reply(it, state, tx.members)) })
   })
 }

@@ -12,11 +12,18 @@ import ./visits
 // An alert to hand over. `more` counts the player's other stories that were waiting.
 pub data Notice { player: Text, move: Move, more: Int }
 
-// Returns the alerts to send now, and records each as its player's last.
-pub fn hand_over(edit state: State, limit: Size, quiet: Duration, now: Moment) -> List<Notice> {
+// Returns the alerts to send now, and records each as its player's last. If time runs out, the
+// players who are left stay due.
+pub fn hand_over(
+  edit state: State,
+  limit: Size,
+  quiet: Duration,
+  now: Moment,
+  is_out_of_time: fn() -> Bool,
+) -> List<Notice> {
   var notices = List<Notice>()
   for player in queue(state, quiet, now) {
-    if notices.size == limit { break }
+    if notices.size == limit or is_out_of_time() { break }
     if collect(edit state, player, now) is some(notice) { notices.push(notice) }
   }
 

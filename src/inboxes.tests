@@ -102,13 +102,27 @@ test "a visit takes its player out of the queue, unless a score came while the f
   expect queue(world.state, 0s, world.now()).size == missed and world.waiting("ann").size == missed
 }
 
+test "a call that runs out of time hands over what it has, and the others stay due" {
+  var world = after_a_pass()
+  for step in [Step.score("bo", "2", 1), :score("ann", "2", 2)] { world.apply(0, step) }
+  for player in ["ann", "bo"] {
+    var searches = 0
+    notices = hand_over(edit world.state, 50, 0s, world.now(), () => {
+      searches += 1
+      searches > 1
+    })
+
+    expect notices.map(it => it.player) == [player]
+  }
+}
+
 test "the quiet time ends on the dot, and one of 0 holds nobody back if the clock is set back" {
   var world = after_a_pass()
   world.apply(0, :call(50, 0s))
   for step in [Step.score("ann", "2", 1), :score("bo", "2", 2)] { world.apply(0, step) }
   (delay, quiet, count) =
     each((4h - 1us, 4h, 0), (4h, 4h, 1), (0s, 0s, 1), (-1h, 0s, 1), (-1h, 1s, 0))
-  expect hand_over(edit world.state, 50, quiet, world.now() + delay).size == count
+  expect hand_over(edit world.state, 50, quiet, world.now() + delay, () => false).size == count
 }
 
 test "a score marks only the friends whom it overtakes" {

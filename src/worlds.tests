@@ -37,7 +37,8 @@ pub fn World.apply(edit self, turn: Int, step: Step) {
       visits.record(edit @state, player, @state.next_number)
       inboxes.note_visit(edit @state, player)
     }
-    :call(limit, quiet) => @last_notices = inboxes.hand_over(edit @state, limit, quiet, now)
+    :call(limit, quiet) =>
+      @last_notices = inboxes.hand_over(edit @state, limit, quiet, now, () => false)
     :pass_days(days) => @day += days
   }
 }
