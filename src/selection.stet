@@ -60,10 +60,21 @@ pub fn choose(found: [Story], reader: Str, first_unseen: Int) -> List<Story> {
     }
   }
 
-  var chosen = in_order(found.filter(it => it.is_new(first_unseen)), reader)
-  chosen.append(in_order(found.filter(it => not it.is_new(first_unseen)), reader))
+  var chosen = new_first(found, reader, first_unseen)
   chosen.truncate(max_stories)
   chosen
+}
+
+fn new_first(found: [Story], reader: Str, first_unseen: Int) -> List<Story> {
+  spec new = found.filter(it => it.is_new(first_unseen))
+  spec seen = found.filter(it => not it.is_new(first_unseen))
+  claim is_permutation(result, found)
+  claim result.sorted((one, other) => one.is_new(first_unseen) and not other.is_new(first_unseen))
+
+  var ordered = in_order(found.filter(it => it.is_new(first_unseen)), reader)
+  ordered.append(in_order(found.filter(it => not it.is_new(first_unseen)), reader))
+  prove is_permutation(new + seen, found)
+  ordered
 }
 
 fn in_order(group: [Story], reader: Str) -> List<Story> {
