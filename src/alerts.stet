@@ -43,6 +43,9 @@ fn hand_over(game: GameServer, request: Request, wanted: Wanted) -> Response {
 }
 
 fn reply(notice: Notice, state: State, names: Members) -> AlertReply {
+  claim names.get(notice.player)?.name == result.player
+  claim result.story.says(:move(notice.move), names, state.visits.row(notice.player) else 0)
+
   Notice { player, move, more } = notice
   AlertReply {
     player: accounts.name_of(names, player),

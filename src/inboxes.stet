@@ -5,12 +5,33 @@
 
 import ./bests
 import ./selection
-import ./state { Alert, Inbox, ScoreKey, State }
+import ./state { Alert, Inbox, ScoreKey, State, first_uncovered }
 import ./stories { Move }
 import ./visits
 
 // An alert to hand over. `more` counts the player's other stories that were waiting.
 pub data Notice { player: Text, move: Move, more: Int }
+
+spec fn last_alert(state: State, player: Text) -> Alert? { state.inboxes.row(player)?.last_alert }
+
+// Whether a friend passed the player in the last two weeks, and neither has passed the other on
+// that level since. The score came after the player's last visit and their last alert, and once the
+// server had alerts.
+spec fn Notice.is_fair(self, state: State, now: Moment) -> Bool {
+  @move.is_true(state, @player)
+    and (any it in @move.passed { it.player == @player })
+    and @move.best.at >= now - 24h * 14
+    and @move.best.number >= (state.visits.row(@player) else 0)
+    and @move.best.number >= (last_alert(state, @player)?.next_number else 0)
+    and @move.best.number >= (state.alerts_from else state.next_number)
+}
+
+// Whether this is its player's last alert, and covers its own score. `State.rules` keeps that
+// covered, so no later alert about it could be fair.
+spec fn Notice.is_recorded(self, state: State, now: Moment) -> Bool {
+  last_alert(state, @player) == Alert { at: now, next_number: state.next_number }
+    and @move.best.number < state.next_number
+}
 
 // Returns the alerts to send now, and records each as its player's last. If time runs out, the
 // players who are left stay due.
@@ -21,13 +42,52 @@ pub fn hand_over(
   now: Moment,
   is_out_of_time: fn() -> Bool,
 ) -> List<Notice> {
+  claim identical(state, State { ..old state, inboxes: state.inboxes })
+  claim result.size <= limit
+  claim if (old state).is_valid() {
+    result.all_distinct(it => it.player) and every notice in result {
+      notice.is_fair(old state, now) and notice.is_recorded(state, now)
+    }
+  }
+
+  claim keeps_other_alerts(old state, state, result)
+
   var notices = List<Notice>()
   for player in queue(state, quiet, now) {
+    invariant identical(state, State { ..old state, inboxes: state.inboxes })
+    invariant notices.size <= limit and keeps_other_alerts(old state, state, notices)
+    invariant if (old state).is_valid() {
+      notices.all_distinct(it => it.player) and every notice in notices {
+        notice.is_fair(old state, now) and notice.is_recorded(state, now)
+      }
+    }
+
     if notices.size == limit or is_out_of_time() { break }
-    if collect(edit state, player, now) is some(notice) { notices.push(notice) }
+
+    spec before = state
+    notice = collect(edit state, player, now) else continue
+    prove if (old state).is_valid() {
+      before.is_valid() and notice.move.is_true(old state, player)
+    } by {
+      prove before.is_valid()
+      notice.move.ignores_inboxes(before, old state, player)
+    }
+
+    prove if (old state).is_valid() {
+      every it in notices { it.player != player }
+    }
+
+    notices.push(notice)
   }
 
   notices
+}
+
+spec fn keeps_other_alerts(before: State, after: State, notices: [Notice]) -> Bool {
+  every player: Text {
+    last_alert(after, player) == last_alert(before, player)
+      or any it in notices { it.player == player }
+  }
 }
 
 // Returns the players who are due an alert if a story is waiting for them, in their turn. Their ids
@@ -47,6 +107,16 @@ fn queue(state: State, quiet: Duration, now: Moment) -> List<Text> {
 
 // Empties the player's inbox. Returns none if no story was waiting.
 fn collect(edit state: State, player: Str, now: Moment) -> Notice? {
+  claim identical(state, State { ..old state, inboxes: state.inboxes })
+  claim state.inboxes.differs_only_at(old state.inboxes, player)
+  claim match result {
+    some(notice) => notice.player == player
+      and if (old state).is_valid() {
+        notice.is_fair(old state, now) and notice.is_recorded(state, now)
+      }
+    none => last_alert(state, player) == last_alert(old state, player)
+  }
+
   waiting = waiting_for(state, player, now)
   first = selection.weightiest(waiting, player) else {
     _ = state.inboxes.update(player, inbox => { inbox.found_empty_at = now })
@@ -60,7 +130,7 @@ fn collect(edit state: State, player: Str, now: Moment) -> Notice? {
 
 // Returns the number of the first score that the player may be alerted to.
 fn first_alertable(state: State, player: Str) -> Int {
-  after_alert = state.inboxes.get(player)?.last_alert?.next_number else 0
+  after_alert = first_uncovered(state.inboxes.get(player))
   after_upgrade = state.alerts_from else state.next_number
   max(visits.first_unseen(state, player), max(after_alert, after_upgrade))
 }

@@ -283,3 +283,26 @@ pub fn after_a_visit(
   inboxes.note_visit(edit honest, player)
   proof_only(is_without(real, honest, gone))
 }
+
+// The two may hand over different alerts, so this calls just one of them. That makes no difference.
+pub fn after_a_call(
+  edit real: State,
+  edit honest: State,
+  gone: Int,
+  is_to_real: Bool,
+  limit: Size,
+  quiet: Duration,
+  now: Moment,
+  is_out_of_time: fn() -> Bool,
+) -> ProofOnly<Bool> fails nothing {
+  proved require is_without(real, honest, gone)
+  claim result
+
+  if is_to_real {
+    _ = inboxes.hand_over(edit real, limit, quiet, now, is_out_of_time)
+  } else {
+    _ = inboxes.hand_over(edit honest, limit, quiet, now, is_out_of_time)
+  }
+
+  proof_only(is_without(real, honest, gone))
+}

@@ -86,6 +86,9 @@ const before_any_clock = Moment.from_seconds(-500_000_000_000)
 // A player who has never had an alert has gone the longest without one.
 pub fn Inbox.alerted_at(self) -> Moment { @last_alert?.at else before_any_clock }
 
+// Returns the number of the first score that arrived after the last alert.
+pub fn first_uncovered(inbox: Inbox?) -> Int { inbox?.last_alert?.next_number else 0 }
+
 // Those still to be searched are found by `alerted_at`, and the others by `found_empty_at`.
 pub data InboxIndexes { unsearched: store.Index<Moment>, empty: store.Index<Moment> }
 
@@ -201,10 +204,17 @@ pub State is saved_state.Stored {
 
     tx.guard_rule("an alert stays until the game server is handed the next", alerts_stay)
 
+    stay_covered = after.inboxes.all_changes(before.inboxes, (_, was, now) => {
+      first_uncovered(now) >= first_uncovered(was)
+    })
+
+    tx.guard_rule("a score that an alert has covered stays covered", stay_covered)
+
     if not tx.skips_proof {
       proved require if bests.are_right(before) { bests.are_right(after) }
       proved require if friends.are_right(before) { friends.are_right(after) }
       proved require if visits.are_right(before) { visits.are_right(after) }
+      proved require if before.is_valid() { stay_covered }
     }
   }
 }

@@ -96,3 +96,10 @@ test "an alert stays until the game server is handed the next" {
     expect not is_allowed("ann", role, state => state.inboxes.put("cy", Inbox { last_alert }))
   }
 }
+
+test "a score that an alert has covered stays covered" {
+  expect not is_allowed("game", game_role, state => {
+    state.next_number = 0
+    state.inboxes.put("cy", Inbox { last_alert: Alert { at: Moment.epoch(), next_number: 0 } })
+  })
+}

@@ -32,7 +32,7 @@ pub data Move {
 
 pub fn Move.is_comeback(self) -> Bool { @passed.any(it => it.is_comeback) }
 
-fn Move.passes(self, player: Str) -> Bool { @passed.any(it => it.player == player) }
+pub fn Move.passes(self, player: Str) -> Bool { @passed.any(it => it.player == player) }
 
 // The recent overtakings between the circle's owner and one friend, on one level or on all that
 // count toward their rivalry.
@@ -74,6 +74,8 @@ pub fn find(state: State, owner: Str, now: Moment) -> List<Story> {
 // Returns those of `find`'s stories in which a friend overtakes the owner, with a score of this
 // number or a later one. They're much quicker to find, since they don't say who took the lead.
 pub fn find_passes(state: State, owner: Str, first_number: Int, now: Moment) -> List<Move> {
+  claim every pass in result { first_number <= pass.best.number }
+
   circle = Circle(state, owner)
   var own_by_level = Map<Text, Contender?>(), passes = List<Move>()
   for member in circle.members[1..] {
@@ -107,6 +109,11 @@ fn last_pass(own: Contender, friend: Contender, level: Str) -> Move? {
 
 // Returns the story that the owner's feed has for one of `find_passes`'s.
 pub fn in_full(pass: Move, state: State, owner: Str, now: Moment) -> Move {
+  claim result.best.number == pass.best.number and result.passes(owner)
+  claim if state.is_valid() {
+    result.is_true(state, owner) and result.best.at >= now - 24h * 14
+  }
+
   circle = Circle(state, owner)
   seats = List.filled_by(circle.members.size, seat => seat)
   news = read_news(state, circle, seats, pass.level, now - lifetime)

@@ -76,6 +76,33 @@ proof fn bests_show_overtakings(
   other.bests_are_scores(state, level)
 }
 
+proof fn no_later_score_overtook(
+  state: State,
+  level: Text,
+  mover: Contender,
+  other: Contender,
+  number: Int,
+) {
+  require bests.are_right(state),
+    mover.has_stored_bests(state, level),
+    other.has_stored_bests(state, level)
+  require none_after(mover, other, number), number >= max(mover.first_number, other.first_number)
+  claim every later: Int {
+    every mark: Int {
+      if later > number {
+        not overtook(state, (mover.player, level, later), other.player, mark)
+      }
+    }
+  } by {
+    if overtook(state, (mover.player, level, later), other.player, mark) {
+      overtaking_is_a_best(state, (mover.player, level, later), other.player, mark)
+      if state.bests.row((mover.player, level, later)) is some(best) {
+        bests_show_overtakings(state, level, mover, best, other, mark)
+      }
+    }
+  }
+}
+
 proof fn contest_is_true(
   state: State,
   owner: Text,
@@ -93,6 +120,8 @@ proof fn contest_is_true(
   require contest.is_between(own, friend)
   claim contest.is_true(state, owner, level)
 
+  no_later_score_overtook(state, level, own, friend, contest.last_number)
+  no_later_score_overtook(state, level, friend, own, contest.last_number)
   prove every best in own.bests {
     if overtakes(own, best, friend, contest.last_passed.points) {
       overtook(state, (own.player, level, best.number), friend.player, contest.last_passed.points)
@@ -114,6 +143,7 @@ spec fn Contest.is_true(self, state: State, owner: Text, level: Text) -> Bool {
   any player: Text {
     concerns(state, owner, (player, level, @last_number), @last_passed.player)
       and overtook(state, (player, level, @last_number), @last_passed.player, @last_passed.points)
+      and is_latest(state, (player, level, @last_number), @last_passed.player)
   }
 }
 
@@ -433,4 +463,9 @@ spec fn repeats_nothing(news: [News]) -> Bool {
         }
       }
     }
+}
+
+pub proof fn Move.ignores_inboxes(self, one: State, other: State, owner: Text) {
+  require identical(one, State { ..other, inboxes: one.inboxes }), @is_true(one, owner)
+  claim @is_true(other, owner)
 }

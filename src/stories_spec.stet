@@ -53,6 +53,18 @@ spec fn took_lead(state: State, owner: Text, key: ScoreKey, former: Text, points
     }
 }
 
+// Whether neither this score's player nor `other` has overtaken the other on its level since.
+pub spec fn is_latest(state: State, key: ScoreKey, other: Text) -> Bool {
+  every later: Int {
+    every mark: Int {
+      if later > key.2 {
+        not overtook(state, (key.0, key.1, later), other, mark)
+          and not overtook(state, (other, key.1, later), key.0, mark)
+      }
+    }
+  }
+}
+
 // Whether the move is a score that stands, which overtook somebody and did all that it's said to
 // have.
 pub spec fn Move.is_true(self, state: State, owner: Text) -> Bool {
@@ -62,7 +74,9 @@ pub spec fn Move.is_true(self, state: State, owner: Text) -> Bool {
     and score.at == @best.at
     and (@passed.size > 0 or @took_lead_from is not none)
     and (every it in @passed {
-      concerns(state, owner, key, it.player) and overtook(state, key, it.player, it.points)
+      concerns(state, owner, key, it.player)
+        and overtook(state, key, it.player, it.points)
+        and is_latest(state, key, it.player)
     })
     and if @took_lead_from is some(former) {
       took_lead(state, owner, key, former.player, former.best.points)
@@ -88,14 +102,7 @@ pub spec fn is_news(
     and overtook(state, key, other, points)
     and standing(state, key) is some(score)
     and score.at >= since
-    and every later: Int {
-      every mark: Int {
-        if later > key.2 {
-          not overtook(state, (key.0, key.1, later), other, mark)
-            and not overtook(state, (other, key.1, later), key.0, mark)
-        }
-      }
-    }
+    and is_latest(state, key, other)
 }
 
 pub spec fn Move.tells(self, key: ScoreKey, other: Text, points: Int) -> Bool {
