@@ -54,8 +54,9 @@ pub fn hand_over(
 
   var notices = List<Notice>()
   for player in queue(state, quiet, now) {
-    invariant identical(state, State { ..old state, inboxes: state.inboxes })
     invariant notices.size <= limit and keeps_other_alerts(old state, state, notices)
+
+    // An alert covers every score so far, so its player can't have a second in this call.
     invariant if (old state).is_valid() {
       notices.all_distinct(it => it.player) and every notice in notices {
         notice.is_fair(old state, now) and notice.is_recorded(state, now)
@@ -71,10 +72,6 @@ pub fn hand_over(
     } by {
       prove before.is_valid()
       notice.move.ignores_inboxes(before, old state, player)
-    }
-
-    prove if (old state).is_valid() {
-      every it in notices { it.player != player }
     }
 
     notices.push(notice)

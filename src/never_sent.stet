@@ -119,6 +119,8 @@ proof fn same_personal_best(
   )
 
   key = (player, level, number)
+
+  // On both servers, whether it's a best depends only on the earlier scores that stand.
   bests.are_just_the_personal_bests(real, key)
   bests.are_just_the_personal_bests(honest, shifted_key(key, gone))
   prove every earlier: Int {

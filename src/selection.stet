@@ -66,14 +66,11 @@ pub fn choose(found: [Story], reader: Str, first_unseen: Int) -> List<Story> {
 }
 
 fn new_first(found: [Story], reader: Str, first_unseen: Int) -> List<Story> {
-  spec new = found.filter(it => it.is_new(first_unseen))
-  spec seen = found.filter(it => not it.is_new(first_unseen))
   claim is_permutation(result, found)
   claim result.sorted((one, other) => one.is_new(first_unseen) and not other.is_new(first_unseen))
 
   var ordered = in_order(found.filter(it => it.is_new(first_unseen)), reader)
   ordered.append(in_order(found.filter(it => not it.is_new(first_unseen)), reader))
-  prove is_permutation(new + seen, found)
   ordered
 }
 

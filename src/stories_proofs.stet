@@ -95,6 +95,7 @@ proof fn no_later_score_overtook(
     }
   } by {
     if overtook(state, (mover.player, level, later), other.player, mark) {
+      // It would be one of the mover's bests, and none of the later ones overtakes.
       overtaking_is_a_best(state, (mover.player, level, later), other.player, mark)
       if state.bests.row((mover.player, level, later)) is some(best) {
         bests_show_overtakings(state, level, mover, best, other, mark)
