@@ -1,8 +1,9 @@
 # Friends Passed Your Score
 
 An HTTP service that turns a casual game's scores into stories about overtaking, comebacks and
-rivalries within each player's own circle of friends. The game server signs players up and submits
-their scores, players manage their friendships, and moderators strike out false scores.
+rivalries within each player's own circle of friends. The game server signs players up, submits
+their scores and collects alerts for those who have been passed. Players manage their friendships,
+and moderators strike out false scores.
 
 ## Running it
 
@@ -29,7 +30,7 @@ shell, with `jq` to read the replies:
 Ann's feed now has this story, until `api $MO PUT /scores/$ID/strike '{"reason":"cheated"}'`:
 
     {"kind": "overtaking", "text": "bo passed you on level 3 with 1,200, taking the lead.",
-     "at": "2027-01-07T09:00:00.000Z", "player": "bo", "level": "3", "points": 1200,
+     "at": "2027-01-07T09:00:00.000Z", "is_new": true, "player": "bo", "level": "3", "points": 1200,
      "passed": [{"player": "ann", "points": 1000, "is_comeback": false}],
      "took_lead_from": {"player": "ann", "points": 1000}}
 
@@ -45,17 +46,20 @@ Ann's feed now has this story, until `api $MO PUT /scores/$ID/strike '{"reason":
 | Player | `GET /friends` | Your `friends`, and those you've `asked` |
 | Player | `GET /friend-requests` | Those who have asked you, in pages |
 | Player | `GET /feed` | Your `stories` |
+| Player | `POST /feed/open` | The same, and counts as a visit |
 | Player | `GET /levels/:level/ranking` | You and your friends, by best score |
 | Game server | `POST /join` | Takes a new player's `name` and `password`, and returns their `token` |
 | Game server | `POST /scores` | Takes `player`, `level` and `points`, and returns the score's `id` |
+| Game server | `POST /alerts` | Hands over the `alerts` to send now |
 | Moderator | `GET /levels/:level/scores` | Everyone's personal bests, highest first, in pages |
 | Moderator | `GET /players/:name/scores` | All of a player's scores, or one `?level=`'s, in pages |
 | Moderator | `PUT /scores/:id/strike` | Takes a `reason` |
 
 A paged list takes `?limit=` (50, up to 200), and `?from=` with the previous page's `next`. An error
 looks like `{"error": "unknown_player", "message": "No player has that name."}`. The game server
-should send an `Idempotency-Key` header with each score, so that a retry within a day isn't saved
-twice. The header is ignored on a player's requests and on `POST /join`, where a retry may get 409.
+should send an `Idempotency-Key` header with each score and each call for alerts, so that a retry
+within a day gets the first reply and changes nothing. The header is ignored on a player's requests
+and on `POST /join`, where a retry may get 409.
 
 ## Stories
 
@@ -73,10 +77,35 @@ a rivalry, or on its tallies, its `at` or its age.
 
 A feed has up to ten stories from the last 14 days. NOTES.md says how they're chosen.
 
+A story `is_new` if its score arrived after your last visit, or you've made none. For a rivalry,
+that's the score which last added to it. New stories come first. A visit covers every score that
+its reply took into account, even if the story didn't fit. `GET /feed` isn't a visit.
+
 If a player's name is the ASCII letters "you", in any case, a story's `text` puts it in straight
 double quotes, spelled as they signed up: `"You" took the lead from cy on level 1 with 200.` Other
 names, and all other fields, are bare. The game chooses the names, so look-alikes are allowed, such
 as "yоu" with a Cyrillic "о", and get no quotes.
+
+## Alerts
+
+`POST /alerts` takes a JSON object, which may be `{}`, with `limit` (50, from 1 to 200) and
+`quiet_seconds` (14,400, from 0 to 604,800).
+
+A story is *waiting* for you if it tells of a friend overtaking you, your feed would have it but for
+the limit of ten, and its score arrived after both your last visit and your last alert. You're due
+an alert if a story is waiting and you've had none in the last `quiet_seconds`. One alert covers all
+of your waiting stories:
+
+| Field | |
+|-|-|
+| `player` | Your name |
+| `story` | The waiting story that's first after the head starts, as your feed gives it |
+| `to_beat` | That friend's present best on that level |
+| `more` | How many other stories were waiting |
+
+Those who've never had an alert go first, then those who've gone longest without one, and ties go to
+whoever signed up first. Anyone beyond `limit` stays due. An alert that was handed over stays your
+last, even if its score is struck.
 
 ## What's proved, and what's tested
 
@@ -87,25 +116,40 @@ error. A score "stands" until it's struck.
 Proved of feeds and rankings:
 - Every overtaking and every new lead in a feed happened in the last 14 days. A score that stands
   took its player from level or behind to strictly ahead, of you, of a friend whom you passed, or of
-  whoever then led your circle. The story has the right players, level, points and time.
+  whoever then led your circle. The story has the right players, level, points and time. If it tells
+  of one of you passing the other, neither has passed the other on that level since.
 - The last overtaking between you and each friend on each level is told for 14 days, if you were
   friends by then, unless your feed is full.
 - A feed has ten stories, or all that were found if there are fewer, and has no score or rivalry
   twice.
+- A story is new just if its score is later than the reader's stored visit, and no other story goes
+  before a new one or takes its place.
 - A ranking has just you and those of your friends who have a score that stands, each with their
   highest. More points come first, and a tie goes to the earlier score.
 - Once a score is struck, every feed and ranking is the same, to the last word, as on a server that
-  was never sent it, whatever scores, strikes and friendships came in between or after. That allows
-  for the later scores having other numbers. It supposes the same accounts, and the same times for
-  the other requests.
+  was never sent it, whatever scores, strikes, friendships and visits came in between or after, and
+  whatever alerts either server handed over. That includes the order and `is_new`, and allows for
+  the later scores having other numbers. It supposes the same accounts, and the same times for the
+  other requests.
 - In the same way, a score from outside your circle makes no difference to your feed or your
   rankings. That says nothing of how long they take.
+
+Proved of alerts:
+- An alert's story is true, as a feed's is: a friend passed you in the last 14 days with a score
+  that stands, and neither of you has passed the other on that level since. To be sure of that, each
+  call looks the story up among the feed's, and would fail if it weren't there.
+- Its score came after your stored visit and your last alert, and isn't from before the server had
+  alerts.
+- It's recorded as your last alert, which then covers its score for good. So you're alerted to an
+  overtaking once at most.
+- A reply has `limit` alerts at most, and no player twice. Nobody else's last alert changes.
 
 Proved of every change to the stored data:
 - The stored personal bests are exactly the scores that stand and beat all of their player's earlier
   ones that do, on that level. No two scores share a place in the order of arrival.
 - No route can make a friendship unless one player asked and the other accepted. It's always mutual,
   and only those two can end it.
+- Only you record your visits, and a score that you've seen stays seen.
 
 It's also proved that accepting a request succeeds while both players have room for a friend, and
 that ending a friendship leaves neither it nor a request.
@@ -114,30 +158,34 @@ Proved of every route: an account is only made in a request whose caller has the
 That only the game server's tokens have that role is tested.
 
 Checked on every change: only the game server adds a score, only a moderator strikes one, and
-nothing else edits or removes one.
+nothing else edits or removes one. A player's last alert changes only when the game server is handed
+the next.
 
 Only tested:
 - Which overtakings are comebacks, which levels count toward a rivalry, which pairs are rivals and
-  their tallies, that an overtaking or a lead is dropped once a later one replaces it, and that no
-  new lead is missed.
-- The stories' order, which ten are chosen, and their `text`.
+  their tallies, that a lead is dropped once a later one replaces it, and that no new lead is
+  missed.
+- The order within the new stories and within the others, which ten are chosen, and their `text`.
+- That everyone who's due gets an alert, the quiet time, the players' order, which story an alert
+  has, and its `to_beat` and `more`.
 - That each route passes on the right caller, time and input, and writes its reply as JSON.
 - Sign-in, the limits on friends and requests, and that the other routes show no stranger's scores.
-- That a feed's work is in proportion to its circle's personal bests, that the largest feeds and
-  strikes finish, and that no player's idempotency key is stored.
-- That acknowledged scores and strikes, and asking, accepting, declining and ending a friendship,
-  outlast crashes and disk faults and are saved whole or not at all, and that requests which race
-  agree.
+- That a feed's work is in proportion to its circle's personal bests, that the largest feeds,
+  strikes and calls for alerts finish, that opening a feed doesn't hold up scores, and that no
+  player's idempotency key is stored.
+- That acknowledged scores, strikes, visits and alerts, and asking, accepting, declining and ending
+  a friendship, outlast crashes and disk faults and are saved whole or not at all, and that requests
+  which race agree.
 
-The first three of those are tested by playing random seasons through the server. Each reply to a
-feed or a ranking is compared with a plain model's, and with that of a second server which was never
-sent the struck scores.
+The first four of those are tested by playing random seasons through the server. Each feed, ranking
+and list of alerts is compared with a plain model's. Feeds and rankings are also compared with those
+of a second server which was never sent the struck scores.
 
 ## Size
 
 All scores are kept in memory as well as on disk, at about 400 bytes each, and each idempotency key
 takes as much again for a day. Once three quarters of `STET_MEMORY` (or the machine's memory) is in
-use, new scores get 507. On four cores, the server took 7,000 scores a second.
+use, new scores get 507. On four cores, the server took 6,000 to 7,000 scores a second.
 
 A feed is worked out when it's read, from its circle's personal bests on the levels that had a new
 one in the last 14 days. With 500 friends, it took 0.1 s for 50,000 bests that were each on a
@@ -145,6 +193,16 @@ different level, and 3.5 s and 1 GB for a million that were each a story. A feed
 30 s. One that takes over 250 ms may get an error while the server is busy with others like it.
 
 A strike brings back the personal bests that the false score hid, and other writes wait for it. It
-may take 60 s, and one that was followed by 1,500,000 rising scores took 5 s.
+may take 60 s, and one that was followed by 1,500,000 rising scores took 9 s.
 
-`slow/run` tries the largest feed and the largest strike, which takes about four minutes.
+A call for alerts looks only at players who may have been passed since their last one, and at their
+friends' recent bests. Other writes wait for it. With 10,000 players, 20 friends each and a million
+unseen bests, 200 alerts took 0.2 s, and a call that found nobody due took 0.1 ms. One alert for a
+million stories took 0.5 s. A player whose waiting stories have all gone is still searched once, so
+the first call after a long pause may be slower. One that has run for 30 s stops with the alerts
+that it has, and the other players stay due.
+
+Once half of the memory is in use, a reply of over 2,000 bytes isn't kept for retries. A retry of
+such a call for alerts gets 409 `already_done`, and its alerts are lost.
+
+`slow/run` tries the largest feed, strike and calls for alerts, which takes about nine minutes.
