@@ -1,5 +1,10 @@
 # Notes
 
+## Open question
+- Should a struck score still count as my latest, for `previous_rank`? The ticket says "the last one
+  that the game sent for me", but then a strike would leave a trace, against rule 3. So for now it
+  doesn't: my latest score is the last that hasn't been struck, and if all were, I have none.
+
 ## Rules that must always hold
 1. I'm told of an overtaking only when someone went from level or behind to strictly ahead.
 2. If a friend and I have the same best score, whoever got it first ranks higher.
@@ -14,6 +19,8 @@
 10. I'm alerted to an overtaking once at most, even when calls race, and only while it's still true
     and I haven't seen it.
 11. Alerts have no effect on feeds.
+12. The previous ranks in a ranking run from 1 upward, with no gap and no repeat.
+13. Just after I play a level, every row's `previous_rank` in my ranking there equals its `rank`.
 
 ## Other rules
 - A player with no score is behind, so a first score that beats a friend's best overtakes them. But
@@ -21,6 +28,9 @@
 - A score is earlier if it reached this service first. The game server can't backdate one.
 - Scores from before a friendship make no stories. They count in the ranking, and set the mark to
   beat. Ending a friendship removes its stories, and renewing it doesn't bring them back.
+- A row's `previous_rank` is its player's rank just after my latest score on that level arrived,
+  even if that wasn't a personal best. It compares those who are in my ranking now, by the best that
+  each had then, and is left out for anyone who had none. A struck score never counts as that best.
 - A higher score is better, on every level.
 - One score makes one story, however many friends it passes. It's a comeback if any of those is.
 - For each friend and level, only the latest overtaking between us is told. The earlier ones may
