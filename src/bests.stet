@@ -1,4 +1,4 @@
-// Keeps each player's personal bests in step with their scores. Feeds and rankings read only the
+// Keeps each player's personal bests in step with their scores. Feeds and rankings compare only the
 // bests, since no other score moves anyone, and most attempts at a level aren't one.
 
 part bests_spec
@@ -39,6 +39,15 @@ pub fn best_points(state: State, player: Str, level: Str) -> Int {
   }
 
   best.points
+}
+
+// Returns the number of the player's last score on the level that stands, even if it isn't a best.
+pub fn latest_number(state: State, player: Str, level: Str) -> Int? {
+  for row in state.scores.all().under((player, level)).reversed() {
+    if row.value().strike is none { return row.key().2 }
+  }
+
+  none
 }
 
 // A score that's already struck keeps its first strike.

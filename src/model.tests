@@ -167,10 +167,20 @@ pub fn Model.best_points(self, player: Str, level: Str) -> Int? {
 
 // Returns each player's best score, from first place to last.
 pub fn Model.ranking(self, owner: Str, level: Str) -> List<Sent> {
+  @ranking_before(owner, level, Int.max_value())
+}
+
+// The same, as it was just after the owner's latest score on the level.
+pub fn Model.previous_ranking(self, owner: Str, level: Str) -> List<Sent> {
+  latest = @sent.last_where(it => it.player == owner and it.level == level) else return []
+  @ranking_before(owner, level, latest.turn + 1)
+}
+
+// Ranks those who are in the owner's circle now, by their scores before that turn.
+fn Model.ranking_before(self, owner: Str, level: Str, turn: Int) -> List<Sent> {
   var places = List<Sent>()
-  end = Int.max_value()
-  while @top(level, end, it => {
-    @is_in_circle(owner, it, end) and not places.any(place => place.player == it)
+  while @top(level, turn, it => {
+    @is_in_circle(owner, it, Int.max_value()) and not places.any(place => place.player == it)
   }) is some(score) {
     places.push(score)
   }

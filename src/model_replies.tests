@@ -136,12 +136,14 @@ pub fn alerts_body(model: Model, alerted: [(Text, List<Told>)]) -> Text {
   json.object().put("alerts", alerts).finish()
 }
 
-data Place is Json { rank: Int, player: Text, points: Int, at: Moment }
+data Place is Json { rank: Int, previous_rank: Int?, player: Text, points: Int, at: Moment }
 
 pub fn ranking_body(model: Model, reader: Str, level: Str) -> Text {
-  scores = model.ranking(reader, level)
+  (scores, previous) = (model.ranking(reader, level), model.previous_ranking(reader, level))
   places = List.filled_by(scores.size, i => {
-    Place { rank: i + 1, player: scores[i].player, points: scores[i].points, at: scores[i].at }
+    Sent { player, points, at, .. } = scores[i]
+    previous_rank = previous.find_where(it => it.player == player).map(index => index + 1)
+    Place { rank: i + 1, previous_rank, player, points, at }
   })
 
   json.object().put("ranking", places).finish()

@@ -55,26 +55,29 @@ pub fn first_place(field: [Standing]) -> Standing? {
   field.min_by(it => sort_key(it.best))
 }
 
-// Returns the owner's circle from first place to last.
-pub fn of_circle(state: State, owner: Str, level: Str) -> List<Standing> {
+// Each list goes from first place to last. `previous` has the same players as they stood just after
+// the owner's latest score, without those who had none then.
+pub data Ranking { present: List<Standing>, previous: List<Standing> }
+
+pub fn of_circle(state: State, owner: Str, level: Str) -> Ranking {
   claim if state.is_valid() {
-    every it in result {
+    every it in result.present {
       joined_at(state, owner, it.player) is not none and it.is_highest(state, level)
     }
   }
 
-  claim if state.is_valid() { result.all_distinct(it => it.player) }
+  claim if state.is_valid() { result.present.all_distinct(it => it.player) }
   claim every key: ScoreKey {
     if state.is_valid()
         and key.1 == level
         and joined_at(state, owner, key.0) is not none
         and standing(state, key) is not none {
-      any it in result { it.player == key.0 }
+      any it in result.present { it.player == key.0 }
     }
   }
 
   claim if state.is_valid() {
-    result.strictly_sorted((one, other) => outranks(one.best, other.best))
+    result.present.strictly_sorted((one, other) => outranks(one.best, other.best))
   }
 
   contenders = Circle(state, owner).contenders(state, level)
@@ -87,7 +90,17 @@ pub fn of_circle(state: State, owner: Str, level: Str) -> List<Standing> {
     it.bests_are_scores(state, level)
   }
 
-  ranked(field)
+  previous_field = match bests.latest_number(state, owner, level) {
+    some(number) => contenders.filter_map(it => standing_after(it, number))
+    none => List<Standing>()
+  }
+
+  Ranking { present: ranked(field), previous: ranked(previous_field) }
+}
+
+// Scores from before the contender joined the circle count too.
+fn standing_after(contender: Contender, number: Int) -> Standing? {
+  Standing { player: contender.player, best: try contender.best_before(number + 1) }
 }
 
 // Whether this is the player's highest score that stands, and the first one with those points.
@@ -101,7 +114,7 @@ spec fn Standing.is_highest(self, state: State, level: Text) -> Bool {
     }
 }
 
-pub data Place is Json { rank: Int, player: Text, points: Int, at: Moment }
+pub data Place is Json { rank: Int, previous_rank: Int?, player: Text, points: Int, at: Moment }
 pub data RankingReply is Json { ranking: List<Place> }
 
 fn show_ranking(player: Player, request: Request, level: Level) -> RankingReply {
@@ -112,7 +125,7 @@ fn show_ranking(player: Player, request: Request, level: Level) -> RankingReply 
 }
 
 pub fn reply_to(reader: Str, level: Str, state: State, names: Members) -> RankingReply {
-  spec expected = of_circle(state, reader, level)
+  spec expected = of_circle(state, reader, level).present
   claim result.ranking.size == expected.size
   claim every i, place in result.ranking {
     place.rank == i + 1
@@ -120,13 +133,15 @@ pub fn reply_to(reader: Str, level: Str, state: State, names: Members) -> Rankin
       and (place.points, place.at) == (expected[i].best.points, expected[i].best.at)
   }
 
-  places = of_circle(state, reader, level)
+  Ranking { present, previous } = of_circle(state, reader, level)
+  previous_ranks = Map.of_pairs(List.filled_by(previous.size, i => (previous[i].player, i + 1)))
   RankingReply {
-    ranking: List.filled_by(places.size, i => Place {
+    ranking: List.filled_by(present.size, i => Place {
       rank: i + 1,
-      player: accounts.name_of(names, places[i].player),
-      points: places[i].best.points,
-      at: places[i].best.at,
+      previous_rank: previous_ranks.get(present[i].player),
+      player: accounts.name_of(names, present[i].player),
+      points: present[i].best.points,
+      at: present[i].best.at,
     }),
   }
 }

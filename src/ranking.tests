@@ -1,5 +1,9 @@
-import server/scenarios { move_clock }
-import ./scenes { befriend, ranking_seen_by, sign_up, submit, submit_for_time, with_server }
+import server/scenarios { TestClient, day, kill, move_clock, start }
+import ./scenes {
+  befriend, call_for_alerts, open_feed, play, ranking_seen_by, sign_up, submit, submit_for_time,
+  with_server, with_three_players,
+}
+import ./worlds { World }
 
 with scenarios
 
@@ -42,6 +46,100 @@ test "a place has the time of the score that earned it" {
     move_clock(1h)
     _ = submit("ann", "1", 10)
     expect ann.get("/levels/1/ranking").json_at("ranking")
-      == `[{"rank":1,"player":"ann","points":10,"at":"` + at + `"}]`
+      == `[{"rank":1,"previous_rank":1,"player":"ann","points":10,"at":"` + at + `"}]`
+  })
+}
+
+// Describes the ranking on level 1, with each row's `previous_rank` in brackets if it has the
+// field.
+fn moves_seen_by(player: TestClient) -> Text {
+  rows = json.parse(player.get("/levels/1/ranking").body).at("ranking").items().map(row => {
+    name = row.at("player").text()
+    previous_rank = row.get("previous_rank") else return name
+    "{name} ({previous_rank.int()})"
+  })
+
+  rows.join(", ")
+}
+
+test "a row has the rank that its player had just after my latest score" {
+  with_three_players((ann, _, _) => {
+    play("1", [("bo", 100), ("cy", 200), ("ann", 300)])
+    expect moves_seen_by(ann) == "ann (1), cy (2), bo (3)"
+
+    play("1", [("bo", 400)])
+    for _ in 0..2 { expect moves_seen_by(ann) == "bo (3), ann (1), cy (2)" }
+
+    kill()
+    start([])
+    expect moves_seen_by(ann) == "bo (3), ann (1), cy (2)"
+  })
+}
+
+test "only my playing that level again resets the previous ranks, even with a low score" {
+  with_three_players((ann, _, _) => {
+    play("1", [("bo", 100), ("cy", 200), ("ann", 300), ("bo", 400)])
+    play("2", [("ann", 50)])
+    expect call_for_alerts().contains("bo came back and passed you")
+    _ = open_feed(ann)
+    expect moves_seen_by(ann) == "bo (3), ann (1), cy (2)"
+
+    play("1", [("ann", 50)])
+    expect moves_seen_by(ann) == "bo (1), ann (2), cy (3)"
+    expect ranking_seen_by(ann, "1") == ["bo 400", "ann 300", "cy 200"]
+  })
+}
+
+test "a player who had no score when I last played has no previous rank" {
+  with_three_players((ann, bo, cy) => {
+    play("1", [("bo", 100), ("ann", 200), ("cy", 300), ("bo", 250)])
+    expect moves_seen_by(ann) == "cy, bo (2), ann (1)"
+    expect moves_seen_by(bo) == "bo (1), ann (2)"
+    expect moves_seen_by(cy) == "cy (1), ann (2)"
+  })
+}
+
+test "nobody has a previous rank on a level that I haven't played" {
+  with_three_players((ann, _, _) => {
+    play("1", [("bo", 100), ("cy", 200)])
+    expect moves_seen_by(ann) == "cy, bo"
+    expect ann.get("/levels/2/ranking").body == `{"ranking":[]}`
+  })
+}
+
+const close_race: [(Str, Int)] = [("cy", 200), ("bo", 200), ("ann", 200), ("bo", 201)]
+
+test "previous ties go to the earlier score, however long ago I played" {
+  with_three_players((ann, _, _) => {
+    play("1", close_race)
+    expect moves_seen_by(ann) == "bo (2), cy (1), ann (3)"
+
+    move_clock(day * 20)
+    expect moves_seen_by(ann) == "bo (2), cy (1), ann (3)"
+  })
+}
+
+// A scene's requests take time, but a World's clock stands still.
+test "the order of arrival decides between scores in one millisecond" {
+  var world = World {}
+  for friend in ["bo", "cy"] { world.apply(0, :befriend("ann", friend)) }
+  for turn, (player, points) in close_race { world.apply(turn, :score(player, "1", points)) }
+
+  Ranking { present, previous } = of_circle(world.state, "ann", "1")
+  expect present.map(it => it.player) == ["bo", "cy", "ann"]
+  expect previous.map(it => it.player) == ["cy", "bo", "ann"]
+}
+
+test "previous ranks compare just those who are my friends now" {
+  with_three_players((ann, _, _) => {
+    _ = sign_up("di")
+    play("1", [("di", 400), ("cy", 300), ("bo", 100), ("ann", 200), ("bo", 500)])
+    expect moves_seen_by(ann) == "bo (3), cy (1), ann (2)"
+
+    _ = ann.delete("/friends/cy")
+    expect moves_seen_by(ann) == "bo (2), ann (1)"
+
+    befriend("ann", "di")
+    expect moves_seen_by(ann) == "bo (3), di (1), ann (2)"
   })
 }

@@ -44,7 +44,7 @@ fn facts_in_model(story: Told) -> List<Text> {
 }
 
 fn World.ranking(self, owner: Str, level: Str) -> List<Text> {
-  ranking.of_circle(@state, owner, level).map(it => "{it.player} {it.best.points}")
+  ranking.of_circle(@state, owner, level).present.map(it => "{it.player} {it.best.points}")
 }
 
 test "stories and rankings agree with a plain replay of the scores that stand" (seed: u64) {

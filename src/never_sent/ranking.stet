@@ -53,8 +53,8 @@ pub proof fn replies_agree(
   circle.contenders_agree(xs, ys, reader, real, honest, gone, level)
   ranked_agrees(standings(xs), standings(ys), gone)
   prove are_alike(
-    of_circle(real, reader, level),
-    of_circle(honest, reader, level),
+    of_circle(real, reader, level).present,
+    of_circle(honest, reader, level).present,
     (a, b) => same_standing(a, b, gone),
   )
 }
