@@ -1,7 +1,8 @@
+import tasks
 import server/scenarios { TestClient, day, kill, move_clock, start }
 import ./scenes {
-  befriend, call_for_alerts, open_feed, play, ranking_seen_by, sign_up, submit, submit_for_time,
-  with_server, with_three_players,
+  befriend, call_for_alerts, open_feed, play, ranking_seen_by, sign_up, strike, submit,
+  submit_for_time, with_server, with_three_players,
 }
 import ./worlds { World }
 
@@ -141,5 +142,47 @@ test "previous ranks compare just those who are my friends now" {
 
     befriend("ann", "di")
     expect moves_seen_by(ann) == "bo (3), di (1), ann (2)"
+  })
+}
+
+test "a struck score isn't my latest, whether or not it was a best" {
+  points = each(50, 999)
+  with_three_players((ann, _, _) => {
+    play("1", [("bo", 100)])
+    first = submit("ann", "1", 200)
+    play("1", [("bo", 300), ("cy", 10)])
+    for id in [submit("ann", "1", points), submit("ann", "1", points)] { strike(id) }
+    expect moves_seen_by(ann) == "bo (2), ann (1), cy"
+
+    strike(first)
+    expect moves_seen_by(ann) == "bo, cy"
+  })
+}
+
+test "a friend's struck score gives them no previous rank" {
+  with_three_players((ann, _, _) => {
+    false_ids = [submit("bo", "1", 999), submit("cy", "1", 998)]
+    play("1", [("bo", 100), ("ann", 200), ("cy", 300)])
+    expect moves_seen_by(ann) == "bo (1), cy (2), ann (3)"
+
+    for id in false_ids { strike(id) }
+    expect moves_seen_by(ann) == "cy, ann (1), bo (2)"
+  })
+}
+
+test "a ranking that's read while scores race shows them in one order" {
+  with_three_players((ann, _, _) => {
+    play("1", [("bo", 100), ("ann", 200)])
+    (_, _, meanwhile) = simulate(only: [], () => {
+      tasks.all(
+        () => submit("ann", "1", 50),
+        () => submit("bo", "1", 300),
+        () => moves_seen_by(ann),
+      )
+    })
+
+    afterward = moves_seen_by(ann)
+    expect ["bo (2), ann (1)", "bo (1), ann (2)"].has(afterward)
+    expect ["ann (1), bo (2)", "bo (2), ann (1)", afterward].has(meanwhile)
   })
 }

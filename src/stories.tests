@@ -2,7 +2,7 @@
 
 import random
 import ./model { Model, Sent, Told }
-import ./ranking
+import ./ranking { Ranking }
 import ./seasons { Step }
 import ./selection
 import ./visits
@@ -43,9 +43,7 @@ fn facts_in_model(story: Told) -> List<Text> {
   facts
 }
 
-fn World.ranking(self, owner: Str, level: Str) -> List<Text> {
-  ranking.of_circle(@state, owner, level).present.map(it => "{it.player} {it.best.points}")
-}
+fn described(places: [Standing]) -> List<Text> { places.map(it => "{it.player} {it.best.points}") }
 
 test "stories and rankings agree with a plain replay of the scores that stand" (seed: u64) {
   var world = World {}, model = Model()
@@ -58,9 +56,21 @@ test "stories and rankings agree with a plain replay of the scores that stand" (
     told = model.stories(owner, players, world.now())
     expect facts.sorted() == told.flat_map(story => facts_in_model(story)).sorted()
     for level in levels {
-      expect world.ranking(owner, level)
-        == model.ranking(owner, level).map(it => "{it.player} {it.points}")
+      Ranking { present, previous } = ranking.of_circle(world.state, owner, level)
+      expect described(present) == model.ranking(owner, level).map(it => "{it.player} {it.points}")
+      expect described(previous)
+        == model.previous_ranking(owner, level).map(it => "{it.player} {it.points}")
     }
+  }
+}
+
+test "nobody has moved in my ranking just after I play" (seed: u64) {
+  var world = World {}
+  for turn, step in season(seed) {
+    world.apply(turn, step)
+    :score(player, level, _) = step else continue
+    Ranking { present, previous } = ranking.of_circle(world.state, player, level)
+    expect previous == present
   }
 }
 
