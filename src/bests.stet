@@ -43,11 +43,24 @@ pub fn best_points(state: State, player: Str, level: Str) -> Int {
 
 // Returns the number of the player's last score on the level that stands, even if it isn't a best.
 pub fn latest_number(state: State, player: Str, level: Str) -> Int? {
-  for row in state.scores.all().under((player, level)).reversed() {
-    if row.value().strike is none { return row.key().2 }
+  if not any_stands_from(state, player, level, 0) { return none }
+
+  // Any number of later scores may have been struck, so this halves the range and visits none.
+  var low = 0, high = state.next_number
+  while high - low > 1 {
+    middle = low + (high - low) / 2
+    if any_stands_from(state, player, level, middle) { low = middle } else { high = middle }
   }
 
-  none
+  low
+}
+
+// Whether the player has a score on the level that stands, with this number or a later one.
+fn any_stands_from(state: State, player: Str, level: Str, number: Int) -> Bool {
+  start = (player, level, number)
+  sent = state.scores.all().from(start).under((player, level))
+  struck = state.scores.all_with_key(it => it.struck, (player, level)).from(start)
+  sent.count() > struck.count()
 }
 
 // A score that's already struck keeps its first strike.

@@ -6,11 +6,13 @@ import random
 import tasks
 import ./bests
 import ./friends
-import ./state { Score, State }
+import ./ranking
+import ./state { Score, State, Strike }
 import ./stories
 
 const friend_count = 500
 const score_count = 3_000
+const try_count = 20_000
 
 type Players = the_owner | one_friend | two_friends | owner_and_friend | everyone
 type Levels = one | a_few | a_new_one_each_time
@@ -72,4 +74,38 @@ test "no way of spreading a circle's bests makes the passes slow to find" {
   })
 
   expect is_quick
+}
+
+// Ann sets a best, her friends pass it, and then she makes many tries that don't.
+fn state_after_tries(struck_count: Int) -> State {
+  var state = State {}
+  for friend in ["bo", "cy"] {
+    _ = friends.befriend(edit state, "ann", friend, Moment.epoch())
+    _ = friends.befriend(edit state, friend, "ann", Moment.epoch())
+  }
+
+  for player in ["ann", "bo", "cy"] { add_score(edit state, player, "0") }
+  for turn in 0..try_count {
+    key = ("ann", "0", state.next_number)
+    bests.add_score(edit state, "ann", "0", Score {
+      id: "try {turn}",
+      points: 0,
+      at: Moment.epoch(),
+    })
+
+    if turn >= try_count - struck_count {
+      bests.strike_score(edit state, key, Strike { by: "mo", reason: "false", at: Moment.epoch() })
+    }
+  }
+
+  state
+}
+
+test "a ranking doesn't go through its reader's tries, however many have been struck" {
+  set_time_limit(2m)
+  struck_count = each(0, 1, try_count - 1, try_count)
+  state = state_after_tries(struck_count)
+  limits = tasks.Limits { cpu: :total(1ms) }
+  previous = tasks.isolated(limits, () => ranking.of_circle(state, "ann", "0").previous)
+  expect previous.size == if struck_count == try_count { 1 } else { 3 }
 }
