@@ -80,6 +80,10 @@ pub fn top_points(player: web.Client, level: Str) -> Int {
   json.parse(player.get("/levels/{level}/ranking").body).at("ranking").item(0).at("points").int()
 }
 
+pub fn previous_ranks(ranking: Str) -> List<Int> {
+  json.parse(ranking).at("ranking").items().map(row => row.at("previous_rank").int())
+}
+
 pub fn timed<E>(what: Str, limit: Duration, call: fn() -> web.Response fails E) -> Text {
   started = Clock.monotonic()
   body = call().body.utf8_lossy()

@@ -4,8 +4,8 @@ import exec
 import json
 import tasks
 import ./built_server {
-  alert_count, call_for_alerts, join_with_friends, open_feed, start, strike, submit, timed,
-  top_points,
+  alert_count, call_for_alerts, join_with_friends, open_feed, previous_ranks, start, strike, submit,
+  timed, top_points,
 }
 
 const friend_count = 500
@@ -44,6 +44,10 @@ fn main() {
   ranking = timed("a ranking", 5s, () => ann.get("/levels/0/ranking"))
   if json.parse(ranking).at("ranking").items().count() != friend_count + 1 {
     panic("the ranking isn't whole")
+  }
+
+  if previous_ranks(ranking) != List.filled_by(friend_count + 1, i => i + 1) {
+    panic("somebody has moved, though Ann played last")
   }
 
   _ = timed("the friends", 5s, () => ann.get("/friends"))
