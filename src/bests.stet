@@ -43,24 +43,12 @@ pub fn best_points(state: State, player: Str, level: Str) -> Int {
 
 // Returns the number of the player's last score on the level that stands, even if it isn't a best.
 pub fn latest_number(state: State, player: Str, level: Str) -> Int? {
-  if not any_stands_from(state, player, level, 0) { return none }
+  claim is_latest(result, state, player, level)
 
-  // Any number of later scores may have been struck, so this halves the range and visits none.
-  var low = 0, high = state.next_number
-  while high - low > 1 {
-    middle = low + (high - low) / 2
-    if any_stands_from(state, player, level, middle) { low = middle } else { high = middle }
-  }
-
-  low
-}
-
-// Whether the player has a score on the level that stands, with this number or a later one.
-fn any_stands_from(state: State, player: Str, level: Str, number: Int) -> Bool {
-  start = (player, level, number)
-  sent = state.scores.all().from(start).under((player, level))
-  struck = state.scores.all_with_key(it => it.struck, (player, level)).from(start)
-  sent.count() > struck.count()
+  own = state.scores.all_with_key(it => it.standing, (player, level))
+  key = try own.reversed().limit(1).keys().first()
+  prove key == (player, level, key.2)
+  key.2
 }
 
 // A score that's already struck keeps its first strike.

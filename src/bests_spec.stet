@@ -8,6 +8,17 @@ pub spec fn standing(state: State, key: ScoreKey) -> Score? {
   if score.strike is none { score } else { none }
 }
 
+// Whether `latest` is the number of the player's last score on the level that stands, or is none
+// and they have no such score.
+pub spec fn is_latest(latest: Int?, state: State, player: Text, level: Text) -> Bool {
+  (if latest is some(last) { standing(state, (player, level, last)) is not none })
+    and every number: Int {
+      if standing(state, (player, level, number)) is not none {
+        latest is some(last) and number <= last
+      }
+    }
+}
+
 // Whether the score at this key stands, and beats all of its player's earlier ones that do.
 spec fn is_personal_best(state: State, key: ScoreKey) -> Bool {
   standing(state, key) is some(score) and every number: Int {

@@ -31,12 +31,13 @@ pub type Reason = Text
 pub data Strike is Json { by: Text, reason: Reason, at: Moment }
 pub data Score { id: Text, points: Points, at: Moment, strike: Strike? = none }
 
-pub data ScoreIndexes { id: store.Index<Text>, struck: store.Index<(Text, Text)> }
+// `standing` has the scores that haven't been struck, by player and level.
+pub data ScoreIndexes { id: store.Index<Text>, standing: store.Index<(Text, Text)> }
 
 pub ScoreIndexes is store.Indexes<ScoreKey, Score> {
   fn add_keys(edit self, key: ScoreKey, score: Score) {
     @id.add_unique(score.id)
-    if score.strike is not none { @struck.add((key.0, key.1)) }
+    if score.strike is none { @standing.add((key.0, key.1)) }
   }
 }
 
