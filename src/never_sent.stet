@@ -170,6 +170,30 @@ pub proof fn bests_are_renumbered(
   }
 }
 
+// Nor does it make a difference to which score is its player's latest.
+pub proof fn latest_is_renumbered(
+  real: State,
+  honest: State,
+  gone: Int,
+  player: Text,
+  level: Text,
+  latest: Int?,
+  honest_latest: Int?,
+) {
+  require is_without(real, honest, gone), standing(real, (player, level, gone)) is none
+  require bests.is_latest(latest, real, player, level)
+  require bests.is_latest(honest_latest, honest, player, level)
+  claim both_or_neither(latest, honest_latest, (a, b) => a != gone and b == shifted(a, gone))
+
+  prove if latest is some(number) {
+    standing(honest, (player, level, shifted(number, gone))) is not none
+  }
+
+  prove if honest_latest is some(number) {
+    standing(real, (player, level, if number >= gone { number + 1 } else { number })) is not none
+  }
+}
+
 // Each function below plays one request on both servers, and returns whether they're still alike.
 
 // The servers part when just one of them is sent a score.

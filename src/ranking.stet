@@ -1,6 +1,6 @@
 // A circle's ranking on one level.
 
-part never_sent/ranking
+part ranking_spec, never_sent/ranking
 
 import json { Json }
 import server/http { Request }
@@ -80,6 +80,10 @@ pub fn of_circle(state: State, owner: Str, level: Str) -> Ranking {
     result.present.strictly_sorted((one, other) => outranks(one.best, other.best))
   }
 
+  claim if state.is_valid() {
+    is_ranking_after(result.previous, bests.latest_number(state, owner, level), state, owner, level)
+  }
+
   contenders = Circle(state, owner).contenders(state, level)
   field = standings(contenders)
   prove every it in contenders {
@@ -90,17 +94,24 @@ pub fn of_circle(state: State, owner: Str, level: Str) -> Ranking {
     it.bests_are_scores(state, level)
   }
 
-  previous_field = match bests.latest_number(state, owner, level) {
-    some(number) => contenders.filter_map(it => standing_after(it, number))
-    none => List<Standing>()
+  latest = bests.latest_number(state, owner, level)
+  previous = ranked(standings_after(contenders, latest))
+  proof if state.is_valid() {
+    earlier_ranking_is_right(contenders, latest, state, owner, level)
   }
 
-  Ranking { present: ranked(field), previous: ranked(previous_field) }
+  Ranking { present: ranked(field), previous }
+}
+
+// Returns how they stood just after the score with this number arrived, if there is one.
+fn standings_after(contenders: [Contender], number: Int?) -> List<Standing> {
+  last = number else return []
+  contenders.filter_map(it => standing_after(it, last))
 }
 
 // Scores from before the contender joined the circle count too.
 fn standing_after(contender: Contender, number: Int) -> Standing? {
-  Standing { player: contender.player, best: try contender.best_before(number + 1) }
+  Standing { player: contender.player, best: try contender.best_after(number) }
 }
 
 // Whether this is the player's highest score that stands, and the first one with those points.
@@ -133,15 +144,31 @@ pub fn reply_to(reader: Str, level: Str, state: State, names: Members) -> Rankin
       and (place.points, place.at) == (expected[i].best.points, expected[i].best.at)
   }
 
+  claim if state.is_valid() {
+    has_previous_ranks(result.ranking, of_circle(state, reader, level))
+  }
+
+  claim if state.is_valid() { run_from_one(result.ranking) }
+
+  claim if state.is_valid() and has_just_played(state, reader, level) {
+    every place in result.ranking { place.previous_rank == place.rank }
+  }
+
   Ranking { present, previous } = of_circle(state, reader, level)
   previous_ranks = Map.of_pairs(List.filled_by(previous.size, i => (previous[i].player, i + 1)))
-  RankingReply {
-    ranking: List.filled_by(present.size, i => Place {
-      rank: i + 1,
-      previous_rank: previous_ranks.get(present[i].player),
-      player: accounts.name_of(names, present[i].player),
-      points: present[i].best.points,
-      at: present[i].best.at,
-    }),
+  places = List.filled_by(present.size, i => Place {
+    rank: i + 1,
+    previous_rank: previous_ranks.get(present[i].player),
+    player: accounts.name_of(names, present[i].player),
+    points: present[i].best.points,
+    at: present[i].best.at,
+  })
+
+  proof if state.is_valid() {
+    previous_players_are_present(state, reader, level)
+    no_rank_is_skipped(places, of_circle(state, reader, level))
+    if has_just_played(state, reader, level) { nobody_has_moved(state, reader, level) }
   }
+
+  RankingReply { ranking: places }
 }

@@ -169,6 +169,21 @@ pub proof fn bests_before_agree(
   )
 }
 
+pub proof fn bests_after_agree(
+  real: Contender,
+  honest: Contender,
+  number: Int,
+  honest_number: Int,
+  gone: Int,
+) {
+  require same_contender(real, honest, gone), number != gone, honest_number == shifted(number, gone)
+  claim both_or_neither(
+    real.best_after(number),
+    honest.best_after(honest_number),
+    (a, b) => same_best(a, b, gone),
+  )
+}
+
 pub proof fn firsts_above_agree(real: Contender, honest: Contender, points: Int, gone: Int) {
   require same_contender(real, honest, gone)
   claim both_or_neither(
