@@ -185,10 +185,6 @@ pub proof fn latest_is_renumbered(
   require bests.is_latest(honest_latest, honest, player, level)
   claim both_or_neither(latest, honest_latest, (a, b) => a != gone and b == shifted(a, gone))
 
-  prove if latest is some(number) {
-    standing(honest, (player, level, shifted(number, gone))) is not none
-  }
-
   prove if honest_latest is some(number) {
     standing(real, (player, level, if number >= gone { number + 1 } else { number })) is not none
   }

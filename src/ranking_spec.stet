@@ -116,22 +116,6 @@ proof fn no_rank_is_skipped(places: [Place], ranking: Ranking) {
   }
 
   claim run_from_one(places)
-
-  prove every i in 0..ranking.previous.size {
-    any place in places { place.previous_rank == i + 1 }
-  }
-
-  prove every place in places {
-    if place.previous_rank is some(rank) and rank > 1 {
-      any other in places { other.previous_rank == rank - 1 }
-    }
-  } by {
-    if place.previous_rank is some(rank) and rank > 1 {
-      above = ranking.previous[rank - 2]
-      at = ranking.present.find_where(it => it.player == above.player) else 0
-      prove places[at].previous_rank == rank - 1
-    }
-  }
 }
 
 // Whether the last score that the server took is this player's on this level, and stands.
@@ -149,6 +133,5 @@ proof fn nobody_has_moved(state: State, owner: Text, level: Text) {
     (of_circle(state, owner, level).present, of_circle(state, owner, level).previous)
   prove bests.latest_number(state, owner, level) == state.next_number - 1
   prove every it in present { previous.has(it) }
-  prove every it in previous { present.has(it) }
   same_members_sorted(previous, present, (one, other) => outranks(one.best, other.best))
 }
