@@ -28,9 +28,6 @@
 - A score is earlier if it reached this service first. The game server can't backdate one.
 - Scores from before a friendship make no stories. They count in the ranking, and set the mark to
   beat. Ending a friendship removes its stories, and renewing it doesn't bring them back.
-- A row's `previous_rank` is its player's rank just after my latest score on that level arrived,
-  even if that wasn't a personal best. It compares those who are in my ranking now, by the best that
-  each had then, and is left out for anyone who had none. A struck score never counts as that best.
 - A higher score is better, on every level.
 - One score makes one story, however many friends it passes. It's a comeback if any of those is.
 - For each friend and level, only the latest overtaking between us is told. The earlier ones may

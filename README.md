@@ -47,7 +47,7 @@ Ann's feed now has this story, until `api $MO PUT /scores/$ID/strike '{"reason":
 | Player | `GET /friend-requests` | Those who have asked you, in pages |
 | Player | `GET /feed` | Your `stories` |
 | Player | `POST /feed/open` | The same, and counts as a visit |
-| Player | `GET /levels/:level/ranking` | You and your friends, by best score |
+| Player | `GET /levels/:level/ranking` | You and your friends, by best score, and who has moved |
 | Game server | `POST /join` | Takes a new player's `name` and `password`, and returns their `token` |
 | Game server | `POST /scores` | Takes `player`, `level` and `points`, and returns the score's `id` |
 | Game server | `POST /alerts` | Hands over the `alerts` to send now |
@@ -60,6 +60,20 @@ looks like `{"error": "unknown_player", "message": "No player has that name."}`.
 should send an `Idempotency-Key` header with each score and each call for alerts, so that a retry
 within a day gets the first reply and changes nothing. The header is ignored on a player's requests
 and on `POST /join`, where a retry may get 409.
+
+## Rankings
+
+Each row has `rank`, `player`, `points` and `at`. Its `previous_rank` is the rank that its player
+had just after your latest score on that level arrived, even if that wasn't a personal best. Here
+Bo has passed Ann since she last played:
+
+    {"ranking": [
+      {"rank": 1, "previous_rank": 2, "player": "bo", "points": 1200, "at": "…"},
+      {"rank": 2, "previous_rank": 1, "player": "ann", "points": 1000, "at": "…"}]}
+
+It compares those who are in your ranking now, by the best that each had then. The field is left
+out for a player who had no score on the level then, and from every row if you have none. A struck
+score doesn't count, either as your latest or as anyone's best.
 
 ## Stories
 
@@ -126,11 +140,15 @@ Proved of feeds and rankings:
   before a new one or takes its place.
 - A ranking has just you and those of your friends who have a score that stands, each with their
   highest. More points come first, and a tie goes to the earlier score.
+- The previous ranks order the same players in the same way, by the scores that stand up to and
+  including your latest. A row has none just if its player has no such score, or you have none.
+- They run from 1 upward, with no gap and no repeat. Just after you play a level, each equals its
+  row's `rank`.
 - Once a score is struck, every feed and ranking is the same, to the last word, as on a server that
   was never sent it, whatever scores, strikes, friendships and visits came in between or after, and
-  whatever alerts either server handed over. That includes the order and `is_new`, and allows for
-  the later scores having other numbers. It supposes the same accounts, and the same times for the
-  other requests.
+  whatever alerts either server handed over. That includes the order, `is_new` and
+  `previous_rank`, and allows for the later scores having other numbers. It supposes the same
+  accounts, and the same times for the other requests.
 - In the same way, a score from outside your circle makes no difference to your feed or your
   rankings. That says nothing of how long they take.
 
@@ -170,9 +188,9 @@ Only tested:
   has, and its `to_beat` and `more`.
 - That each route passes on the right caller, time and input, and writes its reply as JSON.
 - Sign-in, the limits on friends and requests, and that the other routes show no stranger's scores.
-- That a feed's work is in proportion to its circle's personal bests, that the largest feeds,
-  strikes and calls for alerts finish, that opening a feed doesn't hold up scores, and that no
-  player's idempotency key is stored.
+- That a feed's work is in proportion to its circle's personal bests, that your other scores don't
+  slow your rankings, that the largest feeds, strikes and calls for alerts finish, that opening a
+  feed doesn't hold up scores, and that no player's idempotency key is stored.
 - That acknowledged scores, strikes, visits and alerts, and asking, accepting, declining and ending
   a friendship, outlast crashes and disk faults and are saved whole or not at all, and that requests
   which race agree.
@@ -183,14 +201,18 @@ of a second server which was never sent the struck scores.
 
 ## Size
 
-All scores are kept in memory as well as on disk, at about 400 bytes each, and each idempotency key
-takes as much again for a day. Once three quarters of `STET_MEMORY` (or the machine's memory) is in
+All scores are kept in memory as well as on disk, at 400 to 500 bytes each, and each idempotency key
+takes about 400 for a day. Once three quarters of `STET_MEMORY` (or the machine's memory) is in
 use, new scores get 507. On four cores, the server took 6,000 to 7,000 scores a second.
 
 A feed is worked out when it's read, from its circle's personal bests on the levels that had a new
 one in the last 14 days. With 500 friends, it took 0.1 s for 50,000 bests that were each on a
 different level, and 3.5 s and 1 GB for a million that were each a story. A feed may use 2 GB and
 30 s. One that takes over 250 ms may get an error while the server is busy with others like it.
+
+A ranking reads its circle's personal bests on that level, and looks up your latest score. With 500
+friends it took 1.3 ms, and no longer after a million scores that weren't bests, or 100,000 that
+were struck. After a million rising scores, it took 20 ms.
 
 A strike brings back the personal bests that the false score hid, and other writes wait for it. It
 may take 60 s, and one that was followed by 1,500,000 rising scores took 9 s.
@@ -205,4 +227,4 @@ that it has, and the other players stay due.
 Once half of the memory is in use, a reply of over 2,000 bytes isn't kept for retries. A retry of
 such a call for alerts gets 409 `already_done`, and its alerts are lost.
 
-`slow/run` tries the largest feed, strike and calls for alerts, which takes about nine minutes.
+`slow/run` tries the largest feed, ranking, strike and calls for alerts, in about ten minutes.
