@@ -123,32 +123,34 @@ last, even if its score is struck.
 
 ## What's proved, and what's tested
 
-The proofs cover the functions that make a reply from the stored data, and trust the store's
-library. They don't show that a request finishes: one that goes over a limit under "Size" gets an
-error. A score "stands" until it's struck.
+The proofs cover the functions that change the stored data and make replies from it, and trust the
+store's library. That each route calls them properly is only tested. Nor do the proofs show that a
+request finishes, and a very long strike or call for alerts can fail every time (REVIEWS.md).
+
+A score "stands" until it's struck. Times go by the server's clock, so a score that it dated in the
+future counts as within the last 14 days.
 
 Proved of feeds and rankings:
-- Every overtaking and every new lead in a feed happened in the last 14 days. A score that stands
-  took its player from level or behind to strictly ahead, of you, of a friend whom you passed, or of
-  whoever then led your circle. The story has the right players, level, points and time. If it tells
-  of one of you passing the other, neither has passed the other on that level since.
+- Every overtaking, comeback and new lead in a feed is a score from the last 14 days that stands. It
+  took its player from level or behind to strictly ahead of each player whom it's said to have
+  passed, or taken the lead from. The story's fields have the right players, level, points and time.
+- If a story tells of you or a friend passing the other, neither has passed the other on that level
+  since.
 - The last overtaking between you and each friend on each level is told for 14 days, if you were
   friends by then, unless your feed is full.
-- A feed has ten stories, or all that were found if there are fewer, and has no score or rivalry
-  twice.
-- A story is new just if its score is later than the reader's stored visit, and no other story goes
-  before a new one or takes its place.
+- A feed has ten stories at most, and no score or rivalry twice.
+- A story is new just if its score came after your last recorded visit. No story that isn't new
+  goes before a new one, or takes its place.
 - A ranking has just you and those of your friends who have a score that stands, each with their
   highest. More points come first, and a tie goes to the earlier score.
 - The previous ranks order the same players in the same way, by the scores that stand up to and
   including your latest. A row has none just if its player has no such score, or you have none.
-- They run from 1 upward, with no gap and no repeat. Just after you play a level, each equals its
-  row's `rank`.
+- The previous ranks run from 1 upward, with no gap and no repeat. Just after you play a level, each
+  equals its row's `rank`.
 - Once a score is struck, every feed and ranking is the same, to the last word, as on a server that
-  was never sent it, whatever scores, strikes, friendships and visits came in between or after, and
-  whatever alerts either server handed over. That includes the order, `is_new` and
-  `previous_rank`, and allows for the later scores having other numbers. It supposes the same
-  accounts, and the same times for the other requests.
+  was never sent it, but got all the other requests at the same times. That includes the order,
+  `is_new` and `previous_rank`. The two servers' alerts may differ, but alerts have no effect on
+  feeds or rankings.
 - In the same way, a score from outside your circle makes no difference to your feed or your
   rankings. That says nothing of how long they take.
 
@@ -156,8 +158,7 @@ Proved of alerts:
 - An alert's story is true, as a feed's is: a friend passed you in the last 14 days with a score
   that stands, and neither of you has passed the other on that level since. To be sure of that, each
   call looks the story up among the feed's, and would fail if it weren't there.
-- Its score came after your stored visit and your last alert, and isn't from before the server had
-  alerts.
+- Its score came after your last recorded visit and your last alert.
 - It's recorded as your last alert, which then covers its score for good. So you're alerted to an
   overtaking once at most.
 - A reply has `limit` alerts at most, and no player twice. Nobody else's last alert changes.
@@ -180,24 +181,30 @@ nothing else edits or removes one. A player's last alert changes only when the g
 the next.
 
 Only tested:
-- Which overtakings are comebacks, which levels count toward a rivalry, which pairs are rivals and
-  their tallies, that a lead is dropped once a later one replaces it, and that no new lead is
-  missed.
+- Which overtakings are comebacks, that a lead is dropped once a later one replaces it, and that no
+  new lead is missed.
+- Rivalries: which pairs are rivals, which levels count, their tallies, and which score last added
+  to one, which decides its `at` and `is_new`.
 - The order within the new stories and within the others, which ten are chosen, and their `text`.
 - That everyone who's due gets an alert, the quiet time, the players' order, which story an alert
   has, and its `to_beat` and `more`.
+- That opening a feed records a visit, which covers just the scores that its reply took into
+  account.
+- That scores from before the server had alerts raise none.
 - That each route passes on the right caller, time and input, and writes its reply as JSON.
 - Sign-in, the limits on friends and requests, and that the other routes show no stranger's scores.
 - That a feed's work is in proportion to its circle's personal bests, that your other scores don't
-  slow your rankings, that the largest feeds, strikes and calls for alerts finish, that opening a
-  feed doesn't hold up scores, and that no player's idempotency key is stored.
+  slow your rankings, that opening a feed doesn't hold up scores, and that no player's idempotency
+  key is stored.
+- That large feeds finish, and that large strikes and calls for alerts do on a server with no other
+  traffic.
 - That acknowledged scores, strikes, visits and alerts, and asking, accepting, declining and ending
   a friendship, outlast crashes and disk faults and are saved whole or not at all, and that requests
   which race agree.
 
-The first four of those are tested by playing random seasons through the server. Each feed, ranking
-and list of alerts is compared with a plain model's. Feeds and rankings are also compared with those
-of a second server which was never sent the struck scores.
+Stories, visits and alerts are tested by playing random seasons through the server. Each feed,
+ranking and list of alerts is compared with a plain model's. Feeds and rankings are also compared
+with those of a second server which was never sent the struck scores.
 
 ## Size
 
