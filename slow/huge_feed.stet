@@ -1,7 +1,6 @@
 // When each of a million scores in a circle is a story, its owner can be alerted, and her feed can
 // be read, and opened without holding up the scores.
 
-import exec
 import json
 import tasks
 import web
@@ -36,7 +35,7 @@ fn main() {
   )
   Console.print("the slowest score meanwhile: {slowest}")
   if slowest > 500ms { panic("the scores were held up") }
-  if exec.stop(server, :term, 10s) is not :exited(0) { panic("the server didn't stop cleanly") }
+  built_server.stop(server)
 }
 
 // Sends scores one after another for this long, and returns the longest that one took.

@@ -16,5 +16,5 @@ fn main() {
   _ = exec.stop(server, :kill, 0s)
   server = start()
   if top_points(ann, "1") != hidden_count - 1 { panic("the hidden scores weren't brought back") }
-  if exec.stop(server, :term, 10s) is not :exited(0) { panic("the server didn't stop cleanly") }
+  built_server.stop(server)
 }

@@ -1,7 +1,6 @@
 // Alerts are quick with 10,000 players who have 20 friends each, and a million scores that are all
 // personal bests and that nobody has seen.
 
-import exec
 import random
 import tasks
 import web
@@ -43,7 +42,7 @@ fn main() {
   play(game, "last", 0)
   while alert_count(call_for_alerts(game, 14_400).body) > 0 {}
   expect_nobody_due(game, 14_400)
-  if exec.stop(server, :term, 10s) is not :exited(0) { panic("the server didn't stop cleanly") }
+  built_server.stop(server)
 }
 
 // Sends one score for every player.

@@ -1,7 +1,6 @@
 // A ranking of 500 friends stays quick after its reader has sent a million scores on that level,
 // and after many of the latest have been struck.
 
-import exec
 import tasks
 import web
 import /test/built_server { join_with_friends, previous_ranks, start, strike, submit }
@@ -23,7 +22,7 @@ fn main() {
 
   _ = tasks.map_index(false_count, 16, _ => { _ = strike(submit(game, "ann", "1", 0)) })
   expect_quick_ranking(ann, reversed)
-  if exec.stop(server, :term, 10s) is not :exited(0) { panic("the server didn't stop cleanly") }
+  built_server.stop(server)
 }
 
 fn expect_quick_ranking(player: web.Client, expected: [Int]) {

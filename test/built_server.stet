@@ -48,15 +48,27 @@ pub fn submit(by: web.Client, player: Str, level: Str, points: Int) -> Text {
   by.post_json<Submitted>("/scores", score).id
 }
 
+// Signs up two players who are friends, and returns the first.
+pub fn join_pair(name: Str, friend: Str) -> web.Client {
+  player = join(name)
+  ask_to_be_friends(join(friend), name)
+  ask_to_be_friends(player, friend)
+  player
+}
+
 // Signs up Ann and her friends, who are p0, p1 and so on. Returns Ann.
 pub fn join_with_friends(friend_count: Size) -> web.Client {
   ann = join("ann")
   _ = tasks.map_index(friend_count, 4, i => {
-    _ = join("p{i}").request("/friends/ann", web.Request { method: "PUT" })
-    _ = ann.request("/friends/p{i}", web.Request { method: "PUT" })
+    ask_to_be_friends(join("p{i}"), "ann")
+    ask_to_be_friends(ann, "p{i}")
   })
 
   ann
+}
+
+pub fn ask_to_be_friends(player: web.Client, other: Str) {
+  _ = player.request("/friends/{other}", web.Request { method: "PUT" })
 }
 
 pub fn strike(id: Str) -> web.Response {
@@ -91,4 +103,28 @@ pub fn timed<E>(what: Str, limit: Duration, call: fn() -> web.Response fails E) 
   Console.print("{what}: {took}")
   if took > limit { panic("a request was too slow") }
   body
+}
+
+// Runs `work` while the game sends scores for Zed, who has signed up. Each of those has to be
+// taken, within 2 s.
+pub fn with_traffic<E>(work: fn() fails E) {
+  tasks.cancel_when(work, () => {
+    var slowest = 0s
+    while tasks.sleep(200ms) is :woke {
+      started = Clock.monotonic()
+      _ = tasks.uncanceled(60s, () => submit(game(), "zed", "z", 0)) catch e {
+        Log.line("{e}")
+        panic("a score was refused")
+      }
+
+      slowest = max(slowest, Clock.monotonic() - started)
+    }
+
+    Console.print("the slowest score meanwhile: {slowest}")
+    if slowest > 2s { panic("the scores were held up") }
+  })
+}
+
+pub fn stop(server: exec.Child) {
+  if exec.stop(server, :term, 10s) is not :exited(0) { panic("the server didn't stop cleanly") }
 }

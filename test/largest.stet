@@ -66,5 +66,5 @@ fn main() {
     panic("the hidden scores weren't brought back")
   }
 
-  if exec.stop(server, :term, 10s) is not :exited(0) { panic("the server didn't stop cleanly") }
+  built_server.stop(server)
 }
