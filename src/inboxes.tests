@@ -1,9 +1,11 @@
+import random
 import ./model { Model }
 import ./seasons { Step }
 import ./state { Score }
 import ./worlds { World }
 
 const players: [Str] = ["ann", "bo", "cy", "di"]
+const crowd: [Str] = ["ann", "bo", "cy", "di", "ed", "flo", "gus", "hal"]
 
 fn World.waiting(self, player: Str) -> List<Text> {
   waiting_for(@state, player, @now())
@@ -114,6 +116,54 @@ test "a call that runs out of time hands over what it has, and the others stay d
 
     expect notices.map(it => it.player) == [player]
   }
+}
+
+// Returns a world after a random season with no calls, and the players who are then due, in order.
+fn with_many_due(seed: u64) -> (World, List<Text>) {
+  var world = World {}, model = Model()
+  for turn, step in seasons.draw(seed, crowd, ["1", "10"], 100) {
+    if step is :call(_, _) { continue }
+    world.apply(turn, step)
+    model.apply(turn, step, world.now())
+  }
+
+  due = model.hand_over(100, crowd.size, 0s, crowd, world.now()).map(((player, _)) => player)
+  (world, due)
+}
+
+// Makes a call that's out of time after this many searches, and returns whom it alerted.
+fn World.call_in_haste(edit self, search_count: Int) -> List<Text> {
+  var searches = 0
+  notices = hand_over(edit @state, 50, 0s, @now(), () => {
+    searches += 1
+    searches > search_count
+  })
+
+  notices.map(it => it.player)
+}
+
+test "calls that stop early reach everyone who's due, in order" (seed: u64) {
+  (start, due) = with_many_due(seed)
+  var world = start, alerted = List<Text>(), rng = random.new(seed)
+  for _ in crowd { alerted += world.call_in_haste(1 + rng.below(4)) }
+  expect alerted == due
+}
+
+test "no scores or strikes between calls keep a player from an alert that's due" (seed: u64) {
+  (start, due) = with_many_due(seed)
+  var world = start, alerted = List<Text>(), rng = random.new(seed)
+  cheaters = crowd.filter(_ => rng.below(2) == 0)
+  for _ in 0..crowd.size * crowd.size {
+    for cheater in cheaters {
+      world.apply(100, :score(cheater, ["1", "10"][rng.below(2)], 999))
+      world.apply(101, :strike(100))
+    }
+
+    alerted += world.call_in_haste(1 + rng.below(4))
+    if alerted.size == due.size { break }
+  }
+
+  expect alerted.sorted() == due
 }
 
 test "the quiet time ends on the dot, and one of 0 holds nobody back if the clock is set back" {

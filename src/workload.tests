@@ -76,6 +76,20 @@ test "no way of spreading a circle's bests makes the passes slow to find" {
   expect is_quick
 }
 
+test "finding the passes doesn't go through the bests from before a friendship" {
+  set_time_limit(2m)
+  var state = state_with(each(Players.all), each(Levels.all))
+  for friend in ["p0", "p1"] {
+    _ = friends.befriend(edit state, "newcomer", friend, Moment.epoch())
+    _ = friends.befriend(edit state, friend, "newcomer", Moment.epoch())
+  }
+
+  limits = tasks.Limits { cpu: :total(100us) }
+  expect tasks.isolated(limits, () => {
+    stories.find_passes(state, "newcomer", 0, Moment.epoch()).is_empty()
+  })
+}
+
 // Ann sets a best, her friends pass it, and then she makes many tries that don't.
 fn state_after_tries(struck_count: Int) -> State {
   var state = State {}
