@@ -21,6 +21,7 @@
 11. Alerts have no effect on feeds.
 12. The previous ranks in a ranking run from 1 upward, with no gap and no repeat.
 13. Just after I play a level, every row's `previous_rank` in my ranking there equals its `rank`.
+14. No other player's scores, friends or strikes can keep me from an alert that I'm due.
 
 ## Other rules
 - A player with no score is behind, so a first score that beats a friend's best overtakes them. But
@@ -50,7 +51,10 @@
 - A story stays seen, or covered by an alert, even if a strike only brings it to light afterward.
 - A friend's overtaking still waits for me after I draw level, since my feed still tells it.
 - Players who were alerted by the same call have gone equally long without an alert.
-- The quiet time goes by the server's clock, so setting that back makes it longer. With
+- If a call for alerts ran out of time with none, and the next finds none in half of its time, it
+  skips to where the last one stopped, for rule 14. Someone whom it skips may have become due since
+  they were searched, and then waits for a later call. That's the only exception to the order.
+ the server's clock, so setting that back makes it longer. With
   `quiet_seconds` 0 there's none, whatever the clock says.
 - Scores that were stored before the server had alerts raise none, and don't count in `more`. They
   are new in a feed until its reader's first visit.

@@ -14,7 +14,7 @@ import ./visits
 import ./wording { StoryReply }
 
 // A call that went over a limit would save nothing, and the next would fail on the same players. So
-// the limits are high, and a call stops halfway to this one with the alerts that it has.
+// the limits are high, and a call stops by itself long before this one.
 const time_limit = 60s
 
 pub fn add_routes(edit router: http.Router<Text>) {
@@ -35,9 +35,9 @@ data AlertsReply is Json { alerts: List<AlertReply> }
 fn hand_over(game: GameServer, request: Request, wanted: Wanted) -> Response {
   quiet = Duration.from_seconds(wanted.quiet_seconds)
   database.write(request, game.caller, (state, tx) => {
-    deadline = Clock.monotonic() + time_limit / 2
+    started = Clock.monotonic()
     notices =
-      inboxes.hand_over(edit state, wanted.limit, quiet, tx.now, () => Clock.monotonic() > deadline)
+      inboxes.hand_over(edit state, wanted.limit, quiet, tx.now, () => Clock.monotonic() - started)
     http.json_of(200, AlertsReply { alerts: notices.map(it => reply(it, state, tx.members)) })
   })
 }

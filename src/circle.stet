@@ -130,32 +130,48 @@ pub fn Member.on_level(self, state: State, level: Str) -> Contender? {
   Contender { player: @player, first_number: @first_number, bests: found }
 }
 
-// Returns the member on each level where they've set a best with this number or a later one.
-pub fn Member.on_levels_since(self, state: State, first_number: Int) -> List<(Text, Contender)> {
-  start = (@player, first_number)
-  count = state.bests.all_by(it => it.arrival).from(start).under(@player).count()
-  if count == 0 { return [] }
+// Visits the member on each level where they've set a best with this number or a later one, since
+// they joined the circle.
+pub fn Member.each_level_since(self, state: State, first_number: Int, visit: fn(Str, Contender)) {
+  first = max(first_number, @first_number)
+  count = state.bests.all_by(it => it.arrival).from((@player, first)).under(@player).count()
+  if count == 0 { return }
 
   // Looking up one level takes about as long as walking through four bests.
   if count * 4 < state.bests.count_under(@player) {
-    keys = state.bests.all_by(it => it.arrival).from(start).under(@player).keys()
-    levels = Set.of(keys.map(key => key.1))
-    return levels.keys().filter_map(level => (level, try @on_level(state, level)))
+    var levels = Set<Text>()
+    for row in state.bests.all_by(it => it.arrival).from((@player, first)).under(@player) {
+      levels.add(row.key().1)
+    }
+
+    for level in levels {
+      visit(level, @on_level(state, level) else panic("it has a best"))
+    }
+
+    return
   }
 
-  var found = List<(Text, Contender)>()
-  rows = state.bests.all().under(@player).to_list()
-  for run in rows.chunks_by(((key, _)) => key.1[..]) {
-    (key, last) = run[run.size - 1]
-    if last.number < first_number { continue }
+  each_level(state, @player, (level, found) => {
+    if found[found.size - 1].number >= first {
+      visit(level, Contender { player: @player, first_number: @first_number, bests: found })
+    }
+  })
+}
 
-    own_bests = run.map(((_, best)) => best)
-    found.push(
-      (key.1, Contender { player: @player, first_number: @first_number, bests: own_bests })
-    )
+// Visits each level that the player has played, with their bests there.
+fn each_level(state: State, player: Str, visit: fn(Str, take List<Best>)) {
+  var level = "", found = List<Best>()
+  for row in state.bests.all().under(player) {
+    (_, row_level, _) = row.key()
+    if row_level != level {
+      if not found.is_empty() { visit(level, replace(edit found, [])) }
+      level = row_level
+    }
+
+    found.push(row.value())
   }
 
-  found
+  if not found.is_empty() { visit(level, found) }
 }
 
 fn stored_bests(state: State, player: Str, level: Str) -> List<Best> {

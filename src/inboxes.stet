@@ -5,9 +5,12 @@
 
 import ./bests
 import ./selection
-import ./state { Alert, Inbox, ScoreKey, State, first_uncovered }
+import ./state { Alert, Inbox, ScoreKey, State, Turn, first_uncovered }
 import ./stories { Move }
 import ./visits
+
+// How long a call goes on searching. The game's scores wait for it meanwhile.
+const search_time = 800ms
 
 // An alert to hand over. `more` counts the player's other stories that were waiting.
 pub data Notice { player: Text, move: Move, more: Int }
@@ -35,14 +38,18 @@ spec fn Notice.is_recorded(self, state: State, now: Moment) -> Bool {
 
 // Returns the alerts to send now, and records each as its player's last. If time runs out, the
 // players who are left stay due.
+//
+// Others may mark the first inboxes in line again and again, with nothing waiting in them. So that
+// those can't use up every call, one that has found nothing in half of its time skips to the
+// bookmark.
 pub fn hand_over(
   edit state: State,
   limit: Size,
   quiet: Duration,
   now: Moment,
-  is_out_of_time: fn() -> Bool,
+  time_used: fn() -> Duration,
 ) -> List<Notice> {
-  claim identical(state, State { ..old state, inboxes: state.inboxes })
+  claim identical(state, State { ..old state, inboxes: state.inboxes, bookmark: state.bookmark })
   claim result.size <= limit
   claim if (old state).is_valid() {
     result.all_distinct(it => it.player) and every notice in result {
@@ -52,8 +59,10 @@ pub fn hand_over(
 
   claim keeps_other_alerts(old state, state, result)
 
-  var notices = List<Notice>()
-  for player in queue(state, quiet, now) {
+  revive(edit state, now)
+  bookmark = state.bookmark.take()
+  var notices = List<Notice>(), reached: Turn? = none
+  while notices.size < limit {
     invariant notices.size <= limit and keeps_other_alerts(old state, state, notices)
 
     // An alert covers every score so far, so its player can't have a second in this call.
@@ -63,18 +72,28 @@ pub fn hand_over(
       }
     }
 
-    if notices.size == limit or is_out_of_time() { break }
-
+    turn = next_in_line(state, reached, quiet, now) else break
     spec before = state
-    notice = collect(edit state, player, now) else continue
-    prove if (old state).is_valid() {
-      before.is_valid() and notice.move.is_true(old state, player)
-    } by {
-      prove before.is_valid()
-      notice.move.ignores_inboxes(before, old state, player)
+    if collect(edit state, turn.1, now) is some(notice) {
+      prove if (old state).is_valid() {
+        before.is_valid() and notice.move.is_true(old state, turn.1)
+      } by {
+        prove before.is_valid()
+        notice.move.ignores_inboxes(before, old state, turn.1)
+      }
+
+      notices.push(notice)
     }
 
-    notices.push(notice)
+    used = time_used()
+    if notices.is_empty() and used >= search_time / 2 and bookmark is some(it) and turn <= it {
+      reached = bookmark
+    } else if used < search_time {
+      reached = turn
+    } else {
+      if notices.is_empty() { state.bookmark = turn }
+      break
+    }
   }
 
   notices
@@ -87,19 +106,22 @@ spec fn keeps_other_alerts(before: State, after: State, notices: [Notice]) -> Bo
   }
 }
 
-// Returns the players who are due an alert if a story is waiting for them, in their turn. Their ids
-// are in the order in which they signed up.
-fn queue(state: State, quiet: Duration, now: Moment) -> List<Text> {
-  var unsearched = state.inboxes.all_by(it => it.unsearched)
-  if quiet > 0s { unsearched = unsearched.through(now - quiet) }
+// Puts back in line the inboxes that were found empty before the clock was set back.
+fn revive(edit state: State, now: Moment) {
+  claim identical(state, State { ..old state, inboxes: state.inboxes })
+  claim every player: Text { last_alert(state, player) == last_alert(old state, player) }
 
-  // There are only any of these if the clock has been set back.
-  revived = state.inboxes.all_by(it => it.empty).after(now)
-  (unsearched.to_list() + revived.to_list())
-    .filter(((_, inbox)) => quiet == 0s or inbox.alerted_at() <= now - quiet)
-    .map(((player, inbox)) => (inbox.alerted_at(), player))
-    .sorted()
-    .map(((_, player)) => player)
+  for player in state.inboxes.all_by(it => it.empty).after(now).keys() {
+    _ = state.inboxes.update(player, inbox => { inbox.found_empty_at = none })
+  }
+}
+
+// Returns the turn of the next player who is due an alert if a story is waiting for them.
+fn next_in_line(state: State, reached: Turn?, quiet: Duration, now: Moment) -> Turn? {
+  var line = state.inboxes.all_by(it => it.unsearched)
+  if reached is some(turn) { line = line.after(turn) }
+  if quiet > 0s { line = line.through(now - quiet) }
+  line.next()?.walk_key()
 }
 
 // Empties the player's inbox. Returns none if no story was waiting.

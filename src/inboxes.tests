@@ -101,21 +101,14 @@ test "a visit takes its player out of the queue, unless a score came while the f
   missed = each(0, 1)
   visits.record(edit world.state, "ann", world.state.next_number - missed)
   note_visit(edit world.state, "ann")
-  expect queue(world.state, 0s, world.now()).size == missed and world.waiting("ann").size == missed
+  expect next_in_line(world.state, none, 0s, world.now())?.1 == [none, some("ann")][missed]
+  expect world.waiting("ann").size == missed
 }
 
 test "a call that runs out of time hands over what it has, and the others stay due" {
   var world = after_a_pass()
   for step in [Step.score("bo", "2", 1), :score("ann", "2", 2)] { world.apply(0, step) }
-  for player in ["ann", "bo"] {
-    var searches = 0
-    notices = hand_over(edit world.state, 50, 0s, world.now(), () => {
-      searches += 1
-      searches > 1
-    })
-
-    expect notices.map(it => it.player) == [player]
-  }
+  for player in ["ann", "bo"] { expect world.call_in_haste(1) == [player] }
 }
 
 // Returns a world after a random season with no calls, and the players who are then due, in order.
@@ -136,7 +129,7 @@ fn World.call_in_haste(edit self, search_count: Int) -> List<Text> {
   var searches = 0
   notices = hand_over(edit @state, 50, 0s, @now(), () => {
     searches += 1
-    searches > search_count
+    (search_time + 1ms) * searches / search_count
   })
 
   notices.map(it => it.player)
@@ -166,13 +159,32 @@ test "no scores or strikes between calls keep a player from an alert that's due"
   expect alerted.sorted() == due
 }
 
+test "a player who has become due since a call passed her by still goes first" {
+  var world = World {}
+  for step in [
+    Step.befriend("ann", "bo"),
+    :befriend("cy", "di"),
+    :score("ann", "1", 1),
+    :score("cy", "1", 1),
+    :score("di", "1", 2),
+    :score("bo", "1", 999),
+    :strike(0),
+  ] {
+    world.apply(0, step)
+  }
+
+  expect world.call_in_haste(2).is_empty()
+  world.apply(0, :score("bo", "1", 2))
+  expect world.call_in_haste(2) == ["ann", "cy"]
+}
+
 test "the quiet time ends on the dot, and one of 0 holds nobody back if the clock is set back" {
   var world = after_a_pass()
   world.apply(0, :call(50, 0s))
   for step in [Step.score("ann", "2", 1), :score("bo", "2", 2)] { world.apply(0, step) }
   (delay, quiet, count) =
     each((4h - 1us, 4h, 0), (4h, 4h, 1), (0s, 0s, 1), (-1h, 0s, 1), (-1h, 1s, 0))
-  expect hand_over(edit world.state, 50, quiet, world.now() + delay, () => false).size == count
+  expect hand_over(edit world.state, 50, quiet, world.now() + delay, () => 0s).size == count
 }
 
 test "a score marks only the friends whom it overtakes" {

@@ -315,15 +315,15 @@ pub fn after_a_call(
   limit: Size,
   quiet: Duration,
   now: Moment,
-  is_out_of_time: fn() -> Bool,
+  time_used: fn() -> Duration,
 ) -> ProofOnly<Bool> fails nothing {
   proved require is_without(real, honest, gone)
   claim result
 
   if is_to_real {
-    _ = inboxes.hand_over(edit real, limit, quiet, now, is_out_of_time)
+    _ = inboxes.hand_over(edit real, limit, quiet, now, time_used)
   } else {
-    _ = inboxes.hand_over(edit honest, limit, quiet, now, is_out_of_time)
+    _ = inboxes.hand_over(edit honest, limit, quiet, now, time_used)
   }
 
   proof_only(is_without(real, honest, gone))

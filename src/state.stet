@@ -87,21 +87,25 @@ pub data Inbox {
 
 const before_any_clock = Moment.from_seconds(-500_000_000_000)
 
+// A place in the line for alerts: when the player last had one, and their id. Ids are in the order
+// in which players signed up.
+pub type Turn = (Moment, Text)
+
 // A player who has never had an alert has gone the longest without one.
-pub fn Inbox.alerted_at(self) -> Moment { @last_alert?.at else before_any_clock }
+fn Inbox.alerted_at(self) -> Moment { @last_alert?.at else before_any_clock }
 
 // Returns the number of the first score that arrived after the last alert.
 pub fn first_uncovered(inbox: Inbox?) -> Int { inbox?.last_alert?.next_number else 0 }
 
-// Those still to be searched are found by `alerted_at`, and the others by `found_empty_at`.
-pub data InboxIndexes { unsearched: store.Index<Moment>, empty: store.Index<Moment> }
+// Those still to be searched are found by their turn, and the others by `found_empty_at`.
+pub data InboxIndexes { unsearched: store.Index<Turn>, empty: store.Index<Moment> }
 
 pub InboxIndexes is store.Indexes<Text, Inbox> {
-  fn add_keys(edit self, _player: Text, inbox: Inbox) {
+  fn add_keys(edit self, player: Text, inbox: Inbox) {
     if inbox.search_from is none { return }
     match inbox.found_empty_at {
       some(at) => @empty.add(at)
-      none => @unsearched.add(inbox.alerted_at())
+      none => @unsearched.add((inbox.alerted_at(), player))
     }
   }
 }
@@ -125,6 +129,9 @@ pub type State {
 
   // The number of the first score that arrived once the server had alerts.
   pub alerts_from: Int? = none,
+
+  // How far the last call for alerts got, if it ran out of time before it found any.
+  pub bookmark: Turn? = none,
 }
 
 pub State is store.Tables
@@ -150,6 +157,7 @@ pub State is saved_state.Stored {
       visits: _,
       inboxes: _,
       alerts_from: _,
+      bookmark: _,
     } = after
 
     only_game_adds = scores.all_changes(before.scores, (_, old_score, score) => {

@@ -79,12 +79,12 @@ pub fn find_passes(state: State, owner: Str, first_number: Int, now: Moment) -> 
   circle = Circle(state, owner)
   var own_by_level = Map<Text, Contender?>(), passes = List<Move>()
   for member in circle.members[1..] {
-    for (level, friend) in member.on_levels_since(state, first_number) {
+    member.each_level_since(state, first_number, (level, friend) => {
       own = own_by_level.get_or_insert_by(level, () => circle.members[0].on_level(state, level))
-        else continue
-      pass = last_pass(own, friend, level) else continue
+        else return
+      pass = last_pass(own, friend, level) else return
       if pass.best.number >= first_number and pass.best.at >= now - lifetime { passes.push(pass) }
-    }
+    })
   }
 
   passes

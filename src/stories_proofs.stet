@@ -467,6 +467,7 @@ spec fn repeats_nothing(news: [News]) -> Bool {
 }
 
 pub proof fn Move.ignores_inboxes(self, one: State, other: State, owner: Text) {
-  require identical(one, State { ..other, inboxes: one.inboxes }), @is_true(one, owner)
+  require identical(one, State { ..other, inboxes: one.inboxes, bookmark: one.bookmark }),
+    @is_true(one, owner)
   claim @is_true(other, owner)
 }

@@ -38,7 +38,7 @@ pub fn World.apply(edit self, turn: Int, step: Step) {
       inboxes.note_visit(edit @state, player)
     }
     :call(limit, quiet) =>
-      @last_notices = inboxes.hand_over(edit @state, limit, quiet, now, () => false)
+      @last_notices = inboxes.hand_over(edit @state, limit, quiet, now, () => 0s)
     :pass_days(days) => @day += days
   }
 }
