@@ -1,6 +1,7 @@
 // Helpers for the scripts that run the built server. A script starts in an empty folder, with the
 // program's path in PROGRAM and its address in URL.
 
+import error
 import exec
 import json
 import settings
@@ -10,8 +11,8 @@ import web
 const game_token: Literal = "game-token-for-the-script"
 const moderator_token: Literal = "moderator-token-for-the-script"
 
-// Starts the server, and waits until it says that it's ready.
-pub fn start() -> exec.Child {
+// Starts the server, and waits until it says that it's ready. `memory` is its STET_MEMORY.
+pub fn start(memory: Setting = "8G") -> exec.Child {
   program = settings.program("PROGRAM") else panic("PROGRAM isn't set")
   options = exec.Start {
     output: :pipe,
@@ -19,6 +20,7 @@ pub fn start() -> exec.Child {
     settings: [
       exec.EnvVar { name: "GAME_TOKENS", value: "main:{game_token}" },
       exec.EnvVar { name: "MODERATOR_TOKENS", value: "mo:{moderator_token}" },
+      exec.EnvVar { name: "STET_MEMORY", value: memory },
     ],
   }
 
@@ -46,6 +48,13 @@ pub fn join(name: Str) -> web.Client {
 pub fn submit(by: web.Client, player: Str, level: Str, points: Int) -> Text {
   score = json.object().put("player", player).put("level", level).put("points", points).finish()
   by.post_json<Submitted>("/scores", score).id
+}
+
+// Zed scores 0 on this many more levels. Returns false if the server is too full for them all.
+pub fn fill(first_level: Int, count: Size) -> Bool {
+  tasks.each_index(count, 16, i => { _ = submit(game(), "zed", "z{first_level + i}", 0) })
+    catch error.Error { status: 507, .. } { return false }
+  true
 }
 
 // Signs up two players who are friends, and returns the first.
