@@ -6,9 +6,12 @@ import random
 import tasks
 import ./bests
 import ./friends
+import ./inboxes
 import ./ranking
+import ./selection
 import ./state { Score, State, Strike }
 import ./stories
+import ./worlds { World }
 
 const friend_count = 500
 const score_count = 3_000
@@ -88,6 +91,37 @@ test "finding the passes doesn't go through the bests from before a friendship" 
   expect tasks.isolated(limits, () => {
     stories.find_passes(state, "newcomer", 0, Moment.epoch()).is_empty()
   })
+}
+
+// Ann and 50 friends take turns on 200 levels, and each score is the highest yet.
+fn state_after_rounds(ann_goes_at: Int, round_count: Int) -> State {
+  var world = World {}, players = List.filled_by(50, i => "p{i}")
+  for friend in players { world.apply(0, :befriend("ann", friend)) }
+  players.insert(ann_goes_at, "ann")
+  for turn in 0..round_count * 200 {
+    for player in players {
+      world.apply(0, :score(player, "{turn % 200}", world.state.next_number))
+    }
+  }
+
+  world.state
+}
+
+// A server that's nearly full lets a request have only a 64th of its memory.
+test "a feed or an alert takes little memory, however many stories and comebacks there are" {
+  set_time_limit(2m)
+  ann_goes_at = each(0, 25, 50)
+  state = state_after_rounds(ann_goes_at, each(1, 2))
+  limits = tasks.Limits { memory: 600_000 }
+  story_count = tasks.isolated(limits, () => {
+    selection.choose(stories.find(state, "ann", Moment.epoch()), "ann", 0).size
+  })
+
+  pass_count =
+    tasks.isolated(limits, () => { stories.find_passes(state, "ann", 0, Moment.epoch()).size })
+
+  expect story_count == 10
+  expect pass_count == (50 - ann_goes_at) * 200
 }
 
 // Ann sets a best, her friends pass it, and then she makes many tries that don't.
