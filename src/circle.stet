@@ -5,6 +5,9 @@ part circle_spec, never_sent/circle
 import ./bests
 import ./state { Best, ScoreKey, State }
 
+// Listing more keys than this could take more memory than a nearly full server allows a request.
+const max_listed_keys = 5_000
+
 // `first_number` is the number of the first score that arrived with this player in the circle.
 pub data Member { player: Text, first_number: Int }
 
@@ -47,6 +50,9 @@ fn Member.add_levels_improved(self, state: State, since: Moment, edit levels: Se
     levels.has(level) == ((old levels).has(level) or has_improved(state, @player, level, since))
   }
 
+  count = state.bests.all_by(it => it.recent).from((@player, since)).under(@player).count()
+  if count > max_listed_keys { return @walk_for_levels_improved(state, since, edit levels) }
+
   // With `under` before `from`, the prover can't tell that the walk misses no row.
   keys = state.bests.all_by(it => it.recent).from((@player, since)).under(@player).keys()
   prove every key in keys {
@@ -69,6 +75,32 @@ fn Member.add_levels_improved(self, state: State, since: Moment, edit levels: Se
     }
 
     levels.add(key.1)
+  }
+}
+
+// Like `add_levels_improved`, but goes through all of the member's bests, and keeps none in memory.
+fn Member.walk_for_levels_improved(self, state: State, since: Moment, edit levels: Set<Text>) {
+  claim every level: Text {
+    levels.has(level) == ((old levels).has(level) or has_improved(state, @player, level, since))
+  }
+
+  for row in state.bests.all().under(@player) {
+    invariant every level: Text {
+      if levels.has(level) {
+        (old levels).has(level) or has_improved(state, @player, level, since)
+      } else {
+        not (old levels).has(level)
+      }
+    }
+
+    invariant every key: ScoreKey {
+      if key.0 == @player and state.bests.row(key) is some(best) and best.at >= since {
+        levels.has(key.1) or _rest.rows_left().has(key)
+      }
+    }
+
+    prove row.key() == (@player, row.key().1, row.key().2)
+    if row.value().at >= since { levels.add(row.key().1) }
   }
 }
 

@@ -16,8 +16,8 @@ import ./visits
 import ./wording { StoryReply }
 
 pub fn add_routes(edit router: http.Router<Text>) {
-  // All of a circle's stories are held until ten are chosen, at about a kilobyte each.
-  router.with(http.Options { memory: 2 << 30 }, group => {
+  // Without a `time_limit`, a read gets only 250 ms of CPU time once memory is 70% full.
+  router.with(http.Options { time_limit: 30s, memory: 2 << 30 }, group => {
     group.read("GET /feed", show_feed)
     group.write("POST /feed/open", open_feed)
   })
@@ -45,9 +45,9 @@ fn open_feed(player: Player, request: Request) -> Response {
 }
 
 pub fn reply_to(reader: Str, state: State, names: Members, now: Moment) -> FeedReply {
-  spec found = stories.find(state, reader, now)
   spec since = now - 24h * 14
   spec unseen = state.visits.row(reader) else 0
+  spec found = stories.find(state, reader, unseen, now)
   claim result.stories.size == min(found.size, 10)
 
   // All that a feed tells of a score happened, in the last two weeks and in the reader's own
@@ -72,7 +72,7 @@ pub fn reply_to(reader: Str, state: State, names: Members, now: Moment) -> FeedR
   }
 
   first_unseen = visits.first_unseen(state, reader)
-  chosen = selection.choose(stories.find(state, reader, now), reader, first_unseen)
+  chosen = selection.choose(stories.find(state, reader, first_unseen, now), reader, first_unseen)
   FeedReply { stories: tell_all(chosen, reader, names, first_unseen) }
 }
 

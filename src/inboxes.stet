@@ -12,6 +12,9 @@ import ./visits
 // How long a call goes on searching. The game's scores wait for it meanwhile.
 const search_time = 800ms
 
+// How many of a player's waiting stories a search holds in memory at once.
+const max_held = 100
+
 // An alert to hand over. `more` counts the player's other stories that were waiting.
 pub data Notice { player: Text, move: Move, more: Int }
 
@@ -136,15 +139,25 @@ fn collect(edit state: State, player: Str, now: Moment) -> Notice? {
     none => last_alert(state, player) == last_alert(old state, player)
   }
 
-  waiting = waiting_for(state, player, now)
-  first = selection.weightiest(waiting, player) else {
+  var shortlist = List<Move>(), count = 0
+  each_waiting(state, player, now, move => {
+    invariant every it in shortlist { it.best.number >= first_alertable(state, player) }
+
+    count += 1
+    shortlist.push(move)
+    if shortlist.size == max_held and selection.weightiest(shortlist, player) is some(kept) {
+      shortlist = [kept]
+    }
+  })
+
+  first = selection.weightiest(shortlist, player) else {
     _ = state.inboxes.update(player, inbox => { inbox.found_empty_at = now })
     return none
   }
 
   move = stories.in_full(first, state, player, now)
   state.inboxes.put(player, Inbox { last_alert: Alert { at: now, next_number: state.next_number } })
-  Notice { player, move, more: waiting.size - 1 }
+  Notice { player, move, more: count - 1 }
 }
 
 // Returns the number of the first score that the player may be alerted to.
@@ -154,9 +167,9 @@ fn first_alertable(state: State, player: Str) -> Int {
   max(visits.first_unseen(state, player), max(after_alert, after_upgrade))
 }
 
-fn waiting_for(state: State, player: Str, now: Moment) -> List<Move> {
-  from = state.inboxes.get(player)?.search_from else return []
-  stories.find_passes(state, player, max(from, first_alertable(state, player)), now)
+fn each_waiting(state: State, player: Str, now: Moment, visit: fn(take Move)) {
+  from = state.inboxes.get(player)?.search_from else return
+  stories.each_pass(state, player, max(from, first_alertable(state, player)), now, visit)
 }
 
 // Marks the friends whom the next score overtakes. Call it just before `bests.add_score`.

@@ -8,9 +8,12 @@ const players: [Str] = ["ann", "bo", "cy", "di"]
 const crowd: [Str] = ["ann", "bo", "cy", "di", "ed", "flo", "gus", "hal"]
 
 fn World.waiting(self, player: Str) -> List<Text> {
-  waiting_for(@state, player, @now())
-    .map(it => "{it.player} {it.best.points} on {it.level}")
-    .sorted()
+  var found = List<Text>()
+  each_waiting(@state, player, @now(), it => {
+    found.push("{it.player} {it.best.points} on {it.level}")
+  })
+
+  found.sorted()
 }
 
 fn season(seed: u64) -> List<Step> { seasons.draw(seed, players, ["1", "10"], 100) }
@@ -176,6 +179,20 @@ test "a player who has become due since a call passed her by still goes first" {
   expect world.call_in_haste(2).is_empty()
   world.apply(0, :score("bo", "1", 2))
   expect world.call_in_haste(2) == ["ann", "cy"]
+}
+
+test "an alert has the weightiest story, wherever it is among more than a search holds" {
+  var world = World {}
+  world.apply(0, :befriend("ann", "bo"))
+  last = each(0, max_held - 1, max_held, max_held * 2)
+  for level in List.filled_by(max_held * 2 + 1, i => i).sorted_by(it => it == last) {
+    world.apply(0, :score("ann", level.zero_pad(4), 1))
+    world.apply(0, :score("bo", level.zero_pad(4), 2))
+  }
+
+  world.apply(0, :call(50, 0s))
+  expect world.last_notices.map(it => (it.move.level, it.more))
+    == [(last.zero_pad(4), max_held * 2)]
 }
 
 test "the quiet time ends on the dot, and one of 0 holds nobody back if the clock is set back" {

@@ -34,7 +34,7 @@ fn in_order(stories: [Told], reader: Str) -> List<Told> {
   top + below
 }
 
-fn chosen(model: Model, stories: [Told], reader: Str) -> List<Told> {
+pub fn chosen(model: Model, stories: [Told], reader: Str) -> List<Told> {
   new = in_order(stories.filter(it => model.is_new(reader, it)), reader)
   seen = in_order(stories.filter(it => not model.is_new(reader, it)), reader)
   copy (new + seen).first_items(10)

@@ -4,7 +4,7 @@ part never_sent/selection
 
 import ./stories { Move, Story, topic_of }
 
-const max_stories = 10
+pub const max_stories = 10
 
 // More stories about one player than this, or more rivalries, only fill the room that's left.
 const fair_share = 3
@@ -59,6 +59,9 @@ pub fn choose(found: [Story], reader: Str, first_unseen: Int) -> List<Story> {
       result.has(story) or every it in result { it.is_new(first_unseen) }
     }
   }
+
+  claim result.count(it => it.is_new(first_unseen))
+    == min(found.count(it => it.is_new(first_unseen)), 10)
 
   var chosen = new_first(found, reader, first_unseen)
   chosen.truncate(max_stories)

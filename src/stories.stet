@@ -13,6 +13,7 @@ import ./circle { Circle, Contender, are_seats, are_stored, has_improved, joined
 import ./lead { Takeover }
 import ./overtaking { Overtaking, are_friends_at, overtakes }
 import ./ranking { Standing }
+import ./selection
 import ./state { Best, ScoreKey, State }
 
 // How long a story stays in a feed, and how far back a rivalry looks.
@@ -52,42 +53,38 @@ pub fn Story.latest(self) -> Best {
 
 pub fn Story.is_new(self, first_unseen: Int) -> Bool { @latest().number >= first_unseen }
 
-pub fn find(state: State, owner: Str, now: Moment) -> List<Story> {
+// Returns the stories that the owner's feed is chosen from. If there are many, it leaves out most
+// of those that won't be chosen.
+pub fn find(state: State, owner: Str, first_unseen: Int, now: Moment) -> List<Story> {
   claim if state.is_valid() { are_true(result, state, owner, now - 24h * 14) }
-  claim if state.is_valid() { miss_no_news(result, state, owner, now - 24h * 14) }
+  claim if state.is_valid() {
+    miss_no_news(result, state, owner, first_unseen, now - 24h * 14)
+  }
+
   claim if state.is_valid() { result.all_distinct(story => topic_of(story)) }
 
-  (circle, since) = (Circle(state, owner), now - lifetime)
-  news = read_all_news(state, circle, since)
-  prove if state.is_valid() {
-    circle.members.all_distinct(it => it.player) and repeats_nothing(news)
-  }
-
-  found = stories_in(circle, news)
-  prove if state.is_valid() { miss_no_news(found, state, owner, since) } by {
-    levels_have_all_news(state, circle, since, circle.levels_improved(state, since), news, found)
-  }
-
-  found
+  circle = Circle(state, owner)
+  prove if state.is_valid() { circle.members.all_distinct(it => it.player) }
+  stories_in(circle, read_all_news(state, circle, first_unseen, now - lifetime))
 }
 
-// Returns those of `find`'s stories in which a friend overtakes the owner, with a score of this
-// number or a later one. They're much quicker to find, since they don't say who took the lead.
-pub fn find_passes(state: State, owner: Str, first_number: Int, now: Moment) -> List<Move> {
-  claim every pass in result { first_number <= pass.best.number }
+// How many of the owner's levels `each_pass` remembers from one friend to the next.
+const max_cached_levels = 5_000
 
+// Visits each story in which a friend overtakes the owner, with a score of this number or a later
+// one. They're much quicker to find than a feed's, since they don't say who took the lead.
+pub fn each_pass(state: State, owner: Str, first_number: Int, now: Moment, visit: fn(take Move)) {
   circle = Circle(state, owner)
-  var own_by_level = Map<Text, Contender?>(), passes = List<Move>()
+  var own_by_level = Map<Text, Contender?>()
   for member in circle.members[1..] {
     member.each_level_since(state, first_number, (level, friend) => {
+      if own_by_level.size > max_cached_levels { own_by_level.clear() }
       own = own_by_level.get_or_insert_by(level, () => circle.members[0].on_level(state, level))
         else return
       pass = last_pass(own, friend, level) else return
-      if pass.best.number >= first_number and pass.best.at >= now - lifetime { passes.push(pass) }
+      if pass.best.number >= first_number and pass.best.at >= now - lifetime { visit(pass) }
     })
   }
-
-  passes
 }
 
 // Returns the last overtaking between the two, if it was the friend's.
@@ -107,7 +104,7 @@ fn last_pass(own: Contender, friend: Contender, level: Str) -> Move? {
   Move { player: friend.player, level, best: last.best, passed: [passed] }
 }
 
-// Returns the story that the owner's feed has for one of `find_passes`'s.
+// Returns the story that the owner's feed has for one of `each_pass`'s.
 pub fn in_full(pass: Move, state: State, owner: Str, now: Moment) -> Move {
   claim result.best.number == pass.best.number and result.passes(owner)
   claim if state.is_valid() {
@@ -121,54 +118,72 @@ pub fn in_full(pass: Move, state: State, owner: Str, now: Moment) -> Move {
     else panic("every pass is a story")
 }
 
-fn read_all_news(state: State, circle: Circle, since: Moment) -> List<News> {
-  spec improved = circle.levels_improved(state, since)
-  spec seats_at = circle.seats_by_level(state, improved)
-  claim result.size == improved.size
-  claim every i, level in improved {
-    seats_at.get(level) is some(seats)
-      and read_news(state, circle, seats, level, since) returns _
-      and result[i] == read_news(state, circle, seats, level, since)
+// All that a feed needs from the levels that have been read so far. It's kept short, since a server
+// that's nearly full lets a request have little memory.
+data Shortlist { stories: List<Story> = [], duels: List<Duel> = [] }
+
+fn read_all_news(state: State, circle: Circle, first_unseen: Int, since: Moment) -> Shortlist {
+  spec is_sound = state.is_valid() and circle.is_stored_in(state)
+  spec reading = reading_of(state, circle, first_unseen, since)
+  spec count = reading.levels.size
+  claim if is_sound { reading.is_covered_by(result.stories, count) }
+  claim if is_sound {
+    miss_no_news(result.stories, state, circle.owner, first_unseen, since)
   }
+
+  claim circle.levels_improved(state, since) returns _
+  claim reading.gets_through(count) and result == reading.shortlist_after(count)
 
   levels = circle.levels_improved(state, since)
   by_level = circle.seats_by_level(state, levels)
-  levels.map(level => {
+  var shortlist = Shortlist {}
+  for done, level in levels {
+    invariant if is_sound { reading.is_covered_by(shortlist.stories, done) }
+    invariant reading.gets_through(done) and shortlist == reading.shortlist_after(done)
+
     seats = by_level.get(level) else panic("every level has its seats")
-    read_news(state, circle, seats, level, since)
-  })
-}
-
-fn stories_in(circle: Circle, news: [News]) -> List<Story> {
-  claim every it in news {
-    every move in it.moves { result.has(:move(move)) }
-  }
-
-  claim every story in result {
-    if story is :move(move) {
-      any it in news { it.moves.has(move) }
+    news = read_news(state, circle, seats, level, since)
+    spec before = shortlist.stories
+    shortlist = shortlist.with_news(news, circle, first_unseen)
+    proof if is_sound {
+      one_more_level_is_covered(reading, done, before, news, shortlist.stories)
     }
   }
 
-  claim if circle.members.all_distinct(it => it.player) and repeats_nothing(news) {
-    result.all_distinct(it => topic_of(it))
-  } by {
-    distinct_pieces(news, it => it.stories(), it => topic_of(it))
-  }
-
-  claim duels_in(news) returns _ and rivalries_in(circle, duels_in(news)) returns _
-  claim result
-    == rivalries_in(circle, duels_in(news)).map(duel => Story.rivalry(duel))
-      + news.flat_map(it => it.stories())
-
-  rivalries = rivalries_in(circle, duels_in(news))
-  rivalries.map(duel => Story.rivalry(duel)) + news.flat_map(it => it.stories())
+  proof if is_sound { levels_have_all_news(reading, shortlist.stories) }
+  shortlist
 }
 
-fn duels_in(news: [News]) -> List<Duel> {
-  claim result == news.flat_map(it => it.duels())
+// A story that isn't chosen from some of the stories wouldn't be chosen from them all.
+fn Shortlist.with_news(take self, news: News, circle: Circle, first_unseen: Int) -> Shortlist {
+  claim is_shortlist_of(result.stories, old @stories + news.stories(), first_unseen)
+  claim (old self).has_room_for(news)
 
-  news.flat_map(it => it.duels())
+  var stories = take @stories, duels = take @duels
+  stories.append(news.stories())
+  if stories.size > 2 * selection.max_stories {
+    stories = selection.choose(stories, circle.owner, first_unseen)
+  }
+
+  duels.append(news.duels())
+  if duels.size > 2 * circle.members.size { duels = totals_in(circle, duels) }
+  Shortlist { stories, duels }
+}
+
+fn stories_in(circle: Circle, shortlist: Shortlist) -> List<Story> {
+  claim if circle.members.all_distinct(it => it.player)
+      and shortlist.stories.all_distinct(it => topic_of(it))
+      and (every it in shortlist.stories { it is :move(_) }) {
+    result.all_distinct(it => topic_of(it))
+  }
+
+  spec totals = totals_in(circle, shortlist.duels)
+  claim totals_in(circle, shortlist.duels) returns _
+  claim result
+    == totals.filter(it => it.is_rivalry()).map(duel => Story.rivalry(duel)) + shortlist.stories
+
+  rivalries = totals_in(circle, shortlist.duels).filter(it => it.is_rivalry())
+  rivalries.map(duel => Story.rivalry(duel)) + shortlist.stories
 }
 
 // What has happened lately on one level.
@@ -323,45 +338,43 @@ fn Board.move_with(self, player: Str, best: Best) -> Move? {
   Move { player, level: @level, best, passed, took_lead_from }
 }
 
-// `duels` has one for each friend and level that counts.
-fn rivalries_in(circle: Circle, duels: [Duel]) -> List<Duel> {
+// Returns one duel for each friend who has any.
+fn totals_in(circle: Circle, duels: [Duel]) -> List<Duel> {
   claim if circle.members.all_distinct(it => it.player) { result.all_distinct(it => it.friend) }
-  claim every member in circle.members { rivalry_over(duels_of(member.player, duels)) returns _ }
-  claim result == circle.members.filter_map(it => rivalry_over(duels_of(it.player, duels)))
+  claim every member in circle.members { total_of(duels_of(member.player, duels)) returns _ }
+  claim result == circle.members.filter_map(it => total_of(duels_of(it.player, duels)))
 
   by_friend = duels.group_by(it => it.friend)
-  found = circle.members.filter_map(member => rivalry_with(member.player, by_friend))
+  found = circle.members.filter_map(member => total_with(member.player, by_friend))
   prove every it in circle.members {
-    rivalry_with(it.player, by_friend) == rivalry_over(duels_of(it.player, duels))
+    total_with(it.player, by_friend) == total_of(duels_of(it.player, duels))
   }
 
   proof alike.after_filter_map(
     circle.members,
-    it => rivalry_with(it.player, by_friend),
+    it => total_with(it.player, by_friend),
     circle.members,
-    it => rivalry_over(duels_of(it.player, duels)),
+    it => total_of(duels_of(it.player, duels)),
     (a, b) => a == b,
   )
   prove every it in circle.members {
-    if rivalry_with(it.player, by_friend) is some(duel) { duel.friend == it.player }
+    if total_with(it.player, by_friend) is some(duel) { duel.friend == it.player }
   }
 
   found
 }
 
-fn rivalry_with(friend: Str, by_friend: Map<Text, List<Duel>>) -> Duel? {
-  rivalry_over(try by_friend.get(friend))
+fn total_with(friend: Str, by_friend: Map<Text, List<Duel>>) -> Duel? {
+  total_of(try by_friend.get(friend))
 }
 
-// Adds up one friend's duels, and returns none unless that makes a rivalry.
-fn rivalry_over(duels: [Duel]) -> Duel? {
+// Adds up one friend's duels.
+fn total_of(duels: [Duel]) -> Duel? {
   last = try duels.max_by(it => it.latest.number)
-  total = Duel {
+  Duel {
     ..last,
     won: duels.sum(it => it.won),
     lost: duels.sum(it => it.lost),
     comebacks: duels.sum(it => it.comebacks),
   }
-
-  if total.is_rivalry() { total } else { none }
 }

@@ -2,9 +2,9 @@
 
 import random
 import ./model { Model, Sent, Told }
+import ./model_replies
 import ./ranking { Ranking }
 import ./seasons { Step }
-import ./selection
 import ./visits
 import ./worlds { World }
 
@@ -52,7 +52,7 @@ test "stories and rankings agree with a plain replay of the scores that stand" (
     model.apply(turn, step, world.now())
 
     owner = players[turn % 4]
-    facts = find(world.state, owner, world.now()).flat_map(story => facts_in(story))
+    facts = find(world.state, owner, 0, world.now()).flat_map(story => facts_in(story))
     told = model.stories(owner, players, world.now())
     expect facts.sorted() == told.flat_map(story => facts_in_model(story)).sorted()
     for level in levels {
@@ -76,8 +76,31 @@ test "nobody has moved in my ranking just after I play" (seed: u64) {
 
 fn World.feed(self, owner: Str) -> List<List<Text>> {
   first_unseen = visits.first_unseen(@state, owner)
-  selection.choose(find(@state, owner, @now()), owner, first_unseen)
+  selection.choose(find(@state, owner, first_unseen, @now()), owner, first_unseen)
     .map(story => facts_in(story) + ["is new: {story.is_new(first_unseen)}"])
+}
+
+test "a feed of many levels has the ten stories that the model chooses from them all" (seed: u64) {
+  set_time_limit(2m)
+  var world = World {}, model = Model(), rng = random.new(seed)
+  var steps = List.filled_by(150, turn => {
+    Step.score(players[rng.below(players.size)], "{rng.below(15)}", turn / 20 + rng.below(5))
+  })
+
+  steps.insert(rng.below(steps.size), :visit("ann"))
+  for _ in 0..3 {
+    steps.insert(rng.below(steps.size), :pass_days(rng.below(4)))
+  }
+
+  for turn, step in players[1..].map(it => Step.befriend("ann", it)) + steps {
+    world.apply(turn, step)
+    model.apply(turn, step, world.now())
+  }
+
+  told = model.stories("ann", players, world.now())
+  expect told.size > 2 * selection.max_stories
+  expect world.feed("ann") == model_replies.chosen(model, told, "ann")
+    .map(story => facts_in_model(story) + ["is new: {model.is_new("ann", story)}"])
 }
 
 test "every feed is the same, in the same order, as if the struck scores were never sent" (
@@ -99,7 +122,7 @@ test "the passes since any score are just those that the feed could tell" (seed:
     world.apply(turn, step)
 
     (owner, first_number) = (players[turn % 4], rng.below(world.state.next_number + 1))
-    expected = find(world.state, owner, world.now())
+    expected = find(world.state, owner, 0, world.now())
       .filter_map(story => {
         :move(move) = story else return none
         is_pass = move.player != owner and not move.passed.is_empty()
@@ -107,15 +130,16 @@ test "the passes since any score are just those that the feed could tell" (seed:
       })
       .sorted_by(it => it.best.number)
 
-    passes =
-      find_passes(world.state, owner, first_number, world.now()).sorted_by(it => it.best.number)
+    var passes = List<Move>()
+    each_pass(world.state, owner, first_number, world.now(), pass => passes.push(pass))
+    passes.sort_by(it => it.best.number)
     expect passes == expected.map(it => Move { ..it, took_lead_from: none })
     expect passes.map(it => in_full(it, world.state, owner, world.now())) == expected
   }
 }
 
 fn World.rivalries(self, owner: Str) -> List<Story> {
-  find(@state, owner, @now()).filter(story => story is :rivalry(_))
+  find(@state, owner, 0, @now()).filter(story => story is :rivalry(_))
 }
 
 // Nobody can trade places on a level that each player has only tried once.

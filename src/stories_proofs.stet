@@ -382,40 +382,111 @@ proof fn news_is_right(state: State, contenders: [Contender], board: Board, news
   }
 }
 
-proof fn levels_have_all_news(
+// All that `read_all_news` works from.
+data Reading {
   state: State,
   circle: Circle,
+  first_unseen: Int,
   since: Moment,
-  levels: [Text],
-  news: [News],
-  found: [Story],
+  levels: List<Text>,
+  by_level: Map<Text, List<Int>>,
+}
+
+spec fn reading_of(state: State, circle: Circle, first_unseen: Int, since: Moment) -> Reading {
+  levels = circle.levels_improved(state, since)
+  by_level = circle.seats_by_level(state, levels)
+  Reading { state, circle, first_unseen, since, levels, by_level }
+}
+
+// Whether these stories are true, repeat nothing, and do for the first `count` levels.
+spec fn Reading.is_covered_by(self, found: [Story], count: Int) -> Bool {
+  0 <= count <= @levels.size
+    and are_true(found, @state, @circle.owner, @since)
+    and found.all_distinct(it => topic_of(it))
+    and (every story in found {
+      story is :move(move) and any i in 0..count { @levels[i] == move.level }
+    })
+    and every key: ScoreKey {
+      every other: Text {
+        every points: Int {
+          if is_news(@state, @circle.owner, key, other, points, @since)
+              and (any i in 0..count { @levels[i] == key.1 }) {
+            account_for(found, @first_unseen, key, other, points)
+          }
+        }
+      }
+    }
+}
+
+// Whether `kept` is all of the stories, or else enough for a feed, and has the new ones first.
+spec fn is_shortlist_of(kept: [Story], found: [Story], first_unseen: Int) -> Bool {
+  (every story in kept { found.has(story) })
+    and (if found.all_distinct(it => topic_of(it)) { kept.all_distinct(it => topic_of(it)) })
+    and (kept == found or kept.size >= 10)
+    and (kept.count(it => it.is_new(first_unseen)) >= 10
+      or (found.count(it => it.is_new(first_unseen)) < 10 and every story in found {
+        if story.is_new(first_unseen) { kept.has(story) }
+      }))
+}
+
+proof fn one_more_level_is_covered(
+  reading: Reading,
+  count: Int,
+  before: [Story],
+  news: News,
+  kept: [Story],
 ) {
-  require state.is_valid(), circle.is_stored_in(state)
-  require every level: Text {
-    levels.has(level)
-      == any member in circle.members { has_improved(state, member.player, level, since) }
-  }
+  require reading.is_covered_by(before, count), count < reading.levels.size
+  require reading.levels.strictly_sorted((one, other) => one < other)
+  require news.is_right(reading.state, reading.circle.owner, reading.levels[count], reading.since)
+  require are_on_level(news.moves, reading.levels[count])
+  require is_shortlist_of(kept, before + news.stories(), reading.first_unseen)
+  claim reading.is_covered_by(kept, count + 1)
 
-  require news.size == levels.size,
-    every i in 0..news.size { news[i].is_right(state, circle.owner, levels[i], since) }
-  require every it in news {
-    every move in it.moves { found.has(:move(move)) }
-  }
-
-  claim miss_no_news(found, state, circle.owner, since)
-
+  Reading { state, circle, first_unseen, since, levels, .. } = reading
+  found = before + news.stories()
+  prove found.all_distinct(it => topic_of(it))
+  prove are_true(found, state, circle.owner, since)
+  prove every move in news.moves { found.has(:move(move)) }
   prove every key: ScoreKey {
     every other: Text {
       every points: Int {
-        if is_news(state, circle.owner, key, other, points, since) {
-          any story in found { story is :move(move) and move.tells(key, other, points) }
+        if is_news(state, circle.owner, key, other, points, since)
+            and (any i in 0..count + 1 { levels[i] == key.1 }) {
+          account_for(kept, first_unseen, key, other, points)
         }
       }
     }
   } by {
-    prove any it in news {
-      any move in it.moves { move.tells(key, other, points) }
+    prove account_for(found, first_unseen, key, other, points)
+  }
+}
+
+proof fn levels_have_all_news(reading: Reading, found: [Story]) {
+  spec state = reading.state
+  spec circle = reading.circle
+
+  require state.is_valid(), circle.is_stored_in(state)
+  require every level: Text {
+    reading.levels.has(level)
+      == any member in circle.members { has_improved(state, member.player, level, reading.since) }
+  }
+
+  require reading.is_covered_by(found, reading.levels.size)
+
+  claim miss_no_news(found, state, circle.owner, reading.first_unseen, reading.since)
+
+  prove every key: ScoreKey {
+    every other: Text {
+      every points: Int {
+        if is_news(state, circle.owner, key, other, points, reading.since) {
+          reading.levels.has(key.1)
+        }
+      }
     }
+  } by {
+    overtaking_is_a_best(state, key, other, points)
+    prove has_improved(state, key.0, key.1, reading.since)
   }
 }
 
@@ -450,20 +521,6 @@ proof fn distinct_pieces<T: Exact, U: Exact, K: Exact>(
 spec fn are_on_level(moves: [Move], level: Text) -> Bool {
   moves.all_distinct(it => (it.player, it.best.number))
     and every move in moves { move.level == level }
-}
-
-// Whether the news is of different levels, and has no score twice.
-spec fn repeats_nothing(news: [News]) -> Bool {
-  (every it in news {
-    it.moves.all_distinct(move => (move.player, move.best.number))
-  })
-    and every j in 0..news.size {
-      every i in 0..j {
-        every a in news[i].moves {
-          every b in news[j].moves { a.level != b.level }
-        }
-      }
-    }
 }
 
 pub proof fn Move.ignores_inboxes(self, one: State, other: State, owner: Text) {

@@ -110,12 +110,32 @@ pub spec fn Move.tells(self, key: ScoreKey, other: Text, points: Int) -> Bool {
     and any it in @passed { it.player == other and it.points == points }
 }
 
-pub spec fn miss_no_news(found: [Story], state: State, owner: Text, since: Moment) -> Bool {
+// Whether one of the stories tells of this overtaking, or there are enough to fill a feed without
+// it. If it's new, those have to be new too.
+pub spec fn account_for(
+  found: [Story],
+  first_unseen: Int,
+  key: ScoreKey,
+  other: Text,
+  points: Int,
+) -> Bool {
+  (any story in found { story is :move(move) and move.tells(key, other, points) })
+    or found.count(it => it.is_new(first_unseen)) >= 10
+    or (found.size >= 10 and key.2 < first_unseen)
+}
+
+pub spec fn miss_no_news(
+  found: [Story],
+  state: State,
+  owner: Text,
+  first_unseen: Int,
+  since: Moment,
+) -> Bool {
   every key: ScoreKey {
     every other: Text {
       every points: Int {
         if is_news(state, owner, key, other, points, since) {
-          any story in found { story is :move(move) and move.tells(key, other, points) }
+          account_for(found, first_unseen, key, other, points)
         }
       }
     }

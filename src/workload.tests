@@ -6,7 +6,6 @@ import random
 import tasks
 import ./bests
 import ./friends
-import ./inboxes
 import ./ranking
 import ./selection
 import ./state { Score, State, Strike }
@@ -60,11 +59,17 @@ test "no way of spreading a circle's bests makes its stories slow to find" {
   state = state_with(each(Players.all), each(Levels.all))
   limits = tasks.Limits { cpu: :total(8us * state.bests.size()) }
   is_quick = tasks.isolated(limits, () => {
-    _ = stories.find(state, "ann", Moment.epoch())
+    _ = stories.find(state, "ann", 0, Moment.epoch())
     true
   })
 
   expect is_quick
+}
+
+fn count_passes(state: State, owner: Str) -> Int {
+  var count = 0
+  stories.each_pass(state, owner, 0, Moment.epoch(), _ => { count += 1 })
+  count
 }
 
 test "no way of spreading a circle's bests makes the passes slow to find" {
@@ -72,7 +77,7 @@ test "no way of spreading a circle's bests makes the passes slow to find" {
   state = state_with(each(Players.all), each(Levels.all))
   limits = tasks.Limits { cpu: :total(8us * state.bests.size()) }
   is_quick = tasks.isolated(limits, () => {
-    _ = stories.find_passes(state, "ann", 0, Moment.epoch())
+    _ = count_passes(state, "ann")
     true
   })
 
@@ -88,9 +93,7 @@ test "finding the passes doesn't go through the bests from before a friendship" 
   }
 
   limits = tasks.Limits { cpu: :total(100us) }
-  expect tasks.isolated(limits, () => {
-    stories.find_passes(state, "newcomer", 0, Moment.epoch()).is_empty()
-  })
+  expect tasks.isolated(limits, () => count_passes(state, "newcomer")) == 0
 }
 
 // Ann and 50 friends take turns on 200 levels, and each score is the highest yet.
@@ -114,14 +117,23 @@ test "a feed or an alert takes little memory, however many stories and comebacks
   state = state_after_rounds(ann_goes_at, each(1, 2))
   limits = tasks.Limits { memory: 600_000 }
   story_count = tasks.isolated(limits, () => {
-    selection.choose(stories.find(state, "ann", Moment.epoch()), "ann", 0).size
+    selection.choose(stories.find(state, "ann", 0, Moment.epoch()), "ann", 0).size
   })
 
-  pass_count =
-    tasks.isolated(limits, () => { stories.find_passes(state, "ann", 0, Moment.epoch()).size })
+  pass_count = tasks.isolated(limits, () => { count_passes(state, "ann") })
 
   expect story_count == 10
   expect pass_count == (50 - ann_goes_at) * 200
+}
+
+test "a feed takes little more memory than the bests of one friend's long run" {
+  var world = World {}
+  world.apply(0, :befriend("ann", "bo"))
+  world.apply(0, :score("ann", "1", 5))
+  for points in 0..try_count { world.apply(0, :score("bo", "1", points)) }
+
+  limits = tasks.Limits { memory: 64 * try_count }
+  expect tasks.isolated(limits, () => stories.find(world.state, "ann", 0, world.now()).size) == 1
 }
 
 // Ann sets a best, her friends pass it, and then she makes many tries that don't.

@@ -52,8 +52,12 @@ pub fn submit(by: web.Client, player: Str, level: Str, points: Int) -> Text {
 
 // Zed scores 0 on this many more levels. Returns false if the server is too full for them all.
 pub fn fill(first_level: Int, count: Size) -> Bool {
-  tasks.each_index(count, 16, i => { _ = submit(game(), "zed", "z{first_level + i}", 0) })
-    catch error.Error { status: 507, .. } { return false }
+  tasks.each_index(count, 16, i => {
+    _ = submit(game(), "zed", "z{first_level + i}", 0)
+  }) catch error.Error { status: 507, .. } {
+    return false
+  }
+
   true
 }
 

@@ -18,9 +18,10 @@ pub proof fn replies_agree(
     reply_to(reader, honest, names, now) returns _
   claim reply_to(reader, real, names, now) == reply_to(reader, honest, names, now)
 
-  stories.stories_agree(reader, real, honest, gone, now)
-  (found, found2) = (stories.find(real, reader, now), stories.find(honest, reader, now))
   (unseen, unseen2) = (visits.first_unseen(real, reader), visits.first_unseen(honest, reader))
+  stories.stories_agree(reader, real, honest, gone, unseen, unseen2, now)
+  found = stories.find(real, reader, unseen, now)
+  found2 = stories.find(honest, reader, unseen2, now)
   selection.choices_agree(found, found2, reader, unseen, unseen2, gone)
   (xs, ys) = (selection.choose(found, reader, unseen), selection.choose(found2, reader, unseen2))
   (one, other) = (tell_all(xs, reader, names, unseen), tell_all(ys, reader, names, unseen2))

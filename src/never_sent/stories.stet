@@ -276,23 +276,23 @@ proof fn counted_duels_agree(real: News, honest: News, gone: Int) {
   )
 }
 
-proof fn one_rivalry_agrees(real: [Duel], honest: [Duel], gone: Int) {
+proof fn one_total_agrees(real: [Duel], honest: [Duel], gone: Int) {
   require same_duels(real, honest, gone)
-  require rivalry_over(real) returns _, rivalry_over(honest) returns _
-  claim both_or_neither(rivalry_over(real), rivalry_over(honest), (a, b) => same_duel(a, b, gone))
+  require total_of(real) returns _, total_of(honest) returns _
+  claim both_or_neither(total_of(real), total_of(honest), (a, b) => same_duel(a, b, gone))
 }
 
-proof fn rivalries_agree(one: Circle, other: Circle, real: [Duel], honest: [Duel], gone: Int) {
+proof fn totals_agree(one: Circle, other: Circle, real: [Duel], honest: [Duel], gone: Int) {
   require same_circle(one, other, gone), same_duels(real, honest, gone)
-  require rivalries_in(one, real) returns _, rivalries_in(other, honest) returns _
-  claim same_duels(rivalries_in(one, real), rivalries_in(other, honest), gone)
+  require totals_in(one, real) returns _, totals_in(other, honest) returns _
+  claim same_duels(totals_in(one, real), totals_in(other, honest), gone)
 
-  (xs, ys) = (rivalries_in(one, real), rivalries_in(other, honest))
+  (xs, ys) = (totals_in(one, real), totals_in(other, honest))
   prove xs.size <= one.members.size and ys.size <= other.members.size
   prove every i in 0..one.members.size {
     both_or_neither(
-      rivalry_over(duels_of(one.members[i].player, real)),
-      rivalry_over(duels_of(other.members[i].player, honest)),
+      total_of(duels_of(one.members[i].player, real)),
+      total_of(duels_of(other.members[i].player, honest)),
       (a, b) => same_duel(a, b, gone),
     )
   } by {
@@ -304,84 +304,173 @@ proof fn rivalries_agree(one: Circle, other: Circle, real: [Duel], honest: [Duel
       it => it.friend == friend,
       (a, b) => same_duel(a, b, gone),
     )
-    one_rivalry_agrees(duels_of(friend, real), duels_of(friend, honest), gone)
+    one_total_agrees(duels_of(friend, real), duels_of(friend, honest), gone)
   }
 
   alike.after_filter_map(
     one.members,
-    it => rivalry_over(duels_of(it.player, real)),
+    it => total_of(duels_of(it.player, real)),
     other.members,
-    it => rivalry_over(duels_of(it.player, honest)),
+    it => total_of(duels_of(it.player, honest)),
     (a, b) => same_duel(a, b, gone),
   )
 }
 
 spec fn duels_of(friend: Text, duels: [Duel]) -> [Duel] { duels.filter(it => it.friend == friend) }
 
-pub proof fn stories_agree(owner: Text, real: State, honest: State, gone: Int, now: Moment) {
-  require is_hidden_from(owner, real, honest, gone)
-  require find(real, owner, now) returns _, find(honest, owner, now) returns _
-  claim same_stories(find(real, owner, now), find(honest, owner, now), gone)
-
-  (one, other, since) = (Circle(real, owner), Circle(honest, owner), now - lifetime)
-  circle.circles_agree(one, other, real, honest, gone)
-  (xs, ys) = (read_all_news(real, one, since), read_all_news(honest, other, since))
-  all_news_agree(one, other, real, honest, gone, since)
-  stories_in_agree(one, other, xs, ys, gone)
-}
-
-proof fn all_news_agree(
-  one: Circle,
-  other: Circle,
+pub proof fn stories_agree(
+  owner: Text,
   real: State,
   honest: State,
   gone: Int,
-  since: Moment,
+  unseen: Int,
+  unseen2: Int,
+  now: Moment,
 ) {
-  require are_blind(one, other, real, honest, gone)
-  require read_all_news(real, one, since) returns _, read_all_news(honest, other, since) returns _
-  claim are_alike(
-    read_all_news(real, one, since),
-    read_all_news(honest, other, since),
-    (a, b) => same_news(a, b, gone),
-  )
+  require is_hidden_from(owner, real, honest, gone), unseen2 == shifted(unseen, gone)
+  require find(real, owner, unseen, now) returns _, find(honest, owner, unseen2, now) returns _
+  claim same_stories(find(real, owner, unseen, now), find(honest, owner, unseen2, now), gone)
 
-  (xs, ys) = (read_all_news(real, one, since), read_all_news(honest, other, since))
+  (one, other, since) = (Circle(real, owner), Circle(honest, owner), now - lifetime)
+  circle.circles_agree(one, other, real, honest, gone)
+  (xs, ys) = (read_all_news(real, one, unseen, since), read_all_news(honest, other, unseen2, since))
   circle.levels_agree(one, other, real, honest, gone, since)
-  levels = one.levels_improved(real, since)
-  (by_level, by_level2) = (one.seats_by_level(real, levels), other.seats_by_level(honest, levels))
-  prove every i in 0..levels.size { same_news(xs[i], ys[i], gone) } by {
-    if by_level.get(levels[i]) is some(seats) and by_level2.get(levels[i]) is some(seats2) {
-      news_agree(one, other, real, honest, gone, seats, seats2, levels[i], since)
-    }
+  (reading, reading2) =
+    (reading_of(real, one, unseen, since), reading_of(honest, other, unseen2, since))
+  shortlists_agree(reading, reading2, reading.levels.size, gone)
+  stories_in_agree(one, other, xs, ys, gone)
+}
+
+spec fn Reading.seats_at(self, index: Int) -> [Int] {
+  level = @levels.get(index) else return []
+  @by_level.get(level) else []
+}
+
+spec fn Reading.news_at(self, index: Int) -> News {
+  read_news(@state, @circle, @seats_at(index), @levels.get(index) else "", @since)
+}
+
+spec fn Reading.shortlist_after(self, count: Int) -> Shortlist {
+  decreases count
+
+  if count <= 0 { return Shortlist {} }
+  @shortlist_after(count - 1).with_news(@news_at(count - 1), @circle, @first_unseen)
+}
+
+spec fn Shortlist.has_room_for(self, news: News) -> Bool {
+  @stories.size + news.moves.size <= Size.max_items()
+    and @duels.size + news.duels().size <= Size.max_items()
+}
+
+// Whether the calls for the first `count` levels return.
+spec fn Reading.gets_through(self, count: Int) -> Bool {
+  count <= @levels.size and every i in 0..count {
+    read_news(@state, @circle, @seats_at(i), @levels[i], @since) returns _
+      and @shortlist_after(i).with_news(@news_at(i), @circle, @first_unseen) returns _
+      and @shortlist_after(i).has_room_for(@news_at(i))
+      and are_seats(@seats_at(i), @circle.members, @state, @levels[i])
   }
 }
 
-proof fn stories_in_agree(one: Circle, other: Circle, real: [News], honest: [News], gone: Int) {
-  require same_circle(one, other, gone), are_alike(real, honest, (a, b) => same_news(a, b, gone))
+spec fn same_shortlist(real: Shortlist, honest: Shortlist, gone: Int) -> Bool {
+  same_stories(real.stories, honest.stories, gone) and same_duels(real.duels, honest.duels, gone)
+}
+
+proof fn shortlists_agree(real: Reading, honest: Reading, count: Int, gone: Int) {
+  require are_blind(real.circle, honest.circle, real.state, honest.state, gone)
+  require real.levels == honest.levels, real.since == honest.since
+  require honest.first_unseen == shifted(real.first_unseen, gone)
+  require count >= 0, real.gets_through(count), honest.gets_through(count)
+  claim same_shortlist(real.shortlist_after(count), honest.shortlist_after(count), gone)
+  decreases count
+
+  if count == 0 { return }
+
+  i = count - 1
+  shortlists_agree(real, honest, i, gone)
+  circle.circles_agree(real.circle, honest.circle, real.state, honest.state, gone)
+  news_agree(
+    real.circle,
+    honest.circle,
+    real.state,
+    honest.state,
+    gone,
+    real.seats_at(i),
+    honest.seats_at(i),
+    real.levels[i],
+    real.since,
+  )
+  one_more_level_agrees(
+    real.shortlist_after(i),
+    honest.shortlist_after(i),
+    real.news_at(i),
+    honest.news_at(i),
+    real.circle,
+    honest.circle,
+    real.first_unseen,
+    honest.first_unseen,
+    gone,
+  )
+}
+
+proof fn one_more_level_agrees(
+  real: Shortlist,
+  honest: Shortlist,
+  news: News,
+  news2: News,
+  one: Circle,
+  other: Circle,
+  unseen: Int,
+  unseen2: Int,
+  gone: Int,
+) {
+  require same_shortlist(real, honest, gone), same_news(news, news2, gone)
+  require real.has_room_for(news)
+  require same_circle(one, other, gone), unseen2 == shifted(unseen, gone)
+  require real.with_news(news, one, unseen) returns _,
+    honest.with_news(news2, other, unseen2) returns _
+  claim same_shortlist(
+    real.with_news(news, one, unseen),
+    honest.with_news(news2, other, unseen2),
+    gone,
+  )
+
+  (xs, ys) = (real.with_news(news, one, unseen), honest.with_news(news2, other, unseen2))
+  (found, found2) = (real.stories + news.stories(), honest.stories + news2.stories())
+  prove same_stories(found, found2, gone)
+  prove same_stories(xs.stories, ys.stories, gone) by {
+    if found.size > 2 * selection.max_stories {
+      selection.choices_agree(found, found2, one.owner, unseen, unseen2, gone)
+    }
+  }
+
+  counted_duels_agree(news, news2, gone)
+  (duels, duels2) = (real.duels + news.duels(), honest.duels + news2.duels())
+  prove same_duels(duels, duels2, gone)
+  prove same_duels(xs.duels, ys.duels, gone) by {
+    if duels.size > 2 * one.members.size { totals_agree(one, other, duels, duels2, gone) }
+  }
+}
+
+proof fn stories_in_agree(
+  one: Circle,
+  other: Circle,
+  real: Shortlist,
+  honest: Shortlist,
+  gone: Int,
+) {
+  require same_circle(one, other, gone), same_shortlist(real, honest, gone)
   require stories_in(one, real) returns _, stories_in(other, honest) returns _
   claim same_stories(stories_in(one, real), stories_in(other, honest), gone)
 
-  prove every i in 0..real.size { same_duels(real[i].duels(), honest[i].duels(), gone) } by {
-    counted_duels_agree(real[i], honest[i], gone)
-  }
-
-  alike.after_flat_map(
-    real,
-    it => it.duels(),
-    honest,
-    it => it.duels(),
+  (xs, ys) = (stories_in(one, real), stories_in(other, honest))
+  prove xs.size >= real.stories.size and ys.size >= honest.stories.size
+  totals_agree(one, other, real.duels, honest.duels, gone)
+  alike.after_filter(
+    totals_in(one, real.duels),
+    it => it.is_rivalry(),
+    totals_in(other, honest.duels),
+    it => it.is_rivalry(),
     (a, b) => same_duel(a, b, gone),
   )
-  alike.after_flat_map(
-    real,
-    it => it.stories(),
-    honest,
-    it => it.stories(),
-    (a, b) => same_story(a, b, gone),
-  )
-  (xs, ys) = (stories_in(one, real), stories_in(other, honest))
-  prove xs.size >= real.flat_map(it => it.stories()).size
-    and ys.size >= honest.flat_map(it => it.stories()).size
-  rivalries_agree(one, other, duels_in(real), duels_in(honest), gone)
 }
