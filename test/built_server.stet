@@ -99,6 +99,11 @@ pub fn call_for_alerts(by: web.Client, quiet_seconds: Int) -> web.Response {
   by.request("/alerts", web.Request { method: "POST", body: :json(wanted) })
 }
 
+pub fn call_with_key(key: Str, wanted: Literal = `{"limit":200,"quiet_seconds":0}`) -> List<u8> {
+  headers = [("idempotency-key", key)]
+  game().request("/alerts", web.Request { method: "POST", headers, body: :json(wanted) }).body
+}
+
 pub fn alert_count(body: [u8]) -> Int { json.parse(body).at("alerts").items().count() }
 
 pub fn top_points(player: web.Client, level: Str) -> Int {
