@@ -54,7 +54,7 @@ pub fn submit(by: web.Client, player: Str, level: Str, points: Int) -> Text {
 pub fn fill(first_level: Int, count: Size) -> Bool {
   tasks.each_index(count, 16, i => {
     _ = submit(game(), "zed", "z{first_level + i}", 0)
-  }) catch error.Error { status: 507, .. } {
+  }) catch error.Error { code: "507", .. } {
     return false
   }
 

@@ -1,0 +1,80 @@
+// Fills a small server's memory. For as long as it takes scores, feeds and alerts work, and even
+// once it's full, every retry gets its first reply.
+
+import error
+import exec
+import tasks
+import ./built_server {
+  alert_count, call_with_key, fill, game, join, join_with_friends, open_feed, start, submit,
+}
+
+const friend_count = 100
+const level_count = 100
+const scores_per_round = 2_000
+
+fn main() {
+  var server = start("64M")
+  (ann, _) = (join_with_friends(friend_count), join("zed"))
+  tasks.each_index(level_count, 16, level => {
+    _ = submit(game(), "ann", "{level}", 0)
+    for i in 0..friend_count { _ = submit(game(), "p{i}", "{level}", 1 + i) }
+  })
+
+  // Each round's reply has another size.
+  var replies = List<List<u8>>()
+  loop {
+    round = replies.size
+    passed_count = 1 + round * 37 % friend_count
+    if not pass_friends("r{round}", passed_count) { break }
+
+    has_room = fill(round * scores_per_round, scores_per_round)
+    _ = ann.get("/feed")
+    reply = {
+      _ = open_feed(ann)
+      call_with_key("key-{round}")
+    } catch error.Error { code: "507", .. } {
+      if fill(-1, 1) { panic("a request was refused while scores were taken") }
+      break
+    }
+
+    if alert_count(reply) != passed_count { panic("the wrong players were alerted") }
+    replies.push(reply)
+    if not has_room { break }
+  }
+
+  expect_retries_to_get(replies)
+
+  // With less memory, the server is surely full. A call that's refused leaves its players due.
+  server = restart(server, "1G")
+  _ = (call_with_key("leftovers"), pass_friends("last", friend_count))
+  server = restart(server, "56M")
+  expect_retries_to_get(replies)
+  refused = some(call_with_key("last")) catch error.Error { code: "507", .. } { none }
+  if refused is not none { panic("a full server took a call") }
+
+  server = restart(server, "1G")
+  if alert_count(call_with_key("last")) != friend_count { panic("a refused call lost alerts") }
+  built_server.stop(server)
+}
+
+// Ann passes this many of her friends. Returns false if the server is too full.
+fn pass_friends(level: Str, count: Int) -> Bool {
+  {
+    for i in 0..count { _ = submit(game(), "p{i}", level, 1) }
+    _ = submit(game(), "ann", level, 2)
+    true
+  } catch error.Error { code: "507", .. } {
+    false
+  }
+}
+
+fn expect_retries_to_get(replies: [List<u8>]) {
+  for round, reply in replies {
+    if call_with_key("key-{round}") != reply { panic("a retry got another reply") }
+  }
+}
+
+fn restart(server: exec.Child, memory: Setting) -> exec.Child {
+  _ = exec.stop(server, :kill, 0s)
+  start(memory)
+}
