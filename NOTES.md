@@ -17,7 +17,7 @@
 8. Only the game server can make an account.
 9. A rivalry counts only the levels on which we've lately traded places.
 10. I'm alerted to an overtaking once at most, even when calls race, and only while it's still true
-    and I haven't seen it.
+    and I haven't seen it. A retry within a day never loses that alert.
 11. Alerts have no effect on feeds.
 12. The previous ranks in a ranking run from 1 upward, with no gap and no repeat.
 13. Just after I play a level, every row's `previous_rank` in my ranking there equals its `rank`.

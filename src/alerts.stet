@@ -9,6 +9,7 @@ import ./access { GameServer }
 import ./accounts
 import ./bests
 import ./inboxes { Notice }
+import ./receipts
 import ./state { database, State }
 import ./visits
 import ./wording { StoryReply }
@@ -21,6 +22,8 @@ pub fn add_routes(edit router: http.Router<Text>) {
   router.with(http.Options { cpu: time_limit, time_limit, memory: system.no_limit }, group => {
     group.write("POST /alerts", hand_over)
   })
+
+  router.background(receipts.keep_sweeping)
 }
 
 type Limit = Int where 1 <= it <= 200
@@ -34,12 +37,20 @@ data AlertsReply is Json { alerts: List<AlertReply> }
 // The alerts are found in the change that records them, so nothing can come in between.
 fn hand_over(game: GameServer, request: Request, wanted: Wanted) -> Response {
   quiet = Duration.from_seconds(wanted.quiet_seconds)
-  database.write(request, game.caller, (state, tx) => {
+  has_key = request.header_bytes("idempotency-key") is not none
+  response = database.write(request, game.caller, (state, tx) => {
     started = Clock.monotonic()
     notices =
       inboxes.hand_over(edit state, wanted.limit, quiet, tx.now, () => Clock.monotonic() - started)
-    http.json_of(200, AlertsReply { alerts: notices.map(it => reply(it, state, tx.members)) })
+    body = json.encode(AlertsReply { alerts: notices.map(it => reply(it, state, tx.members)) })
+    if has_key and not notices.is_empty() {
+      receipts.keep(edit state, edit tx, body)
+    } else {
+      http.json(200, body)
+    }
   })
+
+  receipts.redeem(response)
 }
 
 fn reply(notice: Notice, state: State, names: Members) -> AlertReply {

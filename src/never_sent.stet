@@ -14,7 +14,7 @@ import ./bests { standing }
 import ./circle
 import ./friends
 import ./inboxes
-import ./state { Best, Friendship, Score, ScoreKey, State, Strike }
+import ./state { Best, Friendship, KeptReply, Score, ScoreKey, State, Strike }
 import ./visits
 
 pub spec fn shifted(number: Int, gone: Int) -> Int {
@@ -324,6 +324,27 @@ pub fn after_a_call(
     _ = inboxes.hand_over(edit real, limit, quiet, now, time_used)
   } else {
     _ = inboxes.hand_over(edit honest, limit, quiet, now, time_used)
+  }
+
+  proof_only(is_without(real, honest, gone))
+}
+
+// Nor does it matter which replies either keeps for retries, or sweeps away.
+pub fn after_a_receipt(
+  edit real: State,
+  edit honest: State,
+  gone: Int,
+  is_to_real: Bool,
+  id: Str,
+  reply: KeptReply?,
+) -> ProofOnly<Bool> fails nothing {
+  proved require is_without(real, honest, gone)
+  claim result
+
+  edit replies = if is_to_real { real.replies } else { honest.replies }
+  match reply {
+    some(kept) => replies.put(id, kept)
+    none => replies.remove(id)
   }
 
   proof_only(is_without(real, honest, gone))

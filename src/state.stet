@@ -110,6 +110,15 @@ pub InboxIndexes is store.Indexes<Text, Inbox> {
   }
 }
 
+// The JSON of a reply, for a retry of its request.
+pub data KeptReply { body: Text, at: Moment }
+
+pub data ReplyIndexes { age: store.Index<Moment> }
+
+pub ReplyIndexes is store.Indexes<Text, KeptReply> {
+  fn add_keys(edit self, _id: Text, reply: KeptReply) { @age.add(reply.at) }
+}
+
 pub type State {
   pub scores: store.Table<ScoreKey, Score, store.InMemory, ScoreIndexes> = store.Table(),
   pub bests: store.Table<ScoreKey, Best, store.InMemory, BestIndexes> = store.Table(),
@@ -132,6 +141,9 @@ pub type State {
 
   // How far the last call for alerts got, if it ran out of time before it found any.
   pub bookmark: Turn? = none,
+
+  // By the id on their receipts.
+  pub replies: store.Table<Text, KeptReply, store.InMemory, ReplyIndexes> = store.Table(),
 }
 
 pub State is store.Tables
@@ -158,6 +170,7 @@ pub State is saved_state.Stored {
       inboxes: _,
       alerts_from: _,
       bookmark: _,
+      replies: _,
     } = after
 
     only_game_adds = scores.all_changes(before.scores, (_, old_score, score) => {

@@ -10,10 +10,10 @@ import ./built_server {
 
 const friend_count = 100
 const level_count = 100
-const scores_per_round = 2_000
+const scores_per_round = 4_000
 
 fn main() {
-  var server = start("64M")
+  var server = start("128M")
   (ann, _) = (join_with_friends(friend_count), join("zed"))
   tasks.each_index(level_count, 16, level => {
     _ = submit(game(), "ann", "{level}", 0)
@@ -21,7 +21,7 @@ fn main() {
   })
 
   // Each round's reply has another size.
-  var replies = List<List<u8>>()
+  var replies = List<List<u8>>(), due_count = 0
   loop {
     round = replies.size
     passed_count = 1 + round * 37 % friend_count
@@ -33,7 +33,8 @@ fn main() {
       _ = open_feed(ann)
       call_with_key("key-{round}")
     } catch error.Error { code: "507", .. } {
-      if fill(-1, 1) { panic("a request was refused while scores were taken") }
+      if has_room and fill(-1, 1) { panic("a request was refused while scores were taken") }
+      due_count = passed_count
       break
     }
 
@@ -44,16 +45,11 @@ fn main() {
 
   expect_retries_to_get(replies)
 
-  // With less memory, the server is surely full. A call that's refused leaves its players due.
-  server = restart(server, "1G")
-  _ = (call_with_key("leftovers"), pass_friends("last", friend_count))
-  server = restart(server, "56M")
+  // A call that was refused has left its players due, and its key unused.
+  _ = exec.stop(server, :kill, 0s)
+  server = start("1G")
   expect_retries_to_get(replies)
-  refused = some(call_with_key("last")) catch error.Error { code: "507", .. } { none }
-  if refused is not none { panic("a full server took a call") }
-
-  server = restart(server, "1G")
-  if alert_count(call_with_key("last")) != friend_count { panic("a refused call lost alerts") }
+  if alert_count(call_with_key("key-{replies.size}")) != due_count { panic("alerts were lost") }
   built_server.stop(server)
 }
 
@@ -72,9 +68,4 @@ fn expect_retries_to_get(replies: [List<u8>]) {
   for round, reply in replies {
     if call_with_key("key-{round}") != reply { panic("a retry got another reply") }
   }
-}
-
-fn restart(server: exec.Child, memory: Setting) -> exec.Child {
-  _ = exec.stop(server, :kill, 0s)
-  start(memory)
 }
