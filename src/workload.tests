@@ -169,3 +169,34 @@ test "a ranking doesn't go through its reader's tries, however many have been st
   previous = tasks.isolated(limits, () => ranking.of_circle(state, "ann", "0").previous)
   expect previous.size == if struck_count == try_count { 1 } else { 3 }
 }
+
+type Run = rising | equal | in_steps
+type Order = oldest_first | newest_first | highest_first | shuffled
+
+test "striking a run of scores that never fall takes work in proportion to its length" {
+  set_time_limit(2m)
+  (run, order) = (each(Run.all), each(Order.all))
+  var start = World {}, rng = random.new(1), turns = List.filled_by(score_count, turn => turn)
+  points = turns.map(turn => match run {
+    :rising => turn
+    :equal => 7
+    :in_steps => turn / 10
+  })
+
+  for turn in turns { start.apply(turn, :score("bo", "1", points[turn])) }
+  match order {
+    :oldest_first => {}
+    :newest_first => turns.reverse()
+    :highest_first => turns.sort_by(turn => -points[turn])
+    :shuffled => rng.shuffle(edit turns)
+  }
+
+  limits = tasks.Limits { cpu: :total(100us * score_count) }
+  bests_left = tasks.isolated(limits, () => {
+    var world = copy start
+    for turn in turns { world.apply(-1, :strike(turn)) }
+    world.state.bests.size()
+  })
+
+  expect bests_left == 0
+}
