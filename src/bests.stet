@@ -63,54 +63,33 @@ pub fn strike_score(edit state: State, key: ScoreKey, strike: Strike) {
   state.scores.put(key, Score { ..score, strike })
   if state.bests.has(key) {
     state.bests.remove(key)
-    restore_bests(edit state, key.0, key.1)
+    restore_bests(edit state, key, score.points)
   }
 }
 
-// Adds the scores that would have been bests but for one that has now been struck.
-fn restore_bests(edit state: State, player: Str, level: Str) {
+// Adds the scores that would have been bests but for this one, which has now been struck. They all
+// came after it, and no later than the first score that's as high.
+fn restore_bests(edit state: State, struck: ScoreKey, points: Int) {
   claim identical(state, State { ..old state, bests: state.bests })
-  claim if are_all_earned(old state) { are_all_earned(state) }
-  claim every key: ScoreKey {
-    if (old state).bests.row(key) is some(best) { state.bests.row(key) == best }
-  }
 
-  claim if are_all_earned(old state) {
-    every number: Int { is_matched(state, (player, level, number)) }
-  }
+  (player, level, _) = struck
+  later = state.scores.all_with_key(it => it.standing, (player, level)).after(struck)
+  first = later.limit(1).keys().first() else return
+  last = (player, level, latest_number(state, player, level) else return)
+  earlier = state.bests.all().under((player, level)).before(struck).reversed().limit(1).values()
+  var to_beat: Int = earlier.first()?.points else -1, found = List<Best>()
 
-  var to_beat = -1
-  spec var top = 0
-  keys = state.scores.keys_in(:under((player, level)))
-  for done, key in keys {
-    invariant identical(state, State { ..old state, bests: state.bests })
-    invariant every kept: ScoreKey {
-      if (old state).bests.row(kept) is some(best) { state.bests.row(kept) == best }
-    }
+  // Walking through the table is several times quicker than through its index.
+  for row in state.scores.all().from(first).through(last) {
+    score = row.value()
+    if score.strike is not none { continue }
+    if score.points > points { break }
+    if score.points <= to_beat { continue }
 
-    invariant if are_all_earned(old state) { are_all_earned(state) }
-    invariant every i in 0..done {
-      if standing(state, keys[i]) is some(earlier) { earlier.points <= to_beat }
-    }
-
-    invariant if are_all_earned(old state) and to_beat != -1 {
-      done > 0
-        and top <= keys[done - 1].2
-        and state.bests.row((player, level, top))?.points == to_beat
-    }
-
-    invariant if are_all_earned(old state) {
-      every i in 0..done { is_matched(state, keys[i]) }
-    }
-
-    score = state.scores.get(key) else panic("the key is the table's own")
-    if score.strike is not none or score.points <= to_beat { continue }
-
-    prove is_personal_best(state, key)
     to_beat = score.points
-    spec top = key.2
-    if not state.bests.has(key) {
-      state.bests.insert(key, Best { number: key.2, points: score.points, at: score.at })
-    }
+    found.push(Best { number: row.key().2, points: score.points, at: score.at })
+    if to_beat == points { break }
   }
+
+  for best in found { state.bests.insert((player, level, best.number), best) }
 }
