@@ -1,6 +1,7 @@
 import tasks
 import server/scenarios { Reply, kill, start }
 import ./scenes { game, items_of, moderator, ranking_seen_by, sign_up, strike, submit, with_server }
+import ./state { max_bests_per_change }
 
 with scenarios
 
@@ -87,5 +88,21 @@ test "a score that arrives during a strike isn't hidden by the struck one" {
     })
 
     expect ranking_seen_by(ann, "1") == ["ann 10"]
+  })
+}
+
+const hidden_count = max_bests_per_change + 100
+
+// Sends a false score for Ann that hides more than one change can bring back. Returns all the ids.
+fn hide_many() -> List<Text> {
+  List.filled_by(1 + hidden_count, i => submit("ann", "1", if i == 0 { 9_999 } else { i }))
+}
+
+test "a false score can be struck however many others it hides" {
+  set_time_limit(2m)
+  with_server(() => {
+    ann = sign_up("ann")
+    strike(hide_many()[0])
+    expect ranking_seen_by(ann, "1") == ["ann {hidden_count}"]
   })
 }

@@ -59,6 +59,9 @@ pub BestIndexes is store.Indexes<ScoreKey, Best> {
   }
 }
 
+// Other writes wait for a change, and the store drops one that keeps them waiting for long.
+pub const max_bests_per_change = 1_000
+
 pub const max_friends = 500
 pub const max_sent_requests = 500
 
@@ -185,6 +188,9 @@ pub State is saved_state.Stored {
     })
 
     tx.guard_rule("a score changes only by a moderator's strike, which is final", only_struck)
+
+    is_short = (after.bests.size() - before.bests.size()).abs() <= max_bests_per_change
+    tx.guard_rule("a change adds or removes only a batch of bests", is_short)
 
     own_requests = requests.all_changes(before.requests, ((asker, asked), _, sent_at) => {
       asker == tx.user_id or (asked == tx.user_id and sent_at is none)

@@ -103,3 +103,12 @@ test "a score that an alert has covered stays covered" {
     state.inboxes.put("cy", Inbox { last_alert: Alert { at: Moment.epoch(), next_number: 0 } })
   })
 }
+
+test "a change adds only a batch of bests" {
+  extra = each(0, 1)
+  expect is_allowed("mo", moderator_role, state => {
+    for number in 0..max_bests_per_change + extra {
+      state.bests.insert(("ann", "1", number), Best { number, points: number, at: Moment.epoch() })
+    }
+  }) == (extra == 0)
+}
