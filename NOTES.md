@@ -8,8 +8,8 @@
 ## Rules that must always hold
 1. I'm told of an overtaking only when someone went from level or behind to strictly ahead.
 2. If a friend and I have the same best score, whoever got it first ranks higher.
-3. Once a score is struck, every ranking, and every feed with its order and `is_new`, is as it would
-   be had the score never been sent.
+3. Once a strike is acknowledged, every ranking, and every feed with its order and `is_new`, is as it
+   would be had the score never been sent. None ever shows half a strike.
 4. I see only the scores of my own friends, and nobody becomes my friend unless we both agree.
 5. Only the game server adds a score, and only a moderator strikes one.
 6. A score, a strike, a friendship, a visit or an alert that was acknowledged is never lost.

@@ -3,7 +3,7 @@
 
 part bests_spec
 
-import ./state { Best, Score, ScoreKey, State, Strike }
+import ./state { Best, Preparation, Score, ScoreKey, State }
 
 pub fn add_score(edit state: State, player: Str, level: Str, score: Score) {
   require score.strike is none
@@ -22,15 +22,20 @@ pub fn add_score(edit state: State, player: Str, level: Str, score: Score) {
 // Returns -1 if the player has no score on the level.
 pub fn best_points(state: State, player: Str, level: Str) -> Int {
   claim result == -1
-    or any number: Int { state.bests.row((player, level, number))?.points == result }
+    or any number: Int { best_at(state, (player, level, number))?.points == result }
   claim if are_right(state) {
     every number: Int {
-      if state.bests.row((player, level, number)) is some(best) { best.points <= result }
+      if best_at(state, (player, level, number)) is some(best) { best.points <= result }
     }
   }
 
   latest = state.bests.all().under((player, level)).reversed().limit(1).keys()
   key = latest.first() else return -1
+  if preparation(state, player, level) is some(it) and it.holds(key.2) {
+    return state.bests.get((player, level, it.number))?.points
+      else panic("only a best hides others")
+  }
+
   best = state.bests.get(key) else panic("the key is the table's own")
   prove key == (player, level, key.2)
   prove state.bests.row((player, level, key.2))?.points == best.points
@@ -51,45 +56,15 @@ pub fn latest_number(state: State, player: Str, level: Str) -> Int? {
   key.2
 }
 
-// A score that's already struck keeps its first strike.
-pub fn strike_score(edit state: State, key: ScoreKey, strike: Strike) {
-  claim if are_right(old state) { are_right(state) }
-  claim standing(state, key) is none
-  claim state.scores.differs_only_at(old state.scores, key)
-
-  score = state.scores.get(key) else panic("only a stored score is struck")
-  if score.strike is not none { return }
-
-  state.scores.put(key, Score { ..score, strike })
-  if state.bests.has(key) {
-    state.bests.remove(key)
-    restore_bests(edit state, key, score.points)
-  }
+// Whether a row of `bests` with this key is held back for a strike, and so isn't a best yet.
+pub fn is_held(state: State, key: ScoreKey) -> Bool {
+  preparation(state, key.0, key.1) is some(it) and it.holds(key.2)
 }
 
-// Adds the scores that would have been bests but for this one, which has now been struck. They all
-// came after it, and no later than the first score that's as high.
-fn restore_bests(edit state: State, struck: ScoreKey, points: Int) {
-  claim identical(state, State { ..old state, bests: state.bests })
+pub fn preparation(state: State, player: Str, level: Str) -> Preparation? {
+  claim result == state.preparations.row((player, level))
 
-  (player, level, _) = struck
-  later = state.scores.all_with_key(it => it.standing, (player, level)).after(struck)
-  first = later.limit(1).keys().first() else return
-  last = (player, level, latest_number(state, player, level) else return)
-  earlier = state.bests.all().under((player, level)).before(struck).reversed().limit(1).values()
-  var to_beat: Int = earlier.first()?.points else -1, found = List<Best>()
-
-  // Walking through the table is several times quicker than through its index.
-  for row in state.scores.all().from(first).through(last) {
-    score = row.value()
-    if score.strike is not none { continue }
-    if score.points > points { break }
-    if score.points <= to_beat { continue }
-
-    to_beat = score.points
-    found.push(Best { number: row.key().2, points: score.points, at: score.at })
-    if to_beat == points { break }
-  }
-
-  for best in found { state.bests.insert((player, level, best.number), best) }
+  // A feed asks this very often, and there's seldom any.
+  if state.preparations.size() == 0 { return none }
+  state.preparations.get((player, level))
 }

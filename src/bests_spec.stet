@@ -8,6 +8,15 @@ pub spec fn standing(state: State, key: ScoreKey) -> Score? {
   if score.strike is none { score } else { none }
 }
 
+// The best at this key, unless it's held back.
+pub spec fn best_at(state: State, key: ScoreKey) -> Best? {
+  if state.preparations.row((key.0, key.1)) is some(it) and it.number < key.2 < it.until {
+    return none
+  }
+
+  state.bests.row(key)
+}
+
 // Whether `latest` is the number of the player's last score on the level that stands, or is none
 // and they have no such score.
 pub spec fn is_latest(latest: Int?, state: State, player: Text, level: Text) -> Bool {
@@ -30,7 +39,7 @@ spec fn is_personal_best(state: State, key: ScoreKey) -> Bool {
 
 spec fn are_all_earned(state: State) -> Bool {
   every key: ScoreKey {
-    if state.bests.row(key) is some(best) {
+    if best_at(state, key) is some(best) {
       is_personal_best(state, key)
         and standing(state, key) is some(score)
         and best.number == key.2
@@ -45,7 +54,7 @@ spec fn is_matched(state: State, key: ScoreKey) -> Bool {
   if standing(state, key) is some(score) {
     any number: Int {
       number <= key.2
-        and state.bests.row((key.0, key.1, number)) is some(best)
+        and best_at(state, (key.0, key.1, number)) is some(best)
         and best.points >= score.points
     }
   }
@@ -62,20 +71,68 @@ pub spec fn are_numbered(state: State) -> Bool {
   }
 }
 
+// Like `is_matched`, but counts the bests that are held back, and not the one numbered `gone`.
+pub spec fn is_matched_without(state: State, key: ScoreKey, gone: Int) -> Bool {
+  if standing(state, key) is some(score) {
+    any number: Int {
+      number <= key.2
+        and number != gone
+        and state.bests.row((key.0, key.1, number)) is some(best)
+        and best.points >= score.points
+    }
+  }
+}
+
+// Whether `best` is the score at this key, and would be a best but for the one numbered `gone`.
+pub spec fn is_earned_without(state: State, key: ScoreKey, best: Best, gone: Int) -> Bool {
+  standing(state, key) is some(score)
+    and (best.number, best.points, best.at) == (key.2, score.points, score.at)
+    and every number: Int {
+      if number < key.2
+          and number != gone
+          and standing(state, (key.0, key.1, number)) is some(earlier) {
+        earlier.points < score.points
+      }
+    }
+}
+
+// Whether each preparation is for a best, and holds just those that it hides, as far as it has got.
+spec fn are_prepared_right(state: State) -> Bool {
+  (every pair: (Text, Text) {
+    if state.preparations.row(pair) is some(it) {
+      it.number < it.until <= state.next_number
+        and state.bests.row((pair.0, pair.1, it.number)) is not none
+    }
+  })
+    and every key: ScoreKey {
+      if state.preparations.row((key.0, key.1)) is some(it) and it.number < key.2 < it.until {
+        is_matched_without(state, key, it.number)
+          and if state.bests.row(key) is some(best) {
+            is_earned_without(state, key, best, it.number)
+              and state.bests.row((key.0, key.1, it.number)) is some(false_best)
+              and best.points <= false_best.points
+          }
+      }
+    }
+}
+
 pub spec fn are_right(state: State) -> Bool {
-  are_numbered(state) and are_all_earned(state) and every key: ScoreKey { is_matched(state, key) }
+  are_numbered(state)
+    and are_all_earned(state)
+    and are_prepared_right(state)
+    and every key: ScoreKey { is_matched(state, key) }
 }
 
 pub proof fn are_right_at_first() { claim are_right(State {}) }
 
 pub proof fn are_just_the_personal_bests(state: State, key: ScoreKey) {
   require are_right(state)
-  claim (state.bests.row(key) is not none) == is_personal_best(state, key)
+  claim (best_at(state, key) is not none) == is_personal_best(state, key)
 }
 
 // The bests depend only on the scores that stand, so a struck one might as well never have come.
 pub proof fn struck_scores_leave_no_trace(one: State, other: State, key: ScoreKey) {
   require are_right(one), are_right(other)
   require every any_key: ScoreKey { standing(one, any_key) == standing(other, any_key) }
-  claim one.bests.row(key) == other.bests.row(key)
+  claim best_at(one, key) == best_at(other, key)
 }

@@ -2,8 +2,8 @@
 
 part circle_spec, never_sent/circle
 
-import ./bests
-import ./state { Best, ScoreKey, State }
+import ./bests { best_at, is_held }
+import ./state { Best, Preparation, ScoreKey, State }
 
 // Listing more keys than this could take more memory than a nearly full server allows a request.
 const max_listed_keys = 5_000
@@ -59,22 +59,24 @@ fn Member.add_levels_improved(self, state: State, since: Moment, edit levels: Se
     key.0 == @player and state.bests.row(key) is some(best) and best.at >= since
   }
 
-  prove every key in keys { has_improved(state, @player, key.1, since) } by {
+  prove every key in keys {
+    is_held(state, key) or has_improved(state, @player, key.1, since)
+  } by {
     prove key == (@player, key.1, key.2)
   }
 
   prove every key: ScoreKey {
-    if key.0 == @player and state.bests.row(key) is some(best) and best.at >= since {
-      keys.has(key)
-    }
+    if key.0 == @player and best_at(state, key) is some(best) and best.at >= since { keys.has(key) }
   }
 
   for done, key in keys {
     invariant every level: Text {
-      levels.has(level) == ((old levels).has(level) or any i in 0..done { keys[i].1 == level })
+      levels.has(level)
+        == ((old levels).has(level)
+          or any i in 0..done { keys[i].1 == level and not is_held(state, keys[i]) })
     }
 
-    levels.add(key.1)
+    if not is_held(state, key) { levels.add(key.1) }
   }
 }
 
@@ -94,13 +96,14 @@ fn Member.walk_for_levels_improved(self, state: State, since: Moment, edit level
     }
 
     invariant every key: ScoreKey {
-      if key.0 == @player and state.bests.row(key) is some(best) and best.at >= since {
+      if key.0 == @player and best_at(state, key) is some(best) and best.at >= since {
         levels.has(key.1) or _rest.rows_left().has(key)
       }
     }
 
-    prove row.key() == (@player, row.key().1, row.key().2)
-    if row.value().at >= since { levels.add(row.key().1) }
+    key = row.key()
+    prove key == (@player, key.1, key.2)
+    if row.value().at >= since and not is_held(state, key) { levels.add(key.1) }
   }
 }
 
@@ -155,7 +158,7 @@ pub fn Member.on_level(self, state: State, level: Str) -> Contender? {
   }
 
   claim if result is some(found) and bests.are_right(state) { found.has_stored_bests(state, level) }
-  claim (result is none) == every number: Int { state.bests.row((@player, level, number)) is none }
+  claim (result is none) == every number: Int { best_at(state, (@player, level, number)) is none }
 
   found = stored_bests(state, @player, level)
   if found.is_empty() { return none }
@@ -194,10 +197,12 @@ pub fn Member.each_level_since(self, state: State, first_number: Int, visit: fn(
 fn each_level(state: State, player: Str, visit: fn(Str, take List<Best>)) {
   var level = "", found = List<Best>()
   for row in state.bests.all().under(player) {
-    (_, row_level, _) = row.key()
-    if row_level != level {
+    key = row.key()
+    if is_held(state, key) { continue }
+
+    if key.1 != level {
       if not found.is_empty() { visit(level, replace(edit found, [])) }
-      level = row_level
+      level = key.1
     }
 
     found.push(row.value())
@@ -208,21 +213,17 @@ fn each_level(state: State, player: Str, visit: fn(Str, take List<Best>)) {
 
 fn stored_bests(state: State, player: Str, level: Str) -> List<Best> {
   claim every best in result {
-    any number: Int { state.bests.row((player, level, number)) == best }
+    any number: Int { best_at(state, (player, level, number)) == best }
   }
 
   claim every number: Int {
-    if state.bests.row((player, level, number)) is some(best) { result.has(best) }
+    if best_at(state, (player, level, number)) is some(best) { result.has(best) }
   }
 
-  found = state.bests.all().under((player, level)).values()
-  prove every best in found {
-    any key: ScoreKey {
-      key.0 == player and key.1 == level and state.bests.row(key) == best
-    }
-  }
-
-  found
+  own = state.bests.all().under((player, level))
+  Preparation { number, until } = bests.preparation(state, player, level) else return own.values()
+  later = state.bests.all().under((player, level)).from((player, level, until))
+  own.through((player, level, number)).values() + later.values()
 }
 
 pub fn Circle.contenders(self, state: State, level: Str) -> List<Contender> {
@@ -298,7 +299,7 @@ fn add_seat(edit by_level: Map<Text, List<Int>>, seat: Int, levels: [Text]) {
 // Returns the levels of all of the member's bests, or `levels` if that's the shorter list.
 fn Member.levels_to_search(self, state: State, levels: [Text]) -> List<Text> {
   claim every key: ScoreKey {
-    if key.0 == @player and levels.has(key.1) and state.bests.row(key) is not none {
+    if key.0 == @player and levels.has(key.1) and best_at(state, key) is not none {
       result.has(key.1)
     }
   }

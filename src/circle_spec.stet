@@ -27,14 +27,14 @@ pub spec fn Circle.is_stored_in(self, state: State) -> Bool {
 
 pub spec fn has_improved(state: State, player: Text, level: Text, since: Moment) -> Bool {
   any number: Int {
-    state.bests.row((player, level, number)) is some(best) and best.at >= since
+    best_at(state, (player, level, number)) is some(best) and best.at >= since
   }
 }
 
 pub spec fn Contender.has_stored_bests(self, state: State, level: Text) -> Bool {
-  (every best in @bests { state.bests.row((@player, level, best.number)) == best })
+  (every best in @bests { best_at(state, (@player, level, best.number)) == best })
     and every number: Int {
-      if state.bests.row((@player, level, number)) is some(best) { @bests.has(best) }
+      if best_at(state, (@player, level, number)) is some(best) { @bests.has(best) }
     }
 }
 
@@ -48,7 +48,7 @@ pub spec fn are_stored(contenders: [Contender], state: State, owner: Text, level
     and every key: ScoreKey {
       if key.1 == level
           and joined_at(state, owner, key.0) is not none
-          and state.bests.row(key) is not none {
+          and best_at(state, key) is not none {
         any it in contenders { it.player == key.0 }
       }
     }
@@ -73,7 +73,7 @@ pub spec fn are_seats(seats: [Int], members: [Member], state: State, level: Text
 }
 
 spec fn has_played(state: State, player: Text, level: Text) -> Bool {
-  any number: Int { state.bests.row((player, level, number)) is not none }
+  any number: Int { best_at(state, (player, level, number)) is not none }
 }
 
 pub proof fn Contender.bests_are_scores(self, state: State, level: Text) {

@@ -191,7 +191,7 @@ pub fn note_score(edit state: State, player: Str, level: Str, points: Int) {
 }
 
 // Without a best, its player may have been overtaken, or their later scores may have overtaken a
-// friend. Call it just before `bests.strike_score`.
+// friend. Call it just before `strikes.strike_score`.
 pub fn note_strike(edit state: State, key: ScoreKey) {
   claim identical(state, State { ..old state, inboxes: state.inboxes })
 

@@ -49,9 +49,6 @@ fn main() {
     // The game server is one caller that sends every score, each with an idempotency key. This
     // lifts the limit for all callers, so players' keys are ignored (see `Player.author`).
     max_idempotency_keys_per_caller: system.no_limit,
-
-    // A strike may bring back any number of scores.
-    max_change_bytes: system.no_limit,
   }
 
   // Check the settings first, since opening the data may upgrade it, and that can't be undone.

@@ -1,5 +1,5 @@
 import tasks
-import server/scenarios { Reply, kill, start }
+import server/scenarios { Reply, kill, set_disk_fault, start, stored_rows }
 import ./scenes { game, items_of, moderator, ranking_seen_by, sign_up, strike, submit, with_server }
 import ./state { max_bests_per_change }
 
@@ -104,5 +104,47 @@ test "a false score can be struck however many others it hides" {
     ann = sign_up("ann")
     strike(hide_many()[0])
     expect ranking_seen_by(ann, "1") == ["ann {hidden_count}"]
+  })
+}
+
+test "a long strike that's cut off leaves no trace, and can be tried again" {
+  set_time_limit(2m)
+  strikes_another_first = each(false, true)
+  with_server(() => {
+    ann = sign_up("ann")
+    ids = hide_many()
+    call = moderator()
+      .with_header("idempotency-key", "one")
+      .new_request("PUT", "/scores/{ids[0]}/strike", `{"reason":"made up"}`)
+    set_disk_fault(:error_after(1))
+    expect call.send().text_at("error") == "unsure"
+
+    kill()
+    set_disk_fault(:ok)
+    start([])
+    expect stored_rows("bests").size == 1 + max_bests_per_change
+    _ = submit("ann", "1", 5_000)
+    expect ranking_seen_by(ann, "1") == ["ann 9999"]
+    expect points_in(moderator().get("/levels/1/scores")) == ["9999"]
+
+    if strikes_another_first { strike(ids[2]) }
+    for _ in 0..2 { expect call.send().text_at("strike.reason") == "made up" }
+    expect points_in(moderator().get("/levels/1/scores?limit=2")) == ["5000", "{hidden_count}"]
+    expect stored_rows("bests").size == hidden_count + if strikes_another_first { 0 } else { 1 }
+  })
+}
+
+test "a long strike, its twin, another strike and a score can all race" {
+  set_time_limit(2m)
+  with_server(() => {
+    ann = sign_up("ann")
+    ids = hide_many()
+    _ = tasks.all(
+      () => tasks.map([ids[0], ids[0], ids[2], ids[hidden_count]], id => strike(id)),
+      () => submit("ann", "1", hidden_count),
+    )
+
+    expect ranking_seen_by(ann, "1") == ["ann {hidden_count}"]
+    expect stored_rows("bests").size == hidden_count - 1 and stored_rows("preparations").is_empty()
   })
 }

@@ -10,11 +10,12 @@
 // is the honest server's.
 
 import ./alike { both_or_neither }
-import ./bests { standing }
+import ./bests { best_at, standing }
 import ./circle
 import ./friends
 import ./inboxes
 import ./state { Best, Friendship, KeptReply, Score, ScoreKey, State, Strike }
+import ./strikes
 import ./visits
 
 pub spec fn shifted(number: Int, gone: Int) -> Int {
@@ -88,15 +89,15 @@ pub spec fn same_best(real: Best, honest: Best, gone: Int) -> Bool {
 // Whether each of the player's bests on this level has its like on the other server.
 pub spec fn same_bests(real: State, honest: State, gone: Int, player: Text, level: Text) -> Bool {
   (every number: Int {
-    if real.bests.row((player, level, number)) is some(best) {
-      honest.bests.row((player, level, shifted(number, gone))) is some(other)
+    if best_at(real, (player, level, number)) is some(best) {
+      best_at(honest, (player, level, shifted(number, gone))) is some(other)
         and same_best(best, other, gone)
     }
   })
     and every number: Int {
-      if honest.bests.row((player, level, number)) is some(other) {
+      if best_at(honest, (player, level, number)) is some(other) {
         any was: Int {
-          real.bests.row((player, level, was)) is some(best) and same_best(best, other, gone)
+          best_at(real, (player, level, was)) is some(best) and same_best(best, other, gone)
         }
       }
     }
@@ -113,8 +114,8 @@ proof fn same_personal_best(
   require is_without(real, honest, gone), standing(real, (player, level, gone)) is none
   require number != gone, 0 <= number < real.next_number
   claim both_or_neither(
-    real.bests.row((player, level, number)),
-    honest.bests.row((player, level, shifted(number, gone))),
+    best_at(real, (player, level, number)),
+    best_at(honest, (player, level, shifted(number, gone))),
     (a, b) => same_best(a, b, gone),
   )
 
@@ -144,8 +145,8 @@ pub proof fn bests_are_renumbered(
   claim same_bests(real, honest, gone, player, level)
 
   prove every number: Int {
-    if real.bests.row((player, level, number)) is some(best) {
-      honest.bests.row((player, level, shifted(number, gone))) is some(other)
+    if best_at(real, (player, level, number)) is some(best) {
+      best_at(honest, (player, level, shifted(number, gone))) is some(other)
         and same_best(best, other, gone)
     }
   } by {
@@ -153,9 +154,9 @@ pub proof fn bests_are_renumbered(
   }
 
   prove every number: Int {
-    if honest.bests.row((player, level, number)) is some(other) {
+    if best_at(honest, (player, level, number)) is some(other) {
       any was: Int {
-        real.bests.row((player, level, was)) is some(best) and same_best(best, other, gone)
+        best_at(real, (player, level, was)) is some(best) and same_best(best, other, gone)
       }
     }
   } by {
@@ -237,11 +238,11 @@ pub fn after_a_strike(
   claim result
 
   inboxes.note_strike(edit real, key)
-  bests.strike_score(edit real, key, strike)
+  strikes.strike_score(edit real, key, strike)
   if key.2 != gone {
     honest_key = (key.0, key.1, if key.2 > gone { key.2 - 1 } else { key.2 })
     inboxes.note_strike(edit honest, honest_key)
-    bests.strike_score(edit honest, honest_key, strike)
+    strikes.strike_score(edit honest, honest_key, strike)
   }
 
   proof_only(
@@ -249,6 +250,29 @@ pub fn after_a_strike(
       if key.2 == gone { circle.is_hidden_from(reader, real, honest, gone) }
     }
   )
+}
+
+// A strike that's only been prepared, or partly abandoned, makes no difference on either server.
+pub fn after_a_batch(
+  edit real: State,
+  edit honest: State,
+  gone: Int,
+  is_to_real: Bool,
+  is_abandoned: Bool,
+  key: ScoreKey,
+  size: strikes.BatchSize,
+) -> ProofOnly<Bool> fails nothing {
+  proved require is_without(real, honest, gone)
+  claim result
+
+  _ = match (is_to_real, is_abandoned) {
+    (true, false) => strikes.prepare(edit real, key, size)
+    (true, true) => strikes.abandon(edit real, key.0, key.1, size)
+    (false, false) => strikes.prepare(edit honest, key, size)
+    (false, true) => strikes.abandon(edit honest, key.0, key.1, size)
+  }
+
+  proof_only(is_without(real, honest, gone))
 }
 
 pub fn after_befriending(

@@ -59,6 +59,12 @@ pub BestIndexes is store.Indexes<ScoreKey, Best> {
   }
 }
 
+// A strike that's being prepared, of the best with this number. Its player's rows of `bests` on
+// that level, after it and before `until`, are held back: they'll only be bests once it's struck.
+pub data Preparation { number: Int, until: Int }
+
+pub fn Preparation.holds(self, number: Int) -> Bool { @number < number < @until }
+
 // Other writes wait for a change, and the store drops one that keeps them waiting for long.
 pub const max_bests_per_change = 1_000
 
@@ -127,6 +133,9 @@ pub type State {
   pub bests: store.Table<ScoreKey, Best, store.InMemory, BestIndexes> = store.Table(),
   pub next_number: Int = 0,
 
+  // By player and level.
+  pub preparations: store.Table<(Text, Text), Preparation> = store.Table(),
+
   // By who asked, and whom.
   pub requests: store.Table<(Text, Text), Moment, store.InMemory, RequestIndexes> = store.Table(),
 
@@ -167,6 +176,7 @@ pub State is saved_state.Stored {
       scores,
       bests: _,
       next_number: _,
+      preparations: _,
       requests,
       friendships,
       visits: _,

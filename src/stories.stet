@@ -8,7 +8,7 @@
 
 part stories_spec, stories_proofs, never_sent/stories
 
-import ./bests { standing }
+import ./bests { best_at, standing }
 import ./circle { Circle, Contender, are_seats, are_stored, has_improved, joined_at }
 import ./lead { Takeover }
 import ./overtaking { Overtaking, are_friends_at, overtakes }

@@ -97,7 +97,7 @@ proof fn no_later_score_overtook(
     if overtook(state, (mover.player, level, later), other.player, mark) {
       // It would be one of the mover's bests, and none of the later ones overtakes.
       overtaking_is_a_best(state, (mover.player, level, later), other.player, mark)
-      if state.bests.row((mover.player, level, later)) is some(best) {
+      if best_at(state, (mover.player, level, later)) is some(best) {
         bests_show_overtakings(state, level, mover, best, other, mark)
       }
     }
@@ -200,10 +200,10 @@ proof fn contests_are_true(
 
 proof fn overtaking_is_a_best(state: State, key: ScoreKey, other: Text, points: Int) {
   require bests.are_right(state), overtook(state, key, other, points)
-  claim state.bests.row(key) is some(best)
+  claim best_at(state, key) is some(best)
     and best.number == key.2
     and standing(state, key)?.at == best.at
-  claim any number: Int { state.bests.row((other, key.1, number)) is not none }
+  claim any number: Int { best_at(state, (other, key.1, number)) is not none }
 }
 
 spec fn Contest.tells(self, key: ScoreKey, other: Text, points: Int) -> Bool {
@@ -272,7 +272,7 @@ proof fn a_contest_tells_news(
   overtaking_is_a_best(state, key, other, points)
   mover = contenders.first_where(it => it.player == key.0) else return
   beaten = contenders.first_where(it => it.player == other) else return
-  best = state.bests.row(key) else return
+  best = best_at(state, key) else return
   bests_show_overtakings(state, key.1, mover, best, beaten, points)
   prove is_overtaking(mover, best, beaten)
   prove not none_since(mover, beaten, since)

@@ -10,6 +10,7 @@ import ./ranking
 import ./selection
 import ./state { Score, State, Strike }
 import ./stories
+import ./strikes
 import ./worlds { World }
 
 const friend_count = 500
@@ -154,7 +155,11 @@ fn state_after_tries(struck_count: Int) -> State {
     })
 
     if turn >= try_count - struck_count {
-      bests.strike_score(edit state, key, Strike { by: "mo", reason: "false", at: Moment.epoch() })
+      strikes.strike_score(edit state, key, Strike {
+        by: "mo",
+        reason: "false",
+        at: Moment.epoch(),
+      })
     }
   }
 

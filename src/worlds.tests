@@ -5,6 +5,7 @@ import ./friends
 import ./inboxes { Notice }
 import ./seasons { Step }
 import ./state { Score, ScoreKey, State, Strike }
+import ./strikes
 import ./visits
 
 pub data World {
@@ -26,7 +27,7 @@ pub fn World.apply(edit self, turn: Int, step: Step) {
     }
     :strike(target) => if @keys.get(target) is some(key) {
       inboxes.note_strike(edit @state, key)
-      bests.strike_score(edit @state, key, Strike { by: "mo", reason: "false", at: now })
+      strikes.strike_score(edit @state, key, Strike { by: "mo", reason: "false", at: now })
     }
     :befriend(one, other) => {
       _ = friends.befriend(edit @state, one, other, now)

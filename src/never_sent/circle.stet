@@ -133,14 +133,14 @@ pub proof fn contenders_agree(
   } by {
     // Their first best has its like on the other server, so they're a contender there too.
     never_sent.bests_are_renumbered(real, honest, gone, x.player, level)
-    prove honest.bests.row((x.player, level, shifted(x.bests[0].number, gone))) is not none
+    prove best_at(honest, (x.player, level, shifted(x.bests[0].number, gone))) is not none
   }
 
   prove every y in ys {
     any x in xs { x.player == y.player }
   } by {
     never_sent.bests_are_renumbered(real, honest, gone, y.player, level)
-    prove honest.bests.row((y.player, level, y.bests[0].number)) is not none
+    prove best_at(honest, (y.player, level, y.bests[0].number)) is not none
   }
 
   alike.when_sorted(
