@@ -50,7 +50,7 @@ pub fn best_points(state: State, player: Str, level: Str) -> Int {
 pub fn latest_number(state: State, player: Str, level: Str) -> Int? {
   claim is_latest(result, state, player, level)
 
-  own = state.scores.all_with_key(it => it.standing, (player, level))
+  own = state.scores.all_by(it => it.standing).under((player, level))
   key = try own.reversed().limit(1).keys().first()
   prove key == (player, level, key.2)
   key.2

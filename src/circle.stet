@@ -3,6 +3,7 @@
 part circle_spec, never_sent/circle
 
 import ./bests { best_at, is_held }
+import ./bounds
 import ./state { Best, Preparation, ScoreKey, State }
 
 // Listing more keys than this could take more memory than a nearly full server allows a request.
@@ -66,7 +67,9 @@ fn Member.add_levels_improved(self, state: State, since: Moment, edit levels: Se
   }
 
   prove every key: ScoreKey {
-    if key.0 == @player and best_at(state, key) is some(best) and best.at >= since { keys.has(key) }
+    if key.0 == @player and state.bests.row(key) is some(best) and best.at >= since {
+      keys.has(key)
+    }
   }
 
   for done, key in keys {
@@ -102,8 +105,12 @@ fn Member.walk_for_levels_improved(self, state: State, since: Moment, edit level
     }
 
     key = row.key()
+    if row.value().at < since or is_held(state, key) { continue }
+
     prove key == (@player, key.1, key.2)
-    if row.value().at >= since and not is_held(state, key) { levels.add(key.1) }
+    prove best_at(state, (@player, key.1, key.2)) is some(best) and best.at >= since
+    prove has_improved(state, @player, key.1, since)
+    levels.add(key.1)
   }
 }
 
@@ -220,10 +227,45 @@ fn stored_bests(state: State, player: Str, level: Str) -> List<Best> {
     if best_at(state, (player, level, number)) is some(best) { result.has(best) }
   }
 
+  if bests.preparation(state, player, level) is some(it) {
+    return rows_between(state, player, level, Int.min_value(), it.number)
+      + rows_between(state, player, level, it.until, Int.max_value())
+  }
+
+  found = state.bests.all().under((player, level)).values()
+  prove every best in found {
+    any key: ScoreKey {
+      key.0 == player and key.1 == level and best_at(state, key) == best
+    }
+  }
+
+  found
+}
+
+fn rows_between(state: State, player: Str, level: Str, first: Int, last: Int) -> List<Best> {
+  claim every best in result {
+    any number: Int {
+      first <= number <= last and state.bests.row((player, level, number)) == best
+    }
+  }
+
+  claim every number: Int {
+    if first <= number <= last and state.bests.row((player, level, number)) is some(best) {
+      result.has(best)
+    }
+  }
+
+  proof bounds.go_by_number((player, level, first))
+  proof bounds.go_by_number((player, level, last))
   own = state.bests.all().under((player, level))
-  Preparation { number, until } = bests.preparation(state, player, level) else return own.values()
-  later = state.bests.all().under((player, level)).from((player, level, until))
-  own.through((player, level, number)).values() + later.values()
+  found = own.from((player, level, first)).through((player, level, last)).values()
+  prove every best in found {
+    any key: ScoreKey {
+      key.0 == player and key.1 == level and first <= key.2 <= last and state.bests.row(key) == best
+    }
+  }
+
+  found
 }
 
 pub fn Circle.contenders(self, state: State, level: Str) -> List<Contender> {

@@ -68,7 +68,7 @@ fn list_player_scores(_: Moderator, request: Request, name: Str, wanted: Wanted)
 data NewStrike is Json { reason: Reason }
 
 fn put_strike(moderator: Moderator, request: Request, id: Str, new: NewStrike) -> Response {
-  (key, _) = error.found(database.state().scores.find(it => it.id, id))
+  key = error.found(database.state().key_of(id))
   if try_strike(moderator, request, key, new.reason) is some(response) { return response }
 
   // Two long strikes on one player's level take turns, or each would undo the other's work.

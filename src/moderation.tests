@@ -37,7 +37,10 @@ test "a strike records who made it and why, and a second one changes nothing" {
       expect reply.text_at("strike.reason") == "too fast"
     }
 
-    expect moderator().put("/scores/unknown/strike", `{"reason":"x"}`).status() == 404
+    for unknown in ["unknown", id[..14], "{id[..31]}x"] {
+      expect moderator().put("/scores/{unknown}/strike", `{"reason":"x"}`).status() == 404
+    }
+
     expect moderator().put("/scores/{id}/strike", `{"reason":" "}`).status() == 400
   })
 }

@@ -31,13 +31,17 @@ pub type Reason = Text
 pub data Strike is Json { by: Text, reason: Reason, at: Moment }
 pub data Score { id: Text, points: Points, at: Moment, strike: Strike? = none }
 
-// `standing` has the scores that haven't been struck, by player and level.
-pub data ScoreIndexes { id: store.Index<Text>, standing: store.Index<(Text, Text)> }
+// An id begins with the time when it was made, which is seldom shared. To save memory, only that
+// part is indexed.
+const id_time_size = 14
+
+// `standing` has the scores that haven't been struck.
+pub data ScoreIndexes { id: store.Index<Text>, standing: store.Index<ScoreKey> }
 
 pub ScoreIndexes is store.Indexes<ScoreKey, Score> {
   fn add_keys(edit self, key: ScoreKey, score: Score) {
-    @id.add_unique(score.id)
-    if score.strike is none { @standing.add((key.0, key.1)) }
+    @id.add(score.id.first_bytes(id_time_size))
+    if score.strike is none { @standing.add(key) }
   }
 }
 
@@ -159,6 +163,11 @@ pub type State {
 }
 
 pub State is store.Tables
+
+pub fn State.key_of(self, score_id: Str) -> ScoreKey? {
+  keys = @scores.all_with_key(it => it.id, score_id.first_bytes(id_time_size)).keys()
+  keys.first_where(key => @scores.get(key)?.id == score_id)
+}
 
 // A new server starts out valid, and `rules` has every change keep it so.
 pub spec fn State.is_valid(self) -> Bool {

@@ -4,8 +4,11 @@
 // beforehand, and held back from every reader until one short change strikes the score. A player
 // has one such preparation at a time on each level.
 
-import ./bests { are_right, best_at, is_held, standing }
-import ./state { Best, Preparation, Score, ScoreKey, State, Strike, max_bests_per_change }
+part strikes_proofs
+
+import ./bests { are_right, is_earned_without, is_matched_without, standing }
+import ./bounds
+import ./state { Best, Points, Preparation, Score, ScoreKey, State, Strike, max_bests_per_change }
 
 pub type BatchSize = Int where 1 <= it <= max_bests_per_change
 
@@ -59,7 +62,12 @@ pub fn prepare(edit state: State, key: ScoreKey, size: BatchSize = max_bests_per
 
   false_best = state.bests.get(key) else return true
   batch = find_hidden(state, player, level, so_far, false_best.points, size)
-  hold(edit state, player, level, so_far, batch)
+  hold(edit state, player, level, batch.bests)
+  state.preparations.put((player, level), Preparation { number, until: batch.until })
+  proof if are_right(old state) {
+    a_batch_keeps_the_bests_right(old state, state, player, level, so_far, false_best.points, batch)
+  }
+
   batch.is_last
 }
 
@@ -74,17 +82,35 @@ pub fn abandon(
   claim changes_only_bests(old state, state)
   claim if are_right(old state) { are_right(state) }
 
-  Preparation { number, until } = state.preparations.get((player, level)) else return true
-  held = state.bests.all().after((player, level, number)).before((player, level, until))
-  keys = held.reversed().limit(size).keys()
-  earliest = keys.last() else {
-    state.preparations.remove((player, level))
-    return true
+  for _ in 0..size {
+    invariant changes_only_bests(old state, state) and if are_right(old state) { are_right(state) }
+
+    so_far = state.preparations.get((player, level)) else return true
+    undo_last_step(edit state, player, level, so_far)
   }
 
-  _ = state.bests.remove_range(:between(earliest, (player, level, until)))
-  state.preparations.put((player, level), Preparation { number, until: earliest.2 })
   false
+}
+
+// Removes the last best that's held back, or the preparation itself if it holds none.
+fn undo_last_step(edit state: State, player: Str, level: Str, so_far: Preparation) {
+  spec is_sound = are_right(old state) and (old state).preparations.row((player, level)) == so_far
+  claim changes_only_bests(old state, state)
+  claim if is_sound { are_right(state) }
+
+  last = last_row_before(state, player, level, so_far.until) else panic("it's for a best")
+  if last == so_far.number {
+    state.preparations.remove((player, level))
+    prove every key: ScoreKey {
+      if is_sound { bests.best_at(state, key) == bests.best_at(old state, key) }
+    }
+  } else {
+    state.bests.remove((player, level, last))
+    state.preparations.put((player, level), Preparation { ..so_far, until: last })
+    proof if is_sound {
+      undoing_keeps_the_bests_right(old state, state, player, level, so_far, last)
+    }
+  }
 }
 
 // The hidden bests that come next, up to the score with the number `until`.
@@ -96,24 +122,71 @@ fn find_hidden(
   player: Str,
   level: Str,
   so_far: Preparation,
-  false_points: Int,
+  false_points: Points,
   size: BatchSize,
 ) -> Batch {
-  rest = state.scores.all_with_key(it => it.standing, (player, level))
-  first = rest.from((player, level, so_far.until)).limit(1).keys().first()
+  spec is_sound = is_current(so_far, state, player, level)
+  claim if is_sound { result.is_right(state, player, level, so_far, false_points) }
+
+  proof if is_sound { rows_are_honest(so_far, state, player, level) }
+  first = first_standing_from(state, player, level, so_far.until)
     else return Batch { bests: [], until: state.next_number, is_last: true }
-  last = bests.latest_number(state, player, level) else panic("one of the scores stands")
+
+  var found = List<Best>(), to_beat = honest_points(state, player, level, so_far), reads = 0
+  spec var until = first
+  proof bounds.go_by_number((player, level, first))
 
   // Walking through the table is several times quicker than through its index.
-  var found = List<Best>(), to_beat = honest_points(state, player, level, so_far), reads = 0
-  for row in state.scores.all().from(first).through((player, level, last)) {
+  for row in state.scores.all().under((player, level)).from((player, level, first)) {
+    invariant if is_sound {
+      are_hidden(found, until, state, player, level, so_far, false_points)
+    }
+
+    invariant if is_sound {
+      is_highest(to_beat, found, (player, level, until), state, so_far)
+    }
+
+    invariant every key: ScoreKey {
+      if is_sound {
+        _rest.rows_left().has(key)
+          == (key.0 == player
+            and key.1 == level
+            and key.2 >= until
+            and state.scores.row(key) is not none)
+      }
+    }
+
     score = row.value()
     points: Int = if score.strike is none { score.points } else { -1 }
+    spec number = row.key().2
+    prove if is_sound {
+      number >= until and state.scores.row((player, level, number)) == score
+    }
+
+    prove every skipped: Int {
+      if is_sound and until <= skipped < number {
+        state.scores.row((player, level, skipped)) is none
+      }
+    }
+
+    prove if is_sound {
+      are_hidden(found, number, state, player, level, so_far, false_points)
+    }
+
+    prove if is_sound {
+      is_highest(to_beat, found, (player, level, number), state, so_far)
+    }
+
     is_last = to_beat == false_points or points > false_points
     if is_last or found.size == size or reads == size * reads_per_best {
       return Batch { bests: found, until: row.key().2, is_last }
     }
 
+    proof if is_sound {
+      one_more_score(found, to_beat, (player, level, number), score, state, so_far, false_points)
+    }
+
+    spec until = if is_sound { number + 1 } else { until }
     reads += 1
     if points > to_beat {
       to_beat = points
@@ -124,30 +197,76 @@ fn find_hidden(
   Batch { bests: found, until: state.next_number, is_last: true }
 }
 
+fn first_standing_from(state: State, player: Str, level: Str, start: Int) -> Int? {
+  claim if result is some(first) {
+    first >= start and standing(state, (player, level, first)) is not none
+  }
+
+  claim every number: Int {
+    if number >= start and standing(state, (player, level, number)) is not none {
+      result is some(first) and first <= number
+    }
+  }
+
+  proof bounds.go_by_number((player, level, start))
+  later = state.scores.all_by(it => it.standing).from((player, level, start))
+  key = try later.under((player, level)).limit(1).keys().first()
+  prove key == (player, level, key.2)
+  key.2
+}
+
 // Returns the player's best before `until`, but for the false score, or -1 if they had none.
 fn honest_points(state: State, player: Str, level: Str, so_far: Preparation) -> Int {
-  earlier = state.bests.all().under((player, level)).before((player, level, so_far.until))
-  key = earlier.reversed().limit(2).keys().first_where(it => it.2 != so_far.number) else return -1
-  state.bests.get(key)?.points else panic("the key is the table's own")
-}
+  claim result == -1 or any number: Int {
+    number < so_far.until
+      and number != so_far.number
+      and state.bests.row((player, level, number))?.points == result
+  }
 
-fn hold(edit state: State, player: Str, level: Str, so_far: Preparation, batch: Batch) {
-  for best in batch.bests { state.bests.insert((player, level, best.number), best) }
-  state.preparations.put((player, level), Preparation { ..so_far, until: batch.until })
-}
-
-spec fn changes_only_bests(before: State, after: State) -> Bool {
-  identical(after, State { ..before, bests: after.bests, preparations: after.preparations })
-}
-
-// Whether the bests would be right with this score struck, and none of its player's held back.
-spec fn is_prepared(state: State, key: ScoreKey) -> Bool {
-  match state.preparations.row((key.0, key.1)) {
-    some(it) => it.number == key.2 and every number: Int {
-      if number > key.2 {
-        bests.is_matched_without(state, (key.0, key.1, number), key.2)
-      }
+  claim every number: Int {
+    if is_current(so_far, state, player, level)
+        and number < so_far.until
+        and number != so_far.number
+        and standing(state, (player, level, number)) is some(score) {
+      score.points <= result
     }
-    none => state.bests.row(key) is none
+  }
+
+  proof if is_current(so_far, state, player, level) {
+    rows_are_honest(so_far, state, player, level)
+  }
+
+  var last = last_row_before(state, player, level, so_far.until)
+  if last == so_far.number { last = last_row_before(state, player, level, so_far.number) }
+  state.bests.get((player, level, last else return -1))?.points
+    else panic("the key is the table's own")
+}
+
+fn last_row_before(state: State, player: Str, level: Str, until: Int) -> Int? {
+  claim if result is some(last) {
+    last < until and state.bests.row((player, level, last)) is not none
+  }
+
+  claim every number: Int {
+    if number < until and state.bests.row((player, level, number)) is not none {
+      result is some(last) and number <= last
+    }
+  }
+
+  proof bounds.go_by_number((player, level, until))
+  earlier = state.bests.all().under((player, level)).before((player, level, until))
+  key = try earlier.reversed().limit(1).keys().first()
+  prove key == (player, level, key.2)
+  key.2
+}
+
+fn hold(edit state: State, player: Str, level: Str, found: [Best]) {
+  claim identical(state, State { ..old state, bests: state.bests })
+  claim has_added(old state, state, player, level, found)
+
+  for done, best in found {
+    invariant has_added(old state, state, player, level, found[..done])
+
+    state.bests.insert((player, level, best.number), best)
   }
 }
