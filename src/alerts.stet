@@ -1,9 +1,11 @@
 // The route by which the game server collects the notifications that it should send.
 
+import error
 import json { Json }
 import system
 import server/http { Request, Response }
 import server/members { Members }
+import server/slots
 import server/verbs { Verbs }
 import ./access { GameServer }
 import ./accounts
@@ -20,7 +22,7 @@ const time_limit = 60s
 
 pub fn add_routes(edit router: http.Router<Text>) {
   router.with(http.Options { cpu: time_limit, time_limit, memory: system.no_limit }, group => {
-    group.write("POST /alerts", hand_over)
+    group.write("POST /alerts", hand_over_in_turn)
   })
 
   router.background(receipts.keep_sweeping)
@@ -33,6 +35,12 @@ data Wanted is Json { limit: Limit = 50, quiet_seconds: QuietSeconds = 14_400 }
 
 data AlertReply is Json { player: Text, story: StoryReply, to_beat: Int, more: Int }
 data AlertsReply is Json { alerts: List<AlertReply> }
+
+// Calls wait for each other here and not in the store, so that a score waits for one at most.
+fn hand_over_in_turn(game: GameServer, request: Request, wanted: Wanted) -> Response {
+  slots.run_when_free("alerts", () => 1, time_limit, () => hand_over(game, request, wanted))
+    else fail error.unavailable()
+}
 
 // The alerts are found in the change that records them, so nothing can come in between.
 fn hand_over(game: GameServer, request: Request, wanted: Wanted) -> Response {
