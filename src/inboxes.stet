@@ -102,6 +102,10 @@ pub fn hand_over(
   notices
 }
 
+spec fn keeps_alerts(before: State, after: State) -> Bool {
+  every player: Text { last_alert(after, player) == last_alert(before, player) }
+}
+
 spec fn keeps_other_alerts(before: State, after: State, notices: [Notice]) -> Bool {
   every player: Text {
     last_alert(after, player) == last_alert(before, player)
@@ -112,7 +116,7 @@ spec fn keeps_other_alerts(before: State, after: State, notices: [Notice]) -> Bo
 // Puts back in line the inboxes that were found empty before the clock was set back.
 fn revive(edit state: State, now: Moment) {
   claim identical(state, State { ..old state, inboxes: state.inboxes })
-  claim every player: Text { last_alert(state, player) == last_alert(old state, player) }
+  claim keeps_alerts(old state, state)
 
   for player in state.inboxes.all_by(it => it.empty).after(now).keys() {
     _ = state.inboxes.update(player, inbox => { inbox.found_empty_at = none })
@@ -194,6 +198,7 @@ pub fn note_score(edit state: State, player: Str, level: Str, points: Int) {
 // friend. Call it just before `strikes.strike_score`.
 pub fn note_strike(edit state: State, key: ScoreKey) {
   claim identical(state, State { ..old state, inboxes: state.inboxes })
+  claim keeps_alerts(old state, state)
 
   if not state.bests.has(key) { return }
 
@@ -217,6 +222,7 @@ pub fn note_visit(edit state: State, player: Str) {
 // Notes that a score with this number, or a later one, may have a story waiting for the player.
 fn mark(edit state: State, player: Str, number: Int) {
   claim identical(state, State { ..old state, inboxes: state.inboxes })
+  claim keeps_alerts(old state, state)
 
   inbox = state.inboxes.get(player) else Inbox {}
   search_from = min(number, inbox.search_from else number)

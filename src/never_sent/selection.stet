@@ -84,4 +84,5 @@ pub proof fn choices_agree(
     reader,
     gone,
   )
+  prove same_stories(new_first(real, reader, unseen), new_first(honest, reader, unseen2), gone)
 }
