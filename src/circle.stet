@@ -109,7 +109,6 @@ fn Member.walk_for_levels_improved(self, state: State, since: Moment, edit level
 
     prove key == (@player, key.1, key.2)
     prove best_at(state, (@player, key.1, key.2)) is some(best) and best.at >= since
-    prove has_improved(state, @player, key.1, since)
     levels.add(key.1)
   }
 }

@@ -64,7 +64,6 @@ pub fn find(state: State, owner: Str, first_unseen: Int, now: Moment) -> List<St
   claim if state.is_valid() { result.all_distinct(story => topic_of(story)) }
 
   circle = Circle(state, owner)
-  prove if state.is_valid() { circle.members.all_distinct(it => it.player) }
   stories_in(circle, read_all_news(state, circle, first_unseen, now - lifetime))
 }
 

@@ -447,7 +447,6 @@ proof fn one_more_level_is_covered(
   found = before + news.stories()
   prove found.all_distinct(it => topic_of(it))
   prove are_true(found, state, circle.owner, since)
-  prove every move in news.moves { found.has(:move(move)) }
   prove every key: ScoreKey {
     every other: Text {
       every points: Int {

@@ -83,8 +83,6 @@ pub fn abandon(
   claim if are_right(old state) { are_right(state) }
 
   for _ in 0..size {
-    invariant changes_only_bests(old state, state) and if are_right(old state) { are_right(state) }
-
     so_far = state.preparations.get((player, level)) else return true
     undo_last_step(edit state, player, level, so_far)
   }
@@ -101,9 +99,6 @@ fn undo_last_step(edit state: State, player: Str, level: Str, so_far: Preparatio
   last = last_row_before(state, player, level, so_far.until) else panic("it's for a best")
   if last == so_far.number {
     state.preparations.remove((player, level))
-    prove every key: ScoreKey {
-      if is_sound { bests.best_at(state, key) == bests.best_at(old state, key) }
-    }
   } else {
     state.bests.remove((player, level, last))
     state.preparations.put((player, level), Preparation { ..so_far, until: last })
@@ -232,10 +227,6 @@ fn honest_points(state: State, player: Str, level: Str, so_far: Preparation) -> 
     }
   }
 
-  proof if is_current(so_far, state, player, level) {
-    rows_are_honest(so_far, state, player, level)
-  }
-
   var last = last_row_before(state, player, level, so_far.until)
   if last == so_far.number { last = last_row_before(state, player, level, so_far.number) }
   state.bests.get((player, level, last else return -1))?.points
@@ -264,9 +255,5 @@ fn hold(edit state: State, player: Str, level: Str, found: [Best]) {
   claim identical(state, State { ..old state, bests: state.bests })
   claim has_added(old state, state, player, level, found)
 
-  for done, best in found {
-    invariant has_added(old state, state, player, level, found[..done])
-
-    state.bests.insert((player, level, best.number), best)
-  }
+  for best in found { state.bests.insert((player, level, best.number), best) }
 }

@@ -135,11 +135,6 @@ proof fn one_more_score(
     state,
     so_far,
   )
-
-  prove every best in found { more.has(best) }
-  prove if is_best {
-    more[found.size].number == key.2 and more[found.size].points == score.points
-  }
 }
 
 spec fn Batch.is_right(
@@ -203,13 +198,6 @@ proof fn a_batch_keeps_the_bests_right(
         and after.bests.row((player, level, number)) is some(best) {
       is_earned_without(after, (player, level, number), best, so_far.number)
         and best.points <= false_points
-    }
-  }
-
-  prove are_right(after)
-  prove every number: Int {
-    if batch.is_last and number >= batch.until {
-      is_matched_without(after, (player, level, number), so_far.number)
     }
   }
 }

@@ -437,7 +437,6 @@ proof fn one_more_level_agrees(
 
   (xs, ys) = (real.with_news(news, one, unseen), honest.with_news(news2, other, unseen2))
   (found, found2) = (real.stories + news.stories(), honest.stories + news2.stories())
-  prove same_stories(found, found2, gone)
   prove same_stories(xs.stories, ys.stories, gone) by {
     if found.size > 2 * selection.max_stories {
       selection.choices_agree(found, found2, one.owner, unseen, unseen2, gone)
@@ -446,7 +445,6 @@ proof fn one_more_level_agrees(
 
   counted_duels_agree(news, news2, gone)
   (duels, duels2) = (real.duels + news.duels(), honest.duels + news2.duels())
-  prove same_duels(duels, duels2, gone)
   prove same_duels(xs.duels, ys.duels, gone) by {
     if duels.size > 2 * one.members.size { totals_agree(one, other, duels, duels2, gone) }
   }
