@@ -37,7 +37,7 @@ pub fn strike_score(edit state: State, key: ScoreKey, strike: Strike) {
 }
 
 fn complete(edit state: State, key: ScoreKey, struck: Score) {
-  require struck.strike is not none, state.scores.has(key)
+  proved require struck.strike is not none and state.scores.row(key) is not none
   claim if are_right(old state) and is_prepared(old state, key) { are_right(state) }
 
   state.scores.put(key, struck)
