@@ -10,7 +10,7 @@ const friend_count = 500
 const level_count = 2_000
 
 fn main() {
-  server = start()
+  server = start("640M")
   (game, ann) = (built_server.game(), join_with_friends(friend_count))
   _ = tasks.map_index(level_count, 64, level => {
     _ = submit(game, "ann", "{level}", 0)

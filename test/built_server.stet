@@ -51,9 +51,10 @@ pub fn submit(by: web.Client, player: Str, level: Str, points: Int) -> Text {
 }
 
 // Zed scores 0 on this many more levels. Returns false if the server is too full for them all.
-pub fn fill(first_level: Int, count: Size) -> Bool {
+// Longer names fill it sooner.
+pub fn fill(first_level: Int, count: Size, name_size: Size = 0) -> Bool {
   tasks.each_index(count, 16, i => {
-    _ = submit(game(), "zed", "z{first_level + i}", 0)
+    _ = submit(game(), "zed", "z{first_level + i}".pad_end(name_size, 'z'), 0)
   }) catch error.Error { code: "507", .. } {
     return false
   }

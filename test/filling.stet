@@ -10,10 +10,10 @@ import ./built_server {
 
 const friend_count = 100
 const level_count = 100
-const scores_per_round = 4_000
+const scores_per_round = 2_000
 
 fn main() {
-  var server = start("128M")
+  var server = start("96M")
   (ann, _) = (join_with_friends(friend_count), join("zed"))
   tasks.each_index(level_count, 16, level => {
     _ = submit(game(), "ann", "{level}", 0)
@@ -27,7 +27,7 @@ fn main() {
     passed_count = 1 + round * 37 % friend_count
     if not pass_friends("r{round}", passed_count) { break }
 
-    has_room = fill(round * scores_per_round, scores_per_round)
+    has_room = fill(round * scores_per_round, scores_per_round, name_size: 64)
     _ = ann.get("/feed")
     reply = {
       _ = open_feed(ann)
