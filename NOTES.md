@@ -1,10 +1,5 @@
 # Notes
 
-## Open question
-- Should a struck score still count as my latest, for `previous_rank`? The ticket says "the last one
-  that the game sent for me", but then a strike would leave a trace, against rule 3. So for now it
-  doesn't: my latest score is the last that hasn't been struck, and if all were, I have none.
-
 ## Rules that must always hold
 1. I'm told of an overtaking only when someone went from level or behind to strictly ahead.
 2. If a friend and I have the same best score, whoever got it first ranks higher.
@@ -29,6 +24,7 @@
 - A score is earlier if it reached this service first. The game server can't backdate one.
 - Scores from before a friendship make no stories. They count in the ranking, and set the mark to
   beat. Ending a friendship removes its stories, and renewing it doesn't bring them back.
+- A struck score is never my latest, for `previous_rank`. If all of mine were struck, I have none.
 - A higher score is better, on every level.
 - One score makes one story, however many friends it passes. It's a comeback if any of those is.
 - For each friend and level, only the latest overtaking between us is told. The earlier ones may
@@ -54,7 +50,7 @@
 - If a call for alerts ran out of time with none, and the next finds none in half of its time, it
   skips to where the last one stopped, for rule 14. Someone whom it skips may have become due since
   they were searched, and then waits for a later call. That's the only exception to the order.
- the server's clock, so setting that back makes it longer. With
+- The quiet time goes by the server's clock, so setting that back makes it longer. With
   `quiet_seconds` 0 there's none, whatever the clock says.
 - Scores that were stored before the server had alerts raise none, and don't count in `more`. They
   are new in a feed until its reader's first visit.

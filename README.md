@@ -34,12 +34,14 @@ Ann's feed now has this story, until `api $MO PUT /scores/$ID/strike '{"reason":
      "passed": [{"player": "ann", "points": 1000, "is_comeback": false}],
      "took_lead_from": {"player": "ann", "points": 1000}}
 
+A plain copy of a running server's folder may start with scores missing, so stop the server first.
+
 ## Routes
 
 | Caller | Route | |
 |-|-|-|
 | Anyone | `POST /login` | Takes `name` and `password`, and returns a `token` |
-| Anyone | `GET /healthz` | Whether the server is ready |
+| Anyone | `GET /healthz` | Whether the server is ready. It doesn't show that writes work |
 | Player | `POST /logout` | Ends the session |
 | Player | `PUT /friends/:name` | Asks, or accepts. Returns the `status`, `asked` or `friends` |
 | Player | `DELETE /friends/:name` | Withdraws, declines or ends it |
@@ -58,8 +60,12 @@ Ann's feed now has this story, until `api $MO PUT /scores/$ID/strike '{"reason":
 A paged list takes `?limit=` (50, up to 200), and `?from=` with the previous page's `next`. An error
 looks like `{"error": "unknown_player", "message": "No player has that name."}`. The game server
 should send an `Idempotency-Key` header with each score and each call for alerts, so that a retry
-within a day gets the first reply and changes nothing. The header is ignored on a player's requests
-and on `POST /join`, where a retry may get 409.
+within a day gets the first reply and changes nothing. Keys belong to a token's name, so a
+replacement token should keep that name. The header is ignored on `POST /join`, where a retry may
+get 409, and on a player's requests, so a retried visit shows its stories as not new.
+
+A player keeps 20 sessions, and a further login ends the one that was least recently used. A
+password can't be under 8 characters, common or the player's name.
 
 ## Rankings
 
@@ -121,11 +127,15 @@ Those who've never had an alert go first, then those who've gone longest without
 whoever signed up first. Anyone beyond `limit` stays due. An alert that was handed over stays your
 last, even if its score is struck.
 
+Scores wait for a call, so it stops searching after 0.8 s. It may then have fewer alerts than
+`limit`, or none. The rest stay due, in their order, and further calls reach them. If there's no
+room to keep a reply for its retries, the call gets 507, and its players stay due.
+
 ## What's proved, and what's tested
 
 The proofs cover the functions that change the stored data and make replies from it, and trust the
 store's library. That each route calls them properly is only tested. Nor do the proofs show that a
-request finishes, and a very long strike or call for alerts can fail every time (REVIEWS.md).
+request finishes, or has the memory that it needs (see Size).
 
 A score "stands" until it's struck. Times go by the server's clock, so a score that it dated in the
 future counts as within the last 14 days.
@@ -140,7 +150,7 @@ Proved of feeds and rankings:
   friends by then, unless your feed is full.
 - A feed has ten stories at most, and no score or rivalry twice.
 - A story is new just if its score came after your last recorded visit. No story that isn't new
-  goes before a new one, or takes its place.
+  goes before a new one, or takes the place of a new overtaking or comeback.
 - A ranking has just you and those of your friends who have a score that stands, each with their
   highest. More points come first, and a tie goes to the earlier score.
 - The previous ranks order the same players in the same way, by the scores that stand up to and
@@ -151,8 +161,10 @@ Proved of feeds and rankings:
   was never sent it, but got all the other requests at the same times. That includes the order,
   `is_new` and `previous_rank`. The two servers' alerts may differ, but alerts have no effect on
   feeds or rankings.
-- In the same way, a score from outside your circle makes no difference to your feed or your
-  rankings. That says nothing of how long they take.
+- A long strike is prepared in batches. Until its last change, every feed and ranking is as all of
+  the above says, with the false score still standing.
+- A score from outside your circle makes no difference to your feed or your rankings. That says
+  nothing of how long they take.
 
 Proved of alerts:
 - An alert's story is true, as a feed's is: a friend passed you in the last 14 days with a score
@@ -165,7 +177,8 @@ Proved of alerts:
 
 Proved of every change to the stored data:
 - The stored personal bests are exactly the scores that stand and beat all of their player's earlier
-  ones that do, on that level. No two scores share a place in the order of arrival.
+  ones that do, on that level, apart from those that an unfinished strike is holding back. No two
+  scores share a place in the order of arrival.
 - No route can make a friendship unless one player asked and the other accepted. It's always mutual,
   and only those two can end it.
 - Only you record your visits, and a score that you've seen stays seen.
@@ -178,7 +191,7 @@ That only the game server's tokens have that role is tested.
 
 Checked on every change: only the game server adds a score, only a moderator strikes one, and
 nothing else edits or removes one. A player's last alert changes only when the game server is handed
-the next.
+the next. No change alters the number of stored bests by more than 1,000.
 
 Only tested:
 - Which overtakings are comebacks, that a lead is dropped once a later one replaces it, and that no
@@ -187,7 +200,9 @@ Only tested:
   to one, which decides its `at` and `is_new`.
 - The order within the new stories and within the others, which ten are chosen, and their `text`.
 - That everyone who's due gets an alert, the quiet time, the players' order, which story an alert
-  has, and its `to_beat` and `more`.
+  has, and its `to_beat` and `more`. That includes calls that stop early, with other players' scores
+  and strikes in between.
+- That a retry gets its first reply, however full the memory is.
 - That opening a feed records a visit, which covers just the scores that its reply took into
   account.
 - That scores from before the server had alerts raise none.
@@ -196,8 +211,8 @@ Only tested:
 - That a feed's work is in proportion to its circle's personal bests, that your other scores don't
   slow your rankings, that opening a feed doesn't hold up scores, and that no player's idempotency
   key is stored.
-- That large feeds finish, and that large strikes and calls for alerts do on a server with no other
-  traffic.
+- That large feeds finish, even on a full server, and that large strikes and calls for alerts do
+  without holding up the scores.
 - That acknowledged scores, strikes, visits and alerts, and asking, accepting, declining and ending
   a friendship, outlast crashes and disk faults and are saved whole or not at all, and that requests
   which race agree.
@@ -208,30 +223,47 @@ with those of a second server which was never sent the struck scores.
 
 ## Size
 
-All scores are kept in memory as well as on disk, at 400 to 500 bytes each, and each idempotency key
-takes about 400 for a day. Once three quarters of `STET_MEMORY` (or the machine's memory) is in
-use, new scores get 507. On four cores, the server took 6,000 to 7,000 scores a second.
+The times are from four cores.
+
+All scores are kept in memory as well as on disk, at about 120 bytes each, or 200 to 450 for a
+personal best. Each idempotency key takes about 400 for a day, and a call's alerts take about 300
+each for as long. Once three quarters of `STET_MEMORY` (or the machine's memory) is in use, the
+server is full, and new scores and calls for alerts get 507. A full server may also refuse visits,
+logins and strikes, until it's given more memory. It took 2,000 to 7,000 scores a second.
 
 A feed is worked out when it's read, from its circle's personal bests on the levels that had a new
-one in the last 14 days. With 500 friends, it took 0.1 s for 50,000 bests that were each on a
-different level, and 3.5 s and 1 GB for a million that were each a story. A feed may use 2 GB and
-30 s. One that takes over 250 ms may get an error while the server is busy with others like it.
+one in the last 14 days, and may take 30 s. With 500 friends on 500 levels, it took 0.3 s, and still
+worked once a server with 1 GB was full. The largest that we try has a million bests that are each a
+story. It took 2.7 s, and needs `STET_MEMORY=640M`, which is about what its scores need anyway.
 
 A ranking reads its circle's personal bests on that level, and looks up your latest score. With 500
 friends it took 1.3 ms, and no longer after a million scores that weren't bests, or 100,000 that
-were struck. After a million rising scores, it took 20 ms.
+were struck. After 1,500,000 rising scores, it took 50 ms.
 
-A strike brings back the personal bests that the false score hid, and other writes wait for it. It
-may take 60 s, and one that was followed by 1,500,000 rising scores took 9 s.
+A strike brings back the personal bests that the false score hid, a thousand at a time, and other
+writes go on in between. One that hid 1,500,000 took 6 s and 130 MB. A score can't be struck if
+those would fill the server: the strike then gets 507, and gives its memory back. One that's cut off
+by a restart, or by its limit of an hour, carries on when it's sent again.
+
+Striking 10,000 rising or equal scores in turn took 1.5 s in either order, or 4 to 7 s on a slow
+disk. A strike reads all the scores that its own hid, so striking falling or random ones from the
+highest down takes longer: 3 to 4 s for 10,000, and up to four times that for twice as many. From
+the lowest up, they're as quick as the others.
 
 A call for alerts looks only at players who may have been passed since their last one, and at their
-friends' recent bests. Other writes wait for it. With 10,000 players, 20 friends each and a million
-unseen bests, 200 alerts took 0.2 s, and a call that found nobody due took 0.1 ms. One alert for a
-million stories took 0.5 s. A player whose waiting stories have all gone is still searched once, so
-the first call after a long pause may be slower. One that has run for 30 s stops with the alerts
-that it has, and the other players stay due.
+friends' recent bests. With 10,000 players, 20 friends each and a million unseen bests, 200 alerts
+took 0.2 s, and a call that found nobody due took 0.1 ms. Alerting a club of 300 friends with 1,000
+levels each took 22 calls and 18 s. A call always finishes the player whom it's searching, which
+took 0.5 s for a million stories, or for a friend's 1,500,000 rising scores.
 
-Once half of the memory is in use, a reply of over 2,000 bytes isn't kept for retries. A retry of
-such a call for alerts gets 409 `already_done`, and its alerts are lost.
+Two limits remain, for circles far larger than honest play makes:
+- A feed, a ranking or an alert holds its circle's bests on one level, at 24 bytes each, and a feed
+  also holds a few hundred bytes for each level. If that's over a 70th of the memory limit, it has
+  to fit below the three quarters. So with 1,500,000 bests on a level, they fail from about 40 MB
+  before the server is full, unless its limit is 3 GB or more.
+- The store drops a call for alerts that keeps scores waiting for 10 s, which would take about 20
+  million bests in one circle.
 
-`slow/run` tries the largest feed, ranking, strike and calls for alerts, in about ten minutes.
+A call for alerts that fails in either way holds up the players who are further down the line.
+
+`slow/run` tries the largest feeds, rankings, strikes and calls for alerts, in half an hour or more.
