@@ -235,6 +235,7 @@ A feed is worked out when it's read, from its circle's personal bests on the lev
 one in the last 14 days, and may take 30 s. With 500 friends on 500 levels, it took 0.3 s, and still
 worked once a server with 1 GB was full. The largest that we try has a million bests that are each a
 story. It took 2.7 s, and needs `STET_MEMORY=640M`, which is about what its scores need anyway.
+A large feed may get 503 while the server is busy with a great many others like it.
 
 A ranking reads its circle's personal bests on that level, and looks up your latest score. With 500
 friends it took 1.3 ms, and no longer after a million scores that weren't bests, or 100,000 that
