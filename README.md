@@ -95,16 +95,40 @@ the last 14 days. All of your overtakings of each other there in those days then
 first score. Those on other levels are still told as stories, but have no effect on whether there's
 a rivalry, or on its tallies, its `at` or its age.
 
-A feed has up to ten stories from the last 14 days. NOTES.md says how they're chosen.
-
-A story `is_new` if its score arrived after your last visit, or you've made none. For a rivalry,
-that's the score which last added to it. New stories come first. A visit covers every score that
-its reply took into account, even if the story didn't fit. `GET /feed` isn't a visit.
-
 If a player's name is the ASCII letters "you", in any case, a story's `text` puts it in straight
 double quotes, spelled as they signed up: `"You" took the lead from cy on level 1 with 200.` Other
 names, and all other fields, are bare. The game chooses the names, so look-alikes are allowed, such
 as "yоu" with a Cyrillic "о", and get no quotes.
+
+### How a feed's stories are chosen
+
+A feed has up to ten stories from the last 14 days. These are the ones that it chooses from:
+- For each friend and level, only the latest overtaking between you is told, though the earlier ones
+  may count toward a rivalry. One score makes one story, however many friends it passes, and it's a
+  comeback if any of those overtakings is.
+- For each level, only the score with which the present leader took the lead is told. Being first to
+  play a level takes no lead, and a lead that you won or lost is told as part of that overtaking.
+- Each rivalry is one story.
+
+A story `is_new` if its score arrived after your last visit, or you've made none. For a rivalry,
+that's the score which last added to it. `POST /feed/open` is a visit, and `GET /feed` isn't. A
+visit covers the stories that didn't fit in the feed too.
+
+The new stories come before the rest. Each of those two groups goes newest first, after each story
+is given a head start, so that what matters most stays on top for a few days:
+
+| Story | Head start |
+|-|-|
+| A rivalry | 5 days |
+| A friend's comeback | 4 days |
+| A friend passing you | 3 days |
+| Your comeback | 2 days |
+| Your passing a friend | 1 day |
+| A new lead | None |
+
+A tie goes to the later score, and between two rivalries, to the rival who signed up first. Once a
+group has three stories about one player's scores, or three rivalries, any more of those go below
+the rest of that group. The feed is the first ten stories in this order.
 
 ## Alerts
 
@@ -256,6 +280,8 @@ friends' recent bests. With 10,000 players, 20 friends each and a million unseen
 took 0.2 s, and a call that found nobody due took 0.1 ms. Alerting a club of 300 friends with 1,000
 levels each took 22 calls and 18 s. A call always finishes the player whom it's searching, which
 took 0.5 s for a million stories, or for a friend's 1,500,000 rising scores.
+
+### Limits for huge circles
 
 Two limits remain, for circles far larger than honest play makes:
 - A feed, a ranking or an alert holds its circle's bests on one level, at 24 bytes each, and a feed

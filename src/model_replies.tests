@@ -1,4 +1,4 @@
-// The replies that a player should get, worked out from the plain model by the rules in NOTES.md.
+// The replies that a player should get, worked out from the plain model by the written rules.
 // Like the model, this calls none of the server's code.
 
 import json { Json }
