@@ -1,8 +1,8 @@
 import tasks
 import server/scenarios { Reply, anonymous, day, kill, move_clock, power_loss, start }
 import ./scenes {
-  alerts_in, call_for_alerts, game, marked, moderator, open_feed, play, strike, submit,
-  with_three_players,
+  alerts_in, call_for_alerts, call_with_key, game, marked, moderator, open_feed, play, strike,
+  submit, with_three_players,
 }
 
 with scenarios
@@ -96,13 +96,11 @@ test "a story that a strike brings to light waits only if its score came after t
 test "a retry gets the same reply, and whoever was left out goes first next time" {
   with_three_players((_, _, _) => {
     play("1", [("bo", 100), ("cy", 100), ("ann", 200)])
-    call = game()
-      .with_header("idempotency-key", "one")
-      .new_request("POST", "/alerts", `{"limit":1,"quiet_seconds":0}`)
-    first = call.send()
+    just_one = `{"limit":1,"quiet_seconds":0}`
+    first = call_with_key("one", just_one)
     expect alerts_in(first)
       == ["bo: ann passed you on level 1 with 200, taking the lead. Beat 200, 0 more."]
-    expect call.send().body == first.body
+    expect call_with_key("one", just_one).body == first.body
 
     play("2", [("bo", 100), ("ann", 200)])
     expect alerts() == [
@@ -112,15 +110,12 @@ test "a retry gets the same reply, and whoever was left out goes first next time
   })
 }
 
-test "a refused request hands nothing over, and is no visit" {
+test "a refused call hands nothing over" {
   with_three_players((ann, _, _) => {
     play("1", [("ann", 100), ("bo", 200)])
-    for path in ["/alerts", "/feed/open"] { expect anonymous().post(path, "\{}").status() == 401 }
-    for reply in [
-      ann.post("/alerts", "\{}"),
-      moderator().post("/alerts", "\{}"),
-      game().post("/feed/open", ""),
-    ] {
+    expect anonymous().post("/alerts", "\{}").status() == 401
+    for caller in [ann, moderator()] {
+      reply = caller.post("/alerts", "\{}")
       expect reply.status() == 403 and reply.text_at("error") == "not_allowed"
     }
 
@@ -134,10 +129,6 @@ test "a refused request hands nothing over, and is no visit" {
 
     expect alerts_in(call_for_alerts(`{"limit":200,"quiet_seconds":604800}`)) == [alert_about_bo]
   })
-}
-
-fn call_with_key(key: Str) -> Reply {
-  game().with_header("idempotency-key", key).post("/alerts", `{"quiet_seconds":0}`)
 }
 
 test "a retry of a call that found nobody due hands nothing over" {
@@ -209,10 +200,9 @@ test "a reply has 50 alerts unless it's told otherwise, and a retry gets all of 
     }
 
     play(level, [(leader, 999_999_999_999_999)])
-    longest =
-      game().with_header("idempotency-key", "one").new_request("POST", "/alerts", `{"limit":200}`)
-    replies = [call_for_alerts("\{}"), longest.send(), call_for_alerts("\{}")]
-    expect longest.send().body == replies[1].body
+    longest = `{"limit":200}`
+    replies = [call_for_alerts("\{}"), call_with_key("one", longest), call_for_alerts("\{}")]
+    expect call_with_key("one", longest).body == replies[1].body
     expect replies.map(it => it.int_at("alerts.size")) == [50, 200, 1]
     expect replies.flat_map(
       reply => scenes.items_of(reply, "alerts", it => reply.text_at("{it}.player"))

@@ -4,20 +4,11 @@ import ./model { Model }
 import ./model_replies
 import ./scenes {
   befriend, call_for_alerts, feed_of, game, items_of, log_in, play, score_body, sign_up, strike,
-  submit, submit_for_time, with_server,
+  submit, submit_for_time, with_server, with_two_friends,
 }
 import ./seasons { Step }
 
 with scenarios
-
-// Runs a scene in which Ann and Bo are friends.
-fn with_two_friends(scene: fn(TestClient, TestClient)) {
-  with_server(() => {
-    (ann, bo) = (sign_up("ann"), sign_up("bo"))
-    befriend("ann", "bo")
-    scene(ann, bo)
-  })
-}
 
 test "both friends hear of an overtaking" {
   with_two_friends((ann, bo) => {

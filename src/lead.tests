@@ -1,5 +1,8 @@
 import server/scenarios
-import ./scenes { befriend, feed_of, play, sign_up, strike, submit, with_server }
+import ./scenes {
+  befriend, feed_of, play, sign_up, strike, submit, with_server, with_three_players,
+  with_two_friends,
+}
 
 with scenarios
 
@@ -23,9 +26,7 @@ test "one score is a new lead in one circle, and nothing in another" {
 }
 
 test "matching the leader doesn't take the lead, and only the latest takeover is told" {
-  with_server(() => {
-    (ann, _, _) = (sign_up("ann"), sign_up("bo"), sign_up("cy"))
-    for friend in ["bo", "cy"] { befriend("ann", friend) }
+  with_three_players((ann, _, _) => {
     play("1", [("bo", 10), ("cy", 10)])
     expect feed_of(ann).is_empty()
 
@@ -39,9 +40,8 @@ test "matching the leader doesn't take the lead, and only the latest takeover is
 }
 
 test "an overtaking says if it took the lead, and a new friend's old score takes nothing" {
-  with_server(() => {
-    (ann, _, _) = (sign_up("ann"), sign_up("bo"), sign_up("cy"))
-    befriend("ann", "bo")
+  with_two_friends((ann, _) => {
+    _ = sign_up("cy")
     play("1", [("ann", 10), ("bo", 20), ("cy", 30)])
     expect feed_of(ann) == ["bo passed you on level 1 with 20, taking the lead."]
 

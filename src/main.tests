@@ -7,7 +7,7 @@ import server/scenarios { Reply, TestClient, anonymous, power_loss, start, store
 import server/two_worlds
 import ./scenes {
   befriend, feed_of, game, log_in, moderator, play, ranking_seen_by, score_body, sign_up, submit,
-  with_server,
+  with_server, with_two_friends,
 }
 
 with scenarios
@@ -116,9 +116,7 @@ test "a request that's accepted just as it's withdrawn leaves no friendship" {
 }
 
 test "friendships and feeds outlast a power loss" {
-  with_server(() => {
-    (ann, _) = (sign_up("ann"), sign_up("bo"))
-    befriend("ann", "bo")
+  with_two_friends((ann, _) => {
     play("1", [("ann", 1), ("bo", 2), ("ann", 3), ("bo", 4)])
     before = ann.get("/feed")
 
@@ -129,9 +127,7 @@ test "friendships and feeds outlast a power loss" {
 }
 
 test "when two friends' scores arrive at once, the feeds agree on who passed whom" {
-  with_server(() => {
-    (ann, bo) = (sign_up("ann"), sign_up("bo"))
-    befriend("ann", "bo")
+  with_two_friends((ann, bo) => {
     play("1", [("ann", 1), ("bo", 1)])
     simulate(only: [], () => {
       _ = tasks.map_index(2, i => submit(["ann", "bo"][i], "1", 5))

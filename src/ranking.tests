@@ -2,7 +2,7 @@ import tasks
 import server/scenarios { TestClient, day, kill, move_clock, start }
 import ./scenes {
   befriend, call_for_alerts, open_feed, play, ranking_seen_by, sign_up, strike, submit,
-  submit_for_time, with_server, with_three_players,
+  submit_for_time, with_server, with_three_players, with_two_friends,
 }
 import ./worlds { World }
 
@@ -28,9 +28,7 @@ test "each player's ranking has the best scores of their own circle" {
 
 test "a tie goes to the earlier score, even if that's repeated or the clock is set back" {
   (first, second) = each(("ann", "bo"), ("bo", "ann"))
-  with_server(() => {
-    (ann, _) = (sign_up("ann"), sign_up("bo"))
-    befriend("ann", "bo")
+  with_two_friends((ann, _) => {
     _ = submit(second, "1", 5)
     _ = submit(first, "1", 10)
     move_clock(-1h)

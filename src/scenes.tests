@@ -74,13 +74,24 @@ pub fn feed_of(player: TestClient) -> List<Text> {
   items_of(reply, "stories", it => reply.text_at("{it}.text"))
 }
 
-// Runs a scene in which Ann is friends with Bo and with Cy, who signed up after her in that order.
-pub fn with_three_players(scene: fn(TestClient, TestClient, TestClient)) {
+// Runs a scene in which Ann is friends with each of these players, who signed up after her in that
+// order. The scene is given Ann, and her friends.
+pub fn with_friends(names: [Str], scene: fn(TestClient, [TestClient])) {
   with_server(() => {
-    (ann, bo, cy) = (sign_up("ann"), sign_up("bo"), sign_up("cy"))
-    for friend in ["bo", "cy"] { befriend("ann", friend) }
-    scene(ann, bo, cy)
+    (ann, friends) = (sign_up("ann"), names.map(name => sign_up(name)))
+    for name in names { befriend("ann", name) }
+    scene(ann, friends)
   })
+}
+
+// The scene is given Ann and Bo.
+pub fn with_two_friends(scene: fn(TestClient, TestClient)) {
+  with_friends(["bo"], (ann, friends) => scene(ann, friends[0]))
+}
+
+// The scene is given Ann, Bo and Cy. Those two aren't friends with each other.
+pub fn with_three_players(scene: fn(TestClient, TestClient, TestClient)) {
+  with_friends(["bo", "cy"], (ann, friends) => scene(ann, friends[0], friends[1]))
 }
 
 pub fn open_feed(player: TestClient) -> Reply {
@@ -98,6 +109,10 @@ pub fn marked(feed: Reply) -> List<Text> {
 }
 
 pub fn call_for_alerts(body: Str = `{"quiet_seconds":0}`) -> Reply { game().post("/alerts", body) }
+
+pub fn call_with_key(key: Str, body: Str = `{"quiet_seconds":0}`) -> Reply {
+  game().with_header("idempotency-key", key).post("/alerts", body)
+}
 
 pub fn alerts_in(reply: Reply) -> List<Text> {
   items_of(reply, "alerts", it => {

@@ -1,7 +1,6 @@
 import server/scenarios { day, kill, move_clock, start }
 import ./scenes {
-  befriend, call_for_alerts, feed_of, items_of, marked, open_feed, play, sign_up, with_server,
-  with_three_players,
+  call_for_alerts, feed_of, items_of, marked, open_feed, play, with_friends, with_three_players,
 }
 import ./state { Best }
 import ./stories { Duel, Move, Passed }
@@ -9,9 +8,7 @@ import ./stories { Duel, Move, Passed }
 with scenarios
 
 test "what matters most comes first, even if it's older" {
-  with_server(() => {
-    (ann, _, _, _) = (sign_up("ann"), sign_up("bo"), sign_up("cy"), sign_up("di"))
-    for friend in ["bo", "cy", "di"] { befriend("ann", friend) }
+  with_friends(["bo", "cy", "di"], (ann, _) => {
     play("1", [("ann", 1), ("bo", 2), ("ann", 3), ("bo", 4)])
     play("2", [("ann", 1), ("cy", 2)])
     play("3", [("ann", 1), ("di", 2), ("ann", 3)])
@@ -33,9 +30,7 @@ test "what matters most comes first, even if it's older" {
 }
 
 test "one busy friend doesn't crowd out another" {
-  with_server(() => {
-    (ann, _, _) = (sign_up("ann"), sign_up("bo"), sign_up("cy"))
-    for friend in ["bo", "cy"] { befriend("ann", friend) }
+  with_three_players((ann, _, _) => {
     play("old", [("ann", 1), ("cy", 2)])
     for level in 0..12 { play("{level}", [("ann", 1), ("bo", 2)]) }
     expect feed_of(ann).map(text => text[..2]).join(" ") == "bo bo bo cy bo bo bo bo bo bo"
@@ -43,13 +38,9 @@ test "one busy friend doesn't crowd out another" {
 }
 
 test "rivalries after the third go below the rest" {
-  with_server(() => {
-    ann = sign_up("ann")
-    for name in ["bo", "cy", "di", "ed"] {
-      _ = sign_up(name)
-      befriend("ann", name)
-      play(name, [("ann", 1), (name, 2), ("ann", 3), (name, 4)])
-    }
+  rivals: [Str] = ["bo", "cy", "di", "ed"]
+  with_friends(rivals, (ann, _) => {
+    for name in rivals { play(name, [("ann", 1), (name, 2), ("ann", 3), (name, 4)]) }
 
     reply = ann.get("/feed")
     expect items_of(reply, "stories", it => reply.text_at("{it}.kind")).join(" ")

@@ -1,6 +1,9 @@
 import tasks
 import server/scenarios { anonymous, power_loss, start }
-import ./scenes { game, marked, moderator, open_feed, play, strike, submit, with_three_players }
+import ./scenes {
+  alerts_in, call_for_alerts, game, marked, moderator, open_feed, play, strike, submit,
+  with_three_players,
+}
 
 with scenarios
 
@@ -45,13 +48,16 @@ test "a rivalry is new again once a score adds to it, until that's struck" {
   })
 }
 
-test "only a player opens a feed" {
+test "only a player opens a feed, and a refused request is no visit" {
   with_three_players((_, _, _) => {
-    expect anonymous().post("/feed/open", "").status() == 401
+    play("1", [("ann", 100), ("bo", 200)])
+    for body in ["", "\{}"] { expect anonymous().post("/feed/open", body).status() == 401 }
     for caller in [game(), moderator()] {
       reply = caller.post("/feed/open", "")
       expect reply.status() == 403 and reply.text_at("error") == "not_allowed"
     }
+
+    expect alerts_in(call_for_alerts()) == ["ann: {bo_passed} Beat 200, 0 more."]
   })
 }
 

@@ -1,6 +1,9 @@
 import server/scenarios { move_clock }
 import ./model_replies
-import ./scenes { befriend, feed_of, play, sign_up, submit_for_time, with_server }
+import ./scenes {
+  befriend, feed_of, play, sign_up, submit_for_time, with_friends, with_three_players,
+  with_two_friends,
+}
 
 test "a story names up to three players" {
   expect listed(["bo"]) == "bo" and listed(["bo", "cy"]) == "bo and cy"
@@ -14,9 +17,7 @@ test "a name that only looks like you is left bare" {
 }
 
 test "an overtaking and a new lead are sent with just these fields" with scenarios {
-  with_server(() => {
-    (ann, _, _) = (sign_up("ann"), sign_up("bo"), sign_up("cy"))
-    for friend in ["bo", "cy"] { befriend("ann", friend) }
+  with_three_players((ann, _, _) => {
     play("cave", [("cy", 50), ("ann", 10)])
     play("reef", [("bo", 7)])
     move_clock(1h)
@@ -41,9 +42,7 @@ test "an overtaking and a new lead are sent with just these fields" with scenari
 }
 
 test "a rivalry has each reader's own tally, and the time of its last overtaking" with scenarios {
-  with_server(() => {
-    (ann, bo) = (sign_up("ann"), sign_up("bo"))
-    befriend("ann", "bo")
+  with_two_friends((ann, bo) => {
     play("1", [("ann", 1), ("bo", 2), ("ann", 3)])
     move_clock(1h)
     last_at = submit_for_time("bo", "1", 4)
@@ -62,11 +61,9 @@ test "a rivalry has each reader's own tally, and the time of its last overtaking
 
 test "a score is a comeback if any friend it passes makes it one, and those are named first"
     with scenarios {
-  with_server(() => {
-    ann = sign_up("ann")
+  with_two_friends((ann, _) => {
     play("1", [("ann", 1)])
-    for name in ["bo", "ed", "di", "cy"] { _ = sign_up(name) }
-    befriend("ann", "bo")
+    for name in ["ed", "di", "cy"] { _ = sign_up(name) }
 
     // Only Bo passes Ann, since the others were ahead before they were her friends.
     play("1", [("bo", 2), ("ed", 5), ("di", 3), ("cy", 3)])
@@ -86,9 +83,7 @@ test "a score is a comeback if any friend it passes makes it one, and those are 
 }
 
 test "a friend called You is named in quotes, and only in the text" with scenarios {
-  with_server(() => {
-    (ann, _, _) = (sign_up("ann"), sign_up("You"), sign_up("cy"))
-    for friend in ["You", "cy"] { befriend("ann", friend) }
+  with_friends(["You", "cy"], (ann, _) => {
     play("1", [("cy", 100), ("You", 200)])
     expect feed_of(ann) == [`"You" took the lead from cy on level 1 with 200.`]
     expect ann.get("/feed").text_at("stories.0.player") == "You"
@@ -101,31 +96,22 @@ test "a friend called You is named in quotes, and only in the text" with scenari
 
 test "a name is quoted as it was spelled, and only if it's the whole word you" with scenarios {
   (name, shown) = each(("yOu", `"yOu"`), ("Young", "Young"))
-  with_server(() => {
-    (ann, friend) = (sign_up("ann"), sign_up(name))
-    befriend("ann", name)
+  with_friends([name], (ann, friends) => {
     play("1", [("ann", 100), (name, 200), ("ann", 300)])
     expect feed_of(ann)
       == ["You came back and passed {shown} on level 1 with 300, taking the lead."]
 
     play("1", [(name, 400)])
     expect feed_of(ann)[0] == "You and {shown} keep trading places. You're down 1 to 2."
-    expect feed_of(friend)[0] == "You and ann keep trading places. You're up 2 to 1."
+    expect feed_of(friends[0])[0] == "You and ann keep trading places. You're up 2 to 1."
   })
 }
 
 test "every spelling of you is quoted in a list of names, and keeps its place there"
     with scenarios {
   name = each(model_replies.yous)
-  with_server(() => {
-    ann = sign_up("ann")
-    for friend in ["zed", name, "Al"] {
-      _ = sign_up(friend)
-      play("1", [(friend, 1)])
-      befriend("ann", friend)
-    }
-
-    play("1", [("ann", 2)])
+  with_friends(["zed", name, "Al"], (ann, _) => {
+    play("1", [("zed", 1), (name, 1), ("Al", 1), ("ann", 2)])
     expect feed_of(ann) == ["You passed Al, \"{name}\" and zed on level 1 with 2, taking the lead."]
     expect ann.get("/feed").text_at("stories.0.passed.1.player") == name
   })
