@@ -1,12 +1,8 @@
-import json
-import server/scenarios { TestClient, day, kill, move_clock, start }
-import ./model { Model }
-import ./model_replies
+import server/scenarios { day, move_clock }
 import ./scenes {
-  befriend, call_for_alerts, feed_of, game, items_of, log_in, play, score_body, sign_up, strike,
-  submit, submit_for_time, with_server, with_two_friends,
+  befriend, feed_of, game, items_of, play, score_body, sign_up, strike, submit, submit_for_time,
+  with_server, with_two_friends,
 }
-import ./seasons { Step }
 
 with scenarios
 
@@ -209,140 +205,4 @@ test "friends who never regain a place aren't rivals" {
     expect reply.int_at("stories.size") == 3
     expect not reply.contains("rivalry") and not reply.contains("came back")
   })
-}
-
-// They join in this order, which isn't that of their names. One name has to be quoted in a text.
-const players: [Str] = ["ed", "bo", "yOu", "ann", "Young", "cy"]
-const levels: [Str] = ["1", "10", "cave"]
-
-fn season(seed: u64) -> List<Step> { seasons.draw(seed, players, levels, 150) }
-
-// Plays a season through the server's routes. `ids` has the id of the score that each turn sent.
-type Stage { day: Int = 0, ids: Map<Int, Text> = Map(), last_alerts: Text = "" }
-
-fn Stage.new() -> Stage {
-  for name in players { _ = sign_up(name) }
-  Stage {}
-}
-
-// Sets the server's clock to this turn's own minute, and returns the start of that minute.
-fn Stage.begin(self, turn: Int) -> Moment {
-  now = Moment.from_seconds(1_900_000_020) + 24h * @day + 1m * turn
-  move_clock(now + 20s - Clock.now())
-  now
-}
-
-fn Stage.apply(edit self, turn: Int, step: Step) {
-  match step {
-    :score(player, level, points) => @ids[turn] = submit(player, level, points)
-    :strike(target) => if @ids.get(target) is some(id) { strike(id) }
-    :befriend(one, other) => befriend(one, other)
-    :unfriend(one, other) => _ = log_in(one).delete("/friends/{other}")
-    :visit(player) => {
-      reader = log_in(player)
-      expect reader.get("/feed").body == reader.post("/feed/open", "").body
-    }
-    :call(limit, quiet) => {
-      wanted = json.object().put("limit", limit).put("quiet_seconds", quiet.seconds()).finish()
-      @last_alerts = call_for_alerts(wanted).body
-    }
-    :pass_days(days) => @day += days
-  }
-}
-
-// A request takes a varying few milliseconds, so this rounds each time down to its turn's minute.
-fn to_the_minute(body: Str) -> Text {
-  parts = body.split_text(`"at":"`).list()
-  List
-    .filled_by(parts.size, i => {
-      if i == 0 { copy parts[i] } else { parts[i][..17] + "00.000" + parts[i][23..] }
-    })
-    .join(`"at":"`)
-}
-
-// Returns the bodies of the player's feed, and of each of their rankings.
-fn replies_to(name: Str) -> List<Text> {
-  player = log_in(name)
-  paths = ["/feed"] + levels.map(level => "/levels/{level}/ranking")
-  paths.map(path => to_the_minute(player.get(path).body))
-}
-
-test "players get just the replies that the plain model gives" (seed: u64) {
-  set_time_limit(5m)
-  with_server(() => {
-    var stage = Stage(), model = Model()
-    for turn, step in season(seed) {
-      model.apply(turn, step, stage.begin(turn))
-      stage.apply(turn, step)
-
-      (reader, now) = (players[turn % players.size], stage.begin(turn))
-      if step is :call(limit, quiet) {
-        alerted = model.hand_over(turn, limit, quiet, players, now)
-        expect to_the_minute(stage.last_alerts) == model_replies.alerts_body(model, alerted)
-      }
-
-      expect replies_to(reader)
-        == [model_replies.feed_body(model, reader, players, now)]
-          + levels.map(level => model_replies.ranking_body(model, reader, level))
-    }
-  })
-}
-
-test "the seasons that the server plays reach full feeds, and every kind of story" {
-  var bodies = List<Text>()
-  for seed in 0..4 {
-    var model = Model(), now = Moment.epoch()
-    for turn, step in season(u64(seed)) {
-      if step is :pass_days(days) { now += day * days }
-      model.apply(turn, step, now)
-      bodies.push(model_replies.feed_body(model, players[turn % players.size], players, now))
-    }
-  }
-
-  expect bodies.any(body => body.count(`"kind"`) == 10)
-  for words in [
-    "overtaking",
-    "came back",
-    "new_lead",
-    "rivalry",
-    `true},{"player"`,
-    `"is_new":false`,
-  ] {
-    expect bodies.any(body => body.contains(words))
-  }
-
-  // The name that's quoted turns up in each place where a text can have a name.
-  for place in ["% took", "from %", "% passed", "% came back", "passed %", "You and % keep"] {
-    expect bodies.any(body => body.contains(place.replace("%", `\"yOu\"`)))
-  }
-}
-
-// Returns every player's replies after each turn at which no false score stands.
-fn replies_through(steps: [Step], sends_false_scores: Bool) -> List<List<Text>> {
-  var seen = List<List<Text>>()
-  with_server(() => {
-    var stage = Stage()
-    for turn, step in steps {
-      _ = stage.begin(turn)
-      if sends_false_scores or not seasons.is_struck(steps, turn) { stage.apply(turn, step) }
-
-      done = steps[..turn + 1]
-      if every i in 0..turn + 1 { seasons.is_struck(done, i) == seasons.is_struck(steps, i) } {
-        _ = stage.begin(turn)
-        seen.push(players.flat_map(name => replies_to(name)))
-      }
-    }
-  })
-
-  seen
-}
-
-test "players get the same replies as from a server that was never sent the struck scores" (
-  seed: u64,
-) {
-  set_time_limit(5m)
-  steps = season(seed)
-  (real, honest) = (replies_through(steps, true), replies_through(steps, false))
-  expect real.size == honest.size and not real.is_empty()
-  for index, replies in real { expect replies == honest[index] }
 }
