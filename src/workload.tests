@@ -4,13 +4,10 @@
 
 import random
 import tasks
-import ./bests
-import ./friends
 import ./ranking
 import ./selection
-import ./state { Score, State, Strike }
+import ./state { State }
 import ./stories
-import ./strikes
 import ./worlds { World }
 
 const friend_count = 500
@@ -20,13 +17,17 @@ const try_count = 20_000
 type Players = the_owner | one_friend | two_friends | owner_and_friend | everyone
 type Levels = one | a_few | a_new_one_each_time
 
+// Sends a score that's higher than any before it.
+fn World.add_highest(edit self, player: Str, level: Str) {
+  @apply(0, :score(player, level, @state.next_number))
+}
+
 // Every friend has a low score on level 0. After those, each score is the highest yet.
-fn state_with(players: Players, levels: Levels) -> State {
-  var state = State {}, rng = random.new(1)
+fn world_with(players: Players, levels: Levels) -> World {
+  var world = World {}, rng = random.new(1)
   for i in 0..friend_count {
-    _ = friends.befriend(edit state, "ann", "p{i}", Moment.epoch())
-    _ = friends.befriend(edit state, "p{i}", "ann", Moment.epoch())
-    add_score(edit state, "p{i}", "0")
+    world.apply(0, :befriend("ann", "p{i}"))
+    world.add_highest("p{i}", "0")
   }
 
   for turn in 0..score_count {
@@ -44,20 +45,15 @@ fn state_with(players: Players, levels: Levels) -> State {
       :a_new_one_each_time => turn
     }
 
-    add_score(edit state, player, "{level}")
+    world.add_highest(player, "{level}")
   }
 
-  state
-}
-
-fn add_score(edit state: State, player: Str, level: Str) {
-  score = Score { id: "{state.next_number}", points: state.next_number, at: Moment.epoch() }
-  bests.add_score(edit state, player, level, score)
+  world
 }
 
 test "no way of spreading a circle's bests makes its stories slow to find" {
   set_time_limit(2m)
-  state = state_with(each(Players.all), each(Levels.all))
+  state = world_with(each(Players.all), each(Levels.all)).state
   limits = tasks.Limits { cpu: :total(8us * state.bests.size()) }
   is_quick = tasks.isolated(limits, () => {
     _ = stories.find(state, "ann", 0, Moment.epoch())
@@ -75,7 +71,7 @@ fn count_passes(state: State, owner: Str) -> Int {
 
 test "no way of spreading a circle's bests makes the passes slow to find" {
   set_time_limit(2m)
-  state = state_with(each(Players.all), each(Levels.all))
+  state = world_with(each(Players.all), each(Levels.all)).state
   limits = tasks.Limits { cpu: :total(8us * state.bests.size()) }
   is_quick = tasks.isolated(limits, () => {
     _ = count_passes(state, "ann")
@@ -87,14 +83,11 @@ test "no way of spreading a circle's bests makes the passes slow to find" {
 
 test "finding the passes doesn't go through the bests from before a friendship" {
   set_time_limit(2m)
-  var state = state_with(each(Players.all), each(Levels.all))
-  for friend in ["p0", "p1"] {
-    _ = friends.befriend(edit state, "newcomer", friend, Moment.epoch())
-    _ = friends.befriend(edit state, friend, "newcomer", Moment.epoch())
-  }
+  var world = world_with(each(Players.all), each(Levels.all))
+  for friend in ["p0", "p1"] { world.apply(0, :befriend("newcomer", friend)) }
 
   limits = tasks.Limits { cpu: :total(100us) }
-  expect tasks.isolated(limits, () => count_passes(state, "newcomer")) == 0
+  expect tasks.isolated(limits, () => count_passes(world.state, "newcomer")) == 0
 }
 
 // Ann and 50 friends take turns on 200 levels, and each score is the highest yet.
@@ -103,15 +96,13 @@ fn state_after_rounds(ann_goes_at: Int, round_count: Int) -> State {
   for friend in players { world.apply(0, :befriend("ann", friend)) }
   players.insert(ann_goes_at, "ann")
   for turn in 0..round_count * 200 {
-    for player in players {
-      world.apply(0, :score(player, "{turn % 200}", world.state.next_number))
-    }
+    for player in players { world.add_highest(player, "{turn % 200}") }
   }
 
   world.state
 }
 
-// A server that's nearly full lets a request have only a 64th of its memory.
+// A server that's nearly full lets a request have only about a 70th of its memory.
 test "a feed or an alert takes little memory, however many stories and comebacks there are" {
   set_time_limit(2m)
   ann_goes_at = each(0, 25, 50)
@@ -139,31 +130,15 @@ test "a feed takes little more memory than the bests of one friend's long run" {
 
 // Ann sets a best, her friends pass it, and then she makes many tries that don't.
 fn state_after_tries(struck_count: Int) -> State {
-  var state = State {}
-  for friend in ["bo", "cy"] {
-    _ = friends.befriend(edit state, "ann", friend, Moment.epoch())
-    _ = friends.befriend(edit state, friend, "ann", Moment.epoch())
-  }
-
-  for player in ["ann", "bo", "cy"] { add_score(edit state, player, "0") }
+  var world = World {}
+  for friend in ["bo", "cy"] { world.apply(0, :befriend("ann", friend)) }
+  for player in ["ann", "bo", "cy"] { world.add_highest(player, "0") }
   for turn in 0..try_count {
-    key = ("ann", "0", state.next_number)
-    bests.add_score(edit state, "ann", "0", Score {
-      id: "try {turn}",
-      points: 0,
-      at: Moment.epoch(),
-    })
-
-    if turn >= try_count - struck_count {
-      strikes.strike_score(edit state, key, Strike {
-        by: "mo",
-        reason: "false",
-        at: Moment.epoch(),
-      })
-    }
+    world.apply(turn, :score("ann", "0", 0))
+    if turn >= try_count - struck_count { world.apply(turn, :strike(turn)) }
   }
 
-  state
+  world.state
 }
 
 test "a ranking doesn't go through its reader's tries, however many have been struck" {
