@@ -67,3 +67,23 @@ test "a player logs out, and the game server can't" {
     expect game().post("/logout", "").status() == 403
   })
 }
+
+test "a password can't be short, common or the player's name" {
+  with_server(() => {
+    for password in ["short", "password123", "bartholomew"] {
+      reply = game().post("/join", "name=bartholomew&password={password}", :form)
+      expect reply.status() == 400 and reply.text_at("error") == "bad_password"
+    }
+
+    expect feed_of(sign_up("bartholomew")).is_empty()
+  })
+}
+
+test "a player keeps 20 sessions" {
+  with_server(() => {
+    first = sign_up("bartholomew")
+    later = List.filled_by(20, _ => scenes.log_in("bartholomew"))
+    expect first.get("/feed").status() == 401
+    expect later.all(session => session.get("/feed").status() == 200)
+  })
+}

@@ -1,8 +1,8 @@
 import tasks
 import server/scenarios { Reply, anonymous, day, kill, move_clock, power_loss, start }
 import ./scenes {
-  alerts_in, call_for_alerts, call_with_key, game, marked, moderator, open_feed, play, strike,
-  submit, with_three_players,
+  alerts_in, call_for_alerts, call_with_key, game, marked, moderator, open_feed, play,
+  ranking_seen_by, strike, submit, with_three_players, with_two_friends,
 }
 
 with scenarios
@@ -39,6 +39,14 @@ test "a comeback takes a waiting story away, and striking the comeback brings it
 
     strike(false_score)
     expect alerts() == [alert_about_bo]
+  })
+}
+
+test "an overtaking still waits for a player who has drawn level" {
+  with_two_friends((ann, _) => {
+    play("1", [("ann", 100), ("bo", 200), ("ann", 200)])
+    expect alerts_in(call_for_alerts("\{}")) == [alert_about_bo]
+    expect ranking_seen_by(ann, "1") == ["bo 200", "ann 200"]
   })
 }
 

@@ -1,7 +1,7 @@
 import server/scenarios
 import ./scenes {
-  befriend, feed_of, play, sign_up, strike, submit, with_server, with_three_players,
-  with_two_friends,
+  befriend, call_for_alerts, feed_of, play, sign_up, strike, submit, with_friends, with_server,
+  with_three_players, with_two_friends,
 }
 
 with scenarios
@@ -47,5 +47,16 @@ test "an overtaking says if it took the lead, and a new friend's old score takes
 
     befriend("ann", "cy")
     expect feed_of(ann) == ["bo passed you on level 1 with 20."]
+  })
+}
+
+test "a score that only a former friend had kept from first place is told as a new lead" {
+  with_friends(["bo", "cy", "di"], (ann, _) => {
+    play("1", [("di", 900), ("cy", 100), ("bo", 200)])
+    expect feed_of(ann).is_empty()
+
+    _ = ann.delete("/friends/di")
+    expect feed_of(ann) == ["bo took the lead from cy on level 1 with 200."]
+    expect call_for_alerts("\{}").body == `{"alerts":[]}`
   })
 }

@@ -1,3 +1,4 @@
+import json
 import tasks
 import server/scenarios { Reply, kill, set_disk_fault, start, stored_rows }
 import ./scenes { game, items_of, moderator, ranking_seen_by, sign_up, strike, submit, with_server }
@@ -45,6 +46,19 @@ test "a strike records who made it and why, and a second one changes nothing" {
   })
 }
 
+test "a reason has up to 500 characters, however many bytes those take" {
+  with_server(() => {
+    ann = sign_up("ann")
+    path = "/scores/{submit("ann", "1", 100)}/strike"
+    too_long = moderator().put(path, json.object().put("reason", "é".repeat(501)).finish())
+    expect too_long.status() == 400 and ranking_seen_by(ann, "1") == ["ann 100"]
+
+    longest = moderator().put(path, json.object().put("reason", "é".repeat(500)).finish())
+    expect longest.status() == 200 and longest.text_at("strike.reason") == "é".repeat(500)
+    expect ranking_seen_by(ann, "1").is_empty()
+  })
+}
+
 test "only a moderator lists or strikes scores, and a moderator can't submit one" {
   with_server(() => {
     ann = sign_up("ann")
@@ -79,6 +93,22 @@ test "a moderator lists a level's top scores, and all of a player's" {
     expect points_in(first) == ["99", "5"] and first.text_at("scores.0.strike.reason") == "false"
     expect points_in(moderator().get("/players/ann/scores?level=1&from={first.text_at("next")}"))
       == ["10"]
+  })
+}
+
+test "a page has 50 scores, unless it's given a limit from 1 to 200" {
+  path = each("/levels/1/scores", "/players/ann/scores")
+  with_server(() => {
+    _ = sign_up("ann")
+    for points in 1..=51 { _ = submit("ann", "1", points) }
+    first = moderator().get(path)
+    expect points_in(first) == List.filled_by(50, i => "{51 - i}")
+
+    second = moderator().get("{path}?from={first.text_at("next")}")
+    expect points_in(second) == ["1"] and second.json_at("next") == "null"
+    for (limit, status) in [(0, 400), (201, 400), (200, 200)] {
+      expect moderator().get("{path}?limit={limit}").status() == status
+    }
   })
 }
 

@@ -7,10 +7,14 @@ import ./main
 const game_token = "game-token-for-the-tests"
 const moderator_token = "moderator-token-for-the-tests"
 
-pub fn with_server(scene: fn()) {
+pub fn with_server(scene: fn()) { with_more_game_tokens([], scene) }
+
+// Each of `more` is a name, a colon and a token.
+pub fn with_more_game_tokens(more: [Text], scene: fn()) {
+  game_tokens = (["main:{game_token}"] + more).join(",")
   scenarios.run(
     main.main,
-    settings: ["GAME_TOKENS=main:{game_token}", "MODERATOR_TOKENS=mo:{moderator_token}"],
+    settings: ["GAME_TOKENS={game_tokens}", "MODERATOR_TOKENS=mo:{moderator_token}"],
     scene,
   )
 }

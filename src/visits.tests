@@ -2,7 +2,7 @@ import tasks
 import server/scenarios { anonymous, power_loss, start }
 import ./scenes {
   alerts_in, call_for_alerts, game, marked, moderator, open_feed, play, strike, submit,
-  with_three_players,
+  with_three_players, with_two_friends,
 }
 
 with scenarios
@@ -18,6 +18,15 @@ test "a story is new until its reader opens their feed, and reading it changes n
 
     expect marked(ann.get("/feed")) == ["seen: {bo_passed}"]
     expect marked(bo.get("/feed")) == ["new: You passed ann on level 1 with 200, taking the lead."]
+  })
+}
+
+test "a visit that's retried with its idempotency key shows its story as seen" {
+  with_two_friends((ann, _) => {
+    play("1", [("ann", 100), ("bo", 200)])
+    for mark in ["new", "seen"] {
+      expect marked(open_feed(ann.with_header("idempotency-key", "one"))) == ["{mark}: {bo_passed}"]
+    }
   })
 }
 
