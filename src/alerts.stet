@@ -69,7 +69,7 @@ fn reply(notice: Notice, state: State, names: Members) -> AlertReply {
   AlertReply {
     player: accounts.name_of(names, player),
     story: wording.tell(:move(move), player, names, visits.first_unseen(state, player)),
-    to_beat: bests.best_points(state, move.player, move.level),
+    to_beat: bests.best_points(state, move.player, move.level) else panic("a pass is a best"),
     more,
   }
 }

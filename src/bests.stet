@@ -3,7 +3,7 @@
 
 part bests_spec
 
-import ./state { Best, Preparation, Score, ScoreKey, State }
+import ./state { Best, Points, Preparation, Score, ScoreKey, State }
 
 pub fn add_score(edit state: State, player: Str, level: Str, score: Score) {
   require score.strike is none
@@ -11,7 +11,7 @@ pub fn add_score(edit state: State, player: Str, level: Str, score: Score) {
   claim standing(state, (player, level, old state.next_number)) == score
 
   key = (player, level, state.next_number)
-  if score.points > best_points(state, player, level) {
+  if beats(score.points, best_points(state, player, level)) {
     state.bests.insert(key, Best { number: state.next_number, points: score.points, at: score.at })
   }
 
@@ -19,21 +19,28 @@ pub fn add_score(edit state: State, player: Str, level: Str, score: Score) {
   state.next_number += 1
 }
 
-// Returns -1 if the player has no score on the level.
-pub fn best_points(state: State, player: Str, level: Str) -> Int {
-  claim result == -1
-    or any number: Int { best_at(state, (player, level, number))?.points == result }
+// A first score is a best, whatever its points.
+pub fn beats(points: Points, best: Points?) -> Bool { points > (best else return true) }
+
+// Returns none if the player has no score on the level.
+pub fn best_points(state: State, player: Str, level: Str) -> Points? {
+  claim if result is some(points) {
+    any number: Int { best_at(state, (player, level, number))?.points == points }
+  }
+
   claim if are_right(state) {
     every number: Int {
-      if best_at(state, (player, level, number)) is some(best) { best.points <= result }
+      if best_at(state, (player, level, number)) is some(best) {
+        result is some(points) and best.points <= points
+      }
     }
   }
 
   latest = state.bests.all().under((player, level)).reversed().limit(1).keys()
-  key = latest.first() else return -1
+  key = try latest.first()
   if preparation(state, player, level) is some(it) and it.holds(key.2) {
-    return state.bests.get((player, level, it.number))?.points
-      else panic("only a best hides others")
+    false_best = state.bests.get((player, level, it.number)) else panic("only a best hides others")
+    return false_best.points
   }
 
   best = state.bests.get(key) else panic("the key is the table's own")

@@ -5,7 +5,7 @@
 
 import ./bests
 import ./selection
-import ./state { Alert, Inbox, ScoreKey, State, Turn, first_uncovered }
+import ./state { Alert, Inbox, Points, ScoreKey, State, Turn, first_uncovered }
 import ./stories { Move }
 import ./visits
 
@@ -177,7 +177,7 @@ fn each_waiting(state: State, player: Str, now: Moment, visit: fn(take Move)) {
 }
 
 // Marks the friends whom the next score overtakes. Call it just before `bests.add_score`.
-pub fn note_score(edit state: State, player: Str, level: Str, points: Int) {
+pub fn note_score(edit state: State, player: Str, level: Str, points: Points) {
   claim identical(state, State {
     ..old state,
     inboxes: state.inboxes,
@@ -186,11 +186,12 @@ pub fn note_score(edit state: State, player: Str, level: Str, points: Int) {
 
   if state.alerts_from is none { state.alerts_from = state.next_number }
   own = bests.best_points(state, player, level)
-  if points <= own { return }
+  if not bests.beats(points, own) { return }
 
   for (_, friend) in state.friendships.all().under(player).keys() {
-    theirs = bests.best_points(state, friend, level)
-    if max(own, 0) <= theirs < points { mark(edit state, friend, state.next_number) }
+    theirs = bests.best_points(state, friend, level) else continue
+    was_ahead = own is some(it) and it > theirs
+    if not was_ahead and points > theirs { mark(edit state, friend, state.next_number) }
   }
 }
 

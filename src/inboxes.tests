@@ -59,10 +59,8 @@ test "a player is alerted to a score once at most, while that friend isn't behin
         and it.strike is none
         and world.state.friendships.has((player, move.player))
       own = world.state.scores.all().under((player, move.level)).values()
-      expect own.all(
-        it => it.strike is not none
-          or it.points <= bests.best_points(world.state, move.player, move.level)
-      )
+      theirs = bests.best_points(world.state, move.player, move.level) else panic("no best")
+      expect own.all(it => it.strike is not none or it.points <= theirs)
     }
   }
 }

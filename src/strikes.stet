@@ -152,7 +152,6 @@ fn find_hidden(
     }
 
     score = row.value()
-    points: Int = if score.strike is none { score.points } else { -1 }
     spec number = row.key().2
     prove if is_sound {
       number >= until and state.scores.row((player, level, number)) == score
@@ -172,7 +171,8 @@ fn find_hidden(
       is_highest(to_beat, found, (player, level, number), state, so_far)
     }
 
-    is_last = to_beat == false_points or points > false_points
+    stands = score.strike is none
+    is_last = to_beat == false_points or (stands and score.points > false_points)
     if is_last or found.size == size or reads == size * reads_per_best {
       return Batch { bests: found, until: row.key().2, is_last }
     }
@@ -183,8 +183,8 @@ fn find_hidden(
 
     spec until = if is_sound { number + 1 } else { until }
     reads += 1
-    if points > to_beat {
-      to_beat = points
+    if stands and bests.beats(score.points, to_beat) {
+      to_beat = score.points
       found.push(Best { number: row.key().2, points: score.points, at: score.at })
     }
   }
@@ -210,12 +210,14 @@ fn first_standing_from(state: State, player: Str, level: Str, start: Int) -> Int
   key.2
 }
 
-// Returns the player's best before `until`, but for the false score, or -1 if they had none.
-fn honest_points(state: State, player: Str, level: Str, so_far: Preparation) -> Int {
-  claim result == -1 or any number: Int {
-    number < so_far.until
-      and number != so_far.number
-      and state.bests.row((player, level, number))?.points == result
+// Returns the player's best before `until`, but for the false score, if they had one.
+fn honest_points(state: State, player: Str, level: Str, so_far: Preparation) -> Points? {
+  claim if result is some(points) {
+    any number: Int {
+      number < so_far.until
+        and number != so_far.number
+        and state.bests.row((player, level, number))?.points == points
+    }
   }
 
   claim every number: Int {
@@ -223,14 +225,14 @@ fn honest_points(state: State, player: Str, level: Str, so_far: Preparation) -> 
         and number < so_far.until
         and number != so_far.number
         and standing(state, (player, level, number)) is some(score) {
-      score.points <= result
+      result is some(points) and score.points <= points
     }
   }
 
   var last = last_row_before(state, player, level, so_far.until)
   if last == so_far.number { last = last_row_before(state, player, level, so_far.number) }
-  state.bests.get((player, level, last else return -1))?.points
-    else panic("the key is the table's own")
+  best = state.bests.get((player, level, try last)) else panic("the key is the table's own")
+  best.points
 }
 
 fn last_row_before(state: State, player: Str, level: Str, until: Int) -> Int? {

@@ -86,35 +86,35 @@ spec fn are_hidden(
     }
 }
 
-// Whether these are the most points of any score before this key but the false one, or are -1 and
+// Whether these are the most points of any score before this key but the false one, or are none and
 // there's no such score.
 spec fn is_highest(
-  points: Int,
+  highest: Points?,
   found: [Best],
   key: ScoreKey,
   state: State,
   so_far: Preparation,
 ) -> Bool {
-  (points == -1 or (points >= 0 and is_reached(points, key, found, state, so_far)))
+  (if highest is some(points) { is_reached(points, key, found, state, so_far) })
     and every number: Int {
       if number < key.2
           and number != so_far.number
           and standing(state, (key.0, key.1, number)) is some(earlier) {
-        earlier.points <= points
+        highest is some(points) and earlier.points <= points
       }
     }
 }
 
 proof fn one_more_score(
   found: [Best],
-  to_beat: Int,
+  to_beat: Points?,
   key: ScoreKey,
   score: Score,
   state: State,
   so_far: Preparation,
   false_points: Int,
 ) {
-  spec is_best = score.strike is none and score.points > to_beat
+  spec is_best = score.strike is none and bests.beats(score.points, to_beat)
 
   require are_right(state), state.scores.row(key) == score
   require score.strike is not none or score.points <= false_points
@@ -129,7 +129,7 @@ proof fn one_more_score(
 
   claim are_hidden(more, key.2 + 1, state, key.0, key.1, so_far, false_points)
   claim is_highest(
-    if is_best { score.points } else { to_beat },
+    if is_best { some(score.points) } else { to_beat },
     more,
     (key.0, key.1, key.2 + 1),
     state,
