@@ -196,7 +196,7 @@ pub fn note_score(edit state: State, player: Str, level: Str, points: Points) {
 }
 
 // Without a best, its player may have been overtaken, or their later scores may have overtaken a
-// friend. Call it just before `strikes.strike_score`.
+// friend. Call it just before `strikes.try_strike`.
 pub fn note_strike(edit state: State, key: ScoreKey) {
   claim identical(state, State { ..old state, inboxes: state.inboxes })
   claim keeps_alerts(old state, state)

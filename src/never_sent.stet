@@ -227,6 +227,7 @@ pub fn after_a_score(
 }
 
 // Only the real server can be asked to strike the score that's gone, which hides it from everyone.
+// One server may need more batches than the other, so this is the try that succeeds on both.
 pub fn after_a_strike(
   edit real: State,
   edit honest: State,
@@ -238,16 +239,18 @@ pub fn after_a_strike(
   claim result
 
   inboxes.note_strike(edit real, key)
-  strikes.strike_score(edit real, key, strike)
-  if key.2 != gone {
+  var is_struck = strikes.try_strike(edit real, key, strike)
+  if is_struck and key.2 != gone {
     honest_key = (key.0, key.1, if key.2 > gone { key.2 - 1 } else { key.2 })
     inboxes.note_strike(edit honest, honest_key)
-    strikes.strike_score(edit honest, honest_key, strike)
+    is_struck = strikes.try_strike(edit honest, honest_key, strike)
   }
 
   proof_only(
-    is_without(real, honest, gone) and every reader: Text {
-      if key.2 == gone { circle.is_hidden_from(reader, real, honest, gone) }
+    if is_struck {
+      is_without(real, honest, gone) and every reader: Text {
+        if key.2 == gone { circle.is_hidden_from(reader, real, honest, gone) }
+      }
     }
   )
 }
@@ -265,11 +268,11 @@ pub fn after_a_batch(
   proved require is_without(real, honest, gone)
   claim result
 
-  _ = match (is_to_real, is_abandoned) {
-    (true, false) => strikes.prepare(edit real, key, size)
-    (true, true) => strikes.abandon(edit real, key.0, key.1, size)
-    (false, false) => strikes.prepare(edit honest, key, size)
-    (false, true) => strikes.abandon(edit honest, key.0, key.1, size)
+  match (is_to_real, is_abandoned) {
+    (true, false) => _ = strikes.prepare(edit real, key, size)
+    (true, true) => _ = strikes.undo_batch(edit real, key.0, key.1, size)
+    (false, false) => _ = strikes.prepare(edit honest, key, size)
+    (false, true) => _ = strikes.undo_batch(edit honest, key.0, key.1, size)
   }
 
   proof_only(is_without(real, honest, gone))

@@ -2,7 +2,8 @@
 //
 // A cheater chooses how many those are, so they may not fit in one change. They're added in batches
 // beforehand, and held back from every reader until one short change strikes the score. A player
-// has one such preparation at a time on each level.
+// has one such preparation at a time on each level. Each function here is one change, and
+// striking.stet makes as many of those as a strike takes.
 
 part strikes_proofs
 
@@ -15,25 +16,27 @@ pub type BatchSize = Int where 1 <= it <= max_bests_per_change
 // Adding a best takes longer than reading this many scores.
 const reads_per_best = 50
 
-// A score that's already struck keeps its first strike. This does whatever `prepare` has left.
-pub fn strike_score(edit state: State, key: ScoreKey, strike: Strike) {
+// How far a strike's preparation has got. It's `blocked` if the player's one preparation on that
+// level is for another score.
+pub type Progress = ready | unfinished | blocked
+
+// Prepares one batch, and strikes the score if that was the last. Returns whether it's now struck.
+// A score that already was keeps its first strike.
+pub fn try_strike(edit state: State, key: ScoreKey, strike: Strike) -> Bool {
   claim if are_right(old state) { are_right(state) }
-  claim standing(state, key) is none
-  claim state.scores.differs_only_at(old state.scores, key)
   claim changes_only_bests(State { ..old state, scores: state.scores }, state)
-  claim (old state).scores.row(key) is some(was)
-    and state.scores.row(key) == Score { ..was, strike: was.strike else strike }
-
-  score = state.scores.get(key) else panic("only a stored score is struck")
-  if score.strike is not none { return }
-
-  loop {
-    invariant changes_only_bests(old state, state) and if are_right(old state) { are_right(state) }
-
-    if prepare(edit state, key) { break }
+  claim if not result { identical(state.scores, old state.scores) }
+  claim if result {
+    standing(state, key) is none
+      and state.scores.differs_only_at(old state.scores, key)
+      and (old state).scores.row(key) is some(was)
+      and state.scores.row(key) == Score { ..was, strike: was.strike else strike }
   }
 
-  complete(edit state, key, Score { ..score, strike })
+  score = state.scores.get(key) else panic("only a stored score is struck")
+  if prepare(edit state, key) != :ready { return false }
+  if score.strike is none { complete(edit state, key, Score { ..score, strike }) }
+  true
 }
 
 fn complete(edit state: State, key: ScoreKey, struck: Score) {
@@ -47,20 +50,23 @@ fn complete(edit state: State, key: ScoreKey, struck: Score) {
   }
 }
 
-// Does one batch of the work for a strike, and returns whether that was the last.
-pub fn prepare(edit state: State, key: ScoreKey, size: BatchSize = max_bests_per_change) -> Bool {
+// Holds back the next batch of the bests that this score hid.
+pub fn prepare(
+  edit state: State,
+  key: ScoreKey,
+  size: BatchSize = max_bests_per_change,
+) -> Progress {
   claim changes_only_bests(old state, state)
   claim if are_right(old state) { are_right(state) }
-  claim if are_right(old state) and result { is_prepared(state, key) }
+  claim if are_right(old state) and result == :ready { is_prepared(state, key) }
+  claim if result == :blocked { identical(state, old state) }
 
   (player, level, number) = key
   so_far = state.preparations.get((player, level)) else Preparation { number, until: number + 1 }
-  if so_far.number != number {
-    _ = abandon(edit state, player, level, size)
-    return false
-  }
+  if so_far.number != number { return :blocked }
 
-  false_best = state.bests.get(key) else return true
+  // Only a best hides other scores.
+  false_best = state.bests.get(key) else return :ready
   batch = find_hidden(state, player, level, so_far, false_best.points, size)
   hold(edit state, player, level, batch.bests)
   state.preparations.put((player, level), Preparation { number, until: batch.until })
@@ -68,12 +74,12 @@ pub fn prepare(edit state: State, key: ScoreKey, size: BatchSize = max_bests_per
     a_batch_keeps_the_bests_right(old state, state, player, level, so_far, false_best.points, batch)
   }
 
-  batch.is_last
+  if batch.is_last { :ready } else { :unfinished }
 }
 
 // Undoes one batch of the player's preparation on the level, and returns whether none of it is
 // left.
-pub fn abandon(
+pub fn undo_batch(
   edit state: State,
   player: Str,
   level: Str,

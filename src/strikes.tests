@@ -22,8 +22,14 @@ test "strikes that are half prepared or half abandoned change no feed, ranking o
 
     keys = busy.state.bests.all().keys()
     if rng.choice(keys) is some(key) {
-      for _ in 0..rng.below(4) { _ = prepare(edit busy.state, key, 1 + rng.below(2)) }
-      if rng.below(4) == 0 { _ = abandon(edit busy.state, key.0, key.1, 1) }
+      for _ in 0..rng.below(4) {
+        size = 1 + rng.below(2)
+        if prepare(edit busy.state, key, size) == :blocked {
+          _ = undo_batch(edit busy.state, key.0, key.1, size)
+        }
+      }
+
+      if rng.below(4) == 0 { _ = undo_batch(edit busy.state, key.0, key.1, 1) }
     }
 
     expect busy.last_notices == plain.last_notices
@@ -37,7 +43,7 @@ test "strikes that are half prepared or half abandoned change no feed, ranking o
   }
 
   for (player, level) in busy.state.preparations.all().keys() {
-    while not abandon(edit busy.state, player, level, 1) {}
+    while not undo_batch(edit busy.state, player, level, 1) {}
   }
 
   expect busy.state.bests.all().to_list() == plain.state.bests.all().to_list()
@@ -48,5 +54,5 @@ test "a batch ends even if none of the scores that it reads is a best" {
   world.apply(0, :score("bo", "1", 999))
   for _ in 0..reads_per_best * 5 { world.apply(1, :score("bo", "1", 0)) }
   expect List.filled_by(3, _ => prepare(edit world.state, ("bo", "1", 0), 2))
-    == [false, false, true]
+    == [:unfinished, :unfinished, :ready]
 }

@@ -27,7 +27,15 @@ pub fn World.apply(edit self, turn: Int, step: Step) {
     }
     :strike(target) => if @keys.get(target) is some(key) {
       inboxes.note_strike(edit @state, key)
-      strikes.strike_score(edit @state, key, Strike { by: "mo", reason: "false", at: now })
+      while not strikes.try_strike(edit @state, key, Strike {
+        by: "mo",
+        reason: "false",
+        at: now,
+      }) {
+        if strikes.prepare(edit @state, key) == :blocked {
+          _ = strikes.undo_batch(edit @state, key.0, key.1)
+        }
+      }
     }
     :befriend(one, other) => {
       _ = friends.befriend(edit @state, one, other, now)
