@@ -11,3 +11,6 @@ limits src/main.stet
   nobody may use members.add_account, members.add_admin_from_env, members.add_admin_from_env_with
   nobody may use members.sign_up, members.sign_up_by_name, members.sign_up_with_identity
   nobody may use members.sign_up_as_guest, server/password_reset, server/social_login
+  // src/changes.stet pairs each of these with its note to the inboxes.
+  only src/changes may use src/bests.add_score, src/strikes.try_strike, src/visits.record
+  only src/changes may use src/inboxes.note_score, src/inboxes.note_strike, src/inboxes.note_visit

@@ -63,6 +63,12 @@ pub fn latest_number(state: State, player: Str, level: Str) -> Int? {
   key.2
 }
 
+pub fn is_best(state: State, key: ScoreKey) -> Bool {
+  claim result == (best_at(state, key) is not none)
+
+  state.bests.has(key) and not is_held(state, key)
+}
+
 // Whether a row of `bests` with this key is held back for a strike, and so isn't a best yet.
 pub fn is_held(state: State, key: ScoreKey) -> Bool {
   preparation(state, key.0, key.1) is some(it) and it.holds(key.2)

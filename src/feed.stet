@@ -8,7 +8,7 @@ import server/members { Members }
 import server/verbs { Verbs }
 import ./access { Player }
 import ./accounts
-import ./inboxes
+import ./changes
 import ./selection
 import ./state { database, State }
 import ./stories { Story }
@@ -38,8 +38,7 @@ fn open_feed(player: Player, request: Request) -> Response {
   })
 
   database.write(request, player.author(), (state, tx) => {
-    visits.record(edit state, tx.user_id, next_number)
-    inboxes.note_visit(edit state, tx.user_id)
+    changes.record_visit(edit state, tx.user_id, next_number)
     http.json_of(200, reply)
   })
 }

@@ -1,11 +1,11 @@
 // Decides who is due an alert.
 //
 // No story is stored. A score or a strike marks the inboxes in which it may leave one waiting, and
-// a call for alerts searches just those.
+// a call for alerts searches just those. changes.stet calls the `note_…` functions that do that.
 
 import ./bests
 import ./selection
-import ./state { Alert, Inbox, Points, ScoreKey, State, Turn, first_uncovered }
+import ./state { Alert, Inbox, Points, State, Turn, first_uncovered }
 import ./stories { Move }
 import ./visits
 
@@ -176,7 +176,7 @@ fn each_waiting(state: State, player: Str, now: Moment, visit: fn(take Move)) {
   stories.each_pass(state, player, max(from, first_alertable(state, player)), now, visit)
 }
 
-// Marks the friends whom the next score overtakes. Call it just before `bests.add_score`.
+// Marks the friends whom the next score overtakes. It mustn't have been added yet.
 pub fn note_score(edit state: State, player: Str, level: Str, points: Points) {
   claim identical(state, State {
     ..old state,
@@ -195,22 +195,19 @@ pub fn note_score(edit state: State, player: Str, level: Str, points: Points) {
   }
 }
 
-// Without a best, its player may have been overtaken, or their later scores may have overtaken a
-// friend. Call it just before `strikes.try_strike`.
-pub fn note_strike(edit state: State, key: ScoreKey) {
+// Without the best that was struck, its player may have been overtaken, or their later scores may
+// have overtaken a friend.
+pub fn note_strike(edit state: State, player: Str, level: Str) {
   claim identical(state, State { ..old state, inboxes: state.inboxes })
   claim keeps_alerts(old state, state)
 
-  if not state.bests.has(key) { return }
-
-  (player, level, _) = key
   mark(edit state, player, 0)
   for (_, friend) in state.friendships.all().under(player).keys() {
     if state.bests.count_under((friend, level)) > 0 { mark(edit state, friend, 0) }
   }
 }
 
-// Saves a later call the search, if the player has seen every score. Call it after `visits.record`.
+// Saves a later call the search, if the player has seen every score.
 pub fn note_visit(edit state: State, player: Str) {
   claim identical(state, State { ..old state, inboxes: state.inboxes })
 

@@ -1,4 +1,5 @@
 import random
+import ./changes
 import ./model { Model }
 import ./seasons { Step }
 import ./state { Score }
@@ -100,8 +101,7 @@ test "a story that was too old for one call waits again if the clock is set back
 test "a visit takes its player out of the queue, unless a score came while the feed was made" {
   var world = after_a_pass()
   missed = each(0, 1)
-  visits.record(edit world.state, "ann", world.state.next_number - missed)
-  note_visit(edit world.state, "ann")
+  changes.record_visit(edit world.state, "ann", world.state.next_number - missed)
   expect next_in_line(world.state, none, 0s, world.now())?.1 == [none, some("ann")][missed]
   expect world.waiting("ann").size == missed
 }

@@ -11,12 +11,12 @@
 
 import ./alike { both_or_neither }
 import ./bests { best_at, standing }
+import ./changes
 import ./circle
 import ./friends
 import ./inboxes
 import ./state { Best, Friendship, KeptReply, Score, ScoreKey, State, Strike }
 import ./strikes
-import ./visits
 
 pub spec fn shifted(number: Int, gone: Int) -> Int {
   if number > gone { number - 1 } else { number }
@@ -201,8 +201,7 @@ pub fn when_sent(edit real: State, player: Str, level: Str, score: Score) -> Pro
   claim result
 
   spec honest = real
-  inboxes.note_score(edit real, player, level, score.points)
-  bests.add_score(edit real, player, level, score)
+  changes.add_score(edit real, player, level, score)
   proof_only(is_without(real, honest, honest.next_number))
 }
 
@@ -219,10 +218,8 @@ pub fn after_a_score(
   proved require is_without(real, honest, gone)
   claim result
 
-  inboxes.note_score(edit real, player, level, score.points)
-  bests.add_score(edit real, player, level, score)
-  inboxes.note_score(edit honest, player, level, score.points)
-  bests.add_score(edit honest, player, level, Score { ..score, id: other_id })
+  changes.add_score(edit real, player, level, score)
+  changes.add_score(edit honest, player, level, Score { ..score, id: other_id })
   proof_only(is_without(real, honest, gone))
 }
 
@@ -238,12 +235,10 @@ pub fn after_a_strike(
   proved require is_without(real, honest, gone)
   claim result
 
-  inboxes.note_strike(edit real, key)
-  var is_struck = strikes.try_strike(edit real, key, strike)
+  var is_struck = changes.try_strike(edit real, key, strike)
   if is_struck and key.2 != gone {
     honest_key = (key.0, key.1, if key.2 > gone { key.2 - 1 } else { key.2 })
-    inboxes.note_strike(edit honest, honest_key)
-    is_struck = strikes.try_strike(edit honest, honest_key, strike)
+    is_struck = changes.try_strike(edit honest, honest_key, strike)
   }
 
   proof_only(
@@ -326,10 +321,12 @@ pub fn after_a_visit(
   proved require is_without(real, honest, gone)
   claim result
 
-  visits.record(edit real, player, next_number)
-  visits.record(edit honest, player, if next_number > gone { next_number - 1 } else { next_number })
-  inboxes.note_visit(edit real, player)
-  inboxes.note_visit(edit honest, player)
+  changes.record_visit(edit real, player, next_number)
+  changes.record_visit(
+    edit honest,
+    player,
+    if next_number > gone { next_number - 1 } else { next_number },
+  )
   proof_only(is_without(real, honest, gone))
 }
 

@@ -6,8 +6,7 @@ import server/members { Members }
 import server/verbs { Verbs }
 import ./access { GameServer }
 import ./accounts
-import ./bests
-import ./inboxes
+import ./changes
 import ./state { database, Level, Points, Score, ScoreKey, Strike }
 
 pub fn add_routes(edit router: http.Router<Text>) { router.write("POST /scores", submit) }
@@ -32,8 +31,7 @@ fn submit(game: GameServer, request: Request, new: NewScore) -> Response {
   database.write(request, game.caller, (state, tx) => {
     key = (accounts.id_of(tx.members, new.player), new.level, state.next_number)
     score = Score { id: tx.new_id(), points: new.points, at: tx.now }
-    inboxes.note_score(edit state, key.0, key.1, score.points)
-    bests.add_score(edit state, key.0, key.1, score)
+    changes.add_score(edit state, key.0, key.1, score)
     Created(reply(tx.members, key, score)).respond()
   })
 }

@@ -8,7 +8,7 @@ import runtime
 import server/http { Request, Response }
 import server/slots
 import ./access { Moderator }
-import ./inboxes
+import ./changes
 import ./scores
 import ./state { database, Reason, ScoreKey, Strike, max_bests_per_change }
 import ./strikes
@@ -49,8 +49,7 @@ fn write_if_ready(
   reason: Reason,
 ) -> Response? {
   response = database.write(request, moderator.caller, (state, tx) => {
-    inboxes.note_strike(edit state, key)
-    if not strikes.try_strike(edit state, key, Strike { by: tx.user_id, reason, at: tx.now }) {
+    if not changes.try_strike(edit state, key, Strike { by: tx.user_id, reason, at: tx.now }) {
       tx.rollback()
       return http.empty(too_early)
     }

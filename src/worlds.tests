@@ -1,12 +1,11 @@
 // Plays a season's steps on a plain State, with no server.
 
-import ./bests
+import ./changes
 import ./friends
 import ./inboxes { Notice }
 import ./seasons { Step }
 import ./state { Score, ScoreKey, State, Strike }
 import ./strikes
-import ./visits
 
 pub data World {
   state: State = State {},
@@ -22,12 +21,10 @@ pub fn World.apply(edit self, turn: Int, step: Step) {
   match step {
     :score(player, level, points) => {
       @keys[turn] = (player, level, @state.next_number)
-      inboxes.note_score(edit @state, player, level, points)
-      bests.add_score(edit @state, player, level, Score { id: "{turn}", points, at: now })
+      changes.add_score(edit @state, player, level, Score { id: "{turn}", points, at: now })
     }
     :strike(target) => if @keys.get(target) is some(key) {
-      inboxes.note_strike(edit @state, key)
-      while not strikes.try_strike(edit @state, key, Strike {
+      while not changes.try_strike(edit @state, key, Strike {
         by: "mo",
         reason: "false",
         at: now,
@@ -42,10 +39,7 @@ pub fn World.apply(edit self, turn: Int, step: Step) {
       _ = friends.befriend(edit @state, other, one, now)
     }
     :unfriend(one, other) => _ = friends.unfriend(edit @state, one, other)
-    :visit(player) => {
-      visits.record(edit @state, player, @state.next_number)
-      inboxes.note_visit(edit @state, player)
-    }
+    :visit(player) => changes.record_visit(edit @state, player, @state.next_number)
     :call(limit, quiet) =>
       @last_notices = inboxes.hand_over(edit @state, limit, quiet, now, () => 0s)
     :pass_days(days) => @day += days
