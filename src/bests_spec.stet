@@ -17,6 +17,39 @@ pub spec fn best_at(state: State, key: ScoreKey) -> Best? {
   state.bests.row(key)
 }
 
+pub spec fn has_improved(state: State, player: Text, level: Text, since: Moment) -> Bool {
+  any number: Int {
+    best_at(state, (player, level, number)) is some(best) and best.at >= since
+  }
+}
+
+// Whether all the rows of this walk are the player's bests on the level.
+spec fn are_bests(rows: Rows, state: State, player: Text, level: Text) -> Bool {
+  every key: ScoreKey {
+    if rows.rows_left().get(key) is some(row) {
+      key == (player, level, key.2) and best_at(state, (player, level, key.2)) == row
+    }
+  }
+}
+
+// Whether `after` has the levels of `before`, and any others are ones where the player has
+// improved.
+spec fn adds_only_improved(
+  before: Set<Text>,
+  after: Set<Text>,
+  state: State,
+  player: Text,
+  since: Moment,
+) -> Bool {
+  every level: Text {
+    if after.has(level) {
+      before.has(level) or has_improved(state, player, level, since)
+    } else {
+      not before.has(level)
+    }
+  }
+}
+
 // Whether `latest` is the number of the player's last score on the level that stands, or is none
 // and they have no such score.
 pub spec fn is_latest(latest: Int?, state: State, player: Text, level: Text) -> Bool {

@@ -25,12 +25,6 @@ pub spec fn Circle.is_stored_in(self, state: State) -> Bool {
     }
 }
 
-pub spec fn has_improved(state: State, player: Text, level: Text, since: Moment) -> Bool {
-  any number: Int {
-    best_at(state, (player, level, number)) is some(best) and best.at >= since
-  }
-}
-
 pub spec fn Contender.has_stored_bests(self, state: State, level: Text) -> Bool {
   (every best in @bests { best_at(state, (@player, level, best.number)) == best })
     and every number: Int {

@@ -203,7 +203,7 @@ pub fn note_strike(edit state: State, player: Str, level: Str) {
 
   mark(edit state, player, 0)
   for (_, friend) in state.friendships.all().under(player).keys() {
-    if state.bests.count_under((friend, level)) > 0 { mark(edit state, friend, 0) }
+    if bests.has_played(state, friend, level) { mark(edit state, friend, 0) }
   }
 }
 

@@ -31,9 +31,7 @@ ScoresReply is Json { writes_null = true }
 // Lists everyone's personal bests on a level, past and present, from the highest down.
 fn list_top_scores(_: Moderator, request: Request, level: Level, paging: Paging) -> ScoresReply {
   accounts.read_with_names(request, (state, names) => {
-    top = state.bests.all_by(it => it.rank).under(level)
-    page = top.page(paging.from, paging.limit, (key, _) => {
-      if bests.is_held(state, key) { return none }
+    page = bests.top_page(state, level, paging, key => {
       scores.reply(names, key, state.scores.get(key) else panic("every best is a score"))
     })
 

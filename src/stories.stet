@@ -8,8 +8,8 @@
 
 part stories_spec, stories_proofs, never_sent/stories
 
-import ./bests { best_at, standing }
-import ./circle { Circle, Contender, are_seats, are_stored, has_improved, joined_at }
+import ./bests { best_at, has_improved, standing }
+import ./circle { Circle, Contender, are_seats, are_stored, joined_at }
 import ./lead { Takeover }
 import ./overtaking { Overtaking, are_friends_at, overtakes }
 import ./ranking { Standing }
