@@ -64,16 +64,6 @@ pub fn Contender.best_before(self, number: Int) -> Best? {
   @bests[..@bests.partition_point(best => best.number < number)].last()
 }
 
-// Returns the best that they had just after the score with this number arrived.
-pub fn Contender.best_after(self, number: Int) -> Best? {
-  claim if result is some(found) { @bests.has(found) and found.number <= number }
-  claim every best in @bests {
-    if best.number <= number { result is some(found) and best.points <= found.points }
-  }
-
-  @bests[..@bests.partition_point(best => best.number <= number)].last()
-}
-
 // Returns the first of their bests that has more than these points.
 pub fn Contender.first_above(self, points: Int) -> Best? {
   claim if result is some(found) { @bests.has(found) and found.points > points }

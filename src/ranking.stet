@@ -111,7 +111,7 @@ fn standings_after(contenders: [Contender], number: Int?) -> List<Standing> {
 
 // Scores from before the contender joined the circle count too.
 fn standing_after(contender: Contender, number: Int) -> Standing? {
-  Standing { player: contender.player, best: try contender.best_after(number) }
+  Standing { player: contender.player, best: try contender.best_before(number + 1) }
 }
 
 // Whether this is the player's highest score that stands, and the first one with those points.

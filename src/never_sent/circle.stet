@@ -161,25 +161,10 @@ pub proof fn bests_before_agree(
   honest_number: Int,
   gone: Int,
 ) {
-  require same_contender(real, honest, gone), number != gone, honest_number == shifted(number, gone)
+  require same_contender(real, honest, gone), honest_number == shifted(number, gone)
   claim both_or_neither(
     real.best_before(number),
     honest.best_before(honest_number),
-    (a, b) => same_best(a, b, gone),
-  )
-}
-
-pub proof fn bests_after_agree(
-  real: Contender,
-  honest: Contender,
-  number: Int,
-  honest_number: Int,
-  gone: Int,
-) {
-  require same_contender(real, honest, gone), number != gone, honest_number == shifted(number, gone)
-  claim both_or_neither(
-    real.best_after(number),
-    honest.best_after(honest_number),
     (a, b) => same_best(a, b, gone),
   )
 }

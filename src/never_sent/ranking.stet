@@ -43,6 +43,7 @@ proof fn fields_after_agree(
 ) {
   require same_contenders(real, honest, gone)
   require both_or_neither(number, honest_number, (a, b) => a != gone and b == shifted(a, gone))
+  require (number else 0) < Int.max_value()
   claim are_alike(
     standings_after(real, number),
     standings_after(honest, honest_number),
@@ -58,7 +59,7 @@ proof fn fields_after_agree(
       (a, b) => same_standing(a, b, gone),
     )
   } by {
-    circle.bests_after_agree(real[i], honest[i], last, last2, gone)
+    circle.bests_before_agree(real[i], honest[i], last + 1, last2 + 1, gone)
   }
 
   alike.after_filter_map(
