@@ -4,6 +4,7 @@
 // a call for alerts searches just those. changes.stet calls the `note_…` functions that do that.
 
 import ./bests
+import ./passes
 import ./selection
 import ./state { Alert, Inbox, Points, State, Turn, first_uncovered }
 import ./stories { Move }
@@ -159,7 +160,7 @@ fn collect(edit state: State, player: Str, now: Moment) -> Notice? {
     return none
   }
 
-  move = stories.in_full(first, state, player, now)
+  move = passes.in_full(first, state, player, now)
   state.inboxes.put(player, Inbox { last_alert: Alert { at: now, next_number: state.next_number } })
   Notice { player, move, more: count - 1 }
 }
@@ -173,7 +174,7 @@ fn first_alertable(state: State, player: Str) -> Int {
 
 fn each_waiting(state: State, player: Str, now: Moment, visit: fn(take Move)) {
   from = state.inboxes.get(player)?.search_from else return
-  stories.each_pass(state, player, max(from, first_alertable(state, player)), now, visit)
+  passes.each_since(state, player, max(from, first_alertable(state, player)), now, visit)
 }
 
 // Marks the friends whom the next score overtakes. It mustn't have been added yet.

@@ -19,6 +19,25 @@ pub fn between(one: Contender, other: Contender) -> List<Overtaking> {
   (overtakings_of(other, one) + overtakings_by(other, one)).sorted_by(it => it.best.number)
 }
 
+// Someone who was overtaken, and their best at the time.
+pub data Passed { player: Text, points: Int, is_comeback: Bool }
+
+// Returns who was passed by the last of the overtakings `between` two friends.
+pub fn last_passed(events: [Overtaking]) -> Passed {
+  require events.size > 0
+
+  index = events.size - 1
+  Passed {
+    player: events[index].passed,
+    points: events[index].passed_points,
+    is_comeback: is_comeback(events, index),
+  }
+}
+
+pub fn is_comeback(events: [Overtaking], index: Size) -> Bool {
+  index > 0 and events[index - 1].player != events[index].player
+}
+
 fn overtakings_by(own: Contender, other: Contender) -> List<Overtaking> {
   claim every event in result { is_true(event, own, other) }
   claim has_all(result, own, other)

@@ -1,9 +1,10 @@
 import server/scenarios { day, kill, move_clock, start }
+import ./overtaking { Passed }
 import ./scenes {
   call_for_alerts, feed_of, items_of, marked, open_feed, play, with_friends, with_three_players,
 }
 import ./state { Best }
-import ./stories { Duel, Move, Passed }
+import ./stories { Duel, Move }
 
 with scenarios
 

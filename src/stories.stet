@@ -11,16 +11,13 @@ part stories_spec, stories_proofs, never_sent/stories
 import ./bests { best_at, has_improved, standing }
 import ./circle { Circle, Contender, are_seats, are_stored, joined_at }
 import ./lead { Takeover }
-import ./overtaking { Overtaking, are_friends_at, overtakes }
+import ./overtaking { Overtaking, Passed, are_friends_at, is_comeback, overtakes }
 import ./ranking { Standing }
 import ./selection
 import ./state { Best, ScoreKey, State }
 
 // How long a story stays in a feed, and how far back a rivalry looks.
-const lifetime = 24h * 14
-
-// Someone who was overtaken, and their best at the time.
-pub data Passed { player: Text, points: Int, is_comeback: Bool }
+pub const lifetime = 24h * 14
 
 // All that one score did in the circle. `passed` has only overtakings of or by the circle's owner.
 pub data Move {
@@ -65,56 +62,6 @@ pub fn find(state: State, owner: Str, first_unseen: Int, now: Moment) -> List<St
 
   circle = Circle(state, owner)
   stories_in(circle, read_all_news(state, circle, first_unseen, now - lifetime))
-}
-
-// How many of the owner's levels `each_pass` remembers from one friend to the next.
-const max_cached_levels = 5_000
-
-// Visits each story in which a friend overtakes the owner, with a score of this number or a later
-// one. They're much quicker to find than a feed's, since they don't say who took the lead.
-pub fn each_pass(state: State, owner: Str, first_number: Int, now: Moment, visit: fn(take Move)) {
-  circle = Circle(state, owner)
-  var own_by_level = Map<Text, Contender?>()
-  for member in circle.members[1..] {
-    member.each_level_since(state, first_number, (level, friend) => {
-      if own_by_level.size > max_cached_levels { own_by_level.clear() }
-      own = own_by_level.get_or_insert_by(level, () => circle.members[0].on_level(state, level))
-        else return
-      pass = last_pass(own, friend, level) else return
-      if pass.best.number >= first_number and pass.best.at >= now - lifetime { visit(pass) }
-    })
-  }
-}
-
-// Returns the last overtaking between the two, if it was the friend's.
-fn last_pass(own: Contender, friend: Contender, level: Str) -> Move? {
-  if friend.best().points < own.best().points { return none }
-
-  events = overtaking.between(own, friend)
-  last = try events.last()
-  if last.player != friend.player { return none }
-
-  passed = Passed {
-    player: own.player,
-    points: last.passed_points,
-    is_comeback: is_comeback(events, events.size - 1),
-  }
-
-  Move { player: friend.player, level, best: last.best, passed: [passed] }
-}
-
-// Returns the story that the owner's feed has for one of `each_pass`'s.
-pub fn in_full(pass: Move, state: State, owner: Str, now: Moment) -> Move {
-  claim result.best.number == pass.best.number and result.passes(owner)
-  claim if state.is_valid() {
-    result.is_true(state, owner) and result.best.at >= now - 24h * 14
-  }
-
-  circle = Circle(state, owner)
-  seats = List.filled_by(circle.members.size, seat => seat)
-  news = read_news(state, circle, seats, pass.level, now - lifetime)
-  news.moves.first_where(it => it.best.number == pass.best.number and it.passes(owner))
-    else panic("every pass is a story")
 }
 
 // All that a feed needs from the levels that have been read so far. It's kept short, since a server
@@ -186,7 +133,7 @@ fn stories_in(circle: Circle, shortlist: Shortlist) -> List<Story> {
 }
 
 // What has happened lately on one level.
-data News { moves: List<Move>, contests: List<Contest> }
+pub data News { moves: List<Move>, contests: List<Contest> }
 
 fn News.stories(self) -> List<Story> { @moves.map(move => Story.move(move)) }
 
@@ -194,7 +141,7 @@ fn News.stories(self) -> List<Story> { @moves.map(move => Story.move(move)) }
 // on this level, and an overtaking may only show who reached it later.
 fn News.duels(self) -> List<Duel> { @contests.map(it => it.duel).filter(it => it.comebacks > 0) }
 
-fn read_news(state: State, circle: Circle, seats: [Int], level: Str, since: Moment) -> News {
+pub fn read_news(state: State, circle: Circle, seats: [Int], level: Str, since: Moment) -> News {
   spec is_sound = state.is_valid()
     and circle.is_stored_in(state)
     and are_seats(seats, circle.members, state, level)
@@ -214,7 +161,7 @@ fn read_news(state: State, circle: Circle, seats: [Int], level: Str, since: Mome
 }
 
 // How the owner and one friend have fared on one level. Only their last overtaking is still news.
-data Contest { duel: Duel, last_number: Int, last_passed: Passed }
+pub data Contest { duel: Duel, last_number: Int, last_passed: Passed }
 
 fn contests_of(owner: Str, contenders: [Contender], since: Moment) -> List<Contest> {
   claim if contenders.all_distinct(it => it.player) {
@@ -243,17 +190,7 @@ fn contest_between(own: Contender, friend: Contender, since: Moment) -> Contest?
   events = overtaking.between(own, friend)
   duel = try duel_with(friend.player, events, since)
   last = try events.last()
-  last_passed = Passed {
-    player: last.passed,
-    points: last.passed_points,
-    is_comeback: is_comeback(events, events.size - 1),
-  }
-
-  Contest { duel, last_number: last.best.number, last_passed }
-}
-
-fn is_comeback(events: [Overtaking], index: Size) -> Bool {
-  index > 0 and events[index - 1].player != events[index].player
+  Contest { duel, last_number: last.best.number, last_passed: overtaking.last_passed(events) }
 }
 
 // Returns none if no overtaking is recent.

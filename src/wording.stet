@@ -5,8 +5,9 @@ part wording_spec, never_sent/wording
 import json { Json }
 import server/members { Members }
 import ./accounts { name_of }
+import ./overtaking { Passed }
 import ./state { Best }
-import ./stories { Duel, Move, Passed, Story }
+import ./stories { Duel, Move, Story }
 
 pub data PassedReply { player: Text, points: Int, is_comeback: Bool }
 

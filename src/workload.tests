@@ -4,6 +4,7 @@
 
 import random
 import tasks
+import ./passes
 import ./ranking
 import ./selection
 import ./state { State }
@@ -65,7 +66,7 @@ test "no way of spreading a circle's bests makes its stories slow to find" {
 
 fn count_passes(state: State, owner: Str) -> Int {
   var count = 0
-  stories.each_pass(state, owner, 0, Moment.epoch(), _ => { count += 1 })
+  passes.each_since(state, owner, 0, Moment.epoch(), _ => { count += 1 })
   count
 }
 
