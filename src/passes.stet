@@ -1,9 +1,10 @@
 // Finds the stories in which a friend has passed a player, which are all that an alert may tell.
 
 import ./circle { Circle, Contender }
+import ./news
 import ./overtaking
 import ./state { State }
-import ./stories { Move, lifetime, read_news }
+import ./stories { Move, lifetime }
 
 // How many of the owner's levels `each_since` remembers from one friend to the next.
 const max_cached_levels = 5_000
@@ -44,7 +45,7 @@ pub fn in_full(pass: Move, state: State, owner: Str, now: Moment) -> Move {
 
   circle = Circle(state, owner)
   seats = List.filled_by(circle.members.size, seat => seat)
-  news = read_news(state, circle, seats, pass.level, now - lifetime)
-  news.moves.first_where(it => it.best.number == pass.best.number and it.passes(owner))
+  moves = news.read(state, circle, seats, pass.level, now - lifetime).moves
+  moves.first_where(it => it.best.number == pass.best.number and it.passes(owner))
     else panic("every pass is a story")
 }

@@ -3,7 +3,7 @@
 part of stories
 
 // Whether none of the player's scores on the level was above `points` before that number.
-spec fn had_at_most(state: State, player: Text, level: Text, number: Int, points: Int) -> Bool {
+pub spec fn had_at_most(state: State, player: Text, level: Text, number: Int, points: Int) -> Bool {
   every earlier: Int {
     if earlier < number and standing(state, (player, level, earlier)) is some(score) {
       score.points <= points
@@ -41,7 +41,7 @@ spec fn is_in_circle_at(state: State, owner: Text, player: Text, number: Int) ->
 
 // Whether this score overtook `former`, whose `points` nobody who was then in the circle had
 // beaten.
-spec fn took_lead(state: State, owner: Text, key: ScoreKey, former: Text, points: Int) -> Bool {
+pub spec fn took_lead(state: State, owner: Text, key: ScoreKey, former: Text, points: Int) -> Bool {
   is_in_circle_at(state, owner, key.0, key.2)
     and is_in_circle_at(state, owner, former, key.2)
     and former != key.0
