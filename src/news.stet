@@ -6,20 +6,15 @@ import ./bests { best_at, standing }
 import ./circle { Circle, Contender, are_seats, are_stored, joined_at }
 import ./lead { Takeover }
 import ./overtaking { Passed, are_friends_at, overtakes }
+import ./rivalries { Duel }
 import ./state { Best, ScoreKey, State }
-import ./stories {
-  Duel, Move, Story, concerns, had_at_most, is_latest, is_news, overtook, took_lead,
-}
+import ./stories { Move, Story, concerns, had_at_most, is_latest, is_news, overtook, took_lead }
 
 pub data News { moves: List<Move>, contests: List<Contest> }
 
 pub fn News.stories(self) -> List<Story> { @moves.map(move => Story.move(move)) }
 
-// Returns the duels that count toward a rivalry. Without a comeback the two haven't traded places
-// on this level, and an overtaking may only show who reached it later.
-pub fn News.duels(self) -> List<Duel> {
-  @contests.map(it => it.duel).filter(it => it.comebacks > 0)
-}
+pub fn News.duels(self) -> List<Duel> { @contests.map(it => it.duel) }
 
 pub fn read(state: State, circle: Circle, seats: [Int], level: Str, since: Moment) -> News {
   spec is_sound = state.is_valid()
@@ -68,7 +63,7 @@ fn contest_between(own: Contender, friend: Contender, since: Moment) -> Contest?
   if friend.player == own.player { return none }
 
   events = overtaking.between(own, friend)
-  duel = try stories.duel_with(friend.player, events, since)
+  duel = try rivalries.duel_with(friend.player, events, since)
   last = try events.last()
   Contest { duel, last_number: last.best.number, last_passed: overtaking.last_passed(events) }
 }

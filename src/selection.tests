@@ -1,10 +1,11 @@
 import server/scenarios { day, kill, move_clock, start }
 import ./overtaking { Passed }
+import ./rivalries { Rivalry }
 import ./scenes {
   call_for_alerts, feed_of, items_of, marked, open_feed, play, with_friends, with_three_players,
 }
 import ./state { Best }
-import ./stories { Duel, Move }
+import ./stories { Move }
 
 with scenarios
 
@@ -95,7 +96,7 @@ fn move_by(player: Str, best: Best, passed: [(Str, Bool)]) -> Story {
 test "each kind of story has its own head start on a new lead, and a tie goes to the later score" {
   first = Best { number: 1, points: 1, at: Moment.epoch() }
   (story, days) = each(
-    (Story.rivalry(Duel { friend: "bo", latest: first }), 5),
+    (Story.rivalry(Rivalry { friend: "bo", latest: first, won: 1, lost: 2 }), 5),
     (move_by("bo", first, [("ann", true)]), 4),
     (move_by("bo", first, [("ann", false)]), 3),
     (move_by("ann", first, [("bo", true)]), 2),

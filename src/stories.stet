@@ -11,8 +11,9 @@ part stories_spec, stories_proofs, never_sent/stories
 import ./bests { has_improved, standing }
 import ./circle { Circle, are_seats, joined_at }
 import ./news { News, are_on_level, overtaking_is_a_best }
-import ./overtaking { Overtaking, Passed, is_comeback }
+import ./overtaking { Passed }
 import ./ranking { Standing }
+import ./rivalries { Rivalry, Tallies }
 import ./selection
 import ./state { Best, ScoreKey, State }
 
@@ -32,19 +33,13 @@ pub fn Move.is_comeback(self) -> Bool { @passed.any(it => it.is_comeback) }
 
 pub fn Move.passes(self, player: Str) -> Bool { @passed.any(it => it.player == player) }
 
-// The recent overtakings between the circle's owner and one friend, on one level or on all that
-// count toward their rivalry.
-pub data Duel { friend: Text, latest: Best, won: Int = 0, lost: Int = 0, comebacks: Int = 0 }
-
-fn Duel.is_rivalry(self) -> Bool { @comebacks >= 2 and @won > 0 and @lost > 0 }
-
-pub type Story = move(Move) | rivalry(Duel)
+pub type Story = move(Move) | rivalry(Rivalry)
 
 // The score that made the story, or last added to it.
 pub fn Story.latest(self) -> Best {
   match self {
     :move(move) => move.best
-    :rivalry(duel) => duel.latest
+    :rivalry(rivalry) => rivalry.latest
   }
 }
 
@@ -66,7 +61,7 @@ pub fn find(state: State, owner: Str, first_unseen: Int, now: Moment) -> List<St
 
 // All that a feed needs from the levels that have been read so far. It's kept short, since a server
 // that's nearly full lets a request have little memory.
-data Shortlist { stories: List<Story> = [], duels: List<Duel> = [] }
+data Shortlist { stories: List<Story> = [], tallies: Tallies = Tallies() }
 
 fn read_all_news(state: State, circle: Circle, first_unseen: Int, since: Moment) -> Shortlist {
   spec is_sound = state.is_valid() and circle.is_stored_in(state)
@@ -78,14 +73,14 @@ fn read_all_news(state: State, circle: Circle, first_unseen: Int, since: Moment)
   }
 
   claim circle.levels_improved(state, since) returns _
-  claim reading.gets_through(count) and result == reading.shortlist_after(count)
+  claim reading.gets_through(count) and identical(result, reading.shortlist_after(count))
 
   levels = circle.levels_improved(state, since)
   by_level = circle.seats_by_level(state, levels)
   var shortlist = Shortlist {}
   for done, level in levels {
     invariant if is_sound { reading.is_covered_by(shortlist.stories, done) }
-    invariant reading.gets_through(done) and shortlist == reading.shortlist_after(done)
+    invariant reading.gets_through(done) and identical(shortlist, reading.shortlist_after(done))
 
     seats = by_level.get(level) else panic("every level has its seats")
     on_level = news.read(state, circle, seats, level, since)
@@ -103,17 +98,17 @@ fn read_all_news(state: State, circle: Circle, first_unseen: Int, since: Moment)
 // A story that isn't chosen from some of the stories wouldn't be chosen from them all.
 fn Shortlist.with_news(take self, news: News, circle: Circle, first_unseen: Int) -> Shortlist {
   claim is_shortlist_of(result.stories, old @stories + news.stories(), first_unseen)
+  claim result.tallies.are_sums(old @tallies, news.duels())
   claim (old self).has_room_for(news)
 
-  var stories = take @stories, duels = take @duels
+  var stories = take @stories, tallies = take @tallies
   stories.append(news.stories())
   if stories.size > 2 * selection.max_stories {
     stories = selection.choose(stories, circle.owner, first_unseen)
   }
 
-  duels.append(news.duels())
-  if duels.size > 2 * circle.members.size { duels = totals_in(circle, duels) }
-  Shortlist { stories, duels }
+  tallies.add(news.duels())
+  Shortlist { stories, tallies }
 }
 
 fn stories_in(circle: Circle, shortlist: Shortlist) -> List<Story> {
@@ -123,66 +118,8 @@ fn stories_in(circle: Circle, shortlist: Shortlist) -> List<Story> {
     result.all_distinct(it => topic_of(it))
   }
 
-  spec totals = totals_in(circle, shortlist.duels)
-  claim totals_in(circle, shortlist.duels) returns _
-  claim result
-    == totals.filter(it => it.is_rivalry()).map(duel => Story.rivalry(duel)) + shortlist.stories
+  spec found = shortlist.tallies.rivalries_in(circle)
+  claim result == found.map(it => Story.rivalry(it)) + shortlist.stories
 
-  rivalries = totals_in(circle, shortlist.duels).filter(it => it.is_rivalry())
-  rivalries.map(duel => Story.rivalry(duel)) + shortlist.stories
-}
-
-// Returns one duel for each friend who has any.
-fn totals_in(circle: Circle, duels: [Duel]) -> List<Duel> {
-  claim if circle.members.all_distinct(it => it.player) { result.all_distinct(it => it.friend) }
-  claim every member in circle.members { total_of(duels_of(member.player, duels)) returns _ }
-  claim result == circle.members.filter_map(it => total_of(duels_of(it.player, duels)))
-
-  by_friend = duels.group_by(it => it.friend)
-  found = circle.members.filter_map(member => total_with(member.player, by_friend))
-  prove every it in circle.members {
-    total_with(it.player, by_friend) == total_of(duels_of(it.player, duels))
-  }
-
-  proof alike.after_filter_map(
-    circle.members,
-    it => total_with(it.player, by_friend),
-    circle.members,
-    it => total_of(duels_of(it.player, duels)),
-    (a, b) => a == b,
-  )
-  prove every it in circle.members {
-    if total_with(it.player, by_friend) is some(duel) { duel.friend == it.player }
-  }
-
-  found
-}
-
-fn total_with(friend: Str, by_friend: Map<Text, List<Duel>>) -> Duel? {
-  total_of(try by_friend.get(friend))
-}
-
-// Adds up one friend's duels.
-fn total_of(duels: [Duel]) -> Duel? {
-  last = try duels.max_by(it => it.latest.number)
-  Duel {
-    ..last,
-    won: duels.sum(it => it.won),
-    lost: duels.sum(it => it.lost),
-    comebacks: duels.sum(it => it.comebacks),
-  }
-}
-
-// Returns none if no overtaking is recent.
-pub fn duel_with(friend: Str, events: [Overtaking], since: Moment) -> Duel? {
-  latest = try events.last_where(it => it.best.at >= since)
-  comebacks =
-    List.filled_by(events.size, i => events[i].best.at >= since and is_comeback(events, i))
-  Duel {
-    friend,
-    latest: latest.best,
-    won: events.count(it => it.best.at >= since and it.player != friend),
-    lost: events.count(it => it.best.at >= since and it.player == friend),
-    comebacks: comebacks.count(it => it),
-  }
+  shortlist.tallies.rivalries_in(circle).map(it => Story.rivalry(it)) + shortlist.stories
 }

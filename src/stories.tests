@@ -16,7 +16,7 @@ fn season(seed: u64) -> List<Step> { seasons.draw(seed, players, levels, 100) }
 // Returns each thing that a story says.
 fn facts_in(story: Story) -> List<Text> {
   match story {
-    :rivalry(duel) => ["rival {duel.friend} {duel.won} to {duel.lost}, at {duel.latest.at}"]
+    :rivalry(it) => ["rival {it.friend} {it.won} to {it.lost}, at {it.latest.at}"]
     :move(move) => {
       label = "{move.player} {move.best.points} on {move.level}, at {move.best.at}"
       var facts = move.passed.map(it => "{label}: passed {it.player} {it.points}, {it.is_comeback}")

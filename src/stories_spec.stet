@@ -148,6 +148,6 @@ pub spec type Topic = score(Text, Text, Int) | rival(Text)
 pub spec fn topic_of(story: Story) -> Topic {
   match story {
     :move(move) => :score(move.player, move.level, move.best.number)
-    :rivalry(duel) => :rival(duel.friend)
+    :rivalry(rivalry) => :rival(rivalry.friend)
   }
 }

@@ -6,8 +6,9 @@ import json { Json }
 import server/members { Members }
 import ./accounts { name_of }
 import ./overtaking { Passed }
+import ./rivalries { Rivalry }
 import ./state { Best }
-import ./stories { Duel, Move, Story }
+import ./stories { Move, Story }
 
 pub data PassedReply { player: Text, points: Int, is_comeback: Bool }
 
@@ -47,7 +48,7 @@ pub fn tell(story: Story, reader: Str, names: Members, first_unseen: Int) -> Sto
   is_new = story.is_new(first_unseen)
   match story {
     :move(move) => tell_move(move, reader, names, is_new)
-    :rivalry(duel) => tell_rivalry(duel, names, is_new)
+    :rivalry(rivalry) => tell_rivalry(rivalry, names, is_new)
   }
 }
 
@@ -102,23 +103,23 @@ fn listed(names: [Text]) -> Text {
   }
 }
 
-fn tell_rivalry(duel: Duel, names: Members, is_new: Bool) -> StoryReply {
-  rival = name_of(names, duel.friend)
-  tally = if duel.won > duel.lost {
-    "You're up {duel.won} to {duel.lost}."
-  } else if duel.won < duel.lost {
-    "You're down {duel.won} to {duel.lost}."
+fn tell_rivalry(rivalry: Rivalry, names: Members, is_new: Bool) -> StoryReply {
+  rival = name_of(names, rivalry.friend)
+  tally = if rivalry.won > rivalry.lost {
+    "You're up {rivalry.won} to {rivalry.lost}."
+  } else if rivalry.won < rivalry.lost {
+    "You're down {rivalry.won} to {rivalry.lost}."
   } else {
-    "It's {duel.won} all."
+    "It's {rivalry.won} all."
   }
 
   text = "You and {mention(rival)} keep trading places. {tally}"
   :rivalry(RivalryReply {
     text,
-    at: duel.latest.at,
+    at: rivalry.latest.at,
     is_new,
     rival,
-    you_passed: duel.won,
-    they_passed: duel.lost,
+    you_passed: rivalry.won,
+    they_passed: rivalry.lost,
   })
 }

@@ -47,8 +47,9 @@ spec fn StoryReply.has_facts_of(self, story: Story, names: Members) -> Bool {
     (:overtaking(reply), :move(move)) => reply.says(move, names)
       and move.passed.size > 0
       and every it in move.passed { not it.is_comeback }
-    (:rivalry(reply), :rivalry(duel)) => is_named(names, duel.friend, reply.rival)
-      and (reply.you_passed, reply.they_passed, reply.at) == (duel.won, duel.lost, duel.latest.at)
+    (:rivalry(reply), :rivalry(rivalry)) => is_named(names, rivalry.friend, reply.rival)
+      and (reply.you_passed, reply.they_passed, reply.at)
+        == (rivalry.won, rivalry.lost, rivalry.latest.at)
     else => false
   }
 }

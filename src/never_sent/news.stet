@@ -8,7 +8,8 @@ part of news
 import ../alike { are_alike, both_or_neither }
 import ../circle { are_blind, same_contenders }
 import ../never_sent { same_best, shifted }
-import ../stories { same_duel, same_duels, same_move, same_moves }
+import ../rivalries { same_duel }
+import ../stories { same_move, same_moves }
 
 spec fn same_contest(real: Contest, honest: Contest, gone: Int) -> Bool {
   same_duel(real.duel, honest.duel, gone)
@@ -48,7 +49,7 @@ proof fn contests_agree(
     )
   } by {
     overtaking.overtakings_agree(own, own2, real[i], honest[i], gone)
-    stories.duels_agree(
+    rivalries.duels_agree(
       real[i].player,
       overtaking.between(own, real[i]),
       overtaking.between(own2, honest[i]),
@@ -201,17 +202,4 @@ pub proof fn news_agree(
   board2 = Board(other.owner, level, since, news2.contests, lead.latest_takeover(ys))
   boards_agree(board, board2, news.contests, news2.contests, gone)
   moves_agree(board, board2, xs, ys, gone)
-}
-
-pub proof fn counted_duels_agree(real: News, honest: News, gone: Int) {
-  require same_news(real, honest, gone)
-  claim same_duels(real.duels(), honest.duels(), gone)
-
-  alike.after_filter(
-    real.contests.map(it => it.duel),
-    it => it.comebacks > 0,
-    honest.contests.map(it => it.duel),
-    it => it.comebacks > 0,
-    (a, b) => same_duel(a, b, gone),
-  )
 }

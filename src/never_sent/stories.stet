@@ -7,17 +7,10 @@ part of stories
 
 import ../alike { are_alike, both_or_neither }
 import ../circle { are_blind, is_hidden_from, same_circle }
-import ../news { counted_duels_agree, news_agree, same_news }
+import ../news { news_agree, same_news }
 import ../never_sent { same_best, shifted }
 import ../ranking { same_standing }
-
-pub spec fn same_duel(real: Duel, honest: Duel, gone: Int) -> Bool {
-  same_best(real.latest, honest.latest, gone) and honest == Duel { ..real, latest: honest.latest }
-}
-
-pub spec fn same_duels(real: [Duel], honest: [Duel], gone: Int) -> Bool {
-  are_alike(real, honest, (a, b) => same_duel(a, b, gone))
-}
+import ../rivalries { same_rivalry, same_tallies }
 
 pub spec fn same_move(real: Move, honest: Move, gone: Int) -> Bool {
   (real.player, real.level) == (honest.player, honest.level)
@@ -37,7 +30,7 @@ pub spec fn same_moves(real: [Move], honest: [Move], gone: Int) -> Bool {
 pub spec fn same_story(real: Story, honest: Story, gone: Int) -> Bool {
   match (real, honest) {
     (:move(one), :move(other)) => same_move(one, other, gone)
-    (:rivalry(one), :rivalry(other)) => same_duel(one, other, gone)
+    (:rivalry(one), :rivalry(other)) => same_rivalry(one, other, gone)
     else => false
   }
 }
@@ -45,63 +38,6 @@ pub spec fn same_story(real: Story, honest: Story, gone: Int) -> Bool {
 pub spec fn same_stories(real: [Story], honest: [Story], gone: Int) -> Bool {
   are_alike(real, honest, (a, b) => same_story(a, b, gone))
 }
-
-pub proof fn duels_agree(
-  friend: Text,
-  real: [Overtaking],
-  honest: [Overtaking],
-  since: Moment,
-  gone: Int,
-) {
-  require overtaking.same_overtakings(real, honest, gone)
-  claim both_or_neither(
-    duel_with(friend, real, since),
-    duel_with(friend, honest, since),
-    (a, b) => same_duel(a, b, gone),
-  )
-}
-
-proof fn one_total_agrees(real: [Duel], honest: [Duel], gone: Int) {
-  require same_duels(real, honest, gone)
-  require total_of(real) returns _, total_of(honest) returns _
-  claim both_or_neither(total_of(real), total_of(honest), (a, b) => same_duel(a, b, gone))
-}
-
-proof fn totals_agree(one: Circle, other: Circle, real: [Duel], honest: [Duel], gone: Int) {
-  require same_circle(one, other, gone), same_duels(real, honest, gone)
-  require totals_in(one, real) returns _, totals_in(other, honest) returns _
-  claim same_duels(totals_in(one, real), totals_in(other, honest), gone)
-
-  (xs, ys) = (totals_in(one, real), totals_in(other, honest))
-  prove xs.size <= one.members.size and ys.size <= other.members.size
-  prove every i in 0..one.members.size {
-    both_or_neither(
-      total_of(duels_of(one.members[i].player, real)),
-      total_of(duels_of(other.members[i].player, honest)),
-      (a, b) => same_duel(a, b, gone),
-    )
-  } by {
-    friend = one.members[i].player
-    alike.after_filter(
-      real,
-      it => it.friend == friend,
-      honest,
-      it => it.friend == friend,
-      (a, b) => same_duel(a, b, gone),
-    )
-    one_total_agrees(duels_of(friend, real), duels_of(friend, honest), gone)
-  }
-
-  alike.after_filter_map(
-    one.members,
-    it => total_of(duels_of(it.player, real)),
-    other.members,
-    it => total_of(duels_of(it.player, honest)),
-    (a, b) => same_duel(a, b, gone),
-  )
-}
-
-spec fn duels_of(friend: Text, duels: [Duel]) -> [Duel] { duels.filter(it => it.friend == friend) }
 
 pub proof fn stories_agree(
   owner: Text,
@@ -144,7 +80,6 @@ spec fn Reading.shortlist_after(self, count: Int) -> Shortlist {
 
 spec fn Shortlist.has_room_for(self, news: News) -> Bool {
   @stories.size + news.moves.size <= Size.max_items()
-    and @duels.size + news.duels().size <= Size.max_items()
 }
 
 // Whether the calls for the first `count` levels return.
@@ -158,7 +93,8 @@ spec fn Reading.gets_through(self, count: Int) -> Bool {
 }
 
 spec fn same_shortlist(real: Shortlist, honest: Shortlist, gone: Int) -> Bool {
-  same_stories(real.stories, honest.stories, gone) and same_duels(real.duels, honest.duels, gone)
+  same_stories(real.stories, honest.stories, gone)
+    and same_tallies(real.tallies, honest.tallies, gone)
 }
 
 proof fn shortlists_agree(real: Reading, honest: Reading, count: Int, gone: Int) {
@@ -228,11 +164,15 @@ proof fn one_more_level_agrees(
     }
   }
 
-  counted_duels_agree(news, news2, gone)
-  (duels, duels2) = (real.duels + news.duels(), honest.duels + news2.duels())
-  prove same_duels(xs.duels, ys.duels, gone) by {
-    if duels.size > 2 * one.members.size { totals_agree(one, other, duels, duels2, gone) }
-  }
+  rivalries.tallies_agree(
+    real.tallies,
+    honest.tallies,
+    news.duels(),
+    news2.duels(),
+    xs.tallies,
+    ys.tallies,
+    gone,
+  )
 }
 
 proof fn stories_in_agree(
@@ -248,12 +188,5 @@ proof fn stories_in_agree(
 
   (xs, ys) = (stories_in(one, real), stories_in(other, honest))
   prove xs.size >= real.stories.size and ys.size >= honest.stories.size
-  totals_agree(one, other, real.duels, honest.duels, gone)
-  alike.after_filter(
-    totals_in(one, real.duels),
-    it => it.is_rivalry(),
-    totals_in(other, honest.duels),
-    it => it.is_rivalry(),
-    (a, b) => same_duel(a, b, gone),
-  )
+  rivalries.rivalries_agree(one, other, real.tallies, honest.tallies, gone)
 }
