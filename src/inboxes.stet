@@ -83,7 +83,7 @@ pub fn hand_over(
         before.is_valid() and notice.move.is_true(old state, turn.1)
       } by {
         prove before.is_valid()
-        notice.move.ignores_inboxes(before, old state, turn.1)
+        notice.move.stays_true(before, old state, turn.1)
       }
 
       notices.push(notice)

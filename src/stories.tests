@@ -7,6 +7,7 @@ import ./ranking { Ranking }
 import ./seasons { Step }
 import ./visits
 import ./worlds { World }
+import ./selection
 
 const players: [Str] = ["ann", "bo", "cy", "di"]
 const levels: [Str] = ["1", "10"]

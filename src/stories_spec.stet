@@ -83,6 +83,13 @@ pub spec fn Move.is_true(self, state: State, owner: Text) -> Bool {
     }
 }
 
+// Whether a move is true depends on nothing but the scores and the friendships.
+pub proof fn Move.stays_true(self, one: State, other: State, owner: Text) {
+  require identical(one.scores, other.scores), identical(one.friendships, other.friendships)
+  require @is_true(one, owner)
+  claim @is_true(other, owner)
+}
+
 pub spec fn are_true(found: [Story], state: State, owner: Text, since: Moment) -> Bool {
   every story in found {
     if story is :move(move) { move.is_true(state, owner) and move.best.at >= since }

@@ -1,8 +1,8 @@
 // Why a shortlist misses nothing that a feed needs.
 
-part of stories
+part of shortlists
 
-// All that `read_all_news` works from.
+// All that `draw_up` works from.
 data Reading {
   state: State,
   circle: Circle,
@@ -16,6 +16,36 @@ spec fn reading_of(state: State, circle: Circle, first_unseen: Int, since: Momen
   levels = circle.levels_improved(state, since)
   by_level = circle.seats_by_level(state, levels)
   Reading { state, circle, first_unseen, since, levels, by_level }
+}
+
+spec fn Reading.seats_at(self, index: Int) -> [Int] {
+  level = @levels.get(index) else return []
+  @by_level.get(level) else []
+}
+
+spec fn Reading.news_at(self, index: Int) -> News {
+  news.read(@state, @circle, @seats_at(index), @levels.get(index) else "", @since)
+}
+
+spec fn Reading.shortlist_after(self, count: Int) -> Shortlist {
+  decreases count
+
+  if count <= 0 { return Shortlist {} }
+  @shortlist_after(count - 1).with_news(@news_at(count - 1), @circle, @first_unseen)
+}
+
+spec fn Shortlist.has_room_for(self, news: News) -> Bool {
+  @stories.size + news.moves.size <= Size.max_items()
+}
+
+// Whether the calls for the first `count` levels return.
+spec fn Reading.gets_through(self, count: Int) -> Bool {
+  count <= @levels.size and every i in 0..count {
+    news.read(@state, @circle, @seats_at(i), @levels[i], @since) returns _
+      and @shortlist_after(i).with_news(@news_at(i), @circle, @first_unseen) returns _
+      and @shortlist_after(i).has_room_for(@news_at(i))
+      and are_seats(@seats_at(i), @circle.members, @state, @levels[i])
+  }
 }
 
 // Whether these stories are true, repeat nothing, and do for the first `count` levels.
@@ -107,10 +137,4 @@ proof fn levels_have_all_news(reading: Reading, found: [Story]) {
     overtaking_is_a_best(state, key, other, points)
     prove has_improved(state, key.0, key.1, reading.since)
   }
-}
-
-pub proof fn Move.ignores_inboxes(self, one: State, other: State, owner: Text) {
-  require identical(one, State { ..other, inboxes: one.inboxes, bookmark: one.bookmark }),
-    @is_true(one, owner)
-  claim @is_true(other, owner)
 }
