@@ -25,6 +25,11 @@ pub type Progress = ready | unfinished | blocked
 pub fn try_strike(edit state: State, key: ScoreKey, strike: Strike) -> Bool {
   claim if are_right(old state) { are_right(state) }
   claim changes_only_bests(State { ..old state, scores: state.scores }, state)
+  claim if (old state).preparations.row((key.0, key.1)) is none
+      and (old state).bests.row(key) is none {
+    result
+  }
+
   claim if not result { identical(state.scores, old state.scores) }
   claim if result {
     standing(state, key) is none
