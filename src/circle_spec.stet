@@ -84,3 +84,33 @@ pub proof fn Contender.bests_are_scores(self, state: State, level: Text) {
     }
   }
 }
+
+// Only one list has just the stored contenders, in order.
+pub proof fn contenders_are_unique(
+  xs: [Contender],
+  ys: [Contender],
+  state: State,
+  owner: Text,
+  level: Text,
+) {
+  require are_stored(xs, state, owner, level), are_stored(ys, state, owner, level)
+  require are_in_order(xs, owner), are_in_order(ys, owner)
+  claim xs == ys
+
+  prove every x in xs { ys.has(x) } by { is_among(x, ys, state, owner, level) }
+  prove every y in ys { xs.has(y) } by { is_among(y, xs, state, owner, level) }
+
+  same_members_sorted(xs, ys, (a, b) => comes_before(a.player, b.player, owner))
+}
+
+proof fn is_among(one: Contender, all: [Contender], state: State, owner: Text, level: Text) {
+  require one.has_stored_bests(state, level),
+    joined_at(state, owner, one.player) == one.first_number
+  require are_stored(all, state, owner, level)
+  claim all.has(one)
+
+  prove best_at(state, (one.player, level, one.bests[0].number)) is not none
+
+  other = all.first_where(it => it.player == one.player) else return
+  same_members_sorted(one.bests, other.bests, (a, b) => a.number < b.number)
+}

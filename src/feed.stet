@@ -9,6 +9,8 @@ import server/verbs { Verbs }
 import ./access { Player }
 import ./accounts
 import ./changes
+import ./circle { Circle }
+import ./news
 import ./selection
 import ./state { database, State }
 import ./stories { Story }
@@ -68,6 +70,21 @@ pub fn reply_to(reader: Str, state: State, names: Members, now: Moment) -> FeedR
   // A story is only left out of a full feed.
   claim result.stories.size == 10 or every story in found {
     any reply in result.stories { reply.says(story, names, unseen) }
+  }
+
+  // No story that has been seen takes the place of a new one, be it an overtaking, a lead or a
+  // rivalry.
+  spec is_all_new = told.size == 10 and every story in told { story.is_new(unseen) }
+  claim is_all_new or every story in found {
+    if story.is_new(unseen) { told.has(story) }
+  }
+
+  claim is_all_new or every level: Text {
+    if state.is_valid() and news.on_level(state, Circle(state, reader), level, since) returns all {
+      every move in all.moves {
+        if move.best.number >= unseen { told.has(:move(move)) }
+      }
+    }
   }
 
   first_unseen = visits.first_unseen(state, reader)

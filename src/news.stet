@@ -2,8 +2,8 @@
 
 part news_proofs, never_sent/news
 
-import ./bests { best_at, standing }
-import ./circle { Circle, Contender, are_seats, are_stored, joined_at }
+import ./bests { best_at, has_improved, standing }
+import ./circle { Circle, Contender, are_seats, are_stored, contenders_are_unique, joined_at }
 import ./lead { Takeover }
 import ./overtaking { Passed, are_friends_at, overtakes }
 import ./rivalries { Duel }
@@ -15,6 +15,11 @@ pub data News { moves: List<Move>, contests: List<Contest> }
 pub fn News.stories(self) -> List<Story> { @moves.map(move => Story.move(move)) }
 
 pub fn News.duels(self) -> List<Duel> { @contests.map(it => it.duel) }
+
+// Like `read`, but asks every member of the circle whether they've played the level.
+pub fn on_level(state: State, circle: Circle, level: Str, since: Moment) -> News {
+  read(state, circle, List.filled_by(circle.members.size, seat => seat), level, since)
+}
 
 pub fn read(state: State, circle: Circle, seats: [Int], level: Str, since: Moment) -> News {
   spec is_sound = state.is_valid()

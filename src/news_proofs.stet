@@ -404,6 +404,43 @@ proof fn news_is_right(state: State, contenders: [Contender], board: Board, news
   }
 }
 
+pub proof fn a_move_is_an_improvement(move: Move, state: State, circle: Circle) {
+  require state.is_valid(), circle.is_stored_in(state), move.is_true(state, circle.owner)
+  claim any member in circle.members {
+    has_improved(state, member.player, move.level, move.best.at)
+  }
+
+  key = (move.player, move.level, move.best.number)
+  if move.passed.first() is some(it) {
+    overtaking_is_a_best(state, key, it.player, it.points)
+  } else if move.took_lead_from is some(it) {
+    overtaking_is_a_best(state, key, it.player, it.best.points)
+  }
+
+  prove has_improved(state, move.player, move.level, move.best.at)
+}
+
+pub proof fn seats_make_no_difference(
+  state: State,
+  circle: Circle,
+  seats: [Int],
+  level: Text,
+  since: Moment,
+) {
+  require state.is_valid(),
+    circle.is_stored_in(state),
+    are_seats(seats, circle.members, state, level)
+  require read(state, circle, seats, level, since) returns _,
+    on_level(state, circle, level, since) returns _
+  claim read(state, circle, seats, level, since).moves
+    == on_level(state, circle, level, since).moves
+
+  all = List.filled_by(circle.members.size, seat => seat)
+  xs = circle.contenders_among(seats, state, level)
+  ys = circle.contenders_among(all, state, level)
+  contenders_are_unique(xs, ys, state, circle.owner, level)
+}
+
 proof fn distinct_pieces<T: Exact, U: Exact, K: Exact>(
   xs: [T],
   f: fn(T) -> List<U>,

@@ -43,9 +43,7 @@ pub fn in_full(pass: Move, state: State, owner: Str, now: Moment) -> Move {
     result.is_true(state, owner) and result.best.at >= now - 24h * 14
   }
 
-  circle = Circle(state, owner)
-  seats = List.filled_by(circle.members.size, seat => seat)
-  moves = news.read(state, circle, seats, pass.level, now - lifetime).moves
+  moves = news.on_level(state, Circle(state, owner), pass.level, now - lifetime).moves
   moves.first_where(it => it.best.number == pass.best.number and it.passes(owner))
     else panic("every pass is a story")
 }

@@ -9,7 +9,7 @@ import ./news { News, are_on_level, overtaking_is_a_best }
 import ./rivalries { Tallies }
 import ./selection
 import ./state { ScoreKey, State }
-import ./stories { Story, account_for, are_true, is_news, miss_no_news, topic_of }
+import ./stories { Story, account_for, are_true, is_news, miss_no_news, miss_nothing_new, topic_of }
 
 // All that a feed needs from the levels that have been read so far.
 pub data Shortlist { stories: List<Story> = [], tallies: Tallies = Tallies() }
@@ -24,6 +24,10 @@ pub fn draw_up(state: State, circle: Circle, first_unseen: Int, since: Moment) -
     miss_no_news(result.stories, state, circle.owner, first_unseen, since)
   }
 
+  claim if is_sound {
+    miss_nothing_new(result.stories, state, circle, first_unseen, since)
+  }
+
   claim circle.levels_improved(state, since) returns _
   claim reading.gets_through(count) and identical(result, reading.shortlist_after(count))
 
@@ -32,18 +36,23 @@ pub fn draw_up(state: State, circle: Circle, first_unseen: Int, since: Moment) -
   var shortlist = Shortlist {}
   for done, level in levels {
     invariant if is_sound { reading.is_covered_by(shortlist.stories, done) }
+    invariant reading.has_all_new(shortlist.stories, done)
     invariant reading.gets_through(done) and identical(shortlist, reading.shortlist_after(done))
 
     seats = by_level.get(level) else panic("every level has its seats")
-    on_level = news.read(state, circle, seats, level, since)
+    latest = news.read(state, circle, seats, level, since)
     spec before = shortlist.stories
-    shortlist = shortlist.with_news(on_level, circle, first_unseen)
+    shortlist = shortlist.with_news(latest, circle, first_unseen)
     proof if is_sound {
-      one_more_level_is_covered(reading, done, before, on_level, shortlist.stories)
+      one_more_level_is_covered(reading, done, before, latest, shortlist.stories)
     }
   }
 
-  proof if is_sound { levels_have_all_news(reading, shortlist.stories) }
+  proof if is_sound {
+    levels_have_all_news(reading, shortlist.stories)
+    levels_have_all_that_is_new(reading, shortlist.stories)
+  }
+
   shortlist
 }
 

@@ -138,3 +138,40 @@ proof fn levels_have_all_news(reading: Reading, found: [Story]) {
     prove has_improved(state, key.0, key.1, reading.since)
   }
 }
+
+// Whether these have every new story from the first `count` levels, or else enough to fill a feed.
+spec fn Reading.has_all_new(self, found: [Story], count: Int) -> Bool {
+  found.count(it => it.is_new(@first_unseen)) >= 10 or every i in 0..count {
+    every move in @news_at(i).moves {
+      if move.best.number >= @first_unseen { found.has(:move(move)) }
+    }
+  }
+}
+
+proof fn levels_have_all_that_is_new(reading: Reading, found: [Story]) {
+  spec state = reading.state
+  spec circle = reading.circle
+
+  require state.is_valid(), circle.is_stored_in(state)
+  require every level: Text {
+    reading.levels.has(level)
+      == any member in circle.members { has_improved(state, member.player, level, reading.since) }
+  }
+
+  require reading.gets_through(reading.levels.size), reading.has_all_new(found, reading.levels.size)
+
+  claim miss_nothing_new(found, state, circle, reading.first_unseen, reading.since)
+
+  prove every level: Text {
+    if news.on_level(state, circle, level, reading.since) returns all and all.moves.size > 0 {
+      any i in 0..reading.levels.size { reading.news_at(i).moves == all.moves }
+    }
+  } by {
+    if news.on_level(state, circle, level, reading.since) returns all and all.moves.size > 0 {
+      news.a_move_is_an_improvement(all.moves[0], state, circle)
+      if reading.levels.find(level) is some(i) {
+        news.seats_make_no_difference(state, circle, reading.seats_at(i), level, reading.since)
+      }
+    }
+  }
+}

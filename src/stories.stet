@@ -11,6 +11,7 @@ part stories_spec, never_sent/stories
 
 import ./bests { standing }
 import ./circle { Circle, joined_at }
+import ./news
 import ./overtaking { Passed }
 import ./ranking { Standing }
 import ./rivalries { Rivalry }
@@ -51,6 +52,10 @@ pub fn find(state: State, owner: Str, first_unseen: Int, now: Moment) -> List<St
   claim if state.is_valid() { are_true(result, state, owner, now - 24h * 14) }
   claim if state.is_valid() {
     miss_no_news(result, state, owner, first_unseen, now - 24h * 14)
+  }
+
+  claim if state.is_valid() {
+    miss_nothing_new(result, state, Circle(state, owner), first_unseen, now - 24h * 14)
   }
 
   claim if state.is_valid() { result.all_distinct(story => topic_of(story)) }

@@ -149,6 +149,24 @@ pub spec fn miss_no_news(
   }
 }
 
+// Whether these have every new story of a score, on any level, or else enough new stories to fill a
+// feed. That includes the new leads, which `miss_no_news` says nothing of.
+pub spec fn miss_nothing_new(
+  found: [Story],
+  state: State,
+  circle: Circle,
+  first_unseen: Int,
+  since: Moment,
+) -> Bool {
+  found.count(it => it.is_new(first_unseen)) >= 10 or every level: Text {
+    if news.on_level(state, circle, level, since) returns all {
+      every move in all.moves {
+        if move.best.number >= first_unseen { found.has(:move(move)) }
+      }
+    }
+  }
+}
+
 // What a story is about: one score, or the rivalry with one friend.
 pub spec type Topic = score(Text, Text, Int) | rival(Text)
 
