@@ -22,7 +22,7 @@ const time_limit = 60s
 
 pub fn add_routes(edit router: http.Router<Text>) {
   router.with(http.Options { cpu: time_limit, time_limit, memory: system.no_limit }, group => {
-    group.write("POST /alerts", hand_over_in_turn)
+    group.write("POST /alerts", queue_for_alerts)
   })
 
   router.background(receipts.keep_sweeping)
@@ -37,7 +37,7 @@ data AlertReply is Json { player: Text, story: StoryReply, to_beat: Int, more: I
 data AlertsReply is Json { alerts: List<AlertReply> }
 
 // Calls wait for each other here and not in the store, so that a score waits for one at most.
-fn hand_over_in_turn(game: GameServer, request: Request, wanted: Wanted) -> Response {
+fn queue_for_alerts(game: GameServer, request: Request, wanted: Wanted) -> Response {
   slots.run_when_free("alerts", () => 1, time_limit, () => hand_over(game, request, wanted))
     else fail error.unavailable()
 }

@@ -5,13 +5,11 @@
 
 import ./bests
 import ./passes
+import ./rounds { Round }
 import ./selection
-import ./state { Alert, Inbox, Points, State, Turn, first_uncovered }
+import ./state { Alert, Inbox, Points, State, first_uncovered }
 import ./stories { Move }
 import ./visits
-
-// How long a call goes on searching. The game's scores wait for it meanwhile.
-const search_time = 800ms
 
 // How many of a player's waiting stories a search holds in memory at once.
 const max_held = 100
@@ -42,10 +40,6 @@ spec fn Notice.is_recorded(self, state: State, now: Moment) -> Bool {
 
 // Returns the alerts to send now, and records each as its player's last. If time runs out, the
 // players who are left stay due.
-//
-// Others may mark the first inboxes in line again and again, with nothing waiting in them. So that
-// those can't use up every call, one that has found nothing in half of its time skips to the
-// bookmark.
 pub fn hand_over(
   edit state: State,
   limit: Size,
@@ -64,8 +58,7 @@ pub fn hand_over(
   claim keeps_other_alerts(old state, state, result)
 
   revive(edit state, now)
-  bookmark = state.bookmark.take()
-  var notices = List<Notice>(), reached: Turn? = none
+  var notices = List<Notice>(), round = Round(state.bookmark)
   while notices.size < limit {
     invariant notices.size <= limit and keeps_other_alerts(old state, state, notices)
 
@@ -76,7 +69,7 @@ pub fn hand_over(
       }
     }
 
-    turn = next_in_line(state, reached, quiet, now) else break
+    turn = round.next_turn(state, quiet, now) else break
     spec before = state
     if collect(edit state, turn.1, now) is some(notice) {
       prove if (old state).is_valid() {
@@ -89,17 +82,10 @@ pub fn hand_over(
       notices.push(notice)
     }
 
-    used = time_used()
-    if notices.is_empty() and used >= search_time / 2 and bookmark is some(it) and turn <= it {
-      reached = bookmark
-    } else if used < search_time {
-      reached = turn
-    } else {
-      if notices.is_empty() { state.bookmark = turn }
-      break
-    }
+    round.move_past(turn, time_used(), has_alerts: not notices.is_empty())
   }
 
+  state.bookmark = round.next_bookmark
   notices
 }
 
@@ -122,14 +108,6 @@ fn revive(edit state: State, now: Moment) {
   for player in state.inboxes.all_by(it => it.empty).after(now).keys() {
     _ = state.inboxes.update(player, inbox => { inbox.found_empty_at = none })
   }
-}
-
-// Returns the turn of the next player who is due an alert if a story is waiting for them.
-fn next_in_line(state: State, reached: Turn?, quiet: Duration, now: Moment) -> Turn? {
-  var line = state.inboxes.all_by(it => it.unsearched)
-  if reached is some(turn) { line = line.after(turn) }
-  if quiet > 0s { line = line.through(now - quiet) }
-  line.next()?.walk_key()
 }
 
 // Empties the player's inbox. Returns none if no story was waiting.

@@ -102,7 +102,7 @@ test "a visit takes its player out of the queue, unless a score came while the f
   var world = after_a_pass()
   missed = each(0, 1)
   changes.record_visit(edit world.state, "ann", world.state.next_number - missed)
-  expect next_in_line(world.state, none, 0s, world.now())?.1 == [none, some("ann")][missed]
+  expect Round(none).next_turn(world.state, 0s, world.now())?.1 == [none, some("ann")][missed]
   expect world.waiting("ann").size == missed
 }
 
@@ -130,7 +130,7 @@ fn World.call_in_haste(edit self, search_count: Int) -> List<Text> {
   var searches = 0
   notices = hand_over(edit @state, 50, 0s, @now(), () => {
     searches += 1
-    (search_time + 1ms) * searches / search_count
+    (rounds.search_time + 1ms) * searches / search_count
   })
 
   notices.map(it => it.player)
