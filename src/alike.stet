@@ -12,11 +12,6 @@ pub spec fn both_or_neither<T: Exact>(x: T?, y: T?, alike: fn(T, T) -> Bool) -> 
   }
 }
 
-pub proof fn after_joining<T: Exact>(a: [T], b: [T], c: [T], d: [T], alike: fn(T, T) -> Bool) {
-  require are_alike(a, b, alike), are_alike(c, d, alike)
-  claim are_alike(a + c, b + d, alike)
-}
-
 pub proof fn after_filter_map<T: Exact, U: Exact>(
   xs: [T],
   f: fn(T) -> U?,

@@ -27,7 +27,7 @@ pub fn beats(points: Points, best: Points?) -> Bool { points > (best else return
 
 // Returns the number of the player's last score on the level that stands, even if it isn't a best.
 pub fn latest_number(state: State, player: Str, level: Str) -> Int? {
-  claim is_latest(result, state, player, level)
+  claim is_latest_score(result, state, player, level)
 
   own = state.scores.all_by(it => it.standing).under((player, level))
   key = try own.reversed().limit(1).keys().first()

@@ -52,7 +52,7 @@ spec fn adds_only_improved(
 
 // Whether `latest` is the number of the player's last score on the level that stands, or is none
 // and they have no such score.
-pub spec fn is_latest(latest: Int?, state: State, player: Text, level: Text) -> Bool {
+pub spec fn is_latest_score(latest: Int?, state: State, player: Text, level: Text) -> Bool {
   (if latest is some(last) { standing(state, (player, level, last)) is not none })
     and every number: Int {
       if standing(state, (player, level, number)) is not none {
@@ -161,11 +161,4 @@ pub proof fn are_right_at_first() { claim are_right(State {}) }
 pub proof fn are_just_the_personal_bests(state: State, key: ScoreKey) {
   require are_right(state)
   claim (best_at(state, key) is not none) == is_personal_best(state, key)
-}
-
-// The bests depend only on the scores that stand, so a struck one might as well never have come.
-pub proof fn struck_scores_leave_no_trace(one: State, other: State, key: ScoreKey) {
-  require are_right(one), are_right(other)
-  require every any_key: ScoreKey { standing(one, any_key) == standing(other, any_key) }
-  claim best_at(one, key) == best_at(other, key)
 }

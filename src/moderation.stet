@@ -7,7 +7,7 @@ import server/verbs { Verbs }
 import ./access { Moderator }
 import ./accounts
 import ./bests
-import ./paging { PageSize, Paging }
+import ./paging { Paging }
 import ./scores { ScoreReply }
 import ./state { database, Level, Reason }
 import ./striking
@@ -39,19 +39,25 @@ fn list_top_scores(_: Moderator, request: Request, level: Level, paging: Paging)
   })
 }
 
-data Wanted is http.Query { level: Level?, from: Text = "", limit: PageSize = 50 }
+data Filter is http.Query { level: Level? }
 
 // Lists all of a player's scores, struck or not. They go level by level, newest first within each.
-fn list_player_scores(_: Moderator, request: Request, name: Str, wanted: Wanted) -> ScoresReply {
+fn list_player_scores(
+  _: Moderator,
+  request: Request,
+  name: Str,
+  filter: Filter,
+  paging: Paging,
+) -> ScoresReply {
   accounts.read_with_names(request, (state, names) => {
     player = accounts.id_of(names, name)
-    rows = match wanted.level {
+    rows = match filter.level {
       some(level) => state.scores.all().under((player, level))
       none => state.scores.all().under(player)
     }
 
     page = rows.reversed()
-      .page(wanted.from, wanted.limit, (key, score) => scores.reply(names, key, score))
+      .page(paging.from, paging.limit, (key, score) => scores.reply(names, key, score))
     ScoresReply { scores: page.items, next: page.next }
   })
 }

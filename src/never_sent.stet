@@ -182,8 +182,8 @@ pub proof fn latest_is_renumbered(
   honest_latest: Int?,
 ) {
   require is_without(real, honest, gone), standing(real, (player, level, gone)) is none
-  require bests.is_latest(latest, real, player, level)
-  require bests.is_latest(honest_latest, honest, player, level)
+  require bests.is_latest_score(latest, real, player, level)
+  require bests.is_latest_score(honest_latest, honest, player, level)
   claim both_or_neither(latest, honest_latest, (a, b) => a != gone and b == shifted(a, gone))
 
   prove if honest_latest is some(number) {

@@ -8,7 +8,9 @@ import ./lead { Takeover }
 import ./overtaking { Passed, are_friends_at, overtakes }
 import ./rivalries { Duel }
 import ./state { Best, ScoreKey, State }
-import ./stories { Move, Story, concerns, had_at_most, is_latest, is_news, overtook, took_lead }
+import ./stories {
+  Move, Story, concerns, had_at_most, is_last_overtaking, is_news, overtook, took_lead,
+}
 
 pub data News { moves: List<Move>, contests: List<Contest> }
 

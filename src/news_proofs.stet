@@ -144,7 +144,7 @@ spec fn Contest.is_true(self, state: State, owner: Text, level: Text) -> Bool {
   any player: Text {
     concerns(state, owner, (player, level, @last_number), @last_passed.player)
       and overtook(state, (player, level, @last_number), @last_passed.player, @last_passed.points)
-      and is_latest(state, (player, level, @last_number), @last_passed.player)
+      and is_last_overtaking(state, (player, level, @last_number), @last_passed.player)
   }
 }
 

@@ -2,7 +2,7 @@
 
 import server/http
 
-pub type PageSize = Int where 1 <= it <= 200
+type PageSize = Int where 1 <= it <= 200
 
 // `from` is the previous page's `next`.
 pub data Paging is http.Query { from: Text = "", limit: PageSize = 50 }

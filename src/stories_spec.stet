@@ -54,7 +54,7 @@ pub spec fn took_lead(state: State, owner: Text, key: ScoreKey, former: Text, po
 }
 
 // Whether neither this score's player nor `other` has overtaken the other on its level since.
-pub spec fn is_latest(state: State, key: ScoreKey, other: Text) -> Bool {
+pub spec fn is_last_overtaking(state: State, key: ScoreKey, other: Text) -> Bool {
   every later: Int {
     every mark: Int {
       if later > key.2 {
@@ -76,7 +76,7 @@ pub spec fn Move.is_true(self, state: State, owner: Text) -> Bool {
     and (every it in @passed {
       concerns(state, owner, key, it.player)
         and overtook(state, key, it.player, it.points)
-        and is_latest(state, key, it.player)
+        and is_last_overtaking(state, key, it.player)
     })
     and if @took_lead_from is some(former) {
       took_lead(state, owner, key, former.player, former.best.points)
@@ -109,7 +109,7 @@ pub spec fn is_news(
     and overtook(state, key, other, points)
     and standing(state, key) is some(score)
     and score.at >= since
-    and is_latest(state, key, other)
+    and is_last_overtaking(state, key, other)
 }
 
 pub spec fn Move.tells(self, key: ScoreKey, other: Text, points: Int) -> Bool {
