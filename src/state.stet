@@ -32,7 +32,7 @@ pub data Strike is Json { by: Text, reason: Reason, at: Moment }
 pub data Score { id: Text, points: Points, at: Moment, strike: Strike? = none }
 
 // An id begins with the time when it was made, which is seldom shared. To save memory, only that
-// part is indexed.
+// part is indexed, so it takes one of `State.rules` to keep ids unique.
 const id_time_size = 14
 
 // `standing` has the scores that haven't been struck.
@@ -165,8 +165,17 @@ pub type State {
 pub State is store.Tables
 
 pub fn State.key_of(self, score_id: Str) -> ScoreKey? {
-  keys = @scores.all_with_key(it => it.id, score_id.first_bytes(id_time_size)).keys()
-  keys.first_where(key => @scores.get(key)?.id == score_id)
+  @keys_near(score_id).first_where(key => @scores.get(key)?.id == score_id)
+}
+
+fn State.is_id_shared(self, score_id: Str) -> Bool {
+  keys = @keys_near(score_id)
+  keys.size > 1 and keys.count(key => @scores.get(key)?.id == score_id) > 1
+}
+
+// Returns the keys of the scores whose ids begin as this one does.
+fn State.keys_near(self, score_id: Str) -> List<ScoreKey> {
+  @scores.all_with_key(it => it.id, score_id.first_bytes(id_time_size)).keys()
 }
 
 // A new server starts out valid, and `rules` has every change keep it so.
@@ -200,6 +209,13 @@ pub State is saved_state.Stored {
     })
 
     tx.guard_rule("only the game server adds a score", only_game_adds)
+
+    // The next rule keeps a score's id as it is.
+    own_ids = scores.all_changes(before.scores, (_, old_score, score) => {
+      old_score is not none or not (score is some(added) and after.is_id_shared(added.id))
+    })
+
+    tx.guard_rule("no two scores have one id", own_ids)
 
     only_struck = scores.all_changes(before.scores, (_, old_score, score) => {
       was = old_score else return true

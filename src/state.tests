@@ -32,6 +32,21 @@ test "only the game server adds a score" {
     == (role == game_role)
 }
 
+test "no two scores have one id, though two ids may begin alike" {
+  time = "0".repeat(id_time_size)
+  (ids, are_unique) = each(
+    (["{time}a", "{time}b"], true),
+    (["{time}a", "{time}a"], false),
+    (["{time}a", score_of(10).id], false),
+  )
+
+  expect is_allowed("game", game_role, state => {
+    for i, id in ids {
+      state.scores.insert(("bo", "2", 1 + i), Score { ..score_of(5), id })
+    }
+  }) == are_unique
+}
+
 test "nobody edits or removes a score" {
   role = each(player_role, game_role, moderator_role)
   expect not is_allowed("ann", role, state => state.scores.put(first_score, score_of(11)))
