@@ -10,7 +10,7 @@ const level_count = 500
 
 fn main() {
   server = start("1G")
-  (game, ann, _) = (built_server.game(), join_with_friends(friend_count), join("zed"))
+  (game, ann, _) = (built_server.game(), join_with_friends("ann", friend_count), join("zed"))
   tasks.each_index(level_count, 32, level => {
     var rng = random.new(u64(level))
     _ = submit(game, "ann", "{level}", rng.below(1_000_000))

@@ -3,15 +3,16 @@
 
 import json
 import tasks
-import web
-import /test/built_server { call_for_alerts, join_with_friends, open_feed, start, submit, timed }
+import /test/built_server {
+  call_for_alerts, join, join_with_friends, open_feed, start, submit, timed, with_traffic,
+}
 
 const friend_count = 500
 const level_count = 2_000
 
 fn main() {
   server = start("640M")
-  (game, ann) = (built_server.game(), join_with_friends(friend_count))
+  (game, ann, _) = (built_server.game(), join_with_friends("ann", friend_count), join("zed"))
   _ = tasks.map_index(level_count, 64, level => {
     _ = submit(game, "ann", "{level}", 0)
     for i in 0..friend_count { _ = submit(game, "p{i}", "{level}", 1 + i) }
@@ -29,24 +30,9 @@ fn main() {
     panic("the alert doesn't count every story")
   }
 
-  (_, slowest) = tasks.all(
-    () => timed("opening the feed", 15s, () => open_feed(ann)),
-    () => slowest_score(game, 5s),
-  )
-  Console.print("the slowest score meanwhile: {slowest}")
-  if slowest > 500ms { panic("the scores were held up") }
+  with_traffic(pause: 1ms, limit: 500ms, () => {
+    _ = timed("opening the feed", 15s, () => open_feed(ann))
+  })
+
   built_server.stop(server)
-}
-
-// Sends scores one after another for this long, and returns the longest that one took.
-fn slowest_score(game: web.Client, span: Duration) -> Duration {
-  end = Clock.monotonic() + span
-  var slowest = 0s
-  while Clock.monotonic() < end {
-    started = Clock.monotonic()
-    _ = submit(game, "p0", "last", 0)
-    slowest = max(slowest, Clock.monotonic() - started)
-  }
-
-  slowest
 }

@@ -11,7 +11,7 @@ const false_count = 100_000
 
 fn main() {
   server = start()
-  (game, ann) = (built_server.game(), join_with_friends(friend_count))
+  (game, ann) = (built_server.game(), join_with_friends("ann", friend_count))
   for i in 0..friend_count { _ = submit(game, "p{i}", "1", 1 + i) }
   _ = tasks.map_index(try_count, 16, _ => { _ = submit(game, "ann", "1", 0) })
 

@@ -2,18 +2,13 @@
 
 import exec
 import tasks
-import /test/built_server { alert_count, ask_to_be_friends, call_with_key, join, start, submit }
+import /test/built_server { alert_count, call_with_key, join, join_with_friends, start, submit }
 
 const friend_count = 20
 
 fn main() {
   var server = start("160M")
-  (game, bo, _) = (built_server.game(), join("bo"), join("zed"))
-  for i in 0..friend_count {
-    ask_to_be_friends(join("p{i}"), "bo")
-    ask_to_be_friends(bo, "p{i}")
-  }
-
+  (game, _, _) = (built_server.game(), join_with_friends("bo", friend_count), join("zed"))
   tasks.each_index(600_000, 16, _ => { _ = submit(game, "zed", "z", 0) })
   for i in 0..friend_count { _ = submit(game, "p{i}", "1", 100) }
   _ = submit(game, "bo", "1", 200)

@@ -1,6 +1,6 @@
 // One player's 900,000 rising scores don't stop the alerts, or hold up the other scores.
 
-import /test/built_server { ask_to_be_friends, join, start, submit }
+import /test/built_server { join_with_friends, start, submit }
 import ./shared/crowds { Alert, Story }
 
 const friend_count = 25
@@ -8,13 +8,8 @@ const top = 900_000
 
 fn main() {
   server = start()
-  (game, bo) = (built_server.game(), join("bo"))
-  for i in 0..friend_count {
-    ask_to_be_friends(join("p{i}"), "bo")
-    ask_to_be_friends(bo, "p{i}")
-    _ = submit(game, "p{i}", "1", 5)
-  }
-
+  (game, _) = (built_server.game(), join_with_friends("bo", friend_count))
+  for i in 0..friend_count { _ = submit(game, "p{i}", "1", 5) }
   for points in 1..=top { _ = submit(game, "bo", "1", points) }
 
   story = Story { text: "bo passed you on level 1 with 6, taking the lead." }

@@ -70,15 +70,15 @@ pub fn join_pair(name: Str, friend: Str) -> web.Client {
   player
 }
 
-// Signs up Ann and her friends, who are p0, p1 and so on. Returns Ann.
-pub fn join_with_friends(friend_count: Size) -> web.Client {
-  ann = join("ann")
-  _ = tasks.map_index(friend_count, 4, i => {
-    ask_to_be_friends(join("p{i}"), "ann")
-    ask_to_be_friends(ann, "p{i}")
-  })
+// Signs up a player, and then their friends p0, p1 and so on, in that order. Returns the player.
+pub fn join_with_friends(name: Str, friend_count: Size) -> web.Client {
+  player = join(name)
+  for i in 0..friend_count {
+    ask_to_be_friends(join("p{i}"), name)
+    ask_to_be_friends(player, "p{i}")
+  }
 
-  ann
+  player
 }
 
 pub fn ask_to_be_friends(player: web.Client, other: Str) {
@@ -124,12 +124,12 @@ pub fn timed<E>(what: Str, limit: Duration, call: fn() -> web.Response fails E) 
   body
 }
 
-// Runs `work` while the game sends scores for Zed, who has signed up. Each of those has to be
-// taken, within 2 s.
-pub fn with_traffic<E>(work: fn() fails E) {
+// Runs `work` while the game sends scores for Zed, who has signed up. It pauses before each,
+// and each has to be taken within the limit.
+pub fn with_traffic<E>(pause: Duration = 200ms, limit: Duration = 2s, work: fn() fails E) {
   tasks.cancel_when(work, () => {
     var slowest = 0s
-    while tasks.sleep(200ms) is :woke {
+    while tasks.sleep(pause) is :woke {
       started = Clock.monotonic()
       _ = tasks.uncanceled(60s, () => submit(game(), "zed", "z", 0)) catch e {
         Log.line("{e}")
@@ -140,7 +140,7 @@ pub fn with_traffic<E>(work: fn() fails E) {
     }
 
     Console.print("the slowest score meanwhile: {slowest}")
-    if slowest > 2s { panic("the scores were held up") }
+    if slowest > limit { panic("the scores were held up") }
   })
 }
 

@@ -14,7 +14,7 @@ const scores_per_round = 2_000
 
 fn main() {
   var server = start("96M")
-  (ann, _) = (join_with_friends(friend_count), join("zed"))
+  (ann, _) = (join_with_friends("ann", friend_count), join("zed"))
   tasks.each_index(level_count, 16, level => {
     _ = submit(game(), "ann", "{level}", 0)
     for i in 0..friend_count { _ = submit(game(), "p{i}", "{level}", 1 + i) }

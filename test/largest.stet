@@ -15,7 +15,7 @@ const hidden_count = 20_000
 
 fn main() {
   var server = start()
-  (game, ann) = (built_server.game(), join_with_friends(friend_count))
+  (game, ann) = (built_server.game(), join_with_friends("ann", friend_count))
 
   // On each level, every friend passes Ann and then she passes them all, twice over.
   _ = tasks.map_index(level_count, level => {
