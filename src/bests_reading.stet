@@ -83,7 +83,6 @@ pub fn best_points(state: State, player: Str, level: Str) -> Points? {
   key = try (last_key(rest) else last_key(try earlier))
   best = state.bests.get(key) else panic("the key is the table's own")
   prove key == (player, level, key.2)
-  prove best_at(state, (player, level, key.2)) == best
   prove if are_right(state) {
     every number: Int {
       if best_at(state, (player, level, number)) is not none { number <= key.2 }
@@ -171,7 +170,6 @@ fn add_level(state: State, key: ScoreKey, edit levels: Set<Text>) {
 
   claim is_held(state, key) or levels.has(key.1)
 
-  prove key == (key.0, key.1, key.2)
   if not is_held(state, key) { levels.add(key.1) }
 }
 

@@ -97,6 +97,7 @@ pub proof fn contenders_are_unique(
   require are_in_order(xs, owner), are_in_order(ys, owner)
   claim xs == ys
 
+  // Each list has all of the other's, and both are in strict order.
   prove every x in xs { ys.has(x) } by { is_among(x, ys, state, owner, level) }
   prove every y in ys { xs.has(y) } by { is_among(y, xs, state, owner, level) }
 

@@ -410,14 +410,13 @@ pub proof fn a_move_is_an_improvement(move: Move, state: State, circle: Circle) 
     has_improved(state, member.player, move.level, move.best.at)
   }
 
+  // It overtook either a player whom it passed or the former leader.
   key = (move.player, move.level, move.best.number)
   if move.passed.first() is some(it) {
     overtaking_is_a_best(state, key, it.player, it.points)
   } else if move.took_lead_from is some(it) {
     overtaking_is_a_best(state, key, it.player, it.best.points)
   }
-
-  prove has_improved(state, move.player, move.level, move.best.at)
 }
 
 pub proof fn seats_make_no_difference(

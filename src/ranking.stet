@@ -91,6 +91,7 @@ pub fn of_circle(state: State, owner: Str, level: Str) -> Ranking {
       Standing { player: it.player, best: it.best() }.is_highest(state, level)
     }
   } by {
+    // No score that stands is above the last of the bests.
     it.bests_are_scores(state, level)
   }
 

@@ -37,9 +37,7 @@ pub fn Tallies.new() -> Tallies { Tallies { by_friend: Map() } }
 pub fn Tallies.add(edit self, duels: [Duel]) {
   claim @are_sums(old self, duels)
 
-  for done, duel in duels {
-    invariant @are_sums(old self, duels[..done])
-
+  for duel in duels {
     if not duel.counts() { continue }
 
     so_far = @by_friend.get(duel.friend)

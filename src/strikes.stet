@@ -178,10 +178,6 @@ fn find_hidden(
       are_hidden(found, number, state, player, level, so_far, false_points)
     }
 
-    prove if is_sound {
-      is_highest(to_beat, found, (player, level, number), state, so_far)
-    }
-
     stands = score.strike is none
     is_last = to_beat == false_points or (stands and score.points > false_points)
     if is_last or found.size == size or reads == size * reads_per_best {

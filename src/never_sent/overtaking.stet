@@ -37,6 +37,7 @@ proof fn overtakings_by_agree(
       (a, b) => same_overtaking(a, b, gone),
     )
   } by {
+    // Both servers see the same best just before this one.
     circle.bests_before_agree(own, own2, own.bests[i].number, own2.bests[i].number, gone)
   }
 

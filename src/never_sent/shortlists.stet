@@ -1,7 +1,7 @@
 // A shortlist is the same without a score that its circle can't see, but for the numbers.
 //
-// Some steps only name `xs` and `ys`, or say something plain about them. Mentioning those calls
-// brings in their claims, which say that the calls inside them return.
+// Some steps only repeat something about `xs` and `ys`. Mentioning those calls brings in their
+// claims, which say that the calls inside them return.
 
 part of shortlists
 
@@ -133,7 +133,5 @@ pub proof fn stories_agree(
   require real.stories_for(one) returns _, honest.stories_for(other) returns _
   claim same_stories(real.stories_for(one), honest.stories_for(other), gone)
 
-  (xs, ys) = (real.stories_for(one), honest.stories_for(other))
-  prove xs.size >= real.stories.size and ys.size >= honest.stories.size
   rivalries.rivalries_agree(one, other, real.tallies, honest.tallies, gone)
 }
