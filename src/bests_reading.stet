@@ -1,5 +1,5 @@
-// Reads the bests. Other modules do that through these functions, since the table also has the rows
-// that a long strike is holding back (see strikes.stet), and those aren't bests yet.
+// Reads the bests. Replies are made through these functions, since the table also has the rows that
+// a long strike is holding back (see strikes.stet), and those aren't bests yet.
 //
 // There may be millions of those. So a read of one player's level jumps over them, by
 // `around_held`, and only a walk that crosses levels or players asks of each row whether it

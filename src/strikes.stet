@@ -2,7 +2,7 @@
 //
 // A cheater chooses how many those are, so they may not fit in one change. They're added in batches
 // beforehand, and held back from every reader until one short change strikes the score. A player
-// has one such preparation at a time on each level. Each function here is one change, and
+// has one such preparation at a time on each level. Each public function here is one change, and
 // striking.stet makes as many of those as a strike takes.
 
 part strikes_proofs
